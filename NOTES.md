@@ -1,0 +1,12 @@
+# Notes
+
+## Open questions
+None.
+
+## Rules that must always hold
+1. The difference at a rank is the one I'd get by listing every difference and sorting them, however many are tied.
+2. The median is exact. It's never rounded, even when it falls between two differences.
+3. No count or difference ever overflows, whatever my readings are.
+4. Unsorted readings and impossible ranks are refused, and all others are answered.
+5. A query on a million readings in each group takes about a second or less, however they're spread.
+6. A query needs almost no memory beyond my readings.
