@@ -3,6 +3,8 @@
 
 pub module
 
+import ./staircase
+
 pub type Group = treated | untreated
 
 pub type BadReadings =
@@ -52,4 +54,11 @@ pub fn Differences.count(self) -> i128 {
   claim result == @treated.size * @untreated.size
 
   i128(@treated.size) * @untreated.size
+}
+
+// Returns how many differences are less than or equal to `value`. It takes one walk.
+pub fn Differences.count_at_most(self, value: i128) -> i128 {
+  if value < staircase.smallest(@treated, @untreated) { return 0 }
+  if value >= staircase.largest(@treated, @untreated) { return @count() }
+  staircase.split(@treated, @untreated, value).count
 }

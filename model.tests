@@ -1,0 +1,53 @@
+// The slow and obvious way to get each answer, and readings to try it on. It uses nothing of the
+// package's.
+
+import random
+
+pub fn sorted_differences(treated: [Int], untreated: [Int]) -> List<i128> {
+  var differences = List<i128>()
+  for a in treated {
+    for b in untreated { differences.push(i128(a) - i128(b)) }
+  }
+
+  differences.sorted()
+}
+
+// Returns each of the 34 sorted arrays that have one to four readings, all from the three values.
+pub fn small_groups(low: Int, middle: Int, high: Int) -> List<List<Int>> {
+  var groups = List<List<Int>>()
+  for size in 1..=4 {
+    for lows in 0..=size {
+      for middles in 0..=size - lows {
+        highs = size - lows - middles
+        groups.push(
+          List.filled(lows, low) + List.filled(middles, middle) + List.filled(highs, high)
+        )
+      }
+    }
+  }
+
+  groups
+}
+
+pub type Spread = constant | tied | even | whole_range | extremes | every_scale | clustered
+
+pub fn readings(spread: Spread, size: Size, seed: Int) -> List<Int> {
+  var rng = random.new(seed)
+  List.filled_by(size, _ => reading(spread, edit rng)).sorted()
+}
+
+fn reading(spread: Spread, edit rng: random.Rng) -> Int {
+  match spread {
+    :constant => 7
+    :tied => rng.between(-2, 2)
+    :even => rng.between(-1000, 1000)
+    :whole_range => Int.wrap(rng.next())
+    :extremes => if rng.chance(0.5) {
+      Int.min_value() + rng.below(3)
+    } else {
+      Int.max_value() - rng.below(3)
+    }
+    :every_scale => Int.wrap(rng.next()) >> rng.below(64)
+    :clustered => rng.between(-1, 1) * (1 << 62) + rng.below(50)
+  }
+}
