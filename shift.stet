@@ -3,6 +3,7 @@
 
 pub module
 
+import ./search
 import ./staircase
 
 pub type Group = treated | untreated
@@ -17,6 +18,15 @@ BadReadings is Shown {
       :empty(group) => "there are no {group.name} readings"
       :unsorted(group, index) => "the {group.name} readings are out of order at index {index}"
     }
+  }
+}
+
+// The ranks run from 1 to `count`.
+pub data ImpossibleRank { rank: i128, count: i128 }
+
+ImpossibleRank is Shown {
+  fn text(self) -> Text {
+    "there is no rank {@rank}, since the ranks run from 1 to {@count}"
   }
 }
 
@@ -58,7 +68,27 @@ pub fn Differences.count(self) -> i128 {
 
 // Returns how many differences are less than or equal to `value`. It takes one walk.
 pub fn Differences.count_at_most(self, value: i128) -> i128 {
+  tested claim result == @pairs_at_most(value)
+
   if value < staircase.smallest(@treated, @untreated) { return 0 }
   if value >= staircase.largest(@treated, @untreated) { return @count() }
   staircase.split(@treated, @untreated, value).count
+}
+
+// Returns the kth smallest difference. The smallest has rank 1, and each of a run of ties has a
+// rank of its own.
+pub fn Differences.at_rank(self, rank: i128) -> i128 fails ImpossibleRank {
+  claim succeeds == (1 <= rank <= @treated.size * @untreated.size)
+  tested claim if succeeds { @has_rank(result, rank) }
+
+  if not (1 <= rank <= @count()) { fail ImpossibleRank { rank, count: @count() } }
+  search.select(@treated, @untreated, rank)
+}
+
+spec fn Differences.has_rank(self, value: Int, rank: Int) -> Bool {
+  @pairs_at_most(value - 1) < rank <= @pairs_at_most(value)
+}
+
+spec fn Differences.pairs_at_most(self, value: Int) -> Int {
+  @treated.sum(a => @untreated.count(b => a - b <= value))
 }

@@ -47,3 +47,51 @@ test "every count in every small table is right" {
     }
   }
 }
+
+fn expect_ranks_match(treated: [Int], untreated: [Int], stride: Int = 1) {
+  listed = model.sorted_differences(treated, untreated)
+  differences = Differences(treated, untreated)
+  for index in 0..listed.size by stride { expect differences.at_rank(index + 1) == listed[index] }
+}
+
+test "ranks count from 1, and each tie has its own" {
+  differences = Differences([1, 1, 5], [2, 3])
+  for index, expected in [-2, -2, -1, -1, 2, 3] {
+    expect differences.at_rank(index + 1) == expected
+  }
+}
+
+test "an impossible rank is refused" {
+  rank: i128 = each(i128.min_value(), -1, 0, 7, i128.max_value())
+  expect Differences([1, 1, 5], [2, 3]).at_rank(rank) fails ImpossibleRank { count: 6, .. }
+}
+
+expect ImpossibleRank { rank: 7, count: 6 }.text()
+  == "there is no rank 7, since the ranks run from 1 to 6"
+
+test "differences that don't fit in an Int are exact" {
+  ends = [Int.min_value(), Int.max_value()]
+  differences = Differences(ends, ends)
+  expect differences.at_rank(1) == -18_446_744_073_709_551_615
+  expect differences.at_rank(2) == 0
+  expect differences.at_rank(4) == 18_446_744_073_709_551_615
+}
+
+test "every rank in every small table is right" {
+  groups =
+    each(model.small_groups(-1, 0, 2), model.small_groups(Int.min_value(), 0, Int.max_value()))
+  treated = groups[each(0..34)]
+  for untreated in groups { expect_ranks_match(treated, untreated) }
+}
+
+test "ranks match the listed differences, however the readings are spread" {
+  treated = model.readings(each(model.Spread.all), 30, 1)
+  untreated = model.readings(each(model.Spread.all), 25, 2)
+  expect_ranks_match(treated, untreated, 53)
+}
+
+test "ranks match the listed differences" (a: Int, more_a: List<Int>, b: Int, more_b: List<Int>) {
+  treated = (more_a + [a]).sorted()
+  untreated = (more_b + [b]).sorted()
+  expect_ranks_match(treated, untreated, 1 + treated.size * untreated.size / 8)
+}
