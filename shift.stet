@@ -85,6 +85,36 @@ pub fn Differences.at_rank(self, rank: i128) -> i128 fails ImpossibleRank {
   search.select(@treated, @untreated, rank)
 }
 
+// Returns the two middle differences, which are the same one if the count is odd.
+pub fn Differences.median(self) -> Median {
+  tested claim @has_rank(result.lower, (@treated.size * @untreated.size + 1) / 2)
+  tested claim @has_rank(result.upper, @treated.size * @untreated.size / 2 + 1)
+
+  lower = search.select(@treated, @untreated, (@count() + 1) / 2)
+  if @count() % 2 == 1 or lower == staircase.largest(@treated, @untreated) {
+    return Median { lower, upper: lower }
+  }
+
+  // The next rank is either a tie or the next value up, so it takes one walk and not a search.
+  split = staircase.split(@treated, @untreated, lower)
+  Median { lower, upper: if split.count > @count() / 2 { lower } else { split.above } }
+}
+
+// The median is halfway between `lower` and `upper`. It prints exactly, as in "12" or "-0.5".
+pub type Median { pub readonly lower: i128, pub readonly upper: i128 }
+
+// Returns twice the median, which is always a whole number.
+pub fn Median.doubled(self) -> i128 { @lower + @upper }
+
+Median is Shown {
+  fn text(self) -> Text {
+    sign = if @doubled() < 0 { "-" } else { "" }
+    halves = @doubled().abs()
+    fraction = if halves % 2 == 1 { ".5" } else { "" }
+    "{sign}{halves / 2}{fraction}"
+  }
+}
+
 spec fn Differences.has_rank(self, value: Int, rank: Int) -> Bool {
   @pairs_at_most(value - 1) < rank <= @pairs_at_most(value)
 }

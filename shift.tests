@@ -48,10 +48,14 @@ test "every count in every small table is right" {
   }
 }
 
-fn expect_ranks_match(treated: [Int], untreated: [Int], stride: Int = 1) {
+fn expect_ranks_and_median_match(treated: [Int], untreated: [Int], stride: Int = 1) {
   listed = model.sorted_differences(treated, untreated)
   differences = Differences(treated, untreated)
   for index in 0..listed.size by stride { expect differences.at_rank(index + 1) == listed[index] }
+
+  median = differences.median()
+  expect median.lower == listed[(listed.size - 1) / 2]
+  expect median.upper == listed[listed.size / 2]
 }
 
 test "ranks count from 1, and each tie has its own" {
@@ -81,17 +85,45 @@ test "every rank in every small table is right" {
   groups =
     each(model.small_groups(-1, 0, 2), model.small_groups(Int.min_value(), 0, Int.max_value()))
   treated = groups[each(0..34)]
-  for untreated in groups { expect_ranks_match(treated, untreated) }
+  for untreated in groups { expect_ranks_and_median_match(treated, untreated) }
 }
 
 test "ranks match the listed differences, however the readings are spread" {
   treated = model.readings(each(model.Spread.all), 30, 1)
   untreated = model.readings(each(model.Spread.all), 25, 2)
-  expect_ranks_match(treated, untreated, 53)
+  expect_ranks_and_median_match(treated, untreated, 53)
 }
 
 test "ranks match the listed differences" (a: Int, more_a: List<Int>, b: Int, more_b: List<Int>) {
   treated = (more_a + [a]).sorted()
   untreated = (more_b + [b]).sorted()
-  expect_ranks_match(treated, untreated, 1 + treated.size * untreated.size / 8)
+  expect_ranks_and_median_match(treated, untreated, 1 + treated.size * untreated.size / 8)
+}
+
+test "the median of an odd count is the middle difference" {
+  expect Differences([1, 5, 100], [2]).median() == Median { lower: 3, upper: 3 }
+}
+
+test "the median of an even count is halfway between the middle two" {
+  median = Differences([1, 5, 8, 100], [2]).median()
+  expect median == Median { lower: 3, upper: 6 }
+  expect median.doubled() == 9
+}
+
+test "a median prints exactly" {
+  expect "{Differences([0], [0]).median()}" == "0"
+  expect "{Differences([0, 1], [0]).median()}" == "0.5"
+  expect "{Differences([0], [0, 1]).median()}" == "-0.5"
+  expect "{Differences([0], [2, 4]).median()}" == "-3"
+  expect "{Differences([-1, 1], [0]).median()}" == "0"
+
+  lowest = [Int.min_value(), Int.min_value() + 1]
+  expect "{Differences(lowest, [Int.max_value()]).median()}" == "-18446744073709551614.5"
+}
+
+test "swapping the groups negates the median" (spread: model.Spread, seed: Int) {
+  first = model.readings(spread, 12, seed)
+  second = model.readings(:even, 9, seed)
+  expect Differences(first, second).median().doubled()
+    == -Differences(second, first).median().doubled()
 }
