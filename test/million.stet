@@ -1,0 +1,74 @@
+// Runs queries on a million readings in each group, and checks each answer by counting another way.
+
+import random
+import shift
+
+const size = 1_000_000
+
+type Spread = constant | tied | bell | skewed | whole_range | every_scale | clustered
+
+fn readings(spread: Spread, count: Size, seed: Int) -> List<Int> {
+  var rng = random.new(seed)
+  var list = List.filled_by(count, _ => match spread {
+    :constant => seed
+    :tied => rng.below(40) * 1_000_000_000
+    :bell => whole(1e9 * rng.normal())
+    :skewed => whole((20.0 + 2.0 * rng.normal()).exp())
+    :whole_range => Int.wrap(rng.next())
+    :every_scale => Int.wrap(rng.next()) >> rng.below(64)
+    :clustered => rng.between(-1, 1) * (1 << 62) + rng.below(1000)
+  })
+
+  list.sort()
+  list
+}
+
+fn whole(number: F64) -> Int { number.to_int() else panic("a reading fits in an Int") }
+
+fn pairs_at_most(treated: [Int], untreated: [Int], value: i128) -> i128 {
+  var count: i128 = 0
+  for a in treated {
+    count += untreated.size - untreated.partition_point(b => i128(a) - b > value)
+  }
+
+  count
+}
+
+fn check_rank(treated: [Int], untreated: [Int], rank: i128, answer: i128) {
+  if not (pairs_at_most(treated, untreated, answer - 1)
+      < rank
+      <= pairs_at_most(treated, untreated, answer)) {
+    panic("{answer} doesn't have rank {rank}")
+  }
+}
+
+fn check_queries(name: Str, treated: [Int], untreated: [Int]) {
+  count = i128(treated.size) * untreated.size
+  var start = Clock.monotonic()
+  differences = shift.Differences(treated, untreated)
+  median = differences.median()
+  median_time = Clock.monotonic() - start
+  check_rank(treated, untreated, (count + 1) / 2, median.lower)
+  check_rank(treated, untreated, count / 2 + 1, median.upper)
+
+  var slowest = median_time
+  for rank in [1000, count / 4, count - count / 100] {
+    start = Clock.monotonic()
+    answer = differences.at_rank(rank)
+    slowest = max(slowest, Clock.monotonic() - start)
+    check_rank(treated, untreated, rank, answer)
+  }
+
+  Console.print("{name}: median in {median_time.ms()} ms, slowest query in {slowest.ms()} ms")
+}
+
+fn main() {
+  for spread in Spread.all {
+    check_queries(spread.name, readings(spread, size, 1), readings(spread, size, 2))
+  }
+
+  few = readings(:bell, 3, 1)
+  many = readings(:bell, size, 2)
+  check_queries("few treated", few, many)
+  check_queries("few untreated", many, few)
+}
