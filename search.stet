@@ -12,10 +12,11 @@ type Search {
   up_to_high: i128,  // How many are at or below `high`.
 } where low <= high and under_low < rank <= up_to_high
 
-// Both arrays have to be sorted. The smallest difference has rank 1.
+// The smallest difference has rank 1.
 pub fn select(rows: [Int], columns: [Int], rank: i128) -> i128 {
   require rows.size > 0, columns.size > 0
   require 1 <= rank <= i128(rows.size) * columns.size
+  proved require rows.is_sorted(), columns.is_sorted()
 
   var search = Search {
     rank,

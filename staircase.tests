@@ -10,6 +10,7 @@ fn expect_splits_match(rows: [Int], columns: [Int], stride: Int) {
     expected = Split { count, below, above }
     expect split(rows, columns, below) == expected
     expect split(rows, columns, above - 1) == expected
+    expect split(rows, columns, below, lane_steps: 2) == expected
   }
 }
 
