@@ -1,16 +1,25 @@
 // Narrows in on the difference at a rank, with one staircase walk for each trial value.
+//
+// A trial is a guess from the counts at the two ends of the range, which takes about ten walks on a
+// smooth harvest. Guesses can mislead, so each is kept close enough to the middle that the search
+// never takes more than `spare_walks` beyond the 65 that halving can need.
 
 import ./staircase
+
+const spare_walks = 12
 
 // The answer is in `low..=high`. Both ends are differences that really occur, so a run of ties or
 // an empty stretch of values is passed in one walk.
 type Search {
   rank: i128,
+  total: i128,
   low: i128,
   high: i128,
   under_low: i128,   // How many differences are less than `low`.
   up_to_high: i128,  // How many are at or below `high`.
-} where low <= high and under_low < rank <= up_to_high
+  max_width: i128,   // This halves with each walk, which is what limits their number.
+  streak: Int,       // How many walks in a row have moved `low`, or if it's negative, `high`.
+} where 0 <= high - low <= max_width and 0 <= under_low < rank <= up_to_high <= total
 
 // The smallest difference has rank 1.
 pub fn select(rows: [Int], columns: [Int], rank: i128) -> i128 {
@@ -18,18 +27,21 @@ pub fn select(rows: [Int], columns: [Int], rank: i128) -> i128 {
   require 1 <= rank <= i128(rows.size) * columns.size
   proved require rows.is_sorted(), columns.is_sorted()
 
-  var search = Search {
-    rank,
-    low: staircase.smallest(rows, columns),
-    high: staircase.largest(rows, columns),
-    under_low: 0,
-    up_to_high: i128(rows.size) * columns.size,
-  }
-
+  var search = Search(rows, columns, rank)
   loop {
+    decreases search.max_width
+
     if search.answer() is some(difference) { return difference }
-    search.narrow(staircase.split(rows, columns, search.trial()))
+    search = search.narrowed(staircase.split(rows, columns, search.trial()))
   }
+}
+
+fn Search.new(rows: [Int], columns: [Int], rank: i128) -> Search {
+  total = i128(rows.size) * columns.size
+  low = staircase.smallest(rows, columns)
+  high = staircase.largest(rows, columns)
+  max_width = (high - low) * (1 << spare_walks)
+  Search { rank, total, low, high, under_low: 0, up_to_high: total, max_width, streak: 0 }
 }
 
 fn Search.answer(self) -> i128? {
@@ -38,15 +50,39 @@ fn Search.answer(self) -> i128? {
   none
 }
 
-// Returns a value in `low..high`, so that either outcome of the walk moves an end.
-fn Search.trial(self) -> i128 { @low + (@high - @low) / 2 }
+// Returns a value in `low..high`, so that either outcome of the walk moves an end, and leaves the
+// ends no more than half of `max_width` apart.
+fn Search.trial(self) -> i128 {
+  require @low < @high
 
-fn Search.narrow(edit self, split: staircase.Split) {
+  reach = min(@max_width / 2, @high - @low - 1)
+  @guess().clamp(@high - 1 - reach, @low + reach)
+}
+
+// Interpolates between the ends. The floats only affect how many walks it takes, never the answer.
+fn Search.guess(self) -> i128 {
+  target = @log_odds(F64(@rank) - 0.5)
+
+  // On a curve, guesses keep landing on one side. Each repeat halves the pull of the far end, which
+  // soon carries a guess across (the Illinois method).
+  behind = (target - @log_odds(F64(@under_low))) * 0.5.powi(max(-@streak - 1, 0))
+  ahead = (@log_odds(F64(@up_to_high)) - target) * 0.5.powi(max(@streak - 1, 0))
+
+  whole = 1 << 53
+  part = (behind / (behind + ahead) * F64(whole)).to_int_clamped(0, whole)
+  @low + (@high - @low) * part / whole
+}
+
+// Counts follow an S-shaped curve, which this nearly straightens. The quarters keep it finite.
+fn Search.log_odds(self, count: F64) -> F64 { ((count + 0.25) / (F64(@total) - count + 0.25)).ln() }
+
+fn Search.narrowed(self, split: staircase.Split) -> Search {
+  max_width = @max_width / 2
   if split.count >= @rank {
-    @high = split.below
-    @up_to_high = split.count
+    streak = min(@streak, 0) - 1
+    Search { ..self, high: split.below, up_to_high: split.count, max_width, streak }
   } else {
-    @low = split.above
-    @under_low = split.count
+    streak = max(@streak, 0) + 1
+    Search { ..self, low: split.above, under_low: split.count, max_width, streak }
   }
 }

@@ -1,9 +1,11 @@
-// Runs queries on a million readings in each group, and checks each answer by counting another way.
+// Runs queries on a million readings in each group, times them, and checks each answer by counting
+// another way.
 
 import random
 import shift
 
 const size = 1_000_000
+const time_limit = 2s  // The spec asks for around a second, and the machine may be busy.
 
 type Spread = constant | tied | bell | skewed | whole_range | every_scale | clustered
 
@@ -60,6 +62,7 @@ fn check_queries(name: Str, treated: [Int], untreated: [Int]) {
   }
 
   Console.print("{name}: median in {median_time.ms()} ms, slowest query in {slowest.ms()} ms")
+  if slowest > time_limit { panic("a query took more than {time_limit}") }
 }
 
 fn main() {
