@@ -44,6 +44,8 @@ pub fn Differences.new(treated: [Int], untreated: [Int]) -> Differences fails Ba
   claim succeeds
     == (treated.size > 0 and untreated.size > 0 and treated.is_sorted() and untreated.is_sorted())
   claim if succeeds { result.treated == treated and result.untreated == untreated }
+  claim never allocates
+  claim terminates
 
   check_readings(:treated, treated)
   check_readings(:untreated, untreated)
@@ -68,6 +70,8 @@ pub fn Differences.count(self) -> i128 {
 
 // Returns how many differences are less than or equal to `value`. It takes one walk.
 pub fn Differences.count_at_most(self, value: i128) -> i128 {
+  claim never allocates
+  claim terminates
   tested claim result == @pairs_at_most(value)
 
   if value < staircase.smallest(@treated, @untreated) { return 0 }
@@ -79,6 +83,8 @@ pub fn Differences.count_at_most(self, value: i128) -> i128 {
 // rank of its own.
 pub fn Differences.at_rank(self, rank: i128) -> i128 fails ImpossibleRank {
   claim succeeds == (1 <= rank <= @treated.size * @untreated.size)
+  claim never allocates
+  claim terminates
   tested claim if succeeds { @has_rank(result, rank) }
 
   if not (1 <= rank <= @count()) { fail ImpossibleRank { rank, count: @count() } }
@@ -87,6 +93,8 @@ pub fn Differences.at_rank(self, rank: i128) -> i128 fails ImpossibleRank {
 
 // Returns the two middle differences, which are the same one if the count is odd.
 pub fn Differences.median(self) -> Median {
+  claim never allocates
+  claim terminates
   tested claim @has_rank(result.lower, (@treated.size * @untreated.size + 1) / 2)
   tested claim @has_rank(result.upper, @treated.size * @untreated.size / 2 + 1)
 
