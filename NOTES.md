@@ -10,3 +10,7 @@ None.
 4. Unsorted readings and impossible ranks are refused, and all others are answered.
 5. A query on a million readings in each group takes about a second or less, however they're spread.
 6. A query needs almost no memory beyond my readings.
+
+## Other rules
+- If both groups are bad, the failure names the treated one.
+- An `unsorted` failure gives the index, from 0, of the first reading that's less than the one before it.
