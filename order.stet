@@ -1,0 +1,45 @@
+// Tests that readings are in ascending order, as fast as memory can deliver them.
+
+import parallel
+import cpu/simd512
+
+pub const max_parts = 32
+
+const default_part_size = 16_384  // Less than this isn't worth another core's while.
+
+pub type PartSize = Size where it > 0
+
+// Tests pass a small `part_size`, to get several parts from a few readings.
+pub fn is_sorted(readings: [Int], part_size: PartSize = default_part_size) -> Bool {
+  tested claim result == readings.is_sorted()
+
+  parts = part_count(readings.size, part_size)
+  if parts == 1 { return is_part_sorted(readings) }
+
+  var verdicts = [true; max_parts]
+  parallel.each_index(parts, part => {
+    // Each part ends with the first reading of the next, so that every pair is in one of them.
+    start = part_start(readings.size, part, parts)
+    end = part_start(readings.size, part + 1, parts) + 1
+    verdicts[part] = is_part_sorted(readings[start..end])
+  })
+
+  verdicts.all(verdict => verdict)
+}
+
+pub fn part_count(size: Size, part_size: PartSize = default_part_size) -> Int {
+  (size / part_size).clamp(1, max_parts)
+}
+
+// The part after the last starts at the last reading.
+pub fn part_start(size: Size, part: Int, parts: Int) -> Int {
+  require size > 0, 0 <= part <= parts, 1 <= parts <= max_parts
+
+  (size - 1) * part / parts
+}
+
+simd fn is_part_sorted(readings: [Int]) -> Bool {
+  simd512.enable()
+
+  readings.is_sorted()
+}
