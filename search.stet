@@ -4,49 +4,71 @@
 // smooth harvest. Guesses can mislead, so each is kept close enough to the middle that the search
 // never takes more than `spare_walks` beyond the 65 that halving can need.
 
+import ./split { Split }
 import ./staircase
 
 const spare_walks = 12
 
-// The answer is in `low..=high`. Both ends are differences that really occur, so a run of ties or
-// an empty stretch of values is passed in one walk.
-type Search {
+// The answer is in `low..=high`. Where it can, a walk moves an end to a difference that really
+// occurs, so a run of ties or an empty stretch of values is passed at once.
+pub type Search {
   rank: i128,
   total: i128,
   low: i128,
   high: i128,
   under_low: i128,   // How many differences are less than `low`.
   up_to_high: i128,  // How many are at or below `high`.
+  ties_low: i128,    // At least this many equal `low`.
+  ties_high: i128,   // At least this many equal `high`.
   max_width: i128,   // This halves with each walk, which is what limits their number.
   streak: Int,       // How many walks in a row have moved `low`, or if it's negative, `high`.
 } where 0 <= high - low <= max_width and 0 <= under_low < rank <= up_to_high <= total
 
+// `value` has the rank that was asked for, and every rank from there up to `last_rank`, if not
+// more.
+pub data Answer { value: i128, last_rank: i128 }
+
 // The smallest difference has rank 1.
-pub fn select(rows: [Int], columns: [Int], rank: i128) -> i128 {
+pub fn Search.new(rows: [Int], columns: [Int], rank: i128) -> Search {
   require rows.size > 0, columns.size > 0
   require 1 <= rank <= i128(rows.size) * columns.size
-  proved require rows.is_sorted(), columns.is_sorted()
 
-  var search = Search(rows, columns, rank)
-  loop {
-    decreases search.max_width
-
-    if search.answer() is some(difference) { return difference }
-    search = search.narrowed(staircase.split(rows, columns, search.trial()))
-  }
-}
-
-fn Search.new(rows: [Int], columns: [Int], rank: i128) -> Search {
   total = i128(rows.size) * columns.size
   low = staircase.smallest(rows, columns)
   high = staircase.largest(rows, columns)
-  max_width = (high - low) * (1 << spare_walks)
-  Search { rank, total, low, high, under_low: 0, up_to_high: total, max_width, streak: 0 }
+  Search {
+    rank,
+    total,
+    low,
+    high,
+    under_low: 0,
+    up_to_high: total,
+    ties_low: 1,
+    ties_high: 1,
+    max_width: (high - low) * (1 << spare_walks),
+    streak: 0,
+  }
 }
 
-fn Search.answer(self) -> i128? {
-  if @low == @high or @rank == @under_low + 1 { return @low }
-  if @rank == @up_to_high { return @high }
+// Each trial that `walk` gets has a difference on each side.
+pub fn Search.finish(edit self, walk: fn(i128) -> Split) -> Answer {
+  loop {
+    decreases @max_width
+
+    if @answer() is some(answer) { return answer }
+    self = @narrowed(walk(@trial()))
+  }
+}
+
+fn Search.answer(self) -> Answer? {
+  if @low == @high or @rank > @up_to_high - @ties_high {
+    return Answer { value: @high, last_rank: @up_to_high }
+  }
+
+  if @rank <= @under_low + @ties_low {
+    return Answer { value: @low, last_rank: @under_low + @ties_low }
+  }
+
   none
 }
 
@@ -76,13 +98,15 @@ fn Search.guess(self) -> i128 {
 // Counts follow an S-shaped curve, which this nearly straightens. The quarters keep it finite.
 fn Search.log_odds(self, count: F64) -> F64 { ((count + 0.25) / (F64(@total) - count + 0.25)).ln() }
 
-fn Search.narrowed(self, split: staircase.Split) -> Search {
+fn Search.narrowed(self, split: Split) -> Search {
   max_width = @max_width / 2
   if split.count >= @rank {
     streak = min(@streak, 0) - 1
-    Search { ..self, high: split.below, up_to_high: split.count, max_width, streak }
+    ties_high = split.ties_below
+    Search { ..self, high: split.below, up_to_high: split.count, ties_high, max_width, streak }
   } else {
     streak = max(@streak, 0) + 1
-    Search { ..self, low: split.above, under_low: split.count, max_width, streak }
+    ties_low = split.ties_above
+    Search { ..self, low: split.above, under_low: split.count, ties_low, max_width, streak }
   }
 }

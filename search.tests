@@ -38,7 +38,7 @@ test "a search ends within 77 walks, whatever the walks find" (seed: u32, is_cre
       search.under_low + (rank - search.under_low) / share
     }
 
-    search = search.narrowed(staircase.Split { count, below: trial, above: trial + 1 })
+    search = search.narrowed(Split.of_count(trial, count))
     walks += 1
   }
 

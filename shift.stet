@@ -4,8 +4,10 @@
 pub module
 
 import ./order
-import ./search
+import ./search { Answer, Search }
+import ./split { Split }
 import ./staircase
+import ./tally { Tallies }
 
 pub type Group = treated | untreated
 
@@ -31,13 +33,17 @@ ImpossibleRank is Shown {
   }
 }
 
-// Stands for every `treated[i] - untreated[j]`. It borrows the readings, and stores nothing else.
+// Stands for every `treated[i] - untreated[j]`. It borrows the readings, and stores only a
+// small summary of them.
 //
 // Differences, counts and ranks are i128s, since an Int can't hold the difference of any two Ints,
 // or the product of any two sizes.
-pub type Differences { treated: [Int], untreated: [Int] }
+pub type Differences { treated: [Int], untreated: [Int], summary: Summary }
   claim @treated.size > 0 and @untreated.size > 0
   claim @treated.is_sorted() and @untreated.is_sorted()
+  tested claim if @summary is :tallies(tallies) { tallies.describe(@treated, @untreated) }
+
+type Summary = nothing | tallies(Tallies)
 
 // Checks the readings once, for any number of queries. Each group has to be in ascending order,
 // and may have ties.
@@ -49,7 +55,13 @@ pub fn Differences.new(treated: [Int], untreated: [Int]) -> Differences fails Ba
 
   check_readings(:treated, treated)
   check_readings(:untreated, untreated)
-  Differences { treated, untreated }
+  summary: Summary = if tally.are_worthwhile(treated, untreated) {
+    :tallies(Tallies(treated, untreated))
+  } else {
+    :nothing
+  }
+
+  Differences { treated, untreated, summary }
 }
 
 fn check_readings(group: Group, readings: [Int]) fails BadReadings {
@@ -71,42 +83,57 @@ pub fn Differences.count(self) -> i128 {
 
 // Returns how many differences are less than or equal to `value`. It takes one walk.
 pub fn Differences.count_at_most(self, value: i128) -> i128 {
-  claim never allocates
   claim terminates
   tested claim result == @pairs_at_most(value)
 
   if value < staircase.smallest(@treated, @untreated) { return 0 }
   if value >= staircase.largest(@treated, @untreated) { return @count() }
-  staircase.split(@treated, @untreated, value).count
+  @split(value).count
 }
 
 // Returns the kth smallest difference. The smallest has rank 1, and each of a run of ties has a
 // rank of its own.
 pub fn Differences.at_rank(self, rank: i128) -> i128 fails ImpossibleRank {
   claim succeeds == (1 <= rank <= @treated.size * @untreated.size)
-  claim never allocates
   claim terminates
   tested claim if succeeds { @has_rank(result, rank) }
 
   if not (1 <= rank <= @count()) { fail ImpossibleRank { rank, count: @count() } }
-  search.select(@treated, @untreated, rank)
+  @select(rank).value
 }
 
 // Returns the two middle differences, which are the same one if the count is odd.
 pub fn Differences.median(self) -> Median {
-  claim never allocates
   claim terminates
   tested claim @has_rank(result.lower, (@treated.size * @untreated.size + 1) / 2)
   tested claim @has_rank(result.upper, @treated.size * @untreated.size / 2 + 1)
 
-  lower = search.select(@treated, @untreated, (@count() + 1) / 2)
-  if @count() % 2 == 1 or lower == staircase.largest(@treated, @untreated) {
-    return Median { lower, upper: lower }
-  }
+  lower = @select((@count() + 1) / 2)
+  upper_rank = @count() / 2 + 1
+  upper = if upper_rank <= lower.last_rank { lower.value } else { @after(lower.value, upper_rank) }
+  Median { lower: lower.value, upper }
+}
 
-  // The next rank is either a tie or the next value up, so it takes one walk and not a search.
-  split = staircase.split(@treated, @untreated, lower)
-  Median { lower, upper: if split.count > @count() / 2 { lower } else { split.above } }
+// Returns the difference at `rank`, given the one at the rank before it. That's either a tie or the
+// next value up, so it usually takes one walk and not a search.
+fn Differences.after(self, previous: i128, rank: i128) -> i128 {
+  if previous == staircase.largest(@treated, @untreated) { return previous }
+
+  found = @split(previous)
+  if found.count >= rank { return previous }
+  if found.ties_above > 0 { found.above } else { @select(rank).value }
+}
+
+fn Differences.select(self, rank: i128) -> Answer {
+  var search = Search(@treated, @untreated, rank)
+  search.finish(trial => @split(trial))
+}
+
+fn Differences.split(self, trial: i128) -> Split {
+  match @summary {
+    :nothing => staircase.split(@treated, @untreated, trial)
+    :tallies(tallies) => tallies.split(trial)
+  }
 }
 
 // The median is halfway between `lower` and `upper`. It prints exactly, as in "12" or "-0.5".

@@ -127,3 +127,16 @@ test "swapping the groups negates the median" (spread: model.Spread, seed: Int) 
   expect Differences(first, second).median().doubled()
     == -Differences(second, first).median().doubled()
 }
+
+test "ranks match the listed differences when the readings are tallied" {
+  treated = model.readings(each(model.Spread.constant, model.Spread.tied), 330, 1)
+  expect Differences(treated, [-1, 3]).summary is :tallies(_)
+  expect_ranks_and_median_match(treated, [-1, 3], 13)
+  expect_ranks_and_median_match([-1, 3], treated, 13)
+}
+
+test "a median is exact when it falls between two tallied values" {
+  treated = List.filled(200, 0) + List.filled(200, 5)
+  expect Differences(treated, [1]).summary is :tallies(_)
+  expect Differences(treated, [1]).median() == Median { lower: -1, upper: 4 }
+}

@@ -8,6 +8,7 @@
 // pieces of equal length, which are walked side by side, one in each lane of a vector.
 
 import cpu/simd
+import ./split { Split }
 
 const lanes = 16  // This timed faster than 8 or 32.
 
@@ -15,13 +16,6 @@ const lanes = 16  // This timed faster than 8 or 32.
 const max_lane_steps = 1 << 16
 
 type LaneSteps = Int where 1 <= it <= max_lane_steps
-
-// How a trial value divides the table.
-pub data Split {
-  count: i128,  // How many differences are at or below the trial.
-  below: i128,  // The largest of those.
-  above: i128,  // The smallest of the others.
-}
 
 pub fn smallest(rows: [Int], columns: [Int]) -> i128 {
   require rows.size > 0, columns.size > 0
@@ -56,6 +50,8 @@ pub fn split(
     count: i128(end) * columns.size,
     below: if first > 0 { i128(rows[first - 1]) - columns[0] } else { smallest(rows, columns) },
     above: if end < rows.size { i128(rows[end]) - last_column } else { largest(rows, columns) },
+    ties_below: 1,
+    ties_above: 1,
   }
 
   if first == end { return found }

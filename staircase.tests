@@ -7,14 +7,15 @@ fn expect_splits_match(rows: [Int], columns: [Int], stride: Int) {
     below = listed[index]
     count = listed.partition_point(difference => difference <= below)
     above = listed.get(count) else return
-    expected = Split { count, below, above }
+    expected = Split { count, below, above, ties_below: 1, ties_above: 1 }
     expect split(rows, columns, below) == expected
     expect split(rows, columns, above - 1) == expected
     expect split(rows, columns, below, lane_steps: 2) == expected
   }
 }
 
-expect split([10, 20, 30], [1, 5], 16) == Split { count: 3, below: 15, above: 19 }
+expect split([10, 20, 30], [1, 5], 16)
+  == Split { count: 3, below: 15, above: 19, ties_below: 1, ties_above: 1 }
 
 test "a split matches the listed differences, however the readings are spread" {
   rows = model.readings(each(model.Spread.all), 40, 1)

@@ -1,0 +1,108 @@
+// Walks the staircase of readings that take few values, such as a million weights in grams.
+//
+// Nearly every reading is then a tie, so the staircase has a few long steps. Given each step's
+// width and height, a walk takes a whole step at a time and never looks at the readings.
+
+import cpu/simd512
+import ./split { Split }
+
+const readings_per_value = 32  // With fewer ties than this, tallies aren't worth their memory.
+const max_values = 1 << 16     // That keeps the two tallies to 256 KB.
+const values_per_part = 256
+
+// Each list has an item for every value from its group's lowest reading to its highest.
+pub type Tallies {
+  corner: i128,        // The lowest row's reading, less the lowest column's.
+  heights: List<u32>,  // How many rows are at or below the value.
+  widths: List<u32>,   // How many columns equal the value.
+} where 0 < heights.size <= max_values and 0 < widths.size <= max_values
+
+// Only looks at each group's size and its ends, so the readings needn't have been checked.
+pub fn are_worthwhile(rows: [Int], columns: [Int]) -> Bool {
+  require rows.size > 0, columns.size > 0
+
+  values = value_count(rows) + value_count(columns)
+  values <= min((rows.size + columns.size) / readings_per_value, max_values)
+    and max(rows.size, columns.size) <= u32.max_value()
+}
+
+fn value_count(readings: [Int]) -> i128 {
+  require readings.size > 0
+
+  i128(readings[readings.size - 1]) - readings[0] + 1
+}
+
+pub fn Tallies.new(rows: [Int], columns: [Int]) -> Tallies {
+  require rows.size > 0, columns.size > 0
+
+  var widths = running_counts(columns)
+  for i in reverse 1..widths.size { widths[i] -= widths[i - 1] }
+  Tallies { corner: i128(rows[0]) - columns[0], heights: running_counts(rows), widths }
+}
+
+pub spec fn Tallies.describe(self, rows: [Int], columns: [Int]) -> Bool {
+  rows.size > 0
+    and columns.size > 0
+    and @corner == rows[0] - columns[0]
+    and @heights.size == rows[rows.size - 1] - rows[0] + 1
+    and @widths.size == columns[columns.size - 1] - columns[0] + 1
+    and (every i in 0..@heights.size { @heights[i] == rows.count(row => row <= rows[0] + i) })
+    and (every i in 0..@widths.size {
+      @widths[i] == columns.count(column => column == columns[0] + i)
+    })
+}
+
+// Returns how many readings are at or below each value, from the lowest reading to the highest.
+fn running_counts(readings: [Int]) -> List<u32> {
+  require readings.size > 0
+
+  var counts = List.filled(Int(value_count(readings)), u32(0))
+  counts.parallel_chunks(values_per_part, (start, edit part) => {
+    for i, edit count in part {
+      value = readings[0] + start + i
+      count = u32(readings.partition_point(reading => reading <= value))
+    }
+  })
+
+  counts
+}
+
+// The trial has to be within the range of the differences.
+pub fn Tallies.split(self, trial: i128) -> Split {
+  // The step with `widths[i]` has `heights[i + lag]`.
+  lag = Int(trial - @corner)
+
+  // The steps before `first` have no cells at or below the trial, and those from `end` no others.
+  first = (-lag).clamp(0, @widths.size)
+  end = (@heights.size - lag).clamp(first, @widths.size)
+  var count = i128(total(@widths[end..])) * @heights[@heights.size - 1]
+  if first < end {
+    count += area(@widths[first..end], @heights[first + lag..end + lag])
+  }
+
+  Split.of_count(trial, count)
+}
+
+simd fn total(widths: [u32]) -> u64 {
+  require widths.size <= max_values
+
+  var sum: u64 = 0
+  for width in widths { sum += width }
+  sum
+}
+
+// The products' halves are added separately, so that neither sum needs a test for overflow.
+simd fn area(widths: [u32], heights: [u32]) -> i128 {
+  require widths.size == heights.size, widths.size <= max_values
+
+  simd512.enable()
+
+  var low: u64 = 0, high: u64 = 0
+  for i in 0..widths.size {
+    product = u64(widths[i]) * u64(heights[i])
+    low += product & 0xffff_ffff
+    high += product >> 32
+  }
+
+  i128(high) * (1 << 32) + low
+}

@@ -1,0 +1,39 @@
+import ./model
+
+fn expect_counts_match(rows: [Int], columns: [Int], stride: Int = 1) {
+  listed = model.sorted_differences(rows, columns)
+  tallies = Tallies(rows, columns)
+  for offset in 0..=Int(listed[listed.size - 1] - listed[0]) by stride {
+    trial = listed[0] + offset
+    expect tallies.split(trial).count == listed.partition_point(difference => difference <= trial)
+  }
+}
+
+test "every count in every small table is right" {
+  groups = model.small_groups(-1, 0, 2)
+  rows = groups[each(0..34)]
+  for columns in groups { expect_counts_match(rows, columns) }
+}
+
+test "counts are right when the values take several parts, and most don't occur" {
+  expect_counts_match(model.readings(:even, 30, 1), model.readings(:even, 20, 2), 37)
+}
+
+test "counts are right at the ends of an Int's range" {
+  lowest = [Int.min_value(), Int.min_value() + 2]
+  highest = [Int.max_value() - 3, Int.max_value(), Int.max_value()]
+  expect_counts_match(lowest, highest)
+  expect_counts_match(highest, lowest)
+}
+
+test "only readings with many ties are tallied" {
+  tied = model.readings(:tied, 200, 1)
+  expect are_worthwhile(tied, tied)
+  expect not are_worthwhile(tied, model.readings(:even, 200, 2))
+  expect not are_worthwhile(tied, model.readings(:extremes, 200, 2))
+}
+
+test "an area can be larger than 64 bits hold" {
+  most = [u32.max_value(); 40]
+  expect area(most, most) == i128(40) * u32.max_value() * u32.max_value()
+}
