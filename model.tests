@@ -51,3 +51,15 @@ fn reading(spread: Spread, edit rng: random.Rng) -> Int {
     :clustered => rng.between(-1, 1) * (1 << 62) + rng.below(50)
   }
 }
+
+// Calls `check` with the first and the last trial in some of the gaps between neighboring
+// differences, and with one beyond each end.
+pub fn for_trials(listed: [i128], stride: Int, check: fn(i128)) {
+  check(listed[0] - 1)
+  check(listed[listed.size - 1])
+  for index in 1..listed.size by stride {
+    check(listed[index - 1])
+    next = listed.partition_point(difference => difference <= listed[index - 1])
+    if next < listed.size { check(listed[next] - 1) }
+  }
+}

@@ -1,3 +1,4 @@
+import sim
 import ./model
 
 test "there is a difference for each pair of readings" {
@@ -139,4 +140,16 @@ test "a median is exact when it falls between two tallied values" {
   treated = List.filled(200, 0) + List.filled(200, 5)
   expect Differences(treated, [1]).summary is :tallies(_)
   expect Differences(treated, [1]).median() == Median { lower: -1, upper: 4 }
+}
+
+// Tests run a parallel loop on one thread, so this leaves out what starting the others takes.
+test "a query allocates nothing, even on a staircase that is cut into pieces" {
+  treated = List.filled_by(17_000, index => 3 * index)
+  untreated = List.filled_by(17_000, index => index / 2)
+  differences = Differences(treated, untreated)
+  expect sim.bytes_allocated(() => {
+    _ = differences.median()
+    _ = differences.at_rank(1000)
+    _ = differences.count_at_most(0)
+  }) == 0
 }

@@ -1,0 +1,22 @@
+import ./model
+import ./splits
+
+fn expect_splits_match(rows: [Int], columns: [Int], trials: Int) {
+  splits.expect_match(rows, columns, trials, trial => {
+    var found = Split.empty()
+    walk(Block { rows, columns, trial }, edit found, lane_steps: 2)
+    found
+  })
+}
+
+test "a walk in several rounds matches the listed differences, however the readings are spread" {
+  rows = model.readings(each(model.Spread.all), 40, 1)
+  columns = model.readings(each(model.Spread.all), 50, 2)
+  expect_splits_match(rows, columns, 54)
+}
+
+test "a walk in several rounds matches the listed differences in a table of any shape" {
+  rows = model.readings(:even, each(1, 2, 15, 70), 3)
+  columns = model.readings(:even, each(1, 2, 15, 70), 4)
+  expect_splits_match(rows, columns, 100)
+}
