@@ -19,6 +19,8 @@ pub inline fn Block.cell(self, row: Int, column: Int) -> i128 {
 // Returns how many steps the staircase has.
 pub fn Block.length(self) -> Int { @rows.size + @columns.size }
 
+pub fn Block.shorter_side(self) -> Int { min(@rows.size, @columns.size) }
+
 pub fn Block.up_to(self, corner: Corner) -> Block {
   Block { rows: @rows[..corner.row], columns: @columns[..corner.column], trial: @trial }
 }
@@ -42,7 +44,7 @@ pub fn Block.corners<n>(self, steps: [Int; n]) -> [Corner; n] {
     left[k] = min(steps[k], @rows.size) - row[k]
   }
 
-  for _ in 0..u64(min(@rows.size, @columns.size)).bit_width() {
+  for _ in 0..u64(@shorter_side()).bit_width() {
     for k in 0..n {
       if left[k] == 0 { continue }
       half = left[k] / 2

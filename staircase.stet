@@ -4,9 +4,11 @@
 import parallel
 import ./block { Block }
 import ./lanes
+import ./leaps
 import ./split { Split }
 
 const pieces = 32
+const min_leap = 16  // How many times longer one group has to be, for leaps to beat steps.
 const default_min_shared_length = 1 << 15  // A shorter staircase isn't worth waking other cores.
 
 pub fn smallest(rows: [Int], columns: [Int]) -> i128 {
@@ -31,7 +33,9 @@ pub fn split(
 ) -> Split {
   table = Block { rows, columns, trial }
   var found = Split.empty()
-  if table.length() >= min_shared_length {
+
+  // A row or column takes about as long to leap along as `min_leap` steps do.
+  if min(table.length(), table.shorter_side() * min_leap) >= min_shared_length {
     walk_pieces(table, edit found)
   } else {
     walk(table, edit found)
@@ -55,4 +59,8 @@ fn walk_pieces(table: Block, edit found: Split) {
   for part in splits { found.add(part) }
 }
 
-fn walk(block: Block, edit found: Split) { lanes.walk(block, edit found) }
+fn walk(block: Block, edit found: Split) {
+  if is_lopsided(block) { leaps.walk(block, edit found) } else { lanes.walk(block, edit found) }
+}
+
+fn is_lopsided(block: Block) -> Bool { block.shorter_side() * min_leap <= block.length() }

@@ -1,0 +1,23 @@
+import ./model
+import ./splits
+
+fn expect_splits_match(rows: [Int], columns: [Int]) {
+  splits.expect_match(rows, columns, 30, trial => {
+    var found = Split.empty()
+    walk(Block { rows, columns, trial }, edit found)
+    found
+  })
+}
+
+test "leaps match the listed differences, however the readings are spread" {
+  few = model.readings(each(model.Spread.all), 37, 1)
+  many = model.readings(each(model.Spread.all), 70, 2)
+  expect_splits_match(few, many)
+  expect_splits_match(many, few)
+}
+
+test "leaps match the listed differences in every small table" {
+  groups = model.small_groups(-1, 0, 2)
+  rows = groups[each(0..34)]
+  for columns in groups { expect_splits_match(rows, columns) }
+}
