@@ -21,6 +21,9 @@ pub fn Block.length(self) -> Int { @rows.size + @columns.size }
 
 pub fn Block.shorter_side(self) -> Int { min(@rows.size, @columns.size) }
 
+// Swapping the groups negates each cell, so the sides of the trial change places.
+pub fn Block.swapped(self) -> Block { Block { rows: @columns, columns: @rows, trial: -@trial - 1 } }
+
 pub fn Block.up_to(self, corner: Corner) -> Block {
   Block { rows: @rows[..corner.row], columns: @columns[..corner.column], trial: @trial }
 }
@@ -62,7 +65,8 @@ pub fn Block.corners<n>(self, steps: [Int; n]) -> [Corner; n] {
   corners
 }
 
-// A block whose rows all have cells on both sides of the trial.
+// A block whose rows all have cells on both sides of the trial. Only its first column is wholly
+// above the trial, and only its last is wholly at or below.
 pub type Staircase {
   pub readonly rows: [Int],
   pub readonly columns: [Int],
@@ -71,20 +75,43 @@ pub type Staircase {
   claim @columns.size > 0
   claim every row in @rows { @columns[0] < row - @trial <= @columns[@columns.size - 1] }
 
-// Adds the rows that are wholly on one side of the trial to `found`, and returns any others.
+// Trims the block, and adds what's trimmed off to `found`. Returns none if that's all of it.
 pub fn Block.staircase(self, edit found: Split) -> Staircase? {
   if @columns.is_empty() { return none }
 
-  last_column = @columns[@columns.size - 1]
-  first = @rows.partition_point(row => i128(row) - @columns[0] <= @trial)
-  end = @rows.partition_point(row => i128(row) - last_column <= @trial)
+  last_column = @columns.size - 1
+  top = run_length(@rows.size, row => @cell(row, 0) <= @trial)
+  bottom =
+    @rows.size - run_length(@rows.size, back => @cell(@rows.size - 1 - back, last_column) > @trial)
 
-  found.count += i128(first) * @columns.size
-  if first > 0 { found.meet_below(@cell(first - 1, 0), 1) }
-  if end < @rows.size { found.meet_above(@cell(end, @columns.size - 1), 1) }
-  if first == end { return none }
-  Staircase { rows: @rows[first..end], columns: @columns, trial: @trial }
+  found.count += i128(top) * @columns.size
+  if top > 0 { found.meet_below(@cell(top - 1, 0), 1) }
+  if bottom < @rows.size { found.meet_above(@cell(bottom, last_column), 1) }
+  if top >= bottom { return none }
+
+  left = run_length(last_column, column => @cell(top, column + 1) > @trial)
+  spare = run_length(last_column, back => @cell(bottom - 1, last_column - 1 - back) <= @trial)
+  found.count += i128(bottom - top) * spare
+  Staircase {
+    rows: @rows[top..bottom],
+    columns: @columns[left..@columns.size - spare],
+    trial: @trial,
+  }
 }
+
+// Like `partition_point`, but it starts near 0, since a short run then doesn't wait for memory.
+pub inline fn run_length(size: Size, is_in_run: fn(Int) -> Bool) -> Int {
+  var start: Size = 0, end: Size = min(size, 1)
+  while end < size and is_in_run(end - 1) {
+    decreases size - end
+
+    (start, end) = (end, min(4 * end, size))
+  }
+
+  start + (end - start).partition_point(index => is_in_run(start + index))
+}
+
+pub fn Staircase.block(self) -> Block { Block { rows: @rows, columns: @columns, trial: @trial } }
 
 // A row's cell is above the trial if its column's reading is less than this. The row has cells on
 // both sides, so its threshold lies between two readings, and 64 bits give it exactly.

@@ -4,37 +4,32 @@
 // equal length, which are walked side by side, one in each lane of a vector.
 
 import cpu/simd
-import ./block { Block, Staircase, distance }
+import ./block { Staircase, distance }
 import ./split { Split }
 
-const lanes = 16  // This timed faster than 8 or 32.
+const lanes = 16       // This timed faster than 8 or 32.
+const min_length = 64  // A shorter staircase takes longer to share out than to walk.
 
 // A long staircase is walked in several rounds, so that a lane's sum stays far inside an Int.
 const max_lane_steps = 1 << 16
 
 type LaneSteps = Int where 1 <= it <= max_lane_steps
 
-// Adds the block's cells to `found`. Tests pass a small `lane_steps`, to get several rounds from a
-// small table.
-pub fn walk(block: Block, edit found: Split, lane_steps: LaneSteps = max_lane_steps) {
-  stairs = block.staircase(edit found) else return
+// Adds the staircase's cells to `found`. Tests pass a small `lane_steps`, to get several rounds
+// from a small table.
+pub fn walk(stairs: Staircase, edit found: Split, lane_steps: LaneSteps = max_lane_steps) {
   found.count += i128(stairs.rows.size) * stairs.columns.size
 
   // The walk ends when it leaves the last row.
-  length = stairs.rows.size + edge(stairs, stairs.rows.size - 1)
+  length = stairs.rows.size + stairs.columns.size - 1
   var walked = 0
-  while length - walked >= lanes {
+  while length - walked >= min_length {
     steps = min((length - walked) / lanes, lane_steps)
     walk_lanes<lanes>(stairs, walked, steps, edit found)
     walked += lanes * steps
   }
 
   if walked < length { walk_lanes<1>(stairs, walked, length - walked, edit found) }
-}
-
-// Returns the first column whose cell in this row is at or below the trial.
-fn edge(stairs: Staircase, row: Int) -> Int {
-  stairs.columns.partition_point(reading => reading < stairs.threshold(row))
 }
 
 // Returns the row that the walk is in after this many steps, by a search along their diagonal.

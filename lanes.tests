@@ -1,17 +1,19 @@
+import ./block { Block }
 import ./model
 import ./splits
 
 fn expect_splits_match(rows: [Int], columns: [Int], trials: Int) {
   splits.expect_match(rows, columns, trials, trial => {
     var found = Split.empty()
-    walk(Block { rows, columns, trial }, edit found, lane_steps: 2)
+    block = Block { rows, columns, trial }
+    if block.staircase(edit found) is some(stairs) { walk(stairs, edit found, lane_steps: 2) }
     found
   })
 }
 
 test "a walk in several rounds matches the listed differences, however the readings are spread" {
-  rows = model.readings(each(model.Spread.all), 40, 1)
-  columns = model.readings(each(model.Spread.all), 50, 2)
+  rows = model.readings(each(model.Spread.all), 60, 1)
+  columns = model.readings(each(model.Spread.all), 70, 2)
   expect_splits_match(rows, columns, 54)
 }
 

@@ -2,29 +2,24 @@
 // leaps along each one by a binary search, and never reads most of the longer group.
 
 import cpu/simd
-import ./block { Block, Staircase, distance }
+import ./block { Staircase, distance }
 import ./split { Split }
 
 const lanes = 32
 
-// Adds the block's cells to `found`.
-pub fn walk(block: Block, edit found: Split) {
-  if block.rows.size <= block.columns.size { return walk_rows(block, edit found) }
+// Adds the staircase's cells to `found`.
+pub fn walk(stairs: Staircase, edit found: Split) {
+  if stairs.rows.size <= stairs.columns.size { return walk_rows(stairs, edit found) }
 
-  // Swapping the groups negates each cell, so the sides of the trial change places too.
   var swapped = Split.empty()
-  walk_rows(
-    Block { rows: block.columns, columns: block.rows, trial: -block.trial - 1 },
-    edit swapped,
-  )
-  found.count += i128(block.rows.size) * block.columns.size - swapped.count
-  if swapped.ties_above > 0 { found.meet_below(-swapped.above, swapped.ties_above) }
-  if swapped.ties_below > 0 { found.meet_above(-swapped.below, swapped.ties_below) }
+  if stairs.block().swapped().staircase(edit swapped) is some(rest) {
+    walk_rows(rest, edit swapped)
+  }
+
+  found.add_swapped(swapped, i128(stairs.rows.size) * stairs.columns.size)
 }
 
-fn walk_rows(block: Block, edit found: Split) {
-  stairs = block.staircase(edit found) else return
-
+fn walk_rows(stairs: Staircase, edit found: Split) {
   var row = 0
   while stairs.rows.size - row >= lanes {
     leap<lanes>(stairs, row, edit found)

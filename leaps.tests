@@ -1,10 +1,12 @@
+import ./block { Block }
 import ./model
 import ./splits
 
 fn expect_splits_match(rows: [Int], columns: [Int]) {
   splits.expect_match(rows, columns, 30, trial => {
     var found = Split.empty()
-    walk(Block { rows, columns, trial }, edit found)
+    block = Block { rows, columns, trial }
+    if block.staircase(edit found) is some(stairs) { walk(stairs, edit found) }
     found
   })
 }

@@ -28,6 +28,13 @@ pub fn Split.add(edit self, other: Split) {
   @meet_above(other.above, other.ties_above)
 }
 
+// Adds the split of a block that was swapped, and has this many cells.
+pub fn Split.add_swapped(edit self, other: Split, cells: i128) {
+  @count += cells - other.count
+  if other.ties_above > 0 { @meet_below(-other.above, other.ties_above) }
+  if other.ties_below > 0 { @meet_above(-other.below, other.ties_below) }
+}
+
 // Takes note of `ties` cells that have this value, which is at or below the trial.
 pub inline fn Split.meet_below(edit self, value: i128, ties: i128) {
   if value > @below { (@below, @ties_below) = (value, 0) }

@@ -2,13 +2,15 @@
 // describes. A long one is cut into pieces, which are walked on several cores.
 
 import parallel
-import ./block { Block }
+import ./block { Block, Staircase }
 import ./lanes
 import ./leaps
 import ./split { Split }
+import ./tiles
 
 const pieces = 32
 const min_leap = 16  // How many times longer one group has to be, for leaps to beat steps.
+const first_detour = 512
 const default_min_shared_length = 1 << 15  // A shorter staircase isn't worth waking other cores.
 
 pub fn smallest(rows: [Int], columns: [Int]) -> i128 {
@@ -59,8 +61,35 @@ fn walk_pieces(table: Block, edit found: Split) {
   for part in splits { found.add(part) }
 }
 
+// Tiles are the fastest way, where they fit. Where they don't, it makes a detour and tries again.
 fn walk(block: Block, edit found: Split) {
-  if is_lopsided(block) { leaps.walk(block, edit found) } else { lanes.walk(block, edit found) }
+  var rest = block, detour = first_detour
+  while rest.staircase(edit found) is some(stairs) {
+    trimmed = stairs.block()
+    if trimmed.shorter_side() < tiles.side or is_lopsided(trimmed) {
+      return walk_without_tiles(stairs, edit found)
+    }
+
+    rest = tiles.walk(stairs, edit found)
+    if rest.length() < trimmed.length() { continue }
+    if trimmed.length() <= 2 * detour { return walk_without_tiles(stairs, edit found) }
+
+    corner = trimmed.corners([detour])[0]
+    if trimmed.up_to(corner).staircase(edit found) is some(head) {
+      walk_without_tiles(head, edit found)
+    }
+
+    rest = trimmed.past(corner, edit found)
+    detour *= 16
+  }
+}
+
+fn walk_without_tiles(stairs: Staircase, edit found: Split) {
+  if is_lopsided(stairs.block()) {
+    leaps.walk(stairs, edit found)
+  } else {
+    lanes.walk(stairs, edit found)
+  }
 }
 
 fn is_lopsided(block: Block) -> Bool { block.shorter_side() * min_leap <= block.length() }

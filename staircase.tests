@@ -24,3 +24,10 @@ test "a split matches the listed differences in a table of any shape" {
   columns = model.readings(:even, each(1, 2, 15, 70), 4)
   expect_splits_match(rows, columns, 100)
 }
+
+test "a split matches the listed differences when tiles have to make a detour" {
+  stretches = [0, 1 << 20, 1 << 40].flat_map(start => List.filled_by(400, index => start + index))
+  sparse_rows = [0, 1 << 40].flat_map(start => List.filled_by(60, index => start + 6 * index))
+  expect_splits_match(sparse_rows, stretches, 10)
+  expect_splits_match(stretches, sparse_rows, 10)
+}

@@ -1,0 +1,120 @@
+// Walks a staircase of closely spaced readings, up to 32 rows and 32 columns at a time.
+//
+// The readings of such a tile are within 16 bits of its first column's, so each side fits in one
+// vector. All of the rows then find their edges at once, by a binary search of the columns' vector.
+
+import masks
+import cpu/simd512
+import ./block { Block, Staircase, distance }
+import ./split { Split }
+
+pub const side = 32
+
+const max_tiles = 2000  // How many tiles' totals fit in 16 bits.
+const prefetch_distance = 256
+
+type Row = [u16; side]
+
+// What each lane has found, over a run of tiles. A gap is a cell's distance from the trial.
+type Totals {
+  cells_above: Row = [0; side],  // Not counting the tile's first column.
+  gap_below: Row = [u16.max_value(); side],
+  gap_above: Row = [u16.max_value(); side],
+  at_trial: Row = [0; side],    // How many rows have a cell that equals the trial.
+  just_above: Row = [0; side],  // How many have one that's 1 more.
+}
+
+// Adds up to `max_tiles` to `found`, and returns the rest of the staircase. It stops early if a
+// tile is too wide for 16 bits, or no whole one is left.
+pub simd fn walk(stairs: Staircase, edit found: Split) -> Block {
+  simd512.enable()
+
+  Staircase { rows, columns, trial } = stairs
+  var totals = Totals {}, row: Size = 0, column: Size = 0, cells_left: i128 = 0
+  for tile in 0..max_tiles {
+    invariant every k in 0..side {
+      totals.cells_above[k] <= tile * side
+        and totals.at_trial[k] <= tile
+        and totals.just_above[k] <= tile
+    }
+
+    if row + side > rows.size or column + side > columns.size { break }
+
+    // A tile's first column is above the trial, so its reading is less than every threshold.
+    base = columns[column]
+    highest = max(stairs.threshold(row + side - 1), columns[column + side - 1])
+    if distance(base, highest) > u16.max_value() { break }
+
+    for line in 0..side / 8 {
+      rows.prefetch(row + prefetch_distance + 8 * line)
+      columns.prefetch(column + prefetch_distance + 8 * line)
+    }
+
+    thresholds = narrowed(rows[row..row + side], u16.wrap(base) +% u16.wrap(trial))
+    readings = narrowed(columns[column..column + side], u16.wrap(base))
+
+    // A row is finished if it ends in this tile. The next tile starts at the last column that's
+    // above the trial in this one's last row.
+    downs = masks.bitmask_x32(k => thresholds[k] <= readings[side - 1]).count_ones()
+    rights = masks.bitmask_x32(k => readings[k] < thresholds[side - 1]).count_ones() - 1
+    totals.add(thresholds, readings)
+    cells_left += i128(downs) * column
+    row += downs
+    column += rights
+  }
+
+  if row > 0 {
+    found.count += i128(row) * (columns.size - 1) - cells_left - sum(totals.cells_above)
+    meet_gaps(totals, trial, edit found)
+  }
+
+  Block { rows: rows[row..], columns: columns[column..], trial }
+}
+
+// Subtracts a base that's within 16 bits of each number, so their low bits give the exact answers.
+inline fn narrowed(numbers: [Int], base: u16) -> Row {
+  require numbers.size == side
+
+  var offsets = [u16(0); side]
+  for k in 0..side { offsets[k] = u16.wrap(numbers[k]) -% base }
+  offsets
+}
+
+// Adds the rows that end in this tile.
+inline fn Totals.add(edit self, thresholds: Row, readings: Row) {
+  var last_above = [u16(0); side]
+  for level in reverse 0..5 {
+    for k in 0..side {
+      probe = last_above[k] | (u16(1) << level)
+      last_above[k] = if readings[Int(probe & 31)] < thresholds[k] { probe } else { last_above[k] }
+    }
+  }
+
+  for k in 0..side {
+    is_finished = thresholds[k] <= readings[side - 1]
+    above = thresholds[k] -% readings[Int(last_above[k] & 31)]
+    below = readings[Int((last_above[k] +% 1) & 31)] -% thresholds[k]
+    @cells_above[k] += if is_finished { last_above[k] & 31 } else { 0 }
+    @gap_above[k] = if is_finished { min(@gap_above[k], above) } else { @gap_above[k] }
+    @gap_below[k] = if is_finished { min(@gap_below[k], below) } else { @gap_below[k] }
+    @just_above[k] += if is_finished & (above == 1) { 1 } else { 0 }
+    @at_trial[k] += if is_finished & (below == 0) { 1 } else { 0 }
+  }
+}
+
+inline fn meet_gaps(totals: Totals, trial: i128, edit found: Split) {
+  found.meet_below(trial - least(totals.gap_below), max(sum(totals.at_trial), 1))
+  found.meet_above(trial + least(totals.gap_above), max(sum(totals.just_above), 1))
+}
+
+inline fn sum(lanes: Row) -> Int {
+  var total = 0
+  for k in 0..side { total += lanes[k] }
+  total
+}
+
+inline fn least(lanes: Row) -> u16 {
+  var lowest = u16.max_value()
+  for k in 0..side { lowest = min(lowest, lanes[k]) }
+  lowest
+}
