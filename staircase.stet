@@ -3,6 +3,7 @@
 
 import parallel
 import ./block { Block, Staircase }
+import ./floors
 import ./lanes
 import ./leaps
 import ./split { Split }
@@ -38,7 +39,8 @@ pub fn split(
 
   // A row or column takes about as long to leap along as `min_leap` steps do.
   if min(table.length(), table.shorter_side() * min_leap) >= min_shared_length {
-    walk_pieces(table, edit found)
+    rest = floors.remove(table, edit found)
+    walk_pieces(rest, edit found)
   } else {
     walk(table, edit found)
   }
