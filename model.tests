@@ -12,6 +12,17 @@ pub fn sorted_differences(treated: [Int], untreated: [Int]) -> List<i128> {
   differences.sorted()
 }
 
+// The plain staircase walk, for tables that are too large to list.
+pub fn count_at_most(treated: [Int], untreated: [Int], value: i128) -> i128 {
+  var count: i128 = 0, edge = 0
+  for a in treated {
+    while edge < untreated.size and i128(a) - untreated[edge] > value { edge += 1 }
+    count += untreated.size - edge
+  }
+
+  count
+}
+
 // Returns each of the 34 sorted arrays that have one to four readings, all from the three values.
 pub fn small_groups(low: Int, middle: Int, high: Int) -> List<List<Int>> {
   var groups = List<List<Int>>()

@@ -12,16 +12,16 @@ const spare_walks = 12
 // The answer is in `low..=high`. Where it can, a walk moves an end to a difference that really
 // occurs, so a run of ties or an empty stretch of values is passed at once.
 pub type Search {
-  rank: i128,
-  total: i128,
+  pub readonly rank: i128,
+  pub readonly total: i128,
   low: i128,
   high: i128,
-  under_low: i128,   // How many differences are less than `low`.
-  up_to_high: i128,  // How many are at or below `high`.
-  ties_low: i128,    // At least this many equal `low`.
-  ties_high: i128,   // At least this many equal `high`.
-  max_width: i128,   // This halves with each walk, which is what limits their number.
-  streak: Int,       // How many walks in a row have moved `low`, or if it's negative, `high`.
+  pub readonly under_low: i128,  // How many differences are less than `low`.
+  pub readonly up_to_high: i128,  // How many are at or below `high`.
+  ties_low: i128,  // At least this many equal `low`.
+  ties_high: i128,  // At least this many equal `high`.
+  max_width: i128,  // This halves with each walk, which is what limits their number.
+  streak: Int,  // How many walks in a row have moved `low`, or if it's negative, `high`.
 } where 0 <= high - low <= max_width and 0 <= under_low < rank <= up_to_high <= total
 
 // `value` has the rank that was asked for, and every rank from there up to `last_rank`, if not
@@ -60,7 +60,7 @@ pub fn Search.finish(edit self, walk: fn(i128) -> Split) -> Answer {
   }
 }
 
-fn Search.answer(self) -> Answer? {
+pub fn Search.answer(self) -> Answer? {
   if @low == @high or @rank > @up_to_high - @ties_high {
     return Answer { value: @high, last_rank: @up_to_high }
   }
@@ -72,13 +72,15 @@ fn Search.answer(self) -> Answer? {
   none
 }
 
-// Returns a value in `low..high`, so that either outcome of the walk moves an end, and leaves the
-// ends no more than half of `max_width` apart.
-fn Search.trial(self) -> i128 {
+fn Search.trial(self) -> i128 { @allowed(@guess()) }
+
+// Returns the nearest value in `low..high` for which either outcome of the walk leaves the ends no
+// more than half of `max_width` apart. Any of them moves an end.
+pub fn Search.allowed(self, guess: i128) -> i128 {
   require @low < @high
 
   reach = min(@max_width / 2, @high - @low - 1)
-  @guess().clamp(@high - 1 - reach, @low + reach)
+  guess.clamp(@high - 1 - reach, @low + reach)
 }
 
 // Interpolates between the ends. The floats only affect how many walks it takes, never the answer.
@@ -98,7 +100,7 @@ fn Search.guess(self) -> i128 {
 // Counts follow an S-shaped curve, which this nearly straightens. The quarters keep it finite.
 fn Search.log_odds(self, count: F64) -> F64 { ((count + 0.25) / (F64(@total) - count + 0.25)).ln() }
 
-fn Search.narrowed(self, split: Split) -> Search {
+pub fn Search.narrowed(self, split: Split) -> Search {
   max_width = @max_width / 2
   if split.count >= @rank {
     streak = min(@streak, 0) - 1

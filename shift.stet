@@ -5,6 +5,7 @@ pub module
 
 import ./order
 import ./search { Answer, Search }
+import ./sketch { Sketch }
 import ./split { Split }
 import ./staircase
 import ./tally { Tallies }
@@ -43,7 +44,7 @@ pub type Differences { treated: [Int], untreated: [Int], summary: Summary }
   claim @treated.is_sorted() and @untreated.is_sorted()
   tested claim if @summary is :tallies(tallies) { tallies.describe(@treated, @untreated) }
 
-type Summary = nothing | tallies(Tallies)
+type Summary = nothing | tallies(Tallies) | sketch(Sketch)
 
 // Checks the readings once, for any number of queries. Each group has to be in ascending order,
 // and may have ties.
@@ -53,15 +54,26 @@ pub fn Differences.new(treated: [Int], untreated: [Int]) -> Differences fails Ba
   claim if succeeds { result.treated == treated and result.untreated == untreated }
   claim terminates
 
-  check_readings(:treated, treated)
-  check_readings(:untreated, untreated)
-  summary: Summary = if tally.are_worthwhile(treated, untreated) {
-    :tallies(Tallies(treated, untreated))
-  } else {
-    :nothing
+  // Making a sketch checks the readings' order, and saves a pass over them.
+  if sketch_of_sorted(treated, untreated) is some(made) {
+    return Differences { treated, untreated, summary: :sketch(made) }
   }
 
-  Differences { treated, untreated, summary }
+  check_readings(:treated, treated)
+  check_readings(:untreated, untreated)
+  if tally.are_worthwhile(treated, untreated) {
+    return Differences { treated, untreated, summary: :tallies(Tallies(treated, untreated)) }
+  }
+
+  Differences { treated, untreated, summary: :nothing }
+}
+
+fn sketch_of_sorted(treated: [Int], untreated: [Int]) -> Sketch? {
+  if treated.is_empty() or untreated.is_empty() or tally.are_worthwhile(treated, untreated) {
+    return none
+  }
+
+  sketch.of_sorted(treated, untreated)
 }
 
 fn check_readings(group: Group, readings: [Int]) fails BadReadings {
@@ -126,12 +138,16 @@ fn Differences.after(self, previous: i128, rank: i128) -> i128 {
 
 fn Differences.select(self, rank: i128) -> Answer {
   var search = Search(@treated, @untreated, rank)
+  if @summary is :sketch(guide) {
+    guide.narrow(@treated, @untreated, edit search, trial => @split(trial))
+  }
+
   search.finish(trial => @split(trial))
 }
 
 fn Differences.split(self, trial: i128) -> Split {
   match @summary {
-    :nothing => staircase.split(@treated, @untreated, trial)
+    :nothing | :sketch(_) => staircase.split(@treated, @untreated, trial)
     :tallies(tallies) => tallies.split(trial)
   }
 }

@@ -153,3 +153,30 @@ test "a query allocates nothing, even on a staircase that is cut into pieces" {
     _ = differences.count_at_most(0)
   }) == 0
 }
+
+// A sketch can't span the whole range of an Int.
+fn narrower(readings: [Int]) -> List<Int> { readings.map(reading => reading % (1 << 55)).sorted() }
+
+// These groups are large enough for a sketch, which most of the spreads mislead.
+test "ranks of large groups match a plain count, however the readings are spread" {
+  treated = narrower(model.readings(each(model.Spread.all), 2200, 1))
+  untreated = narrower(model.readings(each(model.Spread.even, model.Spread.every_scale), 2000, 2))
+  differences = Differences(treated, untreated)
+  count = differences.count()
+  for rank in [2, count / 100, count / 2, count - 1] {
+    answer = differences.at_rank(rank)
+    expect model.count_at_most(treated, untreated, answer - 1) < rank
+    expect model.count_at_most(treated, untreated, answer) >= rank
+  }
+}
+
+test "large unsorted groups are refused, at the first reading that is out of order" {
+  sorted = List.filled_by(5000, index => index)
+  var unsorted = copy sorted
+  unsorted[3000] = 0
+  unsorted[4000] = 0
+  expect Differences(sorted, unsorted) fails :unsorted(:untreated, 3000)
+  expect Differences(unsorted, unsorted) fails :unsorted(:treated, 3000)
+  expect Differences(unsorted, []) fails :unsorted(:treated, 3000)
+  expect Differences(sorted, []) fails :empty(:untreated)
+}

@@ -1,0 +1,133 @@
+// Guesses the difference at a rank from a few kilobytes of curves, so that one walk can confirm it.
+//
+// On a million smooth readings in each group, an estimated count is within some tens of thousands
+// of a trillion. The floats only affect how many walks it takes, never the answer.
+
+import arrays
+import cpu/simd512
+import ./block { Block }
+import ./curve
+import ./floors
+import ./order
+import ./search { Search }
+import ./split { Split }
+
+const min_readings = 4096     // With fewer, a guess takes as long as the walks that it saves.
+const readings_per_cell = 64  // A grid is no finer than this, on average.
+const lanes = 16
+
+pub type Sketch { step: Int, rows: List<F64>, columns: List<F64> }
+  where step > 0 and rows.size >= 2 and columns.size >= 2
+
+// Returns none if either group is unsorted, or if they're too small or too wide for a sketch.
+pub fn of_sorted(rows: [Int], columns: [Int]) -> Sketch? {
+  require rows.size > 0, columns.size > 0
+  tested claim if result is not none { rows.is_sorted() and columns.is_sorted() }
+
+  if rows.size + columns.size < min_readings { return none }
+
+  cells = min((rows.size + columns.size) / readings_per_cell, curve.max_cells)
+  step = max(max(span(rows), span(columns)), 0) / cells + 1
+  if step * max(rows.size, columns.size) > Int.max_value() { return none }
+
+  Sketch {
+    step: Int(step),
+    rows: try curve.of_sorted(rows, Int(step), order.part_count(rows.size)),
+    columns: try curve.of_sorted(columns, Int(step), order.part_count(columns.size)),
+  }
+}
+
+fn span(readings: [Int]) -> i128 { i128(readings[readings.size - 1]) - readings[0] }
+
+// Walks at the sketch's guesses, for as long as each comes much closer than the one before.
+pub fn Sketch.narrow(
+  self,
+  rows: [Int],
+  columns: [Int],
+  edit search: Search,
+  walk: fn(i128) -> Split,
+) {
+  var aim = search.rank, last_miss = 2 * search.total
+  while search.answer() is none {
+    decreases last_miss
+
+    trial = search.allowed(@guess(rows, columns, aim))
+    found = walk(trial)
+    search = search.narrowed(found)
+
+    miss = (found.count - search.rank).abs()
+    if search.answer() is not none or 2 * miss >= last_miss { return }
+
+    // The sketch is wrong by nearly the same amount at nearby values.
+    error = @estimate(Block { rows, columns, trial }) - found.count
+    (aim, last_miss) = ((search.rank + error).clamp(1, search.total), miss)
+  }
+}
+
+// Returns the trial whose count seems closest to the rank. A walk also finds most of the ties on
+// either side of its trial, so it doesn't matter which side the rank is on.
+fn Sketch.guess(self, rows: [Int], columns: [Int], rank: i128) -> i128 {
+  var search = Search(rows, columns, rank)
+  value =
+    search.finish(trial => Split.of_count(trial, @estimate(Block { rows, columns, trial }))).value
+  if search.up_to_high - rank < rank - search.under_low { value } else { value - 1 }
+}
+
+// Returns about how many cells are at or below the trial.
+fn Sketch.estimate(self, table: Block) -> i128 {
+  var found = Split.empty()
+  rest = floors.remove(table, edit found)
+
+  // The curves' points are at the middles of their cells.
+  position = (F64(table.trial - table.cell(0, 0)) - F64(@step - 1) / 2.0) / F64(@step)
+  lag = position.floor().to_int_clamped(-2 * curve.max_cells, 2 * curve.max_cells)
+  counts = arrays.map([-1, 0, 1, 2], offset => @blurred_count(lag + offset))
+  count = sharpened(counts, position - F64(lag))
+
+  cells = i128(rest.rows.size) * rest.columns.size
+  found.count + min(count.round().to_int_clamped(0, Int.max_value()), cells)
+}
+
+// Fits a cubic to four blurred counts, and returns its value at `part` of the way from the second
+// to the third. The grid blurs a count with a variance of a quarter of a cell squared. That adds an
+// eighth of its second derivative, which is taken off here.
+fn sharpened(counts: [F64; 4], part: F64) -> F64 {
+  share(counts[0], counts[1], counts[2], 1.0 - part) + share(counts[1], counts[2], counts[3], part)
+}
+
+fn share(before: F64, count: F64, after: F64, weight: F64) -> F64 {
+  bend = before - 2.0 * count + after
+  weight * (count + bend * ((weight * weight - 1.0) / 6.0 - 1.0 / 8.0))
+}
+
+// Counts along the curves' own staircase, on which the columns' point `i` meets the rows'
+// `i + lag`.
+fn Sketch.blurred_count(self, lag: Int) -> F64 {
+  // The points before `first` meet no rows, and those from `end` meet them all.
+  first = (-lag).clamp(1, @columns.size)
+  end = (@rows.size - lag).clamp(first, @columns.size)
+  beyond = (@columns[@columns.size - 1] - @columns[end - 1]) * @rows[@rows.size - 1]
+  if first == end { return beyond }
+  beyond + area(@columns[first - 1..end], @rows[first + lag..end + lag])
+}
+
+// Adds up each step's width, which is the distance between two of `edges`, times its height.
+simd fn area(edges: [F64], heights: [F64]) -> F64 {
+  require edges.size == heights.size + 1
+
+  simd512.enable()
+
+  var sums = [0.0; lanes], at: Size = 0
+  while at + lanes <= heights.size {
+    for k in 0..lanes {
+      sums[k] += (edges[at + k + 1] - edges[at + k]) * heights[at + k]
+    }
+
+    at += lanes
+  }
+
+  var sum = 0.0
+  for k in 0..lanes { sum += sums[k] }
+  for i in at..heights.size { sum += (edges[i + 1] - edges[i]) * heights[i] }
+  sum
+}

@@ -1,0 +1,41 @@
+import random
+import ./staircase
+
+// One plant in fifty yields nothing.
+fn harvest(typical_yield: F64, seed: Int) -> List<Int> {
+  var rng = random.new(seed)
+  List
+    .filled_by(10_000, _ => {
+      if rng.chance(0.02) { return 0 }
+      (typical_yield * (0.25 * rng.normal()).exp()).to_int() else panic("a yield fits in an Int")
+    })
+    .sorted()
+}
+
+test "one walk is usually enough to find a rank in a smooth harvest" {
+  rows = harvest(10_500.0, 1)
+  columns = harvest(10_000.0, 2)
+  sketch = of_sorted(rows, columns) else panic("a harvest has a sketch")
+  var walks = 0
+  percents = [1, 5, 25, 40, 50, 60, 75, 95, 99]
+  for percent in percents {
+    var search = Search(rows, columns, percent * 1_000_000)
+    sketch.narrow(rows, columns, edit search, trial => {
+      walks += 1
+      staircase.split(rows, columns, trial, min_shared_length: 0)
+    })
+
+    expect search.answer() is not none
+  }
+
+  expect walks <= percents.size + 3
+}
+
+test "small, unsorted and very wide groups have no sketch" {
+  sorted = List.filled_by(min_readings, index => index)
+  expect of_sorted(sorted, [0]) is not none
+  expect of_sorted(sorted[2..], [0]) is none
+  expect of_sorted(sorted, [1, 0]) is none
+  expect of_sorted(sorted.reversed(), [0]) is none
+  expect of_sorted(sorted, [Int.min_value(), Int.max_value()]) is none
+}
