@@ -1,27 +1,25 @@
-// A group's cumulative counts on a coarse grid, made in the same pass that checks its order.
+// Measures a group's cumulative counts on a grid, in the same pass that checks its order.
 //
-// Each point is the mean of the count over a whole cell of the grid, which is hundreds of times
-// better for guessing than the count at the cell's edge would be. The means come from integrals: at
-// each edge, the sum of how far below it the readings are.
+// Each cell of the grid gets the area under that curve: the sum, over the cell's values, of how
+// many readings are at or below each. An area is the difference of two integrals, each the sum of
+// how far the readings are below an edge of the cell.
 //
-// The integrals are kept modulo 2^64, since only the difference of two neighbors is used. That's at
-// most the group's size times the grid's step, so it's exact if that product fits.
+// The integrals are kept modulo 2^64. An area is at most the group's size times the grid's step, so
+// it comes out exactly if that product fits in an Int.
 
 import parallel
 import cpu/simd512
-import ./floors
 import ./order
 
-pub const max_cells = 1024
+pub const max_cells = 1 << 16
 
 const lanes = 8
 const stride = 2 * lanes
 const prefetch_distance = 256
 
-// Returns none unless the readings are sorted. The grid starts at the first reading, and its cells
-// are `step` wide. The result has a 0, each cell's mean, and then the total, and it leaves out the
-// readings that equal the first.
-pub fn of_sorted(readings: [Int], step: Int, parts: Int) -> List<F64>? {
+// Returns each cell's area, or none unless the readings are sorted. The cells are `step` wide, and
+// run from the first reading to the last.
+pub fn areas(readings: [Int], step: Int, parts: Int) -> List<Int>? {
   tested claim (result is not none) == readings.is_sorted()
   require readings.size > 0, 1 <= parts <= order.max_parts
   require 0 < i128(step) * readings.size <= Int.max_value()
@@ -57,12 +55,9 @@ pub fn of_sorted(readings: [Int], step: Int, parts: Int) -> List<F64>? {
   sum = sum +% readings[readings.size - 1]
   integrals[cells] = readings.size *% (readings[0] +% cells *% step) -% sum
 
-  floor = F64(floors.size(readings))
-  List.filled_by(cells + 2, point => {
-    if point == 0 { return 0.0 }
-    if point > cells { return F64(readings.size) - floor }
-    F64(integrals[point] -% integrals[point - 1]) / F64(step) - floor
-  })
+  for cell in 0..cells { integrals[cell] = integrals[cell + 1] -% integrals[cell] }
+  integrals.truncate(cells)
+  integrals
 }
 
 type Grid { origin: Int, step: Int, first_edge: Int }
@@ -79,19 +74,13 @@ simd fn integrate(readings: [Int], earlier: Int, grid: Grid, edit integrals: [In
       pass.advance(readings)
     }
 
-    var at = pass.at, sum = pass.sum()
-    while readings[at] < edge {
-      sum = sum +% readings[at]
-      at += 1
-    }
-
-    integral = (earlier + at) *% edge -% sum
+    integral = earlier *% edge +% pass.integral(readings, edge)
   }
 
   while pass.at + stride < readings.size { pass.advance(readings) }
   if pass.has_fallen() or not readings[pass.at..].is_sorted() { return none }
 
-  var sum = pass.sum()
+  var sum = total(pass.sums)
   for reading in readings[pass.at..readings.size - 1] { sum = sum +% reading }
   sum
 }
@@ -114,9 +103,27 @@ inline fn Pass.advance(edit self, readings: [Int]) {
   @at += stride
 }
 
-inline fn Pass.sum(self) -> Int {
+// Returns the sum of how far the readings are below the edge, which is within a stride of `at`.
+inline fn Pass.integral(self, readings: [Int], edge: Int) -> Int {
+  if @at + stride > readings.size {
+    var integral = @at *% edge -% total(@sums)
+    for reading in readings[@at..] { integral = integral +% edge -% min(reading, edge) }
+    return integral
+  }
+
+  var sums = @sums
+  for line in 0..stride / lanes {
+    for k in 0..lanes {
+      sums[k] = sums[k] +% min(readings[@at + line * lanes + k], edge)
+    }
+  }
+
+  (@at + stride) *% edge -% total(sums)
+}
+
+inline fn total(sums: [Int; lanes]) -> Int {
   var sum = 0
-  for k in 0..lanes { sum = sum +% @sums[k] }
+  for k in 0..lanes { sum = sum +% sums[k] }
   sum
 }
 

@@ -1,27 +1,22 @@
 import ./model
 
-fn plain_curve(readings: [Int], step: Int) -> List<F64> {
-  others = readings.filter(reading => reading != readings[0])
-  cells = (readings[readings.size - 1] - readings[0]) / step + 1
-  means = List.filled_by(cells, cell => {
+fn plain_areas(readings: [Int], step: Int) -> List<Int> {
+  List.filled_by((readings[readings.size - 1] - readings[0]) / step + 1, cell => {
     end = i128(readings[0]) + (cell + 1) * step
-    F64(others.sum(reading => Int((end - reading).clamp(0, step)))) / F64(step)
+    readings.sum(reading => Int((end - reading).clamp(0, step)))
   })
-
-  [0.0] + means + [F64(others.size)]
 }
 
-// The steps are powers of two, so that the means are exact as floats.
-test "each point is the mean count over its cell" {
+test "each cell has the area under the counts" {
   shift = each(0, Int.min_value() + 1000, Int.max_value() - 1000)
   readings = model.readings(
     each(model.Spread.constant, model.Spread.tied, model.Spread.even),
     each(1, 100),
     1,
   ).map(reading => reading + shift)
-  step = each(32, 512)
+  step = each(1, 33, 512)
   for parts in [1, 3, 32] {
-    expect of_sorted(readings, step, parts) == plain_curve(readings, step)
+    expect areas(readings, step, parts) == plain_areas(readings, step)
   }
 }
 
@@ -32,7 +27,7 @@ test "one fall is found wherever it is" {
     var dipped = copy readings, spiked = copy readings
     dipped[index] = readings[index - 1] - 1
     spiked[index - 1] = Int.max_value()
-    expect of_sorted(dipped, 64, parts) is none
-    expect of_sorted(spiked, 64, parts) is none
+    expect areas(dipped, 64, parts) is none
+    expect areas(spiked, 64, parts) is none
   }
 }

@@ -54,26 +54,24 @@ pub fn Differences.new(treated: [Int], untreated: [Int]) -> Differences fails Ba
   claim if succeeds { result.treated == treated and result.untreated == untreated }
   claim terminates
 
-  // Making a sketch checks the readings' order, and saves a pass over them.
-  if sketch_of_sorted(treated, untreated) is some(made) {
-    return Differences { treated, untreated, summary: :sketch(made) }
+  // Making a summary checks the readings' order, and saves a pass over them.
+  if summary_of_sorted(treated, untreated) is some(summary) {
+    return Differences { treated, untreated, summary }
   }
 
   check_readings(:treated, treated)
   check_readings(:untreated, untreated)
-  if tally.are_worthwhile(treated, untreated) {
-    return Differences { treated, untreated, summary: :tallies(Tallies(treated, untreated)) }
-  }
-
   Differences { treated, untreated, summary: :nothing }
 }
 
-fn sketch_of_sorted(treated: [Int], untreated: [Int]) -> Sketch? {
-  if treated.is_empty() or untreated.is_empty() or tally.are_worthwhile(treated, untreated) {
-    return none
+// Returns none if the readings are bad, or if no summary would help.
+fn summary_of_sorted(treated: [Int], untreated: [Int]) -> Summary? {
+  if treated.is_empty() or untreated.is_empty() { return none }
+  if tally.are_worthwhile(treated, untreated) {
+    return :tallies(try tally.of_sorted(treated, untreated))
   }
 
-  sketch.of_sorted(treated, untreated)
+  :sketch(try sketch.of_sorted(treated, untreated))
 }
 
 fn check_readings(group: Group, readings: [Int]) fails BadReadings {

@@ -171,7 +171,8 @@ test "ranks of large groups match a plain count, however the readings are spread
 }
 
 test "large unsorted groups are refused, at the first reading that is out of order" {
-  sorted = List.filled_by(5000, index => index)
+  ties = each(1, 100)  // They would be sketched, or tallied.
+  sorted = List.filled_by(5000, index => index / ties)
   var unsorted = copy sorted
   unsorted[3000] = 0
   unsorted[4000] = 0

@@ -14,6 +14,7 @@ import ./split { Split }
 
 const min_readings = 4096     // With fewer, a guess takes as long as the walks that it saves.
 const readings_per_cell = 64  // A grid is no finer than this, on average.
+const max_cells = 1024
 const lanes = 16
 
 pub type Sketch { step: Int, rows: List<F64>, columns: List<F64> }
@@ -26,15 +27,27 @@ pub fn of_sorted(rows: [Int], columns: [Int]) -> Sketch? {
 
   if rows.size + columns.size < min_readings { return none }
 
-  cells = min((rows.size + columns.size) / readings_per_cell, curve.max_cells)
+  cells = min((rows.size + columns.size) / readings_per_cell, max_cells)
   step = max(max(span(rows), span(columns)), 0) / cells + 1
   if step * max(rows.size, columns.size) > Int.max_value() { return none }
 
   Sketch {
     step: Int(step),
-    rows: try curve.of_sorted(rows, Int(step), order.part_count(rows.size)),
-    columns: try curve.of_sorted(columns, Int(step), order.part_count(columns.size)),
+    rows: try points(rows, Int(step)),
+    columns: try points(columns, Int(step)),
   }
+}
+
+// Returns a 0, the mean count in each cell, and the total, all without the group's floor. A mean is
+// far better for guessing than the count at a cell's edge, which jitters from one cell to the next.
+fn points(readings: [Int], step: Int) -> List<F64>? {
+  areas = try curve.areas(readings, step, order.part_count(readings.size))
+  floor = floors.size(readings)
+  List.filled_by(areas.size + 2, point => {
+    if point == 0 { return 0.0 }
+    if point > areas.size { return F64(readings.size - floor) }
+    F64(areas[point - 1]) / F64(step) - F64(floor)
+  })
 }
 
 fn span(readings: [Int]) -> i128 { i128(readings[readings.size - 1]) - readings[0] }
@@ -80,7 +93,7 @@ fn Sketch.estimate(self, table: Block) -> i128 {
 
   // The curves' points are at the middles of their cells.
   position = (F64(table.trial - table.cell(0, 0)) - F64(@step - 1) / 2.0) / F64(@step)
-  lag = position.floor().to_int_clamped(-2 * curve.max_cells, 2 * curve.max_cells)
+  lag = position.floor().to_int_clamped(-2 * max_cells, 2 * max_cells)
   counts = arrays.map([-1, 0, 1, 2], offset => @blurred_count(lag + offset))
   count = sharpened(counts, position - F64(lag))
 

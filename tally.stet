@@ -4,11 +4,12 @@
 // width and height, a walk takes a whole step at a time and never looks at the readings.
 
 import cpu/simd512
+import ./curve
+import ./order
 import ./split { Split }
 
 const readings_per_value = 32  // With fewer ties than this, tallies aren't worth their memory.
-const max_values = 1 << 16     // That keeps the two tallies to 256 KB.
-const values_per_part = 256
+const max_values = 1 << 15     // That keeps the two tallies to 128 KB.
 
 // Each list has an item for every value from its group's lowest reading to its highest.
 pub type Tallies {
@@ -29,15 +30,17 @@ pub fn are_worthwhile(rows: [Int], columns: [Int]) -> Bool {
 fn value_count(readings: [Int]) -> i128 {
   require readings.size > 0
 
-  i128(readings[readings.size - 1]) - readings[0] + 1
+  (i128(readings[readings.size - 1]) - readings[0]).abs() + 1
 }
 
-pub fn Tallies.new(rows: [Int], columns: [Int]) -> Tallies {
+// Returns none if either group is unsorted.
+pub fn of_sorted(rows: [Int], columns: [Int]) -> Tallies? {
   require rows.size > 0, columns.size > 0
 
-  var widths = running_counts(columns)
+  heights = try running_counts(rows)
+  var widths = try running_counts(columns)
   for i in reverse 1..widths.size { widths[i] -= widths[i - 1] }
-  Tallies { corner: i128(rows[0]) - columns[0], heights: running_counts(rows), widths }
+  Tallies { corner: i128(rows[0]) - columns[0], heights, widths }
 }
 
 pub spec fn Tallies.describe(self, rows: [Int], columns: [Int]) -> Bool {
@@ -53,18 +56,9 @@ pub spec fn Tallies.describe(self, rows: [Int], columns: [Int]) -> Bool {
 }
 
 // Returns how many readings are at or below each value, from the lowest reading to the highest.
-fn running_counts(readings: [Int]) -> List<u32> {
-  require readings.size > 0
-
-  var counts = List.filled(Int(value_count(readings)), u32(0))
-  counts.parallel_chunks(values_per_part, (start, edit part) => {
-    for i, edit count in part {
-      value = readings[0] + start + i
-      count = u32(readings.partition_point(reading => reading <= value))
-    }
-  })
-
-  counts
+fn running_counts(readings: [Int]) -> List<u32>? {
+  counts = try curve.areas(readings, 1, order.part_count(readings.size))
+  counts.map(count => u32(count))
 }
 
 // The trial has to be within the range of the differences.

@@ -2,7 +2,7 @@ import ./model
 
 fn expect_counts_match(rows: [Int], columns: [Int], stride: Int = 1) {
   listed = model.sorted_differences(rows, columns)
-  tallies = Tallies(rows, columns)
+  tallies = of_sorted(rows, columns) else panic("the readings are sorted")
   for offset in 0..=Int(listed[listed.size - 1] - listed[0]) by stride {
     trial = listed[0] + offset
     expect tallies.split(trial).count == listed.partition_point(difference => difference <= trial)
@@ -36,4 +36,9 @@ test "only readings with many ties are tallied" {
 test "an area can be larger than 64 bits hold" {
   most = [u32.max_value(); 40]
   expect area(most, most) == i128(40) * u32.max_value() * u32.max_value()
+}
+
+test "unsorted readings have no tallies" {
+  expect of_sorted([1, 0], [0]) is none
+  expect of_sorted([0], [0, 1 << 40, 1]) is none
 }
