@@ -11,11 +11,11 @@ import parallel
 import cpu/simd512
 import ./order
 
-pub const max_cells = 1 << 16
+pub const max_cells = 1 << 15
 
 const lanes = 8
 const stride = 2 * lanes
-const prefetch_distance = 256
+const prefetch_distance = 1024
 
 // Returns each cell's area, or none unless the readings are sorted. The cells are `step` wide, and
 // run from the first reading to the last.
@@ -23,7 +23,8 @@ pub fn areas(readings: [Int], step: Int, parts: Int) -> List<Int>? {
   tested claim (result is not none) == readings.is_sorted()
   require readings.size > 0, 1 <= parts <= order.max_parts
   require 0 < i128(step) * readings.size <= Int.max_value()
-  require i128(readings[readings.size - 1]) - readings[0] < i128(step) * max_cells
+  require i128(readings[readings.size - 1]) - readings[0]
+    < min(i128(step) * max_cells, Int.max_value())
 
   // A part has the edges that are above its first reading, up to the next part's first.
   var starts = [0; order.max_parts + 1], first_edges = [0; order.max_parts + 1]
@@ -33,7 +34,7 @@ pub fn areas(readings: [Int], step: Int, parts: Int) -> List<Int>? {
   }
 
   for part in 0..=parts {
-    first_edges[part] = Int((i128(readings[starts[part]]) - readings[0]) / step) + 1
+    first_edges[part] = (readings[starts[part]] - readings[0]) / step + 1
   }
 
   cells = first_edges[parts]
@@ -69,7 +70,7 @@ simd fn integrate(readings: [Int], earlier: Int, grid: Grid, edit integrals: [In
 
   var pass = Pass {}
   for i, edit integral in integrals {
-    edge = Int(grid.origin + i128(grid.first_edge + i) * grid.step)
+    edge = grid.origin + (grid.first_edge + i) * grid.step
     while pass.at + stride < readings.size and readings[pass.at + stride] < edge {
       pass.advance(readings)
     }

@@ -20,64 +20,62 @@ pub fn walk(stairs: Staircase, edit found: Split) {
 }
 
 fn walk_rows(stairs: Staircase, edit found: Split) {
-  var row = 0
-  while stairs.rows.size - row >= lanes {
-    leap<lanes>(stairs, row, edit found)
-    row += lanes
+  for row in 0..stairs.rows.size by lanes {
+    leap(stairs, row, min(stairs.rows.size - row, lanes), edit found)
   }
-
-  for last in row..stairs.rows.size { leap<1>(stairs, last, edit found) }
 }
 
-// Adds `width` rows to `found`. Their searches run side by side, so that their waits for memory
-// overlap.
-simd fn leap<width>(stairs: Staircase, first_row: Int, edit found: Split) {
-  require 0 <= first_row <= stairs.rows.size - width, stairs.columns.size >= 2
+// Adds `height` rows to `found`. Their searches run side by side, so that their waits for memory
+// overlap. Any spare lanes repeat the last row, and aren't counted.
+simd fn leap(stairs: Staircase, first_row: Size, height: Size, edit found: Split) {
+  require 1 <= height <= lanes, first_row + height <= stairs.rows.size, stairs.columns.size >= 2
 
   simd.enable_gathers()
 
   columns = stairs.columns
-  var threshold = [0; width]
-  for lane in 0..width { threshold[lane] = stairs.threshold(first_row + lane) }
+  var threshold = [0; lanes]
+  for lane in 0..lanes {
+    threshold[lane] = stairs.threshold(first_row + min(lane, height - 1))
+  }
 
   // The last column whose cell is above the trial is in `last_above..last_above + left`.
-  var last_above = [0; width], left = columns.size - 1
+  var last_above = [0; lanes], left = columns.size - 1
   while left > 1 {
-    invariant every lane in 0..width { 0 <= last_above[lane] < columns.size - left }
+    invariant every lane in 0..lanes { 0 <= last_above[lane] < columns.size - left }
 
     half = left / 2
-    var reading = [0; width]
-    for lane in 0..width { reading[lane] = columns[last_above[lane] + half] }
-    for lane in 0..width {
+    var reading = [0; lanes]
+    for lane in 0..lanes { reading[lane] = columns[last_above[lane] + half] }
+    for lane in 0..lanes {
       last_above[lane] += if reading[lane] < threshold[lane] { half } else { 0 }
     }
 
     left -= half
   }
 
-  var gap_above = [u64(0); width], gap_below = [u64(0); width]
-  for lane in 0..width {
+  var gap_above = [u64(0); lanes], gap_below = [u64(0); lanes]
+  for lane in 0..lanes {
     gap_above[lane] = distance(columns[last_above[lane]], threshold[lane])
   }
 
-  for lane in 0..width {
+  for lane in 0..lanes {
     gap_below[lane] = distance(columns[last_above[lane] + 1], threshold[lane])
   }
 
   var cells = 0
-  for lane in 0..width { cells += columns.size - 1 - last_above[lane] }
+  for lane in 0..height { cells += columns.size - 1 - last_above[lane] }
   found.count += cells
 
-  (above, ties_above) = least(gap_above)
-  (below, ties_below) = least(gap_below)
+  (above, ties_above) = least(gap_above, height)
+  (below, ties_below) = least(gap_below, height)
   found.meet_above(stairs.trial + above, ties_above)
   found.meet_below(stairs.trial - below, ties_below)
 }
 
-// Returns the least gap, and how many lanes have it.
-inline fn least<width>(gaps: [u64; width]) -> (u64, Int) {
+// Returns the least gap, and how many of the first `height` lanes have it.
+inline fn least(gaps: [u64; lanes], height: Size) -> (u64, Int) {
   var gap = u64.max_value(), ties = 0
-  for lane in 0..width { gap = min(gap, gaps[lane]) }
-  for lane in 0..width { ties += Int(gaps[lane] == gap) }
+  for lane in 0..lanes { gap = min(gap, gaps[lane]) }
+  for lane in 0..lanes { ties += Int((gaps[lane] == gap) & (lane < height)) }
   (gap, ties)
 }

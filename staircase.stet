@@ -10,7 +10,7 @@ import ./split { Split }
 import ./tiles
 
 const pieces = 32
-const min_leap = 16  // How many times longer one group has to be, for leaps to beat steps.
+const min_leap = 24  // How many times longer one group has to be, for leaps to beat steps.
 const first_detour = 512
 const default_min_shared_length = 1 << 15  // A shorter staircase isn't worth waking other cores.
 

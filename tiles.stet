@@ -11,7 +11,7 @@ import ./split { Split }
 pub const side = 32
 
 const max_tiles = 2000  // How many tiles' totals fit in 16 bits.
-const prefetch_distance = 256
+const prefetch_distance = 512
 
 type Row = [u16; side]
 
@@ -41,9 +41,10 @@ pub simd fn walk(stairs: Staircase, edit found: Split) -> Block {
     if row + side > rows.size or column + side > columns.size { break }
 
     // A tile's first column is above the trial, so its reading is less than every threshold.
+    // Taking the last of each from the vectors, and not from memory, timed a tenth slower.
     base = columns[column]
-    highest = max(stairs.threshold(row + side - 1), columns[column + side - 1])
-    if distance(base, highest) > u16.max_value() { break }
+    last_threshold = u16.of(distance(base, stairs.threshold(row + side - 1))) else break
+    last_reading = u16.of(distance(base, columns[column + side - 1])) else break
 
     for line in 0..side / 8 {
       rows.prefetch(row + prefetch_distance + 8 * line)
@@ -55,9 +56,9 @@ pub simd fn walk(stairs: Staircase, edit found: Split) -> Block {
 
     // A row is finished if it ends in this tile. The next tile starts at the last column that's
     // above the trial in this one's last row.
-    downs = masks.bitmask_x32(k => thresholds[k] <= readings[side - 1]).count_ones()
-    rights = masks.bitmask_x32(k => readings[k] < thresholds[side - 1]).count_ones() - 1
-    totals.add(thresholds, readings)
+    downs = masks.bitmask_x32(k => thresholds[k] <= last_reading).count_ones()
+    rights = masks.bitmask_x32(k => readings[k] < last_threshold).count_ones() - 1
+    totals.add(thresholds, readings, last_reading)
     cells_left += i128(downs) * column
     row += downs
     column += rights
@@ -81,7 +82,7 @@ inline fn narrowed(numbers: [Int], base: u16) -> Row {
 }
 
 // Adds the rows that end in this tile.
-inline fn Totals.add(edit self, thresholds: Row, readings: Row) {
+inline fn Totals.add(edit self, thresholds: Row, readings: Row, last_reading: u16) {
   var last_above = [u16(0); side]
   for level in reverse 0..5 {
     for k in 0..side {
@@ -91,7 +92,7 @@ inline fn Totals.add(edit self, thresholds: Row, readings: Row) {
   }
 
   for k in 0..side {
-    is_finished = thresholds[k] <= readings[side - 1]
+    is_finished = thresholds[k] <= last_reading
     above = thresholds[k] -% readings[Int(last_above[k] & 31)]
     below = readings[Int((last_above[k] +% 1) & 31)] -% thresholds[k]
     @cells_above[k] += if is_finished { last_above[k] & 31 } else { 0 }
