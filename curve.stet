@@ -17,9 +17,25 @@ const lanes = 8
 const stride = 2 * lanes
 const prefetch_distance = 1024
 
+// Returns `areas` for each group. Large groups are measured at once, so that no core waits between.
+pub fn areas_of_both(rows: [Int], columns: [Int], step: Int) -> (List<Int>, List<Int>)? {
+  row_parts = order.part_count(rows.size)
+  column_parts = order.part_count(columns.size)
+  (of_rows, of_columns) = if min(row_parts, column_parts) > 1 {
+    parallel.both_complete(
+      () => areas(rows, step, row_parts),
+      () => areas(columns, step, column_parts),
+    )
+  } else {
+    (areas(rows, step, row_parts), areas(columns, step, column_parts))
+  }
+
+  (try of_rows, try of_columns)
+}
+
 // Returns each cell's area, or none unless the readings are sorted. The cells are `step` wide, and
 // run from the first reading to the last.
-pub fn areas(readings: [Int], step: Int, parts: Int) -> List<Int>? {
+fn areas(readings: [Int], step: Int, parts: Int) -> List<Int>? {
   tested claim (result is not none) == readings.is_sorted()
   require readings.size > 0, 1 <= parts <= order.max_parts
   require 0 < i128(step) * readings.size <= Int.max_value()

@@ -8,7 +8,6 @@ import cpu/simd512
 import ./block { Block }
 import ./curve
 import ./floors
-import ./order
 import ./search { Search }
 import ./split { Split }
 
@@ -31,17 +30,17 @@ pub fn of_sorted(rows: [Int], columns: [Int]) -> Sketch? {
   step = max(max(span(rows), span(columns)), 0) / cells + 1
   if step * max(rows.size, columns.size) > Int.max_value() { return none }
 
+  (row_areas, column_areas) = try curve.areas_of_both(rows, columns, Int(step))
   Sketch {
     step: Int(step),
-    rows: try points(rows, Int(step)),
-    columns: try points(columns, Int(step)),
+    rows: points(rows, row_areas, Int(step)),
+    columns: points(columns, column_areas, Int(step)),
   }
 }
 
 // Returns a 0, the mean count in each cell, and the total, all without the group's floor. A mean is
 // far better for guessing than the count at a cell's edge, which jitters from one cell to the next.
-fn points(readings: [Int], step: Int) -> List<F64>? {
-  areas = try curve.areas(readings, step, order.part_count(readings.size))
+fn points(readings: [Int], areas: [Int], step: Int) -> List<F64> {
   floor = floors.size(readings)
   List.filled_by(areas.size + 2, point => {
     if point == 0 { return 0.0 }

@@ -5,7 +5,6 @@
 
 import cpu/simd512
 import ./curve
-import ./order
 import ./split { Split }
 
 const readings_per_value = 32       // With fewer ties than this, tallies aren't worth their memory.
@@ -37,8 +36,10 @@ fn value_count(readings: [Int]) -> i128 {
 pub fn of_sorted(rows: [Int], columns: [Int]) -> Tallies? {
   require rows.size > 0, columns.size > 0
 
-  heights = try running_counts(rows)
-  var widths = try running_counts(columns)
+  // The area of a cell that's one value wide is how many readings are at or below that value.
+  (row_counts, column_counts) = try curve.areas_of_both(rows, columns, 1)
+  heights = row_counts.map(count => u32(count))
+  var widths = column_counts.map(count => u32(count))
   for i in reverse 1..widths.size { widths[i] -= widths[i - 1] }
   Tallies { corner: i128(rows[0]) - columns[0], heights, widths }
 }
@@ -53,12 +54,6 @@ pub spec fn Tallies.describe(self, rows: [Int], columns: [Int]) -> Bool {
     and (every i in 0..@widths.size {
       @widths[i] == columns.count(column => column == columns[0] + i)
     })
-}
-
-// Returns how many readings are at or below each value, from the lowest reading to the highest.
-fn running_counts(readings: [Int]) -> List<u32>? {
-  counts = try curve.areas(readings, 1, order.part_count(readings.size))
-  counts.map(count => u32(count))
 }
 
 // The trial has to be within the range of the differences.
