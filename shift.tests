@@ -142,6 +142,13 @@ test "a median is exact when it falls between two tallied values" {
   expect Differences(treated, [1]).median() == Median { lower: -1, upper: 4 }
 }
 
+test "a summary is small beside the readings" {
+  ties = each(1, 40)  // They are sketched, or tallied.
+  readings = List.filled_by(40_000, index => index / ties)
+  bytes = sim.bytes_allocated(() => { _ = Differences(readings, readings) })
+  expect 0 < bytes < 40_000
+}
+
 // Tests run a parallel loop on one thread, so this leaves out what starting the others takes.
 test "a query allocates nothing, even on a staircase that is cut into pieces" {
   treated = List.filled_by(17_000, index => 3 * index)

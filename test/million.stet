@@ -7,7 +7,16 @@ import shift
 const size = 1_000_000
 const time_limit = 2s  // The spec asks for around a second, and the machine may be busy.
 
-type Spread = constant | tied | bell | skewed | whole_range | every_scale | clustered
+type Spread =
+  | constant
+  | tied
+  | bell
+  | skewed
+  | whole_range
+  | every_scale
+  | clustered
+  | milligrams
+  | grams
 
 fn readings(spread: Spread, count: Size, seed: Int) -> List<Int> {
   var rng = random.new(seed)
@@ -19,10 +28,17 @@ fn readings(spread: Spread, count: Size, seed: Int) -> List<Int> {
     :whole_range => Int.wrap(rng.next())
     :every_scale => Int.wrap(rng.next()) >> rng.below(64)
     :clustered => rng.between(-1, 1) * (1 << 62) + rng.below(1000)
+    :milligrams => crop(2_000_000.0, edit rng)
+    :grams => crop(2000.0, edit rng)
   })
 
   list.sort()
   list
+}
+
+// One plant in fifty yields nothing.
+fn crop(typical_yield: F64, edit rng: random.Rng) -> Int {
+  if rng.chance(0.02) { 0 } else { whole(typical_yield * (0.25 * rng.normal()).exp()) }
 }
 
 fn whole(number: F64) -> Int { number.to_int() else panic("a reading fits in an Int") }
@@ -59,6 +75,10 @@ fn check_queries(name: Str, treated: [Int], untreated: [Int]) {
     answer = differences.at_rank(rank)
     slowest = max(slowest, Clock.monotonic() - start)
     check_rank(treated, untreated, rank, answer)
+  }
+
+  if differences.count_at_most(0) != pairs_at_most(treated, untreated, 0) {
+    panic("a count is wrong")
   }
 
   Console.print("{name}: median in {median_time.ms()} ms, slowest query in {slowest.ms()} ms")
