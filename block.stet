@@ -7,7 +7,14 @@
 
 import ./split { Split }
 
-pub data Block { rows: [Int], columns: [Int], trial: i128 }
+pub type Block { pub readonly rows: [Int], pub readonly columns: [Int], pub readonly trial: i128 }
+  claim @rows.is_sorted() and @columns.is_sorted()
+
+pub fn Block.new(rows: [Int], columns: [Int], trial: i128) -> Block {
+  proved require rows.is_sorted(), columns.is_sorted()
+
+  Block { rows, columns, trial }
+}
 
 // A point on the staircase, at the top left of this cell.
 pub data Corner { row: Size, column: Size }
@@ -41,6 +48,8 @@ pub fn Block.past(self, corner: Corner, edit found: Split) -> Block {
 // Returns where the staircase is after each of these numbers of steps, by a binary search along
 // their diagonals. The searches take turns, so that their waits for memory overlap.
 pub fn Block.corners<n>(self, steps: [Int; n]) -> [Corner; n] {
+  claim every k in 0..n { result[k].row + result[k].column == steps[k] }
+
   var row = [0; n], left = [0; n]
   for k in 0..n {
     row[k] = max(steps[k] - @columns.size, 0)
@@ -72,11 +81,13 @@ pub type Staircase {
   pub readonly columns: [Int],
   pub readonly trial: i128,
 }
-  claim @columns.size > 0
+  claim @rows.is_sorted() and @columns.is_sorted() and @columns.size > 0
   claim every row in @rows { @columns[0] < row - @trial <= @columns[@columns.size - 1] }
 
 // Trims the block, and adds what's trimmed off to `found`. Returns none if that's all of it.
 pub fn Block.staircase(self, edit found: Split) -> Staircase? {
+  claim if result is some(stairs) { stairs.block().length() <= @length() }
+
   if @columns.is_empty() { return none }
 
   last_column = @columns.size - 1
@@ -101,9 +112,15 @@ pub fn Block.staircase(self, edit found: Split) -> Staircase? {
 
 // Like `partition_point`, but it starts near 0, since a short run then doesn't wait for memory.
 pub inline fn run_length(size: Size, is_in_run: fn(Int) -> Bool) -> Int {
+  claim 0 <= result <= size
+  claim (result == 0 or is_in_run(result - 1)) and (result == size or not is_in_run(result))
+
   var start: Size = 0, end: Size = min(size, 1)
   while end < size and is_in_run(end - 1) {
     decreases size - end
+    invariant start <= end <= size
+      and (start == 0 or is_in_run(start - 1))
+      and (start < end or size == 0)
 
     (start, end) = (end, min(4 * end, size))
   }

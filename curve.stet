@@ -36,7 +36,8 @@ pub fn areas_of_both(rows: [Int], columns: [Int], step: Int) -> (List<Int>, List
 // Returns each cell's area, or none unless the readings are sorted. The cells are `step` wide, and
 // run from the first reading to the last.
 fn areas(readings: [Int], step: Int, parts: Int) -> List<Int>? {
-  tested claim (result is not none) == readings.is_sorted()
+  claim if result is not none { readings.is_sorted() }
+  tested claim if readings.is_sorted() { result is not none }
   require readings.size > 0, 1 <= parts <= order.max_parts
   require 0 < i128(step) * readings.size <= Int.max_value()
   require i128(readings[readings.size - 1]) - readings[0]
@@ -62,6 +63,8 @@ fn areas(readings: [Int], step: Int, parts: Int) -> List<Int>? {
 
   var sum = 0
   for part in 0..parts {
+    invariant readings[..starts[part] + 1].is_sorted()
+
     for edit integral in integrals[first_edges[part]..first_edges[part + 1]] {
       integral = integral -% sum
     }
@@ -82,19 +85,30 @@ type Grid { origin: Int, step: Int, first_edge: Int }
 // Sets each integral as if the `earlier` readings before these were all 0. Returns the sum of all
 // but the last reading, or none if they aren't sorted.
 simd fn integrate(readings: [Int], earlier: Int, grid: Grid, edit integrals: [Int]) -> Int? {
+  claim if result is not none { readings.is_sorted() }
+
   simd512.enable()
 
   var pass = Pass {}
   for i, edit integral in integrals {
+    invariant pass.has_checked(readings)
+
     edge = grid.origin + (grid.first_edge + i) * grid.step
     while pass.at + stride < readings.size and readings[pass.at + stride] < edge {
+      invariant pass.has_checked(readings)
+
       pass.advance(readings)
     }
 
     integral = earlier *% edge +% pass.integral(readings, edge)
   }
 
-  while pass.at + stride < readings.size { pass.advance(readings) }
+  while pass.at + stride < readings.size {
+    invariant pass.has_checked(readings)
+
+    pass.advance(readings)
+  }
+
   if pass.has_fallen() or not readings[pass.at..].is_sorted() { return none }
 
   var sum = total(pass.sums)
@@ -105,8 +119,17 @@ simd fn integrate(readings: [Int], earlier: Int, grid: Grid, edit integrals: [In
 // The readings before `at` have been added up, and each has been compared with the next.
 type Pass { at: Size = 0, sums: [Int; lanes] = [0; lanes], falls: [Int; lanes] = [0; lanes] }
 
+spec fn Pass.has_checked(self, readings: [Int]) -> Bool {
+  if every k in 0..lanes { @falls[k] == 0 } {
+    every i in 0..@at { i + 1 < readings.size and readings[i] <= readings[i + 1] }
+  } else {
+    true
+  }
+}
+
 inline fn Pass.advance(edit self, readings: [Int]) {
   require @at + stride < readings.size
+  claim if (old self).has_checked(readings) { @has_checked(readings) }
 
   for line in 0..stride / lanes {
     at = @at + line * lanes
@@ -144,8 +167,4 @@ inline fn total(sums: [Int; lanes]) -> Int {
   sum
 }
 
-inline fn Pass.has_fallen(self) -> Bool {
-  var falls = 0
-  for k in 0..lanes { falls |= @falls[k] }
-  falls != 0
-}
+inline fn Pass.has_fallen(self) -> Bool { @falls.any(fall => fall != 0) }

@@ -37,5 +37,5 @@ fn remove_rows(block: Block, edit found: Split) -> Block {
     found.meet_above(block.cell(0, edge - 1), i128(height) * width)
   }
 
-  Block { rows: rows[height..], columns, trial }
+  Block(rows[height..], columns, trial)
 }

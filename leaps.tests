@@ -5,7 +5,7 @@ import ./splits
 fn expect_splits_match(rows: [Int], columns: [Int]) {
   splits.expect_match(rows, columns, 30, trial => {
     var found = Split.empty()
-    block = Block { rows, columns, trial }
+    block = Block(rows, columns, trial)
     if block.staircase(edit found) is some(stairs) { walk(stairs, edit found) }
     found
   })

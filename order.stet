@@ -11,13 +11,17 @@ pub type PartSize = Size where it > 0
 
 // Tests pass a small `part_size`, to get several parts from a few readings.
 pub fn is_sorted(readings: [Int], part_size: PartSize = default_part_size) -> Bool {
-  tested claim result == readings.is_sorted()
+  claim result == readings.is_sorted()
 
   parts = part_count(readings.size, part_size)
   if parts == 1 { return is_part_sorted(readings) }
 
   var verdicts = [true; max_parts]
   parallel.each_index(parts, part => {
+    invariant every later in part..max_parts { verdicts[later] }
+    invariant (every k in 0..max_parts { verdicts[k] })
+      == readings[..part_start(readings.size, part, parts) + 1].is_sorted()
+
     // Each part ends with the first reading of the next, so that every pair is in one of them.
     start = part_start(readings.size, part, parts)
     end = part_start(readings.size, part + 1, parts) + 1

@@ -1,8 +1,8 @@
 // Narrows in on the difference at a rank, with one staircase walk for each trial value.
 //
-// A trial is a guess from the counts at the two ends of the range, which takes about ten walks on a
-// smooth harvest. Guesses can mislead, so each is kept close enough to the middle that the search
-// never takes more than `spare_walks` beyond the 65 that halving can need.
+// A trial is a guess, either a sketch's or one from the counts at the two ends of the range.
+// Guesses can mislead, so each is kept close enough to the middle that the search never takes more
+// than `spare_walks` beyond the 65 that halving can need.
 
 import ./split { Split }
 import ./staircase

@@ -49,10 +49,9 @@ type Summary = nothing | tallies(Tallies) | sketch(Sketch)
 // Checks the readings once, for any number of queries. Each group has to be in ascending order,
 // and may have ties.
 pub fn Differences.new(treated: [Int], untreated: [Int]) -> Differences fails BadReadings {
-  tested claim succeeds
+  claim succeeds
     == (treated.size > 0 and untreated.size > 0 and treated.is_sorted() and untreated.is_sorted())
   claim if succeeds { result.treated == treated and result.untreated == untreated }
-  claim terminates
 
   // Making a summary checks the readings' order, and saves a pass over them.
   if summary_of_sorted(treated, untreated) is some(summary) {
@@ -75,7 +74,7 @@ fn summary_of_sorted(treated: [Int], untreated: [Int]) -> Summary? {
 }
 
 fn check_readings(group: Group, readings: [Int]) fails BadReadings {
-  tested claim succeeds == (readings.size > 0 and readings.is_sorted())
+  claim succeeds == (readings.size > 0 and readings.is_sorted())
 
   if readings.is_empty() { fail :empty(group) }
   if order.is_sorted(readings) { return }
@@ -93,7 +92,6 @@ pub fn Differences.count(self) -> i128 {
 
 // Returns how many differences are less than or equal to `value`. It takes one walk.
 pub fn Differences.count_at_most(self, value: i128) -> i128 {
-  claim terminates
   tested claim result == @pairs_at_most(value)
 
   if value < staircase.smallest(@treated, @untreated) { return 0 }
@@ -105,7 +103,6 @@ pub fn Differences.count_at_most(self, value: i128) -> i128 {
 // rank of its own.
 pub fn Differences.at_rank(self, rank: i128) -> i128 fails ImpossibleRank {
   claim succeeds == (1 <= rank <= @treated.size * @untreated.size)
-  claim terminates
   tested claim if succeeds { @has_rank(result, rank) }
 
   if not (1 <= rank <= @count()) { fail ImpossibleRank { rank, count: @count() } }
@@ -114,7 +111,6 @@ pub fn Differences.at_rank(self, rank: i128) -> i128 fails ImpossibleRank {
 
 // Returns the two middle differences, which are the same one if the count is odd.
 pub fn Differences.median(self) -> Median {
-  claim terminates
   tested claim @has_rank(result.lower, (@treated.size * @untreated.size + 1) / 2)
   tested claim @has_rank(result.upper, @treated.size * @untreated.size / 2 + 1)
 

@@ -3,7 +3,6 @@
 // On a million smooth readings in each group, an estimated count is within some tens of thousands
 // of a trillion. The floats only affect how many walks it takes, never the answer.
 
-import arrays
 import cpu/simd512
 import ./block { Block }
 import ./curve
@@ -22,7 +21,7 @@ pub type Sketch { step: Int, rows: List<F64>, columns: List<F64> }
 // Returns none if either group is unsorted, or if they're too small or too wide for a sketch.
 pub fn of_sorted(rows: [Int], columns: [Int]) -> Sketch? {
   require rows.size > 0, columns.size > 0
-  tested claim if result is not none { rows.is_sorted() and columns.is_sorted() }
+  claim if result is not none { rows.is_sorted() and columns.is_sorted() }
 
   if rows.size + columns.size < min_readings { return none }
 
@@ -59,6 +58,8 @@ pub fn Sketch.narrow(
   edit search: Search,
   walk: fn(i128) -> Split,
 ) {
+  proved require rows.is_sorted(), columns.is_sorted()
+
   var aim = search.rank, last_miss = 2 * search.total
   while search.answer() is none {
     decreases last_miss
@@ -71,7 +72,7 @@ pub fn Sketch.narrow(
     if search.answer() is not none or 2 * miss >= last_miss { return }
 
     // The sketch is wrong by nearly the same amount at nearby values.
-    error = @estimate(Block { rows, columns, trial }) - found.count
+    error = @estimate(Block(rows, columns, trial)) - found.count
     (aim, last_miss) = ((search.rank + error).clamp(1, search.total), miss)
   }
 }
@@ -79,9 +80,13 @@ pub fn Sketch.narrow(
 // Returns the trial whose count seems closest to the rank. A walk also finds most of the ties on
 // either side of its trial, so it doesn't matter which side the rank is on.
 fn Sketch.guess(self, rows: [Int], columns: [Int], rank: i128) -> i128 {
+  proved require rows.is_sorted(), columns.is_sorted()
+  claim never allocates
+  claim terminates
+
   var search = Search(rows, columns, rank)
   value =
-    search.finish(trial => Split.of_count(trial, @estimate(Block { rows, columns, trial }))).value
+    search.finish(trial => Split.of_count(trial, @estimate(Block(rows, columns, trial)))).value
   if search.up_to_high - rank < rank - search.under_low { value } else { value - 1 }
 }
 
@@ -93,7 +98,8 @@ fn Sketch.estimate(self, table: Block) -> i128 {
   // The curves' points are at the middles of their cells.
   position = (F64(table.trial - table.cell(0, 0)) - F64(@step - 1) / 2.0) / F64(@step)
   lag = position.floor().to_int_clamped(-2 * max_cells, 2 * max_cells)
-  counts = arrays.map([-1, 0, 1, 2], offset => @blurred_count(lag + offset))
+  var counts = [0.0; 4]
+  for k in 0..4 { counts[k] = @blurred_count(lag + k - 1) }
   count = sharpened(counts, position - F64(lag))
 
   cells = i128(rest.rows.size) * rest.columns.size

@@ -34,7 +34,9 @@ pub fn split(
   trial: i128,
   min_shared_length: Size = default_min_shared_length,
 ) -> Split {
-  table = Block { rows, columns, trial }
+  proved require rows.is_sorted(), columns.is_sorted()
+
+  table = Block(rows, columns, trial)
   var found = Split.empty()
 
   // A row or column takes about as long to leap along as `min_leap` steps do.
@@ -65,8 +67,14 @@ fn walk_pieces(table: Block, edit found: Split) {
 
 // Tiles are the fastest way, where they fit. Where they don't, it makes a detour and tries again.
 fn walk(block: Block, edit found: Split) {
+  claim never allocates
+  claim terminates
+
   var rest = block, detour = first_detour
   while rest.staircase(edit found) is some(stairs) {
+    decreases rest.length()
+    invariant detour > 0
+
     trimmed = stairs.block()
     if trimmed.shorter_side() < tiles.side or is_lopsided(trimmed) {
       return walk_without_tiles(stairs, edit found)

@@ -35,6 +35,7 @@ fn value_count(readings: [Int]) -> i128 {
 // Returns none if either group is unsorted.
 pub fn of_sorted(rows: [Int], columns: [Int]) -> Tallies? {
   require rows.size > 0, columns.size > 0
+  claim if result is not none { rows.is_sorted() and columns.is_sorted() }
 
   // The area of a cell that's one value wide is how many readings are at or below that value.
   (row_counts, column_counts) = try curve.areas_of_both(rows, columns, 1)
@@ -58,6 +59,9 @@ pub spec fn Tallies.describe(self, rows: [Int], columns: [Int]) -> Bool {
 
 // The trial has to be within the range of the differences.
 pub fn Tallies.split(self, trial: i128) -> Split {
+  claim never allocates
+  claim terminates
+
   // The step with `widths[i]` has `heights[i + lag]`.
   lag = Int(trial - @corner)
 

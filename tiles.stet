@@ -69,7 +69,7 @@ pub simd fn walk(stairs: Staircase, edit found: Split) -> Block {
     meet_gaps(totals, trial, edit found)
   }
 
-  Block { rows: rows[row..], columns: columns[column..], trial }
+  Block(rows[row..], columns[column..], trial)
 }
 
 // Subtracts a base that's within 16 bits of each number, so their low bits give the exact answers.

@@ -20,7 +20,7 @@ fn walk_all(block: Block, edit found: Split) -> Int {
 fn expect_splits_match(rows: [Int], columns: [Int]) {
   splits.expect_match(rows, columns, 20, trial => {
     var found = Split.empty()
-    _ = walk_all(Block { rows, columns, trial }, edit found)
+    _ = walk_all(Block(rows, columns, trial), edit found)
     found
   })
 }
@@ -51,8 +51,7 @@ test "a tile can be 65,535 wide and no wider" {
   rows = List.filled(side - 1, 1) + [width]
   columns = [0] + List.filled(side - 2, 1) + [width]
   var found = Split.empty()
-  expect walk_all(Block { rows, columns, trial: 0 }, edit found)
-    == if width == 65_535 { 0 } else { side }
+  expect walk_all(Block(rows, columns, 0), edit found) == if width == 65_535 { 0 } else { side }
   expect found.count == (side - 1) * (side - 1) + 1
   expect_splits_match(rows, columns)
 }
@@ -63,6 +62,6 @@ test "a walk of more tiles than a run holds is counted exactly" {
   columns = List.filled_by(size, index => index)
   rows = List.filled_by(size / (side - 1) - 1, index => (index + 1) * (side - 1))
   var found = Split.empty()
-  expect walk_all(Block { rows, columns, trial: 0 }, edit found) <= side
+  expect walk_all(Block(rows, columns, 0), edit found) <= side
   expect found.count == rows.sum(row => size - row)
 }
