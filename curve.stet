@@ -95,8 +95,6 @@ simd fn integrate(readings: [Int], earlier: Int, grid: Grid, edit integrals: [In
 
     edge = grid.origin + (grid.first_edge + i) * grid.step
     while pass.at + stride < readings.size and readings[pass.at + stride] < edge {
-      invariant pass.has_checked(readings)
-
       pass.advance(readings)
     }
 

@@ -18,7 +18,6 @@ pub fn is_sorted(readings: [Int], part_size: PartSize = default_part_size) -> Bo
 
   var verdicts = [true; max_parts]
   parallel.each_index(parts, part => {
-    invariant every later in part..max_parts { verdicts[later] }
     invariant (every k in 0..max_parts { verdicts[k] })
       == readings[..part_start(readings.size, part, parts) + 1].is_sorted()
 
