@@ -1,7 +1,7 @@
 # Notes
 
 ## Open questions
-None.
+- Is it all right for a query to use every core? Speed came first, so it does, and `STET_CORES=1` keeps it to one. The threads' runtime takes 1 to 2 MB, and a caller can no longer prove that a query never allocates.
 
 ## Rules that must always hold
 1. The difference at a rank is the one I'd get by listing every difference and sorting them, however many are tied.

@@ -1,5 +1,5 @@
 # shift
-A Stet package that finds the kth smallest difference between two sorted arrays, without building the table of differences. A million treated plants and a million untreated ones make a trillion differences, and it finds their exact median (the Hodges-Lehmann shift) in some tens of milliseconds, with no heap memory.
+A Stet package that finds the kth smallest difference between two sorted arrays, without building the table of differences. A million treated plants and a million untreated ones make a trillion differences, and it finds their exact median (the Hodges-Lehmann shift) in under a millisecond on a typical harvest, with almost no memory beyond the readings.
 
 Add it to your project with `stet add PATH/TO/THIS/FOLDER field/shift`.
 
@@ -20,7 +20,7 @@ fn main() {
 
 | Call | What it does |
 |-|-|
-| `Differences(treated, untreated)` | Borrows two arrays of Ints, and stands for every `treated[i] - untreated[j]`. It fails with `BadReadings` if one is empty or isn't in ascending order. |
+| `Differences(treated, untreated)` | Borrows two arrays of Ints, and stands for every `treated[i] - untreated[j]`. Make it once for any number of queries. It fails with `BadReadings` if one is empty or isn't in ascending order. |
 | `count()` | Returns how many differences there are. |
 | `at_rank(k)` | Returns the kth smallest. Ranks run from 1 to `count()`, and any other fails with `ImpossibleRank`. |
 | `median()` | Returns a `Median`, whose `lower` and `upper` are the two middle differences, or both the middle one. It prints as their exact mean, and `doubled()` is their sum. |
@@ -33,25 +33,46 @@ The demo makes up a harvest of two million plants, and prints its median and qua
     stet build demo/main.stet -o tmp/demo && tmp/demo
 
 ## How it works
-The table of differences is ordered along its rows and columns, so the cells above a trial value end at a staircase. One walk along it counts them, and finds the nearest difference on each side, in at most a step for each reading. staircase.stet walks sixteen pieces of it side by side. search.stet picks each trial by interpolating between the counts so far, and falls back on halving, so that a search takes at most 77 walks.
+The table of differences is ordered along its rows and columns, so the cells above a trial value end at a staircase. One walk along it counts them, and finds the nearest difference on each side, with many of its ties. search.stet narrows in on a rank by such walks. It interpolates between the counts so far, and falls back on halving, so that a search takes at most 77 walks.
 
-These are the times of a median on one core of a Xeon, with a million readings in each group. A development build is far slower.
+The pass that checks large groups also makes a small summary of them (curve.stet), which is one of these:
+- **Tallies,** if the readings take few values (tally.stet). A walk then takes a whole run of ties at a step, and never looks at the readings.
+- **A sketch** otherwise, unless the readings span most of an Int's range (sketch.stet). On a smooth harvest its guess is so close that one walk usually confirms it.
 
-| Readings | AVX-512 | AVX2 |
+staircase.stet cuts a long staircase into pieces, and walks them on all cores. Each piece goes by the fastest way that fits it: tiles of 32 by 32 closely spaced readings (tiles.stet), binary searches where one group far outnumbers the other (leaps.stet), or single steps in sixteen lanes (lanes.stet).
+
+## Speed and memory
+bench/season.stet times ten trials with a million plants in each group, half weighed in milligrams and half in grams. Each is checked, and asked for its median, eight other ranks and one count. These times are from a shared Xeon, and vary by a fifth with its load. A development build is far slower.
+
+| A season of ten trials | AVX-512 | AVX2 |
 |-|-:|-:|
-| Forty values, with many ties | 10 ms | 15 ms |
-| A bell curve | 25 ms | 50 ms |
-| Heavily skewed | 50 ms | 120 ms |
-| Every scale up to 2^63, the slowest that was tried | 160 ms | 280 ms |
+| Four cores | 17 ms | 50 ms |
+| One core (`STET_CORES=1`) | 53 ms | 165 ms |
+
+With AVX-512, most of that is the time that memory takes to deliver the readings, once for the check and once for each query in milligrams. A query in grams takes about 10 µs.
+
+bench/shapes.stet times other tables. These are for the check, the median and two other ranks, on four cores.
+
+| Readings in each group | AVX-512 | AVX2 |
+|-|-:|-:|
+| Four | 1 µs | 1 µs |
+| A million, with forty values | 0.5 ms | 0.5 ms |
+| A million, on a wide bell curve | 4 ms | 10 ms |
+| A million, heavily skewed | 12 ms | 20 ms |
+| A million, of every scale up to 2^63, the slowest that was tried | 35 ms | 75 ms |
+
+However many readings there are, a sketch holds at most 16 KB and tallies 128 KB, and making one takes about twice as much again for a moment. A query keeps its work on the stack. Stet's runtime for threads adds 1 to 2 MB to a program that doesn't have it already. Since these calls may use the heap and start threads, a caller can't claim that it never allocates.
 
 ## What's proved
 - Readings are refused exactly when a group is empty or unsorted, and a rank exactly when it's outside 1 to `count()`, which is the product of the two sizes.
-- Nothing overflows silently. The only two subtractions that wrap are proved to give the exact result. All other integer arithmetic, and every index, is proved safe or checked at run time.
-- Every query ends, and none allocates. Printing a `Median` does allocate its text.
+- All integer arithmetic that doesn't wrap on purpose, and every index, is proved safe or checked at run time. The two subtractions in block.stet that wrap are proved to give the exact result.
+- The walk of one piece, a walk of tallies and a sketch's guess each end, and don't allocate.
 
 ## What's only tested
-- That ranks, medians and `count_at_most` are right, and that no run-time check fails. The tests compare them with listing and sorting every difference: at every rank of small tables, on generated readings, and with many ties and the most extreme Ints.
-- The limit of 77 walks, against walks that are as unhelpful as they can be.
-- Speed. test/million.stet times queries on a trillion differences, spread in seven ways, and checks each answer by counting another way.
+- That ranks, medians and `count_at_most` are right, and that no run-time check fails. The tests compare them with listing and sorting every difference: at every rank of small tables, on generated readings, and with many ties and the most extreme Ints. Each way of walking is also compared by itself. test/generated.stet compares the built package, with its vectors and threads, against a plain walk on larger tables.
+- That the arithmetic that wraps on purpose in tiles.stet and curve.stet loses nothing.
+- That a whole check or query ends, and the limit of 77 walks, against walks that are as unhelpful as they can be.
+- That a summary is small, and that a query on one thread allocates nothing.
+- Speed. test/million.stet times queries on a trillion differences, spread in nine ways, and checks each answer by counting another way.
 
-A table of more than 2^63 differences needs billions of readings, and hasn't been run. Only the search has been tested with counts that large.
+A table of more than 2^63 differences needs billions of readings, and hasn't been run. Only the search and the tallies' sum have been tested with counts that large.

@@ -91,6 +91,7 @@ inline fn Totals.add(edit self, thresholds: Row, readings: Row, last_reading: u1
     }
   }
 
+  // A row that doesn't end here has no cell at or below the trial, so its `below` wraps, unused.
   for k in 0..side {
     is_finished = thresholds[k] <= last_reading
     above = thresholds[k] -% readings[Int(last_above[k] & 31)]
