@@ -52,6 +52,13 @@ pub fn Differences.new(treated: [Int], untreated: [Int]) -> Differences fails Ba
   claim succeeds
     == (treated.size > 0 and untreated.size > 0 and treated.is_sorted() and untreated.is_sorted())
   claim if succeeds { result.treated == treated and result.untreated == untreated }
+  claim if fails problem {
+    if treated.size > 0 and treated.is_sorted() {
+      problem.is_first_fault(:untreated, untreated)
+    } else {
+      problem.is_first_fault(:treated, treated)
+    }
+  }
 
   // Making a summary checks the readings' order, and saves a pass over them.
   if summary_of_sorted(treated, untreated) is some(summary) {
@@ -75,6 +82,7 @@ fn summary_of_sorted(treated: [Int], untreated: [Int]) -> Summary? {
 
 fn check_readings(group: Group, readings: [Int]) fails BadReadings {
   claim succeeds == (readings.size > 0 and readings.is_sorted())
+  claim if fails problem { problem.is_first_fault(group, readings) }
 
   if readings.is_empty() { fail :empty(group) }
   if order.is_sorted(readings) { return }
@@ -103,6 +111,10 @@ pub fn Differences.count_at_most(self, value: i128) -> i128 {
 // rank of its own.
 pub fn Differences.at_rank(self, rank: i128) -> i128 fails ImpossibleRank {
   claim succeeds == (1 <= rank <= @treated.size * @untreated.size)
+  claim if fails problem {
+    problem.rank == rank and problem.count == @treated.size * @untreated.size
+  }
+
   tested claim if succeeds { @has_rank(result, rank) }
 
   if not (1 <= rank <= @count()) { fail ImpossibleRank { rank, count: @count() } }
@@ -150,14 +162,34 @@ fn Differences.split(self, trial: i128) -> Split {
 pub type Median { pub readonly lower: i128, pub readonly upper: i128 }
 
 // Returns twice the median, which is always a whole number.
-pub fn Median.doubled(self) -> i128 { @lower + @upper }
+pub fn Median.doubled(self) -> i128 {
+  claim result == @lower + @upper
+
+  @lower + @upper
+}
 
 Median is Shown {
   fn text(self) -> Text {
+    spec sum = @lower + @upper
+
+    claim if sum % 2 == 0 { result == signed_decimal(sum / 2) }
+    claim if sum % 2 != 0 and sum > 0 { result == signed_decimal((sum - 1) / 2) + ".5" }
+    claim if sum % 2 != 0 and sum < 0 { result == "-" + signed_decimal((-sum - 1) / 2) + ".5" }
+
     sign = if @doubled() < 0 { "-" } else { "" }
     halves = @doubled().abs()
     fraction = if halves % 2 == 1 { ".5" } else { "" }
     "{sign}{halves / 2}{fraction}"
+  }
+}
+
+spec fn BadReadings.is_first_fault(self, group: Group, readings: [Int]) -> Bool {
+  match self {
+    :empty(named) => named == group and readings.size == 0
+    :unsorted(named, index) => named == group
+      and 0 < index < readings.size
+      and readings[index] < readings[index - 1]
+      and readings[..index].is_sorted()
   }
 }
 
