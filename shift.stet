@@ -3,6 +3,7 @@
 
 pub module
 
+import ./listing
 import ./order
 import ./search { Answer, Search }
 import ./sketch { Sketch }
@@ -194,9 +195,9 @@ spec fn BadReadings.is_first_fault(self, group: Group, readings: [Int]) -> Bool 
 }
 
 spec fn Differences.has_rank(self, value: Int, rank: Int) -> Bool {
-  @pairs_at_most(value - 1) < rank <= @pairs_at_most(value)
+  listing.has_rank(@treated, @untreated, value, rank)
 }
 
 spec fn Differences.pairs_at_most(self, value: Int) -> Int {
-  @treated.sum(a => @untreated.count(b => a - b <= value))
+  listing.at_most(@treated, @untreated, value)
 }

@@ -1,0 +1,56 @@
+// What the answers mean, for claims to use. Nothing here is built, so it can be slow and obvious.
+
+// Every difference, one for each pair of readings.
+pub spec fn differences(rows: [Int], columns: [Int]) -> [Int] {
+  rows.flat_map(row => columns.map(column => row - column))
+}
+
+// How many differences are at or below the value.
+pub spec fn at_most(rows: [Int], columns: [Int], value: Int) -> Int {
+  rows.sum(row => columns.count(column => row - column <= value))
+}
+
+pub spec fn has_rank(rows: [Int], columns: [Int], value: Int, rank: Int) -> Bool {
+  at_most(rows, columns, value - 1) < rank <= at_most(rows, columns, value)
+}
+
+pub proof fn counts_the_list(rows: [Int], columns: [Int], value: Int) {
+  claim differences(rows, columns).size == rows.size * columns.size
+  claim at_most(rows, columns, value) == differences(rows, columns).count(each => each <= value)
+}
+
+// A value that has a rank is the one that listing and sorting the differences puts at that place.
+pub proof fn sorting_agrees(rows: [Int], columns: [Int], sorted: [Int], value: Int, rank: Int) {
+  require is_permutation(sorted, differences(rows, columns)), sorted.sorted((a, b) => a < b)
+  require has_rank(rows, columns, value, rank)
+  claim 1 <= rank <= sorted.size and sorted[rank - 1] == value
+
+  counts_the_list(rows, columns, value)
+  counts_the_list(rows, columns, value - 1)
+  prove sorted.count(each => each <= value - 1) < rank <= sorted.count(each => each <= value)
+  counts_a_prefix(sorted, value, rank - 1)
+  counts_a_prefix(sorted, value - 1, rank - 1)
+}
+
+// In a sorted list, the items that are at or below a value come first.
+pub proof fn counts_a_prefix(items: [Int], value: Int, index: Int) {
+  require items.sorted((a, b) => a < b), 0 <= index < items.size
+  claim (items[index] <= value) == (index < items.count(item => item <= value))
+
+  if items[index] <= value {
+    prove items[..index + 1].count(item => item <= value) == index + 1
+  } else {
+    prove items[index..].count(item => item <= value) == 0
+  }
+}
+
+pub proof fn counts_rise(rows: [Int], columns: [Int], low: Int, high: Int) {
+  require low <= high
+  claim 0 <= at_most(rows, columns, low) <= at_most(rows, columns, high) <= rows.size * columns.size
+}
+
+// Swapping the groups negates each difference.
+pub proof fn swapping_counts_the_rest(rows: [Int], columns: [Int], value: Int) {
+  claim at_most(rows, columns, value) + at_most(columns, rows, -value - 1)
+    == rows.size * columns.size
+}
