@@ -1,47 +1,96 @@
 // What a walk finds out about a trial value.
 
+import ./facts { Facts, Side, far }
+import ./listing
+
+pub type Trial = i128 where -far <= it < far
+pub type Bound = i128 where -far <= it <= far
+pub type Count = i128 where it >= 0
+
 // How a trial value divides the table of differences. Where a side's `ties` is more than 0, its
 // value really occurs. Otherwise it's only a bound.
 pub data Split {
-  count: i128,       // How many differences are at or below the trial.
-  below: i128,       // None of those is larger than this.
-  above: i128,       // None of the others is smaller than this.
-  ties_below: i128,  // At least this many differences equal `below`.
-  ties_above: i128,  // At least this many equal `above`.
+  count: Count,       // How many differences are at or below the trial.
+  below: Bound,       // None of those is larger than this.
+  above: Bound,       // None of the others is smaller than this.
+  ties_below: Count,  // At least this many differences equal `below`.
+  ties_above: Count,  // At least this many equal `above`.
+}
+
+// All that a search relies on.
+pub spec fn Split.describes(self, rows: [Int], columns: [Int], trial: Int) -> Bool {
+  @count == listing.at_most(rows, columns, trial)
+    and @below <= trial < @above
+    and listing.at_most(rows, columns, @below) == @count
+    and listing.at_most(rows, columns, @above - 1) == @count
+    and listing.at_most(rows, columns, @below - 1) <= @count - @ties_below
+    and listing.at_most(rows, columns, @above) >= @count + @ties_above
+}
+
+pub spec fn Split.facts(self) -> Facts {
+  Facts {
+    count: @count,
+    below: Side.tied(@below, @ties_below),
+    above: Side.tied(-@above, @ties_above),
+  }
+}
+
+pub spec fn Split.plus(self, more: Facts) -> Facts { @facts().plus(more) }
+
+pub proof fn true_facts_describe(found: Split, rows: [Int], columns: [Int], trial: Trial) {
+  require found.facts().are_true_of(facts.of(rows, columns, trial))
+  claim found.describes(rows, columns, trial)
+
+  facts.side_counts(rows, columns, trial)
+  facts.side_at(rows, columns, trial, found.below)
+  facts.side_at(columns, rows, -trial - 1, -found.above)
+  facts.sides_have_every_cell(rows, columns, trial)
+  listing.swapping_counts_the_rest(rows, columns, found.above - 1)
+  listing.swapping_counts_the_rest(rows, columns, found.above)
 }
 
 // Says nothing more than the count does.
-pub fn Split.of_count(trial: i128, count: i128) -> Split {
+pub fn Split.of_count(trial: Trial, count: Count) -> Split {
   Split { count, below: trial, above: trial + 1, ties_below: 0, ties_above: 0 }
 }
 
 // The split of no cells at all, which others can be added to.
 pub fn Split.empty() -> Split {
-  Split { count: 0, below: i128.min_value(), above: i128.max_value(), ties_below: 0, ties_above: 0 }
+  Split { count: 0, below: -far, above: far, ties_below: 0, ties_above: 0 }
 }
 
 // The two have to be of different cells, or ties would be counted twice. So do the cells that are
 // passed to `meet_below` and `meet_above`.
 pub fn Split.add(edit self, other: Split) {
+  claim @facts().are_true_of((old self).plus(other.facts()))
+
   @count += other.count
   @meet_below(other.below, other.ties_below)
   @meet_above(other.above, other.ties_above)
 }
 
 // Adds the split of a block that was swapped, and has this many cells.
-pub fn Split.add_swapped(edit self, other: Split, cells: i128) {
+pub fn Split.add_swapped(edit self, other: Split, cells: Count) {
+  spec unswapped = Facts {
+    count: cells - other.count,
+    below: other.facts().above,
+    above: other.facts().below,
+  }
+
+  claim @facts().are_true_of((old self).plus(unswapped))
+
   @count += cells - other.count
-  if other.ties_above > 0 { @meet_below(-other.above, other.ties_above) }
-  if other.ties_below > 0 { @meet_above(-other.below, other.ties_below) }
+  @meet_below(-other.above, other.ties_above)
+  @meet_above(-other.below, other.ties_below)
 }
 
 // Takes note of `ties` cells that have this value, which is at or below the trial.
-pub inline fn Split.meet_below(edit self, value: i128, ties: i128) {
+pub inline fn Split.meet_below(edit self, value: Bound, ties: Count) {
   if value > @below { (@below, @ties_below) = (value, 0) }
   if value == @below { @ties_below += ties }
 }
 
-pub inline fn Split.meet_above(edit self, value: i128, ties: i128) {
+pub inline fn Split.meet_above(edit self, value: Bound, ties: Count) {
   if value < @above { (@above, @ties_above) = (value, 0) }
   if value == @above { @ties_above += ties }
 }

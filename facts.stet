@@ -1,0 +1,137 @@
+// What a walk should find out about a rectangle of the table, for claims to use. The facts of two
+// rectangles add up to those of both, so each way of walking is proved by itself.
+
+part proofs/sides
+
+import ./listing
+
+// Every difference is less than this, and more than its negative.
+pub const far: i128 = 1 << 64
+
+// The cells that are at or below a trial. `ties` of them equal the highest, which is `nearest`.
+pub spec data Side { cells: Int, nearest: Int, ties: Int }
+
+pub spec fn Side.empty() -> Side { Side { cells: 0, nearest: -far, ties: 0 } }
+
+// Some cells that all have this value.
+pub spec fn Side.tied(value: Int, ties: Int) -> Side { Side { cells: ties, nearest: value, ties } }
+
+pub spec fn Side.plus(self, other: Side) -> Side {
+  Side {
+    cells: @cells + other.cells,
+    nearest: max(@nearest, other.nearest),
+    ties: (if @nearest >= other.nearest { @ties } else { 0 })
+      + (if other.nearest >= @nearest { other.ties } else { 0 }),
+  }
+}
+
+// A walk has to find the nearest value, but needn't look at every cell or notice every tie.
+pub spec fn Side.is_true_of(self, all: Side) -> Bool {
+  @nearest == all.nearest and @ties <= all.ties and @cells <= all.cells
+}
+
+spec fn row_side(row: Int, columns: [Int], trial: Int) -> Side {
+  claim result.cells == columns.count(column => row - column <= trial)
+  claim result.is_possible(trial)
+
+  last = columns.last() else return Side.empty()
+  before = row_side(row, columns[..columns.size - 1], trial)
+  if row - last <= trial { before.plus(Side.tied(row - last, 1)) } else { before }
+}
+
+pub spec fn side(rows: [Int], columns: [Int], trial: Int) -> Side {
+  opaque
+
+  claim result.is_possible(trial)
+
+  last = rows.last() else return Side.empty()
+  side(rows[..rows.size - 1], columns, trial).plus(row_side(last, columns, trial))
+}
+
+pub spec fn Side.is_possible(self, trial: Int) -> Bool {
+  0 <= @ties <= @cells and (@nearest == -far or (-far < @nearest <= trial and @ties > 0))
+}
+
+// Swapping the groups negates each cell, so `above` is the other side of the swapped table.
+pub spec data Facts { count: Int, below: Side, above: Side }
+
+pub spec fn of(rows: [Int], columns: [Int], trial: Int) -> Facts {
+  below = side(rows, columns, trial)
+  Facts { count: below.cells, below, above: side(columns, rows, -trial - 1) }
+}
+
+pub spec fn Facts.empty() -> Facts { Facts { count: 0, below: Side.empty(), above: Side.empty() } }
+
+pub spec fn Facts.plus(self, other: Facts) -> Facts {
+  Facts {
+    count: @count + other.count,
+    below: @below.plus(other.below),
+    above: @above.plus(other.above),
+  }
+}
+
+pub spec fn Facts.are_true_of(self, all: Facts) -> Bool {
+  @count == all.count and @below.is_true_of(all.below) and @above.is_true_of(all.above)
+}
+
+pub proof fn sides_have_every_cell(rows: [Int], columns: [Int], trial: Int) {
+  claim of(rows, columns, trial).count + of(rows, columns, trial).above.cells
+    == rows.size * columns.size
+
+  side_counts(rows, columns, trial)
+  side_counts(columns, rows, -trial - 1)
+  listing.swapping_counts_the_rest(rows, columns, trial)
+}
+
+pub proof fn cut_rows(rows: [Int], columns: [Int], trial: Int, at: Int) {
+  require 0 <= at <= rows.size
+  claim of(rows, columns, trial)
+    == of(rows[..at], columns, trial).plus(of(rows[at..], columns, trial))
+
+  side_by_rows(rows, columns, trial, at)
+  side_by_columns(columns, rows, -trial - 1, at)
+}
+
+pub proof fn cut_columns(rows: [Int], columns: [Int], trial: Int, at: Int) {
+  require 0 <= at <= columns.size
+  claim of(rows, columns, trial)
+    == of(rows, columns[..at], trial).plus(of(rows, columns[at..], trial))
+
+  side_by_columns(rows, columns, trial, at)
+  side_by_rows(columns, rows, -trial - 1, at)
+}
+
+pub proof fn no_cells(rows: [Int], columns: [Int], trial: Int) {
+  require rows.size == 0 or columns.size == 0
+  claim of(rows, columns, trial) == Facts.empty()
+
+  side_is_empty(rows, columns, trial)
+  side_is_empty(columns, rows, -trial - 1)
+}
+
+// If a sorted table's highest cell is at or below the trial, they all are.
+pub proof fn all_below(rows: [Int], columns: [Int], trial: Int) {
+  spec all = of(rows, columns, trial)
+
+  require rows.size > 0, columns.size > 0, rows.is_sorted(), columns.is_sorted()
+  require -far < rows[rows.size - 1] - columns[0] <= trial
+
+  claim all.count == rows.size * columns.size and all.above == Side.empty()
+  claim all.below.nearest == rows[rows.size - 1] - columns[0]
+
+  side_is_empty(columns, rows, -trial - 1)
+  sides_have_every_cell(rows, columns, trial)
+  side_has(rows, columns, trial, rows.size - 1, 0)
+  side_within(rows, columns, trial, rows[rows.size - 1] - columns[0])
+}
+
+pub proof fn all_above(rows: [Int], columns: [Int], trial: Int) {
+  spec all = of(rows, columns, trial)
+
+  require rows.size > 0, columns.size > 0, rows.is_sorted(), columns.is_sorted()
+  require trial < rows[0] - columns[columns.size - 1] < far
+
+  claim all.below == Side.empty() and all.above.nearest == columns[columns.size - 1] - rows[0]
+
+  all_below(columns, rows, -trial - 1)
+}
