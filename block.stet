@@ -5,19 +5,37 @@
 // their edge is a staircase from the top left corner to the bottom right. It steps right from a
 // cell that's above the trial, and down from any other.
 
-import ./split { Split }
+part proofs/corners
 
-pub type Block { pub readonly rows: [Int], pub readonly columns: [Int], pub readonly trial: i128 }
+import ./facts { Facts, Side }
+import ./split { Split, Trial }
+
+pub type Block { pub readonly rows: [Int], pub readonly columns: [Int], pub readonly trial: Trial }
   claim @rows.is_sorted() and @columns.is_sorted()
 
-pub fn Block.new(rows: [Int], columns: [Int], trial: i128) -> Block {
+pub fn Block.new(rows: [Int], columns: [Int], trial: Trial) -> Block {
   proved require rows.is_sorted(), columns.is_sorted()
 
   Block { rows, columns, trial }
 }
 
+pub spec fn Block.facts(self) -> Facts { facts.of(@rows, @columns, @trial) }
+
 // A point on the staircase, at the top left of this cell.
 pub data Corner { row: Size, column: Size }
+
+pub spec fn Block.has_corner(self, row: Int, column: Int) -> Bool {
+  0 <= row <= @rows.size
+    and 0 <= column <= @columns.size
+    and (row == 0 or column == @columns.size or @rows[row - 1] - @columns[column] <= @trial)
+    and (column == 0 or row == @rows.size or @rows[row] - @columns[column - 1] > @trial)
+}
+
+pub spec fn Block.facts_up_to(self, row: Int, column: Int) -> Facts {
+  require 0 <= row <= @rows.size, 0 <= column <= @columns.size
+
+  facts.of(@rows[..row], @columns[..column], @trial)
+}
 
 pub inline fn Block.cell(self, row: Int, column: Int) -> i128 {
   i128(@rows[row]) - @columns[column]
@@ -38,7 +56,14 @@ pub fn Block.up_to(self, corner: Corner) -> Block {
 // Returns what comes after the corner. With `up_to`, that leaves out two rectangles that are each
 // wholly on one side of the trial, and those are added to `found`.
 pub fn Block.past(self, corner: Corner, edit found: Split) -> Block {
+  claim if @has_corner(corner.row, corner.column) {
+    @facts_up_to(corner.row, corner.column)
+      .plus(found.plus(result.facts()))
+      .are_true_of((old found).plus(@facts()))
+  }
+
   Corner { row, column } = corner
+  proof if @has_corner(row, column) { quarters(self, row, column) }
   found.count += i128(row) * (@columns.size - column)
   if row > 0 and column < @columns.size { found.meet_below(@cell(row - 1, column), 1) }
   if column > 0 and row < @rows.size { found.meet_above(@cell(row, column - 1), 1) }
@@ -48,23 +73,38 @@ pub fn Block.past(self, corner: Corner, edit found: Split) -> Block {
 // Returns where the staircase is after each of these numbers of steps, by a binary search along
 // their diagonals. The searches take turns, so that their waits for memory overlap.
 pub fn Block.corners<n>(self, steps: [Int; n]) -> [Corner; n] {
+  proved require every k in 0..n { 0 <= steps[k] <= @length() }
   claim every k in 0..n { result[k].row + result[k].column == steps[k] }
+  claim every k in 0..n { @has_corner(result[k].row, result[k].column) }
 
   var row = [0; n], left = [0; n]
   for k in 0..n {
+    invariant every j in 0..k { @brackets(steps[j], row[j], left[j], @shorter_side()) }
+
     row[k] = max(steps[k] - @columns.size, 0)
     left[k] = min(steps[k], @rows.size) - row[k]
   }
 
-  for _ in 0..u64(@shorter_side()).bit_width() {
+  spec var most = @shorter_side()
+  for _round in 0..u64(@shorter_side()).bit_width() {
+    invariant most == @shorter_side() >> _round
+    invariant every j in 0..n { @brackets(steps[j], row[j], left[j], most) }
+
     for k in 0..n {
+      invariant every j in 0..k { @brackets(steps[j], row[j], left[j], most / 2) }
+      invariant every j in k..n { @brackets(steps[j], row[j], left[j], most) }
+
       if left[k] == 0 { continue }
       half = left[k] / 2
       middle = row[k] + half
       row[k] += Int(@cell(middle, steps[k] - middle - 1) <= @trial) * (left[k] - half)
       left[k] = half
     }
+
+    spec most = most / 2
   }
+
+  prove most == 0
 
   var corners = [Corner { row: 0, column: 0 }; n]
   for k in 0..n {
@@ -79,15 +119,25 @@ pub fn Block.corners<n>(self, steps: [Int; n]) -> [Corner; n] {
 pub type Staircase {
   pub readonly rows: [Int],
   pub readonly columns: [Int],
-  pub readonly trial: i128,
+  pub readonly trial: Trial,
 }
   claim @rows.is_sorted() and @columns.is_sorted() and @columns.size > 0
   claim every row in @rows { @columns[0] < row - @trial <= @columns[@columns.size - 1] }
+  claim @rows.size > 0 and @columns.size > 1
+  claim @columns[@columns.size - 2] < @rows[@rows.size - 1] - @trial
+
+pub spec fn Staircase.facts(self) -> Facts { facts.of(@rows, @columns, @trial) }
 
 // Trims the block, and adds what's trimmed off to `found`. Returns none if that's all of it.
 pub fn Block.staircase(self, edit found: Split) -> Staircase? {
   claim if result is some(stairs) { stairs.block().length() <= @length() }
+  claim if result is some(stairs) {
+    found.plus(stairs.facts()).are_true_of((old found).plus(@facts()))
+  } else {
+    found.facts().are_true_of((old found).plus(@facts()))
+  }
 
+  proof if @columns.is_empty() { facts.no_cells(@rows, @columns, @trial) }
   if @columns.is_empty() { return none }
 
   last_column = @columns.size - 1
@@ -98,10 +148,18 @@ pub fn Block.staircase(self, edit found: Split) -> Staircase? {
   found.count += i128(top) * @columns.size
   if top > 0 { found.meet_below(@cell(top - 1, 0), 1) }
   if bottom < @rows.size { found.meet_above(@cell(bottom, last_column), 1) }
+  prove top <= bottom
+  spec middle = facts.of(@rows[top..bottom], @columns, @trial)
+  prove found.plus(middle).are_true_of((old found).plus(@facts())) by {
+    trimming_rows(self, top, bottom)
+  }
+
+  proof if top == bottom { facts.no_cells(@rows[top..bottom], @columns, @trial) }
   if top >= bottom { return none }
 
   left = run_length(last_column, column => @cell(top, column + 1) > @trial)
   spare = run_length(last_column, back => @cell(bottom - 1, last_column - 1 - back) <= @trial)
+  proof trimming_columns(self, top, bottom, left, @columns.size - spare)
   found.count += i128(bottom - top) * spare
   Staircase {
     rows: @rows[top..bottom],

@@ -1,0 +1,127 @@
+// Lemmas about cutting a block at the corners of its staircase.
+
+part of block
+
+// The staircase crosses this diagonal in one of the rows `row..=row + left`.
+spec fn Block.brackets(self, steps: Int, row: Int, left: Int, most: Int) -> Bool {
+  last = row + left
+  0 <= left <= most
+    and max(steps - @columns.size, 0) <= row
+    and last <= min(steps, @rows.size)
+    and (row == 0
+      or steps - row == @columns.size
+      or @rows[row - 1] - @columns[steps - row] <= @trial)
+    and (last == steps or last == @rows.size or @rows[last] - @columns[steps - last - 1] > @trial)
+}
+
+// What's noted of the rows before `row` in the columns from `column` on, if none is above the
+// trial.
+spec fn Block.top_right(self, row: Int, column: Int) -> Facts {
+  require 0 <= row <= @rows.size, 0 <= column <= @columns.size
+
+  if row == 0 or column == @columns.size { return Facts.empty() }
+  below = Side.tied(@rows[row - 1] - @columns[column], 1)
+  Facts { count: row * (@columns.size - column), below, above: Side.empty() }
+}
+
+spec fn Block.bottom_left(self, row: Int, column: Int) -> Facts {
+  require 0 <= row <= @rows.size, 0 <= column <= @columns.size
+
+  if column == 0 or row == @rows.size { return Facts.empty() }
+  Facts { count: 0, below: Side.empty(), above: Side.tied(@columns[column - 1] - @rows[row], 1) }
+}
+
+proof fn top_right_is_true(block: Block, row: Int, column: Int) {
+  require 0 <= row <= block.rows.size, 0 <= column <= block.columns.size
+  require row == 0
+    or column == block.columns.size
+    or block.rows[row - 1] - block.columns[column] <= block.trial
+  claim block.top_right(row, column)
+    .are_true_of(facts.of(block.rows[..row], block.columns[column..], block.trial))
+
+  if row == 0 or column == block.columns.size {
+    facts.no_cells(block.rows[..row], block.columns[column..], block.trial)
+  } else {
+    facts.all_below(block.rows[..row], block.columns[column..], block.trial)
+  }
+}
+
+proof fn bottom_left_is_true(block: Block, row: Int, column: Int) {
+  require 0 <= row <= block.rows.size, 0 <= column <= block.columns.size
+  require column == 0
+    or row == block.rows.size
+    or block.rows[row] - block.columns[column - 1] > block.trial
+  claim block.bottom_left(row, column)
+    .are_true_of(facts.of(block.rows[row..], block.columns[..column], block.trial))
+
+  if column == 0 or row == block.rows.size {
+    facts.no_cells(block.rows[row..], block.columns[..column], block.trial)
+  } else {
+    facts.all_above(block.rows[row..], block.columns[..column], block.trial)
+  }
+}
+
+proof fn quarters(block: Block, row: Int, column: Int) {
+  require block.has_corner(row, column)
+  claim block.facts_up_to(row, column)
+    .plus(block.top_right(row, column))
+    .plus(
+      block.bottom_left(row, column)
+        .plus(facts.of(block.rows[row..], block.columns[column..], block.trial))
+    )
+    .are_true_of(block.facts())
+
+  facts.cut_rows(block.rows, block.columns, block.trial, row)
+  facts.cut_columns(block.rows[..row], block.columns, block.trial, column)
+  facts.cut_columns(block.rows[row..], block.columns, block.trial, column)
+  top_right_is_true(block, row, column)
+  bottom_left_is_true(block, row, column)
+}
+
+proof fn trimming_rows(block: Block, top: Int, bottom: Int) {
+  require block.has_corner(top, 0), block.has_corner(bottom, block.columns.size), top <= bottom
+  claim block.top_right(top, 0)
+    .plus(facts.of(block.rows[top..bottom], block.columns, block.trial))
+    .plus(block.bottom_left(bottom, block.columns.size))
+    .are_true_of(block.facts())
+
+  facts.cut_rows(block.rows, block.columns, block.trial, bottom)
+  facts.cut_rows(block.rows[..bottom], block.columns, block.trial, top)
+  top_right_is_true(block, top, 0)
+  bottom_left_is_true(block, bottom, block.columns.size)
+}
+
+// Columns can be dropped unseen, if one that's kept is on the same side of the trial and nearer.
+pub proof fn trimming_left(rows: [Int], columns: [Int], trial: Int, left: Int) {
+  require rows.size > 0, rows.is_sorted(), columns.is_sorted(), 0 <= left < columns.size
+  require trial < rows[0] - columns[left], rows[0] - columns[0] < facts.far
+  claim facts.of(rows, columns[left..], trial).are_true_of(facts.of(rows, columns, trial))
+
+  if left > 0 {
+    facts.cut_columns(rows, columns, trial, left)
+    facts.all_above(rows, columns[..left], trial)
+    facts.side_has(columns[left..], rows, -trial - 1, 0, 0)
+  }
+}
+
+proof fn trimming_columns(block: Block, top: Int, bottom: Int, left: Int, end: Int) {
+  spec rows = block.rows[top..bottom]
+
+  require 0 <= top < bottom <= block.rows.size,
+    0 <= left < block.columns.size,
+    0 < end <= block.columns.size
+  require block.rows[top] - block.columns[left] > block.trial
+  require block.rows[bottom - 1] - block.columns[end - 1] <= block.trial
+
+  claim left < end - 1
+  claim Facts { ..Facts.empty(), count: (bottom - top) * (block.columns.size - end) }.plus(
+    facts.of(rows, block.columns[left..end], block.trial)
+  ).are_true_of(facts.of(rows, block.columns, block.trial))
+
+  trimming_left(rows, block.columns[..end], block.trial, left)
+  if end < block.columns.size {
+    facts.cut_columns(rows, block.columns, block.trial, end)
+    facts.all_below(rows, block.columns[end..], block.trial)
+    facts.side_has(rows, block.columns[..end], block.trial, rows.size - 1, end - 1)
+  }
+}
