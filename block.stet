@@ -5,7 +5,7 @@
 // their edge is a staircase from the top left corner to the bottom right. It steps right from a
 // cell that's above the trial, and down from any other.
 
-part proofs/corners
+part proofs/corners, proofs/rows
 
 import ./facts { Facts, Side }
 import ./split { Split, Trial }

@@ -1,14 +1,19 @@
 // Walks a staircase that has far more columns than rows, or the reverse. Its treads are long, so it
 // leaps along each one by a binary search, and never reads most of the longer group.
 
+part proofs/leaping
+
 import cpu/simd
 import ./block { Staircase, distance }
+import ./facts
 import ./split { Split }
 
 const lanes = 32
 
 // Adds the staircase's cells to `found`.
 pub fn walk(stairs: Staircase, edit found: Split) {
+  claim found.facts().are_true_of((old found).plus(stairs.facts()))
+
   if stairs.rows.size <= stairs.columns.size { return walk_rows(stairs, edit found) }
 
   var swapped = Split.empty()
@@ -16,12 +21,23 @@ pub fn walk(stairs: Staircase, edit found: Split) {
     walk_rows(rest, edit swapped)
   }
 
+  proof facts.sides_have_every_cell(stairs.rows, stairs.columns, stairs.trial)
   found.add_swapped(swapped, i128(stairs.rows.size) * stairs.columns.size)
 }
 
 fn walk_rows(stairs: Staircase, edit found: Split) {
-  for row in 0..stairs.rows.size by lanes {
-    leap(stairs, row, min(stairs.rows.size - row, lanes), edit found)
+  claim found.facts().are_true_of((old found).plus(stairs.facts()))
+
+  proof block.no_rows(stairs, 0)
+  var row: Size = 0
+  while row < stairs.rows.size {
+    invariant row <= stairs.rows.size
+    invariant found.facts().are_true_of((old found).plus(stairs.facts_of_rows(0, row)))
+
+    height = min(stairs.rows.size - row, lanes)
+    proof block.joining_rows(stairs, 0, row, row + height)
+    leap(stairs, row, height, edit found)
+    row += height
   }
 }
 
@@ -29,6 +45,8 @@ fn walk_rows(stairs: Staircase, edit found: Split) {
 // overlap. Any spare lanes repeat the last row, and aren't counted.
 simd fn leap(stairs: Staircase, first_row: Size, height: Size, edit found: Split) {
   require 1 <= height <= lanes, first_row + height <= stairs.rows.size, stairs.columns.size >= 2
+  claim found.facts()
+    .are_true_of((old found).plus(stairs.facts_of_rows(first_row, first_row + height)))
 
   simd.enable_gathers()
 
@@ -42,6 +60,10 @@ simd fn leap(stairs: Staircase, first_row: Size, height: Size, edit found: Split
   var last_above = [0; lanes], left = columns.size - 1
   while left > 1 {
     invariant every lane in 0..lanes { 0 <= last_above[lane] < columns.size - left }
+    invariant left >= 1
+    invariant every lane in 0..lanes {
+      columns[last_above[lane]] < threshold[lane] <= columns[last_above[lane] + left]
+    }
 
     half = left / 2
     var reading = [0; lanes]
@@ -53,6 +75,9 @@ simd fn leap(stairs: Staircase, first_row: Size, height: Size, edit found: Split
     left -= half
   }
 
+  prove every lane in 0..height { stairs.is_last_above(first_row + lane, last_above[lane]) }
+  prove every lane in height..lanes { last_above[lane] == last_above[height - 1] }
+
   var gap_above = [u64(0); lanes], gap_below = [u64(0); lanes]
   for lane in 0..lanes {
     gap_above[lane] = distance(columns[last_above[lane]], threshold[lane])
@@ -63,19 +88,44 @@ simd fn leap(stairs: Staircase, first_row: Size, height: Size, edit found: Split
   }
 
   var cells = 0
-  for lane in 0..height { cells += columns.size - 1 - last_above[lane] }
+  proof block.no_rows(stairs, first_row)
+  for lane in 0..height {
+    invariant cells == stairs.facts_of_rows(first_row, first_row + lane).count
+
+    proof block.next_row(stairs, first_row, first_row + lane, last_above[lane])
+    cells += columns.size - 1 - last_above[lane]
+  }
+
   found.count += cells
 
   (above, ties_above) = least(gap_above, height)
   (below, ties_below) = least(gap_below, height)
+  prove ties_above > 0 and ties_below > 0
+  proof least_gap_above(stairs, first_row, height, last_above, gap_above, above)
+  proof least_gap_below(stairs, first_row, height, last_above, gap_below, below)
   found.meet_above(stairs.trial + above, ties_above)
   found.meet_below(stairs.trial - below, ties_below)
 }
 
 // Returns the least gap, and how many of the first `height` lanes have it.
 inline fn least(gaps: [u64; lanes], height: Size) -> (u64, Int) {
+  proved require height <= lanes
+  claim (every gap in gaps { result.0 <= gap }) and gaps.has(result.0)
+  claim result.1 == gaps[..height].count(gap => gap == result.0)
+
   var gap = u64.max_value(), ties = 0
-  for lane in 0..lanes { gap = min(gap, gaps[lane]) }
-  for lane in 0..lanes { ties += Int((gaps[lane] == gap) & (lane < height)) }
+  for lane in 0..lanes {
+    invariant every earlier in 0..lane { gap <= gaps[earlier] }
+    invariant if lane == 0 { gap == u64.max_value() } else { gaps.has(gap) }
+
+    gap = min(gap, gaps[lane])
+  }
+
+  for lane in 0..lanes {
+    invariant ties == gaps[..min(lane, height)].count(other => other == gap)
+
+    ties += Int((gaps[lane] == gap) & (lane < height))
+  }
+
   (gap, ties)
 }
