@@ -135,3 +135,18 @@ pub proof fn all_above(rows: [Int], columns: [Int], trial: Int) {
 
   all_below(columns, rows, -trial - 1)
 }
+
+// A row's cells are at or below the trial from its `edge` on.
+pub proof fn one_row(rows: [Int], columns: [Int], trial: Int, row: Int, edge: Int) {
+  spec below = side(rows[row..row + 1], columns, trial)
+
+  require 0 <= row < rows.size, 0 <= edge < columns.size, columns.is_sorted(), rows.is_sorted()
+  require edge == 0 or rows[row] - columns[edge - 1] > trial
+  require -far < rows[row] - columns[edge] <= trial
+
+  claim below.cells == columns.size - edge and below.nearest == rows[row] - columns[edge]
+
+  side_by_columns(rows[row..row + 1], columns, trial, edge)
+  side_is_empty(rows[row..row + 1], columns[..edge], trial)
+  all_below(rows[row..row + 1], columns[edge..], trial)
+}

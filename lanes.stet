@@ -3,8 +3,11 @@
 // Each step has to wait for the comparison before it. So the staircase is cut into stretches of
 // equal length, which are walked side by side, one in each lane of a vector.
 
+part proofs/path
+
 import cpu/simd
 import ./block { Staircase, distance }
+import ./facts { Facts, Side }
 import ./split { Split }
 
 const lanes = 16       // This timed faster than 8 or 32.
@@ -18,36 +21,61 @@ type LaneSteps = Int where 1 <= it <= max_lane_steps
 // Adds the staircase's cells to `found`. Tests pass a small `lane_steps`, to get several rounds
 // from a small table.
 pub fn walk(stairs: Staircase, edit found: Split, lane_steps: LaneSteps = max_lane_steps) {
+  claim found.facts().are_true_of((old found).plus(stairs.facts()))
+
   found.count += i128(stairs.rows.size) * stairs.columns.size
+  spec counted = found
+  proof no_stretch(stairs, 0)
 
   // The walk ends when it leaves the last row.
   length = stairs.rows.size + stairs.columns.size - 1
   var walked = 0
   while length - walked >= min_length {
+    invariant 0 <= walked <= length
+    invariant found.facts().are_true_of(counted.plus(stretch(stairs, 0, walked)))
+
     steps = min((length - walked) / lanes, lane_steps)
+    proof joining_stretches(stairs, 0, walked, walked + lanes * steps)
     walk_lanes<lanes>(stairs, walked, steps, edit found)
     walked += lanes * steps
   }
 
+  proof joining_stretches(stairs, 0, walked, length)
   if walked < length { walk_lanes<1>(stairs, walked, length - walked, edit found) }
+  prove found.facts().are_true_of(counted.plus(stretch(stairs, 0, length)))
+  proof whole_path(stairs)
 }
 
 // Returns the row that the walk is in after this many steps, by a search along their diagonal.
 fn row_after(stairs: Staircase, steps: Int) -> Int {
-  min(steps, stairs.rows.size).partition_point(row => {
+  proved require 0 <= steps <= path_length(stairs)
+  claim result == row_at(stairs, steps)
+
+  reached = min(steps, stairs.rows.size).partition_point(row => {
     column = steps - row - 1
     column >= stairs.columns.size or stairs.columns[column] >= stairs.threshold(row)
   })
+
+  proof only_one_row(stairs, reached, steps)
+  reached
 }
 
 // Takes `width * steps` steps, from step `start`. It subtracts the cells that are above the trial
 // from `found.count`, and brings `found.below` and `found.above` as close as any cell that it
 // meets.
 simd fn walk_lanes<width>(stairs: Staircase, start: Int, steps: LaneSteps, edit found: Split) {
+  proved require 0 <= start, start + width * steps <= path_length(stairs)
+  claim found.facts().are_true_of((old found).plus(stretch(stairs, start, start + width * steps)))
+
   simd.enable_gathers()
 
   var first_row = [0; width], first_column = [0; width]
   for lane in 0..width {
+    invariant every k in 0..lane {
+      first_row[k] == row_at(stairs, start + k * steps)
+        and first_column[k] == start + k * steps - first_row[k]
+    }
+
     first_row[lane] = row_after(stairs, start + lane * steps)
     first_column[lane] = start + lane * steps - first_row[lane]
   }
@@ -56,11 +84,45 @@ simd fn walk_lanes<width>(stairs: Staircase, start: Int, steps: LaneSteps, edit 
   var area = [0; width]
   var row = copy first_row, column = copy first_column
   var gap_below = [u64.max_value(); width], gap_above = [u64.max_value(); width]
-  for _ in 0..steps {
+  prove every k in 0..width {
+    lane_of(start + k * steps, row[k], column[k], 0, gap_below[k], gap_above[k])
+      .has_walked(stairs, 0)
+  } by {
+    first_step(stairs, start + k * steps)
+  }
+
+  for _step in 0..steps {
+    invariant every k in 0..width {
+      lane_of(start + k * steps, row[k], column[k], area[k], gap_below[k], gap_above[k])
+        .has_walked(stairs, _step)
+    }
+
     var threshold = [0; width], reading = [0; width]
     for lane in 0..width { threshold[lane] = stairs.threshold(row[lane]) }
     for lane in 0..width { reading[lane] = stairs.columns[column[lane]] }
     for lane in 0..width {
+      invariant every k in 0..width {
+        lane_of(start + k * steps, row[k], column[k], area[k], gap_below[k], gap_above[k])
+          .has_walked(stairs, _step + Int(k < lane))
+      }
+
+      invariant every k in lane..width {
+        threshold[k] == stairs.rows[row[k]] - stairs.trial
+          and reading[k] == stairs.columns[column[k]]
+      }
+
+      proof next_step(
+        stairs,
+        lane_of(
+          start + lane * steps,
+          row[lane],
+          column[lane],
+          area[lane],
+          gap_below[lane],
+          gap_above[lane],
+        ),
+        _step,
+      )
       is_above = reading[lane] < threshold[lane]
       gap = distance(reading[lane], threshold[lane])
       gap_above[lane] = min(gap_above[lane], if is_above { gap } else { u64.max_value() })
@@ -71,7 +133,12 @@ simd fn walk_lanes<width>(stairs: Staircase, start: Int, steps: LaneSteps, edit 
     }
   }
 
+  proof no_stretch(stairs, start)
   for lane in 0..width {
+    invariant found.facts()
+      .are_true_of((old found).plus(stretch(stairs, start, start + lane * steps)))
+
+    proof joining_stretches(stairs, start, start + lane * steps, start + (lane + 1) * steps)
     downs = row[lane] - first_row[lane]
     found.count -= i128(downs) * first_column[lane] + area[lane]
     if downs > 0 { found.meet_below(stairs.trial - gap_below[lane], 1) }

@@ -1,0 +1,201 @@
+// Describes a staircase a step at a time. A step down passes the nearest cell of its row that's at
+// or below the trial, and a step right passes the nearest of its column that's above.
+
+part of lanes
+
+spec fn path_length(stairs: Staircase) -> Int { stairs.rows.size + stairs.columns.size - 1 }
+
+spec fn is_on_path(stairs: Staircase, row: Int, column: Int) -> Bool {
+  0 <= row <= stairs.rows.size
+    and 0 <= column < stairs.columns.size
+    and (row == 0 or stairs.rows[row - 1] - stairs.columns[column] <= stairs.trial)
+    and if row == stairs.rows.size {
+      column == stairs.columns.size - 1
+    } else {
+      column == 0 or stairs.rows[row] - stairs.columns[column - 1] > stairs.trial
+    }
+}
+
+// The plain walk.
+spec fn row_at(stairs: Staircase, steps: Int) -> Int {
+  opaque
+
+  require 0 <= steps <= path_length(stairs)
+  claim is_on_path(stairs, result, steps - result)
+
+  if steps == 0 { return 0 }
+  row = row_at(stairs, steps - 1)
+  if stairs.rows[row] - stairs.columns[steps - 1 - row] > stairs.trial { row } else { row + 1 }
+}
+
+proof fn only_one_row(stairs: Staircase, row: Int, steps: Int) {
+  require is_on_path(stairs, row, steps - row)
+  claim row == row_at(stairs, steps)
+}
+
+proof fn never_goes_back(stairs: Staircase, from: Int, to: Int) {
+  require 0 <= from <= to <= path_length(stairs)
+  claim 0 <= row_at(stairs, to) - row_at(stairs, from) <= to - from
+}
+
+// What these steps find. The count is negative, since it's of the cells that they subtract.
+spec fn stretch(stairs: Staircase, from: Int, to: Int) -> Facts {
+  opaque
+
+  require 0 <= from <= to <= path_length(stairs)
+
+  never_goes_back(stairs, from, to)
+  rows = stairs.rows[row_at(stairs, from)..row_at(stairs, to)]
+  columns = stairs.columns[from - row_at(stairs, from)..to - row_at(stairs, to)]
+  below = facts.side(rows, stairs.columns, stairs.trial)
+  above = facts.side(columns, stairs.rows, -stairs.trial - 1)
+  Facts { count: below.cells - rows.size * stairs.columns.size, below, above }
+}
+
+proof fn no_stretch(stairs: Staircase, at: Int) {
+  require 0 <= at <= path_length(stairs)
+  claim stretch(stairs, at, at) == Facts.empty()
+
+  row = row_at(stairs, at)
+  unfold stretch(stairs, at, at)
+  facts.side_is_empty(stairs.rows[row..row], stairs.columns, stairs.trial)
+  facts.side_is_empty(stairs.columns[at - row..at - row], stairs.rows, -stairs.trial - 1)
+}
+
+proof fn joining_stretches(stairs: Staircase, from: Int, middle: Int, to: Int) {
+  require 0 <= from <= middle <= to <= path_length(stairs)
+  claim stretch(stairs, from, to) == stretch(stairs, from, middle).plus(stretch(stairs, middle, to))
+
+  never_goes_back(stairs, from, middle)
+  never_goes_back(stairs, middle, to)
+  unfold stretch(stairs, from, to)
+  unfold stretch(stairs, from, middle)
+  unfold stretch(stairs, middle, to)
+  (top, bottom) = (row_at(stairs, from), row_at(stairs, to))
+  downs = row_at(stairs, middle) - top
+  facts.side_by_rows(stairs.rows[top..bottom], stairs.columns, stairs.trial, downs)
+  facts.side_by_rows(
+    stairs.columns[from - top..to - bottom],
+    stairs.rows,
+    -stairs.trial - 1,
+    middle - from - downs,
+  )
+}
+
+proof fn whole_path(stairs: Staircase) {
+  spec all = stairs.facts()
+
+  claim stretch(stairs, 0, path_length(stairs))
+    == Facts { ..all, count: all.count - stairs.rows.size * stairs.columns.size }
+
+  last = stairs.columns.size - 1
+  unfold stretch(stairs, 0, path_length(stairs))
+  prove row_at(stairs, 0) == 0 and row_at(stairs, path_length(stairs)) == stairs.rows.size
+  facts.side_by_rows(stairs.columns, stairs.rows, -stairs.trial - 1, last)
+  facts.side_is_empty(stairs.columns[last..], stairs.rows, -stairs.trial - 1)
+}
+
+proof fn one_step(stairs: Staircase, at: Int) {
+  spec row = row_at(stairs, at)
+  spec cell = stairs.rows[row] - stairs.columns[at - row]
+  spec step = stretch(stairs, at, at + 1)
+
+  require 0 <= at < path_length(stairs)
+
+  claim row_at(stairs, at + 1) == row + Int(cell <= stairs.trial)
+  claim if cell > stairs.trial {
+    step.count == 0
+      and step.below == Side.empty()
+      and step.above.nearest == -cell
+      and 0 < step.above.ties <= step.above.cells
+  } else {
+    step.count == row - at
+      and step.above == Side.empty()
+      and step.below.nearest == cell
+      and 0 < step.below.ties <= step.below.cells
+  }
+
+  unfold row_at(stairs, at + 1)
+  unfold stretch(stairs, at, at + 1)
+  if cell > stairs.trial {
+    facts.side_is_empty(stairs.rows[row..row], stairs.columns, stairs.trial)
+    facts.one_row(stairs.columns, stairs.rows, -stairs.trial - 1, at - row, row)
+  } else {
+    facts.side_is_empty(stairs.columns[at - row..at - row], stairs.rows, -stairs.trial - 1)
+    facts.one_row(stairs.rows, stairs.columns, stairs.trial, row, at - row)
+  }
+}
+
+// One lane's variables in `walk_lanes`.
+spec data Lane { start: Int, row: Int, column: Int, area: Int, gap_below: Int, gap_above: Int }
+
+spec fn lane_of(start: Int, row: Int, column: Int, area: Int, below: Int, above: Int) -> Lane {
+  Lane { start, row, column, area, gap_below: below, gap_above: above }
+}
+
+spec fn Lane.has_walked(self, stairs: Staircase, steps: Int) -> Bool {
+  0 <= @start <= @start + steps <= path_length(stairs)
+    and @row == row_at(stairs, @start + steps)
+    and @row + @column == @start + steps
+    and @has_found(stairs, steps)
+}
+
+spec fn Lane.has_found(self, stairs: Staircase, steps: Int) -> Bool {
+  opaque
+
+  require 0 <= @start <= @start + steps <= path_length(stairs)
+
+  all = stretch(stairs, @start, @start + steps)
+  downs = @row - row_at(stairs, @start)
+  0 <= downs <= steps
+    and 0 <= @area <= downs * max_lane_steps
+    and -all.count == downs * (@start - row_at(stairs, @start)) + @area
+    and is_least_gap(@gap_below, all.below, stairs.trial, downs)
+    and is_least_gap(@gap_above, all.above, -stairs.trial, steps - downs)
+}
+
+spec fn is_least_gap(gap: Int, side: Side, trial: Int, steps: Int) -> Bool {
+  if steps == 0 {
+    gap == u64.max_value() and side == Side.empty()
+  } else {
+    side.nearest == trial - gap and -facts.far < side.nearest and side.ties > 0 and side.cells > 0
+  }
+}
+
+proof fn first_step(stairs: Staircase, start: Int) {
+  spec row = row_at(stairs, start)
+
+  require 0 <= start <= path_length(stairs)
+
+  claim lane_of(start, row, start - row, 0, u64.max_value(), u64.max_value()).has_walked(stairs, 0)
+
+  no_stretch(stairs, start)
+}
+
+proof fn next_step(stairs: Staircase, lane: Lane, steps: Int) {
+  spec gap = stairs.rows[lane.row] - stairs.trial - stairs.columns[lane.column]
+  spec width = lane.column - (lane.start - row_at(stairs, lane.start))
+
+  require lane.has_walked(stairs, steps),
+    lane.start + steps < path_length(stairs),
+    steps < max_lane_steps
+
+  claim 0 <= width <= max_lane_steps and 0 <= lane.area <= max_lane_steps * max_lane_steps
+  claim if gap > 0 {
+    Lane { ..lane, column: lane.column + 1, gap_above: min(lane.gap_above, gap) }.has_walked(
+      stairs,
+      steps + 1,
+    )
+  } else {
+    Lane {
+      ..lane,
+      row: lane.row + 1,
+      area: lane.area + width,
+      gap_below: min(lane.gap_below, -gap),
+    }.has_walked(stairs, steps + 1)
+  }
+
+  unfold lane.has_found(stairs, steps)
+  one_step(stairs, lane.start + steps)
+  joining_stretches(stairs, lane.start, lane.start + steps, lane.start + steps + 1)
+}
