@@ -3,10 +3,13 @@
 // The readings of such a tile are within 16 bits of its first column's, so each side fits in one
 // vector. All of the rows then find their edges at once, by a binary search of the columns' vector.
 
+part proofs/tiling
+
 import masks
 import cpu/simd512
 import ./block { Block, Staircase, distance }
-import ./split { Split }
+import ./facts { Side }
+import ./split { Split, Trial }
 
 pub const side = 32
 
@@ -27,11 +30,19 @@ type Totals {
 // Adds up to `max_tiles` to `found`, and returns the rest of the staircase. It stops early if a
 // tile is too wide for 16 bits, or no whole one is left.
 pub simd fn walk(stairs: Staircase, edit found: Split) -> Block {
+  claim found.plus(result.facts()).are_true_of((old found).plus(stairs.facts()))
+  claim result.length() <= stairs.block().length()
+  claim if result.length() == stairs.block().length() { found == old found }
+
   simd512.enable()
 
   Staircase { rows, columns, trial } = stairs
   var totals = Totals {}, row: Size = 0, column: Size = 0, cells_left: i128 = 0
+  proof no_tiles(stairs, totals)
   for tile in 0..max_tiles {
+    invariant row <= rows.size and column < columns.size
+    invariant row == rows.size or columns[column] < rows[row] - trial
+    invariant totals.describe(stairs, row, cells_left)
     invariant every k in 0..side {
       totals.cells_above[k] <= tile * side
         and totals.at_trial[k] <= tile
@@ -54,16 +65,34 @@ pub simd fn walk(stairs: Staircase, edit found: Split) -> Block {
     thresholds = narrowed(rows[row..row + side], u16.wrap(base) +% u16.wrap(trial))
     readings = narrowed(columns[column..column + side], u16.wrap(base))
 
+    prove every k in 0..side { thresholds[k] == rows[row + k] - trial - base } by {
+      low_bits_are_enough(rows[row + k], base, trial)
+    }
+
+    prove every k in 0..side { readings[k] == columns[column + k] - base } by {
+      low_bits_are_enough(columns[column + k], base, 0)
+    }
+
     // A row is finished if it ends in this tile. The next tile starts at the last column that's
     // above the trial in this one's last row.
-    downs = masks.bitmask_x32(k => thresholds[k] <= last_reading).count_ones()
-    rights = masks.bitmask_x32(k => readings[k] < last_threshold).count_ones() - 1
+    downs = leading_lanes(k => thresholds[k] <= last_reading)
+    rights = leading_lanes(k => readings[k] < last_threshold) - 1
+    spec before = totals
     totals.add(thresholds, readings, last_reading)
+    proof next_tile(
+      stairs,
+      Tile { row, column, downs, thresholds, readings },
+      before,
+      totals,
+      cells_left,
+    )
     cells_left += i128(downs) * column
     row += downs
     column += rights
   }
 
+  proof last_tile(stairs, row, column)
+  proof unfold totals.describe(stairs, row, cells_left)
   if row > 0 {
     found.count += i128(row) * (columns.size - 1) - cells_left - sum(totals.cells_above)
     meet_gaps(totals, trial, edit found)
@@ -72,9 +101,21 @@ pub simd fn walk(stairs: Staircase, edit found: Split) -> Block {
   Block(rows[row..], columns[column..], trial)
 }
 
+// Counts the lanes that pass a test, when those all come before the ones that don't.
+inline fn leading_lanes(passes: fn(masks.Lane32) -> Bool) -> Int {
+  proved require every k in 1..side { passes(k - 1) or not passes(k) }
+  claim 0 <= result <= side
+  claim every k in 0..side { passes(k) == (k < result) }
+
+  mask = masks.bitmask_x32(passes)
+  proof low_ones(mask)
+  mask.count_ones()
+}
+
 // Subtracts a base that's within 16 bits of each number, so their low bits give the exact answers.
 inline fn narrowed(numbers: [Int], base: u16) -> Row {
   require numbers.size == side
+  claim every k in 0..side { result[k] == u16.wrap(numbers[k]) -% base }
 
   var offsets = [u16(0); side]
   for k in 0..side { offsets[k] = u16.wrap(numbers[k]) -% base }
@@ -83,16 +124,38 @@ inline fn narrowed(numbers: [Int], base: u16) -> Row {
 
 // Adds the rows that end in this tile.
 inline fn Totals.add(edit self, thresholds: Row, readings: Row, last_reading: u16) {
+  proved require readings.is_sorted(), last_reading == readings[side - 1]
+  proved require every k in 0..side { readings[0] < thresholds[k] }
+  claim every k in 0..side {
+    @lane(k) == (old self).lane(k).with_row(thresholds[k], readings)
+  }
+
   var last_above = [u16(0); side]
   for level in reverse 0..5 {
+    invariant every j in 0..side { is_within(readings, thresholds[j], last_above[j], level) }
+
     for k in 0..side {
+      invariant every j in 0..k { is_within(readings, thresholds[j], last_above[j], level) }
+      invariant every j in k..side { is_within(readings, thresholds[j], last_above[j], level + 1) }
+
+      proof halving(readings, thresholds[k], last_above[k], level)
       probe = last_above[k] | (u16(1) << level)
       last_above[k] = if readings[Int(probe & 31)] < thresholds[k] { probe } else { last_above[k] }
     }
   }
 
   // A row that doesn't end here has no cell at or below the trial, so its `below` wraps, unused.
+  prove every j in 0..side { last_above[j] == last_under(readings, thresholds[j]) } by {
+    search_ends(readings, thresholds[j], last_above[j])
+  }
+
   for k in 0..side {
+    invariant every j in 0..k {
+      @lane(j) == (old self).lane(j).with_row(thresholds[j], readings)
+    }
+
+    invariant every j in k..side { @lane(j) == (old self).lane(j) }
+
     is_finished = thresholds[k] <= last_reading
     above = thresholds[k] -% readings[Int(last_above[k] & 31)]
     below = readings[Int((last_above[k] +% 1) & 31)] -% thresholds[k]
@@ -104,19 +167,29 @@ inline fn Totals.add(edit self, thresholds: Row, readings: Row, last_reading: u1
   }
 }
 
-inline fn meet_gaps(totals: Totals, trial: i128, edit found: Split) {
+inline fn meet_gaps(totals: Totals, trial: Trial, edit found: Split) {
   found.meet_below(trial - least(totals.gap_below), max(sum(totals.at_trial), 1))
   found.meet_above(trial + least(totals.gap_above), max(sum(totals.just_above), 1))
 }
 
 inline fn sum(lanes: Row) -> Int {
+  claim result == lanes.sum()
+
   var total = 0
   for k in 0..side { total += lanes[k] }
   total
 }
 
 inline fn least(lanes: Row) -> u16 {
+  claim (every lane in lanes { result <= lane }) and lanes.has(result)
+
   var lowest = u16.max_value()
-  for k in 0..side { lowest = min(lowest, lanes[k]) }
+  for k in 0..side {
+    invariant every earlier in 0..k { lowest <= lanes[earlier] }
+    invariant if k == 0 { lowest == u16.max_value() } else { lanes.has(lowest) }
+
+    lowest = min(lowest, lanes[k])
+  }
+
   lowest
 }
