@@ -150,3 +150,23 @@ pub proof fn one_row(rows: [Int], columns: [Int], trial: Int, row: Int, edge: In
   side_is_empty(rows[row..row + 1], columns[..edge], trial)
   all_below(rows[row..row + 1], columns[edge..], trial)
 }
+
+// The highest cell of a sorted table is tied with those of any rows and columns that repeat its
+// own.
+pub proof fn highest_ties(rows: [Int], columns: [Int], trial: Int, height: Int, width: Int) {
+  spec top = rows.size - height
+
+  require 0 < height <= rows.size, 0 < width <= columns.size, rows.is_sorted(), columns.is_sorted()
+  require rows[top] == rows[rows.size - 1], columns[width - 1] == columns[0]
+  require -far < rows[top] - columns[0] <= trial
+
+  claim side(rows, columns, trial).ties >= height * width
+
+  all_below(rows, columns, trial)
+  all_below(rows[top..], columns[..width], trial)
+  side_by_rows(rows, columns, trial, top)
+  side_by_columns(rows[top..], columns, trial, width)
+  side_at(rows[top..], columns[..width], trial, rows[top] - columns[0])
+  side_is_empty(rows[top..], columns[..width], rows[top] - columns[0] - 1)
+  side_counts(rows[top..], columns[..width], rows[top] - columns[0] - 1)
+}

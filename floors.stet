@@ -5,37 +5,68 @@
 // blur.
 
 import ./block { Block, run_length }
+import ./facts
 import ./split { Split }
 
 // Returns how many readings equal the first.
 pub fn size(readings: [Int]) -> Int {
+  claim min(readings.size, 1) <= result <= readings.size
+  claim result == 0 or readings[result - 1] == readings[0]
+
   run_length(readings.size, index => readings[index] == readings[0])
 }
 
 // Adds the cells of both floors to `found`, with all of their ties, and returns the other cells.
 pub fn remove(table: Block, edit found: Split) -> Block {
+  claim found.plus(result.facts()).are_true_of((old found).plus(table.facts()))
+
   rest = remove_rows(table, edit found)
   var swapped = Split.empty()
   inner = remove_rows(rest.swapped(), edit swapped).swapped()
+  proof facts.sides_have_every_cell(rest.rows, rest.columns, rest.trial)
+  proof facts.sides_have_every_cell(inner.rows, inner.columns, inner.trial)
   found.add_swapped(swapped, i128(rest.rows.size) * (rest.columns.size - inner.columns.size))
   inner
 }
 
 fn remove_rows(block: Block, edit found: Split) -> Block {
+  claim found.plus(result.facts()).are_true_of((old found).plus(block.facts()))
+  claim result.columns == block.columns and result.trial == block.trial
+
   if block.rows.is_empty() { return block }
 
   Block { rows, columns, trial } = block
   height = size(rows)
   edge = columns.size.partition_point(column => block.cell(0, column) > trial)
+  spec floor = rows[..height]
+  spec (left, right) =
+    (facts.of(floor, columns[..edge], trial), facts.of(floor, columns[edge..], trial))
+
   found.count += i128(height) * (columns.size - edge)
   if edge < columns.size {
-    found.meet_below(block.cell(0, edge), i128(height) * size(columns[edge..]))
+    width = size(columns[edge..])
+    proof facts.all_below(floor, columns[edge..], trial)
+    proof facts.highest_ties(floor, columns[edge..], trial, height, width)
+    found.meet_below(block.cell(0, edge), i128(height) * width)
   }
 
+  prove found.facts().are_true_of((old found).plus(right)) by {
+    if edge == columns.size { facts.no_cells(floor, columns[edge..], trial) }
+  }
+
+  spec with_right = found
   if edge > 0 {
     width = run_length(edge, back => columns[edge - 1 - back] == columns[edge - 1])
+    proof facts.all_above(floor, columns[..edge], trial)
+    proof facts.highest_ties(columns[..edge], floor, -trial - 1, width, height)
     found.meet_above(block.cell(0, edge - 1), i128(height) * width)
   }
 
+  prove found.facts().are_true_of(with_right.plus(left)) by {
+    if edge == 0 { facts.no_cells(floor, columns[..edge], trial) }
+  }
+
+  proof facts.cut_columns(floor, columns, trial, edge)
+  proof facts.cut_rows(rows, columns, trial, height)
   Block(rows[height..], columns, trial)
 }

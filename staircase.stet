@@ -2,11 +2,12 @@
 // describes. A long one is cut into pieces, which are walked on several cores.
 
 import parallel
-import ./block { Block, Staircase }
+import ./block { Block, Corner, Staircase }
+import ./facts
 import ./floors
 import ./lanes
 import ./leaps
-import ./split { Split }
+import ./split { Split, Trial, true_facts_describe }
 import ./tiles
 
 const pieces = 32
@@ -31,10 +32,11 @@ pub fn largest(rows: [Int], columns: [Int]) -> i128 {
 pub fn split(
   rows: [Int],
   columns: [Int],
-  trial: i128,
+  trial: Trial,
   min_shared_length: Size = default_min_shared_length,
 ) -> Split {
   proved require rows.is_sorted(), columns.is_sorted()
+  claim result.describes(rows, columns, trial)
 
   table = Block(rows, columns, trial)
   var found = Split.empty()
@@ -47,26 +49,60 @@ pub fn split(
     walk(table, edit found)
   }
 
+  proof true_facts_describe(found, rows, columns, trial)
   found
 }
 
 fn walk_pieces(table: Block, edit found: Split) {
+  claim found.facts().are_true_of((old found).plus(table.facts()))
+
   var steps = [0; pieces + 1]
   for k in 0..=pieces { steps[k] = table.length() * k / pieces }
   corners = table.corners(steps)
 
+  prove every k in 0..pieces {
+    corners[k].row <= corners[k + 1].row and corners[k].column <= corners[k + 1].column
+  } by {
+    block.corners_are_in_order(table, corners[k], corners[k + 1])
+  }
+
   var splits = [Split.empty(); pieces]
   parallel.each_index(pieces, k => {
-    var part = Split.empty()
-    walk(table.up_to(corners[k + 1]).past(corners[k], edit part), edit part)
-    splits[k] = part
+    invariant every j in 0..k { is_piece(table, corners[j], corners[j + 1], splits[j]) }
+
+    splits[k] = walk_piece(table, corners[k], corners[k + 1])
   })
 
-  for part in splits { found.add(part) }
+  proof facts.no_cells(table.rows[..0], table.columns[..0], table.trial)
+  for k in 0..pieces {
+    invariant found.facts()
+      .are_true_of((old found).plus(table.facts_up_to(corners[k].row, corners[k].column)))
+
+    found.add(splits[k])
+  }
+}
+
+// The split is what the table gains from one corner to the other.
+spec fn is_piece(table: Block, from: Corner, to: Corner, piece: Split) -> Bool {
+  from.row <= to.row <= table.rows.size
+    and from.column <= to.column <= table.columns.size
+    and piece.plus(table.facts_up_to(from.row, from.column))
+      .are_true_of(table.facts_up_to(to.row, to.column))
+}
+
+fn walk_piece(table: Block, from: Corner, to: Corner) -> Split {
+  proved require table.has_corner(from.row, from.column), table.has_corner(to.row, to.column)
+  proved require from.row <= to.row, from.column <= to.column
+  claim is_piece(table, from, to, result)
+
+  var part = Split.empty()
+  walk(table.up_to(to).past(from, edit part), edit part)
+  part
 }
 
 // Tiles are the fastest way, where they fit. Where they don't, it makes a detour and tries again.
 fn walk(block: Block, edit found: Split) {
+  claim found.facts().are_true_of((old found).plus(block.facts()))
   claim never allocates
   claim terminates
 
@@ -74,6 +110,7 @@ fn walk(block: Block, edit found: Split) {
   while rest.staircase(edit found) is some(stairs) {
     decreases rest.length()
     invariant detour > 0
+    invariant found.plus(rest.facts()).are_true_of((old found).plus(block.facts()))
 
     trimmed = stairs.block()
     if trimmed.shorter_side() < tiles.side or is_lopsided(trimmed) {
@@ -95,6 +132,8 @@ fn walk(block: Block, edit found: Split) {
 }
 
 fn walk_without_tiles(stairs: Staircase, edit found: Split) {
+  claim found.facts().are_true_of((old found).plus(stairs.facts()))
+
   if is_lopsided(stairs.block()) {
     leaps.walk(stairs, edit found)
   } else {

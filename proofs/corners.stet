@@ -14,6 +14,12 @@ spec fn Block.brackets(self, steps: Int, row: Int, left: Int, most: Int) -> Bool
     and (last == steps or last == @rows.size or @rows[last] - @columns[steps - last - 1] > @trial)
 }
 
+pub proof fn corners_are_in_order(block: Block, first: Corner, second: Corner) {
+  require block.has_corner(first.row, first.column), block.has_corner(second.row, second.column)
+  require first.row + first.column <= second.row + second.column
+  claim first.row <= second.row and first.column <= second.column
+}
+
 // What's noted of the rows before `row` in the columns from `column` on, if none is above the
 // trial.
 spec fn Block.top_right(self, row: Int, column: Int) -> Facts {
