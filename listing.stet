@@ -49,8 +49,31 @@ pub proof fn counts_rise(rows: [Int], columns: [Int], low: Int, high: Int) {
   claim 0 <= at_most(rows, columns, low) <= at_most(rows, columns, high) <= rows.size * columns.size
 }
 
+pub proof fn counting_by_columns(rows: [Int], columns: [Int], value: Int) {
+  claim at_most(rows, columns, value)
+    == columns.sum(column => rows.count(row => row - column <= value))
+}
+
 // Swapping the groups negates each difference.
 pub proof fn swapping_counts_the_rest(rows: [Int], columns: [Int], value: Int) {
   claim at_most(rows, columns, value) + at_most(columns, rows, -value - 1)
     == rows.size * columns.size
+}
+
+pub proof fn beyond_the_ends(rows: [Int], columns: [Int], value: Int) {
+  spec count = at_most(rows, columns, value)
+
+  require rows.size > 0, columns.size > 0, rows.is_sorted(), columns.is_sorted()
+
+  claim (count == 0) == (value < rows[0] - columns[columns.size - 1])
+  claim (count == rows.size * columns.size) == (value >= rows[rows.size - 1] - columns[0])
+
+  none_under_the_smallest(rows, columns, value)
+  none_under_the_smallest(columns, rows, -value - 1)
+  swapping_counts_the_rest(rows, columns, value)
+}
+
+proof fn none_under_the_smallest(rows: [Int], columns: [Int], value: Int) {
+  require rows.size > 0, columns.size > 0, rows.is_sorted(), columns.is_sorted()
+  claim (at_most(rows, columns, value) == 0) == (value < rows[0] - columns[columns.size - 1])
 }

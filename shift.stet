@@ -7,7 +7,7 @@ import ./listing
 import ./order
 import ./search { Answer, Search }
 import ./sketch { Sketch }
-import ./split { Split }
+import ./split { Split, Trial }
 import ./staircase
 import ./tally { Tallies }
 
@@ -43,7 +43,7 @@ ImpossibleRank is Shown {
 pub type Differences { treated: [Int], untreated: [Int], summary: Summary }
   claim @treated.size > 0 and @untreated.size > 0
   claim @treated.is_sorted() and @untreated.is_sorted()
-  tested claim if @summary is :tallies(tallies) { tallies.describe(@treated, @untreated) }
+  claim if @summary is :tallies(tallies) { tallies.describe(@treated, @untreated) }
 
 type Summary = nothing | tallies(Tallies) | sketch(Sketch)
 
@@ -73,6 +73,12 @@ pub fn Differences.new(treated: [Int], untreated: [Int]) -> Differences fails Ba
 
 // Returns none if the readings are bad, or if no summary would help.
 fn summary_of_sorted(treated: [Int], untreated: [Int]) -> Summary? {
+  claim if result is not none {
+    treated.size > 0 and untreated.size > 0 and treated.is_sorted() and untreated.is_sorted()
+  }
+
+  claim if result is some(:tallies(tallies)) { tallies.describe(treated, untreated) }
+
   if treated.is_empty() or untreated.is_empty() { return none }
   if tally.are_worthwhile(treated, untreated) {
     return :tallies(try tally.of_sorted(treated, untreated))
@@ -101,8 +107,9 @@ pub fn Differences.count(self) -> i128 {
 
 // Returns how many differences are less than or equal to `value`. It takes one walk.
 pub fn Differences.count_at_most(self, value: i128) -> i128 {
-  tested claim result == @pairs_at_most(value)
+  claim result == @pairs_at_most(value)
 
+  proof listing.beyond_the_ends(@treated, @untreated, value)
   if value < staircase.smallest(@treated, @untreated) { return 0 }
   if value >= staircase.largest(@treated, @untreated) { return @count() }
   @split(value).count
@@ -152,7 +159,15 @@ fn Differences.select(self, rank: i128) -> Answer {
   search.finish(trial => @split(trial))
 }
 
-fn Differences.split(self, trial: i128) -> Split {
+fn Differences.split(self, trial: Trial) -> Split {
+  claim result.describes(@treated, @untreated, trial)
+
+  proof if @summary is :tallies(tallies) {
+    tally.steps_count_the_cells(tallies, @treated, @untreated, trial)
+  }
+
+  proof listing.counts_rise(@treated, @untreated, trial - 1, trial)
+  proof listing.counts_rise(@treated, @untreated, trial, trial + 1)
   match @summary {
     :nothing | :sketch(_) => staircase.split(@treated, @untreated, trial)
     :tallies(tallies) => tallies.split(trial)

@@ -3,9 +3,12 @@
 // Nearly every reading is then a tie, so the staircase has a few long steps. Given each step's
 // width and height, a walk takes a whole step at a time and never looks at the readings.
 
+part proofs/steps
+
 import cpu/simd512
 import ./curve
-import ./split { Split }
+import ./listing
+import ./split { Split, Trial }
 
 const readings_per_value = 32       // With fewer ties than this, tallies aren't worth their memory.
 const max_values = curve.max_cells  // That keeps the two tallies to 128 KB.
@@ -35,13 +38,29 @@ fn value_count(readings: [Int]) -> i128 {
 // Returns none if either group is unsorted.
 pub fn of_sorted(rows: [Int], columns: [Int]) -> Tallies? {
   require rows.size > 0, columns.size > 0
-  claim if result is not none { rows.is_sorted() and columns.is_sorted() }
+  claim (result is not none) == (rows.is_sorted() and columns.is_sorted())
+  claim if result is some(tallies) { tallies.describe(rows, columns) }
 
   // The area of a cell that's one value wide is how many readings are at or below that value.
   (row_counts, column_counts) = try curve.areas_of_both(rows, columns, 1)
+  proof areas_are_counts(rows, row_counts)
+  proof areas_are_counts(columns, column_counts)
   heights = row_counts.map(count => u32(count))
   var widths = column_counts.map(count => u32(count))
-  for i in reverse 1..widths.size { widths[i] -= widths[i - 1] }
+  for i in reverse 1..widths.size {
+    invariant widths.size == column_counts.size
+    invariant every k in 0..i { widths[k] == column_counts[k] }
+    invariant every k in i..widths.size { widths[k] == column_counts[k] - column_counts[k - 1] }
+
+    widths[i] -= widths[i - 1]
+  }
+
+  prove every i in 0..widths.size {
+    widths[i] == columns.count(column => column == columns[0] + i)
+  } by {
+    ties_are_a_step(columns, columns[0] + i)
+  }
+
   Tallies { corner: i128(rows[0]) - columns[0], heights, widths }
 }
 
@@ -58,7 +77,9 @@ pub spec fn Tallies.describe(self, rows: [Int], columns: [Int]) -> Bool {
 }
 
 // The trial has to be within the range of the differences.
-pub fn Tallies.split(self, trial: i128) -> Split {
+pub fn Tallies.split(self, trial: Trial) -> Split {
+  claim result == Split.of_count(trial, result.count)
+  claim result.count == @at_most(trial)
   claim never allocates
   claim terminates
 
@@ -73,11 +94,13 @@ pub fn Tallies.split(self, trial: i128) -> Split {
     count += area(@widths[first..end], @heights[first + lag..end + lag])
   }
 
+  proof three_runs(self, lag, first, end)
   Split.of_count(trial, count)
 }
 
 simd fn total(widths: [u32]) -> u64 {
   require widths.size <= max_values
+  claim result == widths.sum()
 
   var sum: u64 = 0
   for width in widths { sum += width }
@@ -87,11 +110,14 @@ simd fn total(widths: [u32]) -> u64 {
 // The products' halves are added separately, so that neither sum needs a test for overflow.
 simd fn area(widths: [u32], heights: [u32]) -> i128 {
   require widths.size == heights.size, widths.size <= max_values
+  claim result == products(widths, heights, widths.size)
 
   simd512.enable()
 
   var low: u64 = 0, high: u64 = 0
   for i in 0..widths.size {
+    invariant high * (1 << 32) + low == products(widths, heights, i)
+
     product = u64(widths[i]) * u64(heights[i])
     low += product & 0xffff_ffff
     high += product >> 32
