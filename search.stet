@@ -4,10 +4,14 @@
 // Guesses can mislead, so each is kept close enough to the middle that the search never takes more
 // than `spare_walks` beyond the 65 that halving can need.
 
-import ./split { Split }
+import ./facts { far }
+import ./listing
+import ./split { Split, Trial }
 import ./staircase
 
 const spare_walks = 12
+
+pub const max_walks = 65 + spare_walks
 
 // The answer is in `low..=high`. Where it can, a walk moves an end to a difference that really
 // occurs, so a run of ties or an empty stretch of values is passed at once.
@@ -16,26 +20,51 @@ pub type Search {
   pub readonly total: i128,
   low: i128,
   high: i128,
-  pub readonly under_low: i128,  // How many differences are less than `low`.
+  pub readonly under_low: i128,   // How many differences are less than `low`.
   pub readonly up_to_high: i128,  // How many are at or below `high`.
-  ties_low: i128,  // At least this many equal `low`.
-  ties_high: i128,  // At least this many equal `high`.
-  max_width: i128,  // This halves with each walk, which is what limits their number.
+  ties_low: i128,                 // At least this many equal `low`.
+  ties_high: i128,                // At least this many equal `high`.
+  max_width: i128,                // This halves with each walk, which is what limits their number.
+  pub readonly walks: Int,
   streak: Int,  // How many walks in a row have moved `low`, or if it's negative, `high`.
 } where 0 <= high - low <= max_width and 0 <= under_low < rank <= up_to_high <= total
+  claim 0 <= @walks <= max_walks and @max_width < 1 << (max_walks - @walks)
+  claim -far < @low and @high < far
+
+// The search's counts and ties are true of this table.
+pub spec fn Search.is_of(self, rows: [Int], columns: [Int]) -> Bool {
+  @total == rows.size * columns.size
+    and @under_low == listing.at_most(rows, columns, @low - 1)
+    and @up_to_high == listing.at_most(rows, columns, @high)
+    and @under_low + @ties_low <= listing.at_most(rows, columns, @low)
+    and @up_to_high - @ties_high >= listing.at_most(rows, columns, @high - 1)
+}
 
 // `value` has the rank that was asked for, and every rank from there up to `last_rank`, if not
 // more.
 pub data Answer { value: i128, last_rank: i128 }
 
+pub spec fn Answer.is_right(self, rows: [Int], columns: [Int], rank: Int) -> Bool {
+  listing.has_rank(rows, columns, @value, rank)
+    and rank <= @last_rank <= listing.at_most(rows, columns, @value)
+}
+
 // The smallest difference has rank 1.
 pub fn Search.new(rows: [Int], columns: [Int], rank: i128) -> Search {
   require rows.size > 0, columns.size > 0
   require 1 <= rank <= i128(rows.size) * columns.size
+  proved require rows.is_sorted(), columns.is_sorted()
+  claim result.is_of(rows, columns) and result.rank == rank
 
   total = i128(rows.size) * columns.size
   low = staircase.smallest(rows, columns)
   high = staircase.largest(rows, columns)
+  proof listing.beyond_the_ends(rows, columns, low - 1)
+  proof listing.beyond_the_ends(rows, columns, low)
+  proof listing.beyond_the_ends(rows, columns, high - 1)
+  proof listing.beyond_the_ends(rows, columns, high)
+  proof listing.counts_rise(rows, columns, low, low)
+  proof listing.counts_rise(rows, columns, high - 1, high)
   Search {
     rank,
     total,
@@ -46,17 +75,8 @@ pub fn Search.new(rows: [Int], columns: [Int], rank: i128) -> Search {
     ties_low: 1,
     ties_high: 1,
     max_width: (high - low) * (1 << spare_walks),
+    walks: 0,
     streak: 0,
-  }
-}
-
-// Each trial that `walk` gets has a difference on each side.
-pub fn Search.finish(edit self, walk: fn(i128) -> Split) -> Answer {
-  loop {
-    decreases @max_width
-
-    if @answer() is some(answer) { return answer }
-    self = @narrowed(walk(@trial()))
   }
 }
 
@@ -72,12 +92,27 @@ pub fn Search.answer(self) -> Answer? {
   none
 }
 
-fn Search.trial(self) -> i128 { @allowed(@guess()) }
+pub proof fn answer_is_right(search: Search, answer: Answer, rows: [Int], columns: [Int]) {
+  require search.is_of(rows, columns), search.answer() == answer
+  claim answer.is_right(rows, columns, search.rank)
+}
+
+pub spec fn Search.allows(self, trial: Int) -> Bool {
+  @low <= trial < @high and max(trial - @low, @high - 1 - trial) <= @max_width / 2
+}
+
+// Returns the value to walk at next. It has a difference on each side.
+pub fn Search.trial(self) -> Trial {
+  claim @allows(result)
+
+  @allowed(@guess())
+}
 
 // Returns the nearest value in `low..high` for which either outcome of the walk leaves the ends no
 // more than half of `max_width` apart. Any of them moves an end.
-pub fn Search.allowed(self, guess: i128) -> i128 {
+pub fn Search.allowed(self, guess: i128) -> Trial {
   require @low < @high
+  claim @allows(result)
 
   reach = min(@max_width / 2, @high - @low - 1)
   guess.clamp(@high - 1 - reach, @low + reach)
@@ -100,15 +135,56 @@ fn Search.guess(self) -> i128 {
 // Counts follow an S-shaped curve, which this nearly straightens. The quarters keep it finite.
 fn Search.log_odds(self, count: F64) -> F64 { ((count + 0.25) / (F64(@total) - count + 0.25)).ln() }
 
+// The split moves an end far enough, and not past the other.
+pub spec fn Search.accepts(self, split: Split) -> Bool {
+  split.count <= @total
+    and if split.count >= @rank {
+      @low <= split.below < @high and split.below - @low <= @max_width / 2
+    } else {
+      @low < split.above <= @high and @high - split.above <= @max_width / 2
+    }
+}
+
+pub proof fn true_split_narrows(
+  search: Search,
+  split: Split,
+  rows: [Int],
+  columns: [Int],
+  trial: Int,
+) {
+  require search.is_of(rows, columns), search.allows(trial), split.describes(rows, columns, trial)
+  claim search.accepts(split) and search.narrowed(split).is_of(rows, columns)
+
+  listing.counts_rise(rows, columns, trial, trial)
+  if split.below < search.low {
+    listing.counts_rise(rows, columns, split.below, search.low - 1)
+  }
+
+  if split.above > search.high {
+    listing.counts_rise(rows, columns, search.high, split.above - 1)
+  }
+}
+
 pub fn Search.narrowed(self, split: Split) -> Search {
-  max_width = @max_width / 2
+  proved require @accepts(split)
+  claim result.rank == @rank and result.total == @total and result.walks == @walks + 1
+
+  (max_width, walks) = (@max_width / 2, @walks + 1)
   if split.count >= @rank {
     streak = min(@streak, 0) - 1
     ties_high = split.ties_below
-    Search { ..self, high: split.below, up_to_high: split.count, ties_high, max_width, streak }
+    Search {
+      ..self,
+      high: split.below,
+      up_to_high: split.count,
+      ties_high,
+      max_width,
+      walks,
+      streak,
+    }
   } else {
     streak = max(@streak, 0) + 1
     ties_low = split.ties_above
-    Search { ..self, low: split.above, under_low: split.count, ties_low, max_width, streak }
+    Search { ..self, low: split.above, under_low: split.count, ties_low, max_width, walks, streak }
   }
 }

@@ -5,7 +5,7 @@ pub module
 
 import ./listing
 import ./order
-import ./search { Answer, Search }
+import ./search { Answer, Search, answer_is_right, max_walks, true_split_narrows }
 import ./sketch { Sketch }
 import ./split { Split, Trial }
 import ./staircase
@@ -123,7 +123,7 @@ pub fn Differences.at_rank(self, rank: i128) -> i128 fails ImpossibleRank {
     problem.rank == rank and problem.count == @treated.size * @untreated.size
   }
 
-  tested claim if succeeds { @has_rank(result, rank) }
+  claim if succeeds { @has_rank(result, rank) }
 
   if not (1 <= rank <= @count()) { fail ImpossibleRank { rank, count: @count() } }
   @select(rank).value
@@ -131,8 +131,8 @@ pub fn Differences.at_rank(self, rank: i128) -> i128 fails ImpossibleRank {
 
 // Returns the two middle differences, which are the same one if the count is odd.
 pub fn Differences.median(self) -> Median {
-  tested claim @has_rank(result.lower, (@treated.size * @untreated.size + 1) / 2)
-  tested claim @has_rank(result.upper, @treated.size * @untreated.size / 2 + 1)
+  claim @has_rank(result.lower, (@treated.size * @untreated.size + 1) / 2)
+  claim @has_rank(result.upper, @treated.size * @untreated.size / 2 + 1)
 
   lower = @select((@count() + 1) / 2)
   upper_rank = @count() / 2 + 1
@@ -143,6 +143,10 @@ pub fn Differences.median(self) -> Median {
 // Returns the difference at `rank`, given the one at the rank before it. That's either a tie or the
 // next value up, so it usually takes one walk and not a search.
 fn Differences.after(self, previous: i128, rank: i128) -> i128 {
+  proved require @has_rank(previous, rank - 1), rank <= @treated.size * @untreated.size
+  claim @has_rank(result, rank)
+
+  proof listing.beyond_the_ends(@treated, @untreated, previous)
   if previous == staircase.largest(@treated, @untreated) { return previous }
 
   found = @split(previous)
@@ -151,12 +155,25 @@ fn Differences.after(self, previous: i128, rank: i128) -> i128 {
 }
 
 fn Differences.select(self, rank: i128) -> Answer {
-  var search = Search(@treated, @untreated, rank)
-  if @summary is :sketch(guide) {
-    guide.narrow(@treated, @untreated, edit search, trial => @split(trial))
-  }
+  claim result.is_right(@treated, @untreated, rank)
 
-  search.finish(trial => @split(trial))
+  var search = Search(@treated, @untreated, rank)
+  if @summary is :sketch(guide) { guide.narrow(@treated, @untreated, edit search) }
+
+  loop {
+    decreases max_walks - search.walks
+    invariant search.is_of(@treated, @untreated) and search.rank == rank
+
+    if search.answer() is some(answer) {
+      proof answer_is_right(search, answer, @treated, @untreated)
+      return answer
+    }
+
+    trial = search.trial()
+    found = @split(trial)
+    proof true_split_narrows(search, found, @treated, @untreated, trial)
+    search = search.narrowed(found)
+  }
 }
 
 fn Differences.split(self, trial: Trial) -> Split {

@@ -6,9 +6,11 @@
 import cpu/simd512
 import ./block { Block }
 import ./curve
+import ./facts
 import ./floors
-import ./search { Search }
+import ./search { Search, max_walks, true_split_narrows }
 import ./split { Split }
+import ./staircase
 
 const min_readings = 4096     // With fewer, a guess takes as long as the walks that it saves.
 const readings_per_cell = 64  // A grid is no finer than this, on average.
@@ -51,21 +53,25 @@ fn points(readings: [Int], areas: [Int], step: Int) -> List<F64> {
 fn span(readings: [Int]) -> i128 { i128(readings[readings.size - 1]) - readings[0] }
 
 // Walks at the sketch's guesses, for as long as each comes much closer than the one before.
+// Tests pass a small `min_shared_length`, to walk a small table as they would a large one.
 pub fn Sketch.narrow(
   self,
   rows: [Int],
   columns: [Int],
   edit search: Search,
-  walk: fn(i128) -> Split,
+  min_shared_length: Size = staircase.default_min_shared_length,
 ) {
-  proved require rows.is_sorted(), columns.is_sorted()
+  proved require rows.is_sorted(), columns.is_sorted(), search.is_of(rows, columns)
+  claim search.is_of(rows, columns) and search.rank == old search.rank
 
   var aim = search.rank, last_miss = 2 * search.total
   while search.answer() is none {
-    decreases last_miss
+    decreases max_walks - search.walks
+    invariant search.is_of(rows, columns) and search.rank == old search.rank
 
     trial = search.allowed(@guess(rows, columns, aim))
-    found = walk(trial)
+    found = staircase.split(rows, columns, trial, min_shared_length)
+    proof true_split_narrows(search, found, rows, columns, trial)
     search = search.narrowed(found)
 
     miss = (found.count - search.rank).abs()
@@ -85,13 +91,24 @@ fn Sketch.guess(self, rows: [Int], columns: [Int], rank: i128) -> i128 {
   claim terminates
 
   var search = Search(rows, columns, rank)
-  value =
-    search.finish(trial => Split.of_count(trial, @estimate(Block(rows, columns, trial)))).value
-  if search.up_to_high - rank < rank - search.under_low { value } else { value - 1 }
+  loop {
+    decreases max_walks - search.walks
+    invariant search.total == rows.size * columns.size
+
+    if search.answer() is some(answer) {
+      is_nearer = search.up_to_high - rank < rank - search.under_low
+      return if is_nearer { answer.value } else { answer.value - 1 }
+    }
+
+    trial = search.trial()
+    search = search.narrowed(Split.of_count(trial, @estimate(Block(rows, columns, trial))))
+  }
 }
 
 // Returns about how many cells are at or below the trial.
 fn Sketch.estimate(self, table: Block) -> i128 {
+  claim 0 <= result <= table.rows.size * table.columns.size
+
   var found = Split.empty()
   rest = floors.remove(table, edit found)
 
@@ -103,6 +120,8 @@ fn Sketch.estimate(self, table: Block) -> i128 {
   count = sharpened(counts, position - F64(lag))
 
   cells = i128(rest.rows.size) * rest.columns.size
+  proof facts.sides_have_every_cell(table.rows, table.columns, table.trial)
+  proof facts.sides_have_every_cell(rest.rows, rest.columns, rest.trial)
   found.count + min(count.round().to_int_clamped(0, Int.max_value()), cells)
 }
 

@@ -1,5 +1,4 @@
 import random
-import ./staircase
 
 // One plant in fifty yields nothing.
 fn harvest(typical_yield: F64, seed: Int) -> List<Int> {
@@ -20,12 +19,9 @@ test "one walk is usually enough to find a rank in a smooth harvest" {
   percents = [1, 5, 25, 40, 50, 60, 75, 95, 99]
   for percent in percents {
     var search = Search(rows, columns, percent * 1_000_000)
-    sketch.narrow(rows, columns, edit search, trial => {
-      walks += 1
-      staircase.split(rows, columns, trial, min_shared_length: 0)
-    })
-
+    sketch.narrow(rows, columns, edit search, min_shared_length: 0)
     expect search.answer() is not none
+    walks += search.walks
   }
 
   expect walks <= percents.size + 3

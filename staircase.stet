@@ -13,7 +13,9 @@ import ./tiles
 const pieces = 32
 const min_leap = 24  // How many times longer one group has to be, for leaps to beat steps.
 const first_detour = 512
-const default_min_shared_length = 1 << 15  // A shorter staircase isn't worth waking other cores.
+
+// A shorter staircase isn't worth waking other cores.
+pub const default_min_shared_length = 1 << 15
 
 pub fn smallest(rows: [Int], columns: [Int]) -> i128 {
   require rows.size > 0, columns.size > 0
