@@ -37,7 +37,17 @@ pub spec fn Block.facts_up_to(self, row: Int, column: Int) -> Facts {
   facts.of(@rows[..row], @columns[..column], @trial)
 }
 
+pub spec fn Block.facts_past(self, row: Int, column: Int) -> Facts {
+  require 0 <= row <= @rows.size, 0 <= column <= @columns.size
+
+  facts.of(@rows[..row], @columns[column..], @trial)
+    .plus(facts.of(@rows[row..], @columns[..column], @trial))
+    .plus(facts.of(@rows[row..], @columns[column..], @trial))
+}
+
 pub inline fn Block.cell(self, row: Int, column: Int) -> i128 {
+  require 0 <= row < @rows.size, 0 <= column < @columns.size
+
   i128(@rows[row]) - @columns[column]
 }
 
@@ -50,20 +60,22 @@ pub fn Block.shorter_side(self) -> Int { min(@rows.size, @columns.size) }
 pub fn Block.swapped(self) -> Block { Block { rows: @columns, columns: @rows, trial: -@trial - 1 } }
 
 pub fn Block.up_to(self, corner: Corner) -> Block {
+  proved require @has_corner(corner.row, corner.column)
+
   Block { rows: @rows[..corner.row], columns: @columns[..corner.column], trial: @trial }
 }
 
 // Returns what comes after the corner. With `up_to`, that leaves out two rectangles that are each
 // wholly on one side of the trial, and those are added to `found`.
 pub fn Block.past(self, corner: Corner, edit found: Split) -> Block {
-  claim if @has_corner(corner.row, corner.column) {
-    @facts_up_to(corner.row, corner.column)
-      .plus(found.plus(result.facts()))
-      .are_true_of((old found).plus(@facts()))
-  }
+  proved require @has_corner(corner.row, corner.column)
+  proved require found.has_room(@facts_past(corner.row, corner.column))
+  claim found.plus(result.facts())
+    .are_true_of((old found).plus(@facts_past(corner.row, corner.column)))
 
   Corner { row, column } = corner
-  proof if @has_corner(row, column) { quarters(self, row, column) }
+  proof top_right_is_true(self, row, column)
+  proof bottom_left_is_true(self, row, column)
   found.count += i128(row) * (@columns.size - column)
   if row > 0 and column < @columns.size { found.meet_below(@cell(row - 1, column), 1) }
   if column > 0 and row < @rows.size { found.meet_above(@cell(row, column - 1), 1) }
@@ -130,6 +142,7 @@ pub spec fn Staircase.facts(self) -> Facts { facts.of(@rows, @columns, @trial) }
 
 // Trims the block, and adds what's trimmed off to `found`. Returns none if that's all of it.
 pub fn Block.staircase(self, edit found: Split) -> Staircase? {
+  proved require found.has_room(@facts())
   claim if result is some(stairs) { stairs.block().length() <= @length() }
   claim if result is some(stairs) {
     found.plus(stairs.facts()).are_true_of((old found).plus(@facts()))
@@ -145,14 +158,13 @@ pub fn Block.staircase(self, edit found: Split) -> Staircase? {
   bottom =
     @rows.size - run_length(@rows.size, back => @cell(@rows.size - 1 - back, last_column) > @trial)
 
+  prove top <= bottom
+  proof trimming_rows(self, top, bottom)
   found.count += i128(top) * @columns.size
   if top > 0 { found.meet_below(@cell(top - 1, 0), 1) }
   if bottom < @rows.size { found.meet_above(@cell(bottom, last_column), 1) }
-  prove top <= bottom
   spec middle = facts.of(@rows[top..bottom], @columns, @trial)
-  prove found.plus(middle).are_true_of((old found).plus(@facts())) by {
-    trimming_rows(self, top, bottom)
-  }
+  prove found.plus(middle).are_true_of((old found).plus(@facts()))
 
   proof if top == bottom { facts.no_cells(@rows[top..bottom], @columns, @trial) }
   if top >= bottom { return none }
@@ -191,6 +203,7 @@ pub fn Staircase.block(self) -> Block { Block { rows: @rows, columns: @columns, 
 // A row's cell is above the trial if its column's reading is less than this. The row has cells on
 // both sides, so its threshold lies between two readings, and 64 bits give it exactly.
 pub inline fn Staircase.threshold(self, row: Int) -> Int {
+  proved require 0 <= row < @rows.size
   claim result == @rows[row] - @trial
 
   @rows[row] -% Int.wrap(@trial)

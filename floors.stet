@@ -6,7 +6,7 @@
 
 import ./block { Block, run_length }
 import ./facts
-import ./split { Split }
+import ./split { Split, any_table_fits }
 
 // Returns how many readings equal the first.
 pub fn size(readings: [Int]) -> Int {
@@ -18,10 +18,12 @@ pub fn size(readings: [Int]) -> Int {
 
 // Adds the cells of both floors to `found`, with all of their ties, and returns the other cells.
 pub fn remove(table: Block, edit found: Split) -> Block {
+  proved require found.has_room(table.facts())
   claim found.plus(result.facts()).are_true_of((old found).plus(table.facts()))
 
   rest = remove_rows(table, edit found)
   var swapped = Split.empty()
+  proof any_table_fits(rest.columns, rest.rows, -rest.trial - 1)
   inner = remove_rows(rest.swapped(), edit swapped).swapped()
   proof facts.sides_have_every_cell(rest.rows, rest.columns, rest.trial)
   proof facts.sides_have_every_cell(inner.rows, inner.columns, inner.trial)
@@ -30,6 +32,7 @@ pub fn remove(table: Block, edit found: Split) -> Block {
 }
 
 fn remove_rows(block: Block, edit found: Split) -> Block {
+  proved require found.has_room(block.facts())
   claim found.plus(result.facts()).are_true_of((old found).plus(block.facts()))
   claim result.columns == block.columns and result.trial == block.trial
 
@@ -42,11 +45,13 @@ fn remove_rows(block: Block, edit found: Split) -> Block {
   spec (left, right) =
     (facts.of(floor, columns[..edge], trial), facts.of(floor, columns[edge..], trial))
 
-  found.count += i128(height) * (columns.size - edge)
+  proof facts.cut_rows(rows, columns, trial, height)
+  proof facts.cut_columns(floor, columns, trial, edge)
   if edge < columns.size {
     width = size(columns[edge..])
     proof facts.all_below(floor, columns[edge..], trial)
     proof facts.highest_ties(floor, columns[edge..], trial, height, width)
+    found.count += i128(height) * (columns.size - edge)
     found.meet_below(block.cell(0, edge), i128(height) * width)
   }
 
@@ -66,7 +71,5 @@ fn remove_rows(block: Block, edit found: Split) -> Block {
     if edge == 0 { facts.no_cells(floor, columns[..edge], trial) }
   }
 
-  proof facts.cut_columns(floor, columns, trial, edge)
-  proof facts.cut_rows(rows, columns, trial, height)
   Block(rows[height..], columns, trial)
 }

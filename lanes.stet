@@ -21,11 +21,13 @@ type LaneSteps = Int where 1 <= it <= max_lane_steps
 // Adds the staircase's cells to `found`. Tests pass a small `lane_steps`, to get several rounds
 // from a small table.
 pub fn walk(stairs: Staircase, edit found: Split, lane_steps: LaneSteps = max_lane_steps) {
+  proved require found.has_room(stairs.facts())
   claim found.facts().are_true_of((old found).plus(stairs.facts()))
 
   found.count += i128(stairs.rows.size) * stairs.columns.size
   spec counted = found
   proof no_stretch(stairs, 0)
+  proof whole_path(stairs)
 
   // The walk ends when it leaves the last row.
   length = stairs.rows.size + stairs.columns.size - 1
@@ -36,6 +38,7 @@ pub fn walk(stairs: Staircase, edit found: Split, lane_steps: LaneSteps = max_la
 
     steps = min((length - walked) / lanes, lane_steps)
     proof joining_stretches(stairs, 0, walked, walked + lanes * steps)
+    proof joining_stretches(stairs, 0, walked, length)
     walk_lanes<lanes>(stairs, walked, steps, edit found)
     walked += lanes * steps
   }
@@ -43,7 +46,6 @@ pub fn walk(stairs: Staircase, edit found: Split, lane_steps: LaneSteps = max_la
   proof joining_stretches(stairs, 0, walked, length)
   if walked < length { walk_lanes<1>(stairs, walked, length - walked, edit found) }
   prove found.facts().are_true_of(counted.plus(stretch(stairs, 0, length)))
-  proof whole_path(stairs)
 }
 
 // Returns the row that the walk is in after this many steps, by a search along their diagonal.
@@ -65,6 +67,7 @@ fn row_after(stairs: Staircase, steps: Int) -> Int {
 // meets.
 simd fn walk_lanes<width>(stairs: Staircase, start: Int, steps: LaneSteps, edit found: Split) {
   proved require 0 <= start, start + width * steps <= path_length(stairs)
+  proved require found.has_room(stretch(stairs, start, path_length(stairs)))
   claim found.facts().are_true_of((old found).plus(stretch(stairs, start, start + width * steps)))
 
   simd.enable_gathers()
@@ -95,6 +98,12 @@ simd fn walk_lanes<width>(stairs: Staircase, start: Int, steps: LaneSteps, edit 
     invariant every k in 0..width {
       lane_of(start + k * steps, row[k], column[k], area[k], gap_below[k], gap_above[k])
         .has_walked(stairs, _step)
+    }
+
+    prove every k in 0..width {
+      0 <= row[k] < stairs.rows.size and 0 <= column[k] < stairs.columns.size
+    } by {
+      prove start + k * steps + _step < path_length(stairs)
     }
 
     var threshold = [0; width], reading = [0; width]
@@ -139,6 +148,7 @@ simd fn walk_lanes<width>(stairs: Staircase, start: Int, steps: LaneSteps, edit 
       .are_true_of((old found).plus(stretch(stairs, start, start + lane * steps)))
 
     proof joining_stretches(stairs, start, start + lane * steps, start + (lane + 1) * steps)
+    proof joining_stretches(stairs, start, start + (lane + 1) * steps, path_length(stairs))
     downs = row[lane] - first_row[lane]
     found.count -= i128(downs) * first_column[lane] + area[lane]
     if downs > 0 { found.meet_below(stairs.trial - gap_below[lane], 1) }

@@ -6,17 +6,19 @@ part proofs/leaping
 import cpu/simd
 import ./block { Staircase, distance }
 import ./facts
-import ./split { Split }
+import ./split { Split, any_table_fits }
 
 const lanes = 32
 
 // Adds the staircase's cells to `found`.
 pub fn walk(stairs: Staircase, edit found: Split) {
+  proved require found.has_room(stairs.facts())
   claim found.facts().are_true_of((old found).plus(stairs.facts()))
 
   if stairs.rows.size <= stairs.columns.size { return walk_rows(stairs, edit found) }
 
   var swapped = Split.empty()
+  proof any_table_fits(stairs.columns, stairs.rows, -stairs.trial - 1)
   if stairs.block().swapped().staircase(edit swapped) is some(rest) {
     walk_rows(rest, edit swapped)
   }
@@ -26,6 +28,7 @@ pub fn walk(stairs: Staircase, edit found: Split) {
 }
 
 fn walk_rows(stairs: Staircase, edit found: Split) {
+  proved require found.has_room(stairs.facts())
   claim found.facts().are_true_of((old found).plus(stairs.facts()))
 
   proof block.no_rows(stairs, 0)
@@ -36,6 +39,7 @@ fn walk_rows(stairs: Staircase, edit found: Split) {
 
     height = min(stairs.rows.size - row, lanes)
     proof block.joining_rows(stairs, 0, row, row + height)
+    proof block.joining_rows(stairs, 0, row + height, stairs.rows.size)
     leap(stairs, row, height, edit found)
     row += height
   }
@@ -45,6 +49,7 @@ fn walk_rows(stairs: Staircase, edit found: Split) {
 // overlap. Any spare lanes repeat the last row, and aren't counted.
 simd fn leap(stairs: Staircase, first_row: Size, height: Size, edit found: Split) {
   require 1 <= height <= lanes, first_row + height <= stairs.rows.size, stairs.columns.size >= 2
+  proved require found.has_room(stairs.facts_of_rows(first_row, first_row + height))
   claim found.facts()
     .are_true_of((old found).plus(stairs.facts_of_rows(first_row, first_row + height)))
 

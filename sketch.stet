@@ -9,7 +9,7 @@ import ./curve
 import ./facts
 import ./floors
 import ./search { Search, max_walks, true_split_narrows }
-import ./split { Split }
+import ./split { Split, any_table_fits }
 import ./staircase
 
 const min_readings = 4096     // With fewer, a guess takes as long as the walks that it saves.
@@ -87,6 +87,7 @@ pub fn Sketch.narrow(
 // either side of its trial, so it doesn't matter which side the rank is on.
 fn Sketch.guess(self, rows: [Int], columns: [Int], rank: i128) -> i128 {
   proved require rows.is_sorted(), columns.is_sorted()
+  proved require rows.size > 0, columns.size > 0, 1 <= rank <= rows.size * columns.size
   claim never allocates
   claim terminates
 
@@ -107,9 +108,11 @@ fn Sketch.guess(self, rows: [Int], columns: [Int], rank: i128) -> i128 {
 
 // Returns about how many cells are at or below the trial.
 fn Sketch.estimate(self, table: Block) -> i128 {
+  proved require table.rows.size > 0, table.columns.size > 0
   claim 0 <= result <= table.rows.size * table.columns.size
 
   var found = Split.empty()
+  proof any_table_fits(table.rows, table.columns, table.trial)
   rest = floors.remove(table, edit found)
 
   // The curves' points are at the middles of their cells.

@@ -37,6 +37,22 @@ pub spec fn Split.facts(self) -> Facts {
 
 pub spec fn Split.plus(self, more: Facts) -> Facts { @facts().plus(more) }
 
+// No table has more cells than this, so the totals of one that has room can't overflow.
+const max_cells: i128 = 1 << 112
+
+pub spec fn Split.has_room(self, more: Facts) -> Bool {
+  0 <= @count + more.count <= max_cells
+    and @ties_below + more.below.cells <= max_cells
+    and @ties_above + more.above.cells <= max_cells
+}
+
+pub proof fn any_table_fits(rows: [Int], columns: [Int], trial: Int) {
+  require rows.size <= 1 << 56, columns.size <= 1 << 56
+  claim Split.empty().has_room(facts.of(rows, columns, trial))
+
+  facts.sides_have_every_cell(rows, columns, trial)
+}
+
 pub proof fn true_facts_describe(found: Split, rows: [Int], columns: [Int], trial: Trial) {
   require found.facts().are_true_of(facts.of(rows, columns, trial))
   claim found.describes(rows, columns, trial)
@@ -62,6 +78,7 @@ pub fn Split.empty() -> Split {
 // The two have to be of different cells, or ties would be counted twice. So do the cells that are
 // passed to `meet_below` and `meet_above`.
 pub fn Split.add(edit self, other: Split) {
+  proved require @has_room(other.facts())
   claim @facts().are_true_of((old self).plus(other.facts()))
 
   @count += other.count
@@ -77,6 +94,7 @@ pub fn Split.add_swapped(edit self, other: Split, cells: Count) {
     above: other.facts().below,
   }
 
+  proved require other.count <= cells, @has_room(unswapped)
   claim @facts().are_true_of((old self).plus(unswapped))
 
   @count += cells - other.count
@@ -86,11 +104,15 @@ pub fn Split.add_swapped(edit self, other: Split, cells: Count) {
 
 // Takes note of `ties` cells that have this value, which is at or below the trial.
 pub inline fn Split.meet_below(edit self, value: Bound, ties: Count) {
+  proved require @ties_below + ties <= max_cells
+
   if value > @below { (@below, @ties_below) = (value, 0) }
   if value == @below { @ties_below += ties }
 }
 
 pub inline fn Split.meet_above(edit self, value: Bound, ties: Count) {
+  proved require @ties_above + ties <= max_cells
+
   if value < @above { (@above, @ties_above) = (value, 0) }
   if value == @above { @ties_above += ties }
 }

@@ -1,13 +1,15 @@
 // Counts the differences at or below a trial value, by one walk along the staircase that block.stet
 // describes. A long one is cut into pieces, which are walked on several cores.
 
+must not panic
+
 import parallel
-import ./block { Block, Corner, Staircase }
+import ./block { Block, Corner, Staircase, corners_are_in_order, quarters }
 import ./facts
 import ./floors
 import ./lanes
 import ./leaps
-import ./split { Split, Trial, true_facts_describe }
+import ./split { Split, Trial, any_table_fits, true_facts_describe }
 import ./tiles
 
 const pieces = 32
@@ -42,6 +44,7 @@ pub fn split(
 
   table = Block(rows, columns, trial)
   var found = Split.empty()
+  proof any_table_fits(rows, columns, trial)
 
   // A row or column takes about as long to leap along as `min_leap` steps do.
   if min(table.length(), table.shorter_side() * min_leap) >= min_shared_length {
@@ -56,6 +59,7 @@ pub fn split(
 }
 
 fn walk_pieces(table: Block, edit found: Split) {
+  proved require found.has_room(table.facts())
   claim found.facts().are_true_of((old found).plus(table.facts()))
 
   var steps = [0; pieces + 1]
@@ -65,7 +69,7 @@ fn walk_pieces(table: Block, edit found: Split) {
   prove every k in 0..pieces {
     corners[k].row <= corners[k + 1].row and corners[k].column <= corners[k + 1].column
   } by {
-    block.corners_are_in_order(table, corners[k], corners[k + 1])
+    corners_are_in_order(table, corners[k], corners[k + 1])
   }
 
   var splits = [Split.empty(); pieces]
@@ -80,6 +84,7 @@ fn walk_pieces(table: Block, edit found: Split) {
     invariant found.facts()
       .are_true_of((old found).plus(table.facts_up_to(corners[k].row, corners[k].column)))
 
+    proof quarters(table, corners[k + 1].row, corners[k + 1].column)
     found.add(splits[k])
   }
 }
@@ -98,12 +103,15 @@ fn walk_piece(table: Block, from: Corner, to: Corner) -> Split {
   claim is_piece(table, from, to, result)
 
   var part = Split.empty()
+  proof any_table_fits(table.rows[..to.row], table.columns[..to.column], table.trial)
+  proof quarters(table.up_to(to), from.row, from.column)
   walk(table.up_to(to).past(from, edit part), edit part)
   part
 }
 
 // Tiles are the fastest way, where they fit. Where they don't, it makes a detour and tries again.
 fn walk(block: Block, edit found: Split) {
+  proved require found.has_room(block.facts())
   claim found.facts().are_true_of((old found).plus(block.facts()))
   claim never allocates
   claim terminates
@@ -124,6 +132,7 @@ fn walk(block: Block, edit found: Split) {
     if trimmed.length() <= 2 * detour { return walk_without_tiles(stairs, edit found) }
 
     corner = trimmed.corners([detour])[0]
+    proof quarters(trimmed, corner.row, corner.column)
     if trimmed.up_to(corner).staircase(edit found) is some(head) {
       walk_without_tiles(head, edit found)
     }
@@ -134,6 +143,7 @@ fn walk(block: Block, edit found: Split) {
 }
 
 fn walk_without_tiles(stairs: Staircase, edit found: Split) {
+  proved require found.has_room(stairs.facts())
   claim found.facts().are_true_of((old found).plus(stairs.facts()))
 
   if is_lopsided(stairs.block()) {

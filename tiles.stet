@@ -30,6 +30,7 @@ type Totals {
 // Adds up to `max_tiles` to `found`, and returns the rest of the staircase. It stops early if a
 // tile is too wide for 16 bits, or no whole one is left.
 pub simd fn walk(stairs: Staircase, edit found: Split) -> Block {
+  proved require found.has_room(stairs.facts())
   claim found.plus(result.facts()).are_true_of((old found).plus(stairs.facts()))
   claim result.length() <= stairs.block().length()
   claim if result.length() == stairs.block().length() { found == old found }

@@ -67,21 +67,13 @@ proof fn bottom_left_is_true(block: Block, row: Int, column: Int) {
   }
 }
 
-proof fn quarters(block: Block, row: Int, column: Int) {
-  require block.has_corner(row, column)
-  claim block.facts_up_to(row, column)
-    .plus(block.top_right(row, column))
-    .plus(
-      block.bottom_left(row, column)
-        .plus(facts.of(block.rows[row..], block.columns[column..], block.trial))
-    )
-    .are_true_of(block.facts())
+pub proof fn quarters(block: Block, row: Int, column: Int) {
+  require 0 <= row <= block.rows.size, 0 <= column <= block.columns.size
+  claim block.facts() == block.facts_up_to(row, column).plus(block.facts_past(row, column))
 
   facts.cut_rows(block.rows, block.columns, block.trial, row)
   facts.cut_columns(block.rows[..row], block.columns, block.trial, column)
   facts.cut_columns(block.rows[row..], block.columns, block.trial, column)
-  top_right_is_true(block, row, column)
-  bottom_left_is_true(block, row, column)
 }
 
 proof fn trimming_rows(block: Block, top: Int, bottom: Int) {

@@ -43,11 +43,15 @@ spec fn stretch(stairs: Staircase, from: Int, to: Int) -> Facts {
   opaque
 
   require 0 <= from <= to <= path_length(stairs)
+  claim -stairs.rows.size * stairs.columns.size <= result.count <= 0
+    and result.below.cells >= 0
+    and result.above.cells >= 0
 
   never_goes_back(stairs, from, to)
   rows = stairs.rows[row_at(stairs, from)..row_at(stairs, to)]
   columns = stairs.columns[from - row_at(stairs, from)..to - row_at(stairs, to)]
   below = facts.side(rows, stairs.columns, stairs.trial)
+  facts.sides_have_every_cell(rows, stairs.columns, stairs.trial)
   above = facts.side(columns, stairs.rows, -stairs.trial - 1)
   Facts { count: below.cells - rows.size * stairs.columns.size, below, above }
 }
