@@ -19,6 +19,13 @@ const lanes = 8
 const stride = 2 * lanes
 const prefetch_distance = 1024
 
+// An area fits in an Int, and the grid has few enough cells. The readings needn't be sorted.
+pub spec fn fit_a_grid(readings: [Int], step: Int) -> Bool {
+  readings.size > 0
+    and 0 < step * readings.size <= Int.max_value()
+    and readings[readings.size - 1] - readings[0] < min(step * max_cells, Int.max_value())
+}
+
 // The list has the exact area of each cell, with nothing lost to wrapping.
 pub spec fn are_areas(list: [Int], readings: [Int], step: Int) -> Bool {
   readings.size > 0
@@ -36,6 +43,7 @@ pub spec fn area(readings: [Int], start: Int, step: Int) -> Int {
 
 // Returns `areas` for each group. Large groups are measured at once, so that no core waits between.
 pub fn areas_of_both(rows: [Int], columns: [Int], step: Int) -> (List<Int>, List<Int>)? {
+  proved require fit_a_grid(rows, step), fit_a_grid(columns, step)
   claim (result is not none) == (rows.is_sorted() and columns.is_sorted())
   claim if result is some((of_rows, of_columns)) {
     are_areas(of_rows, rows, step) and are_areas(of_columns, columns, step)
@@ -90,7 +98,7 @@ type Parts {
 
 // Returns none if the parts' first readings are out of order.
 fn Parts.of(readings: [Int], step: Int, count: Int) -> Parts? {
-  proved require readings.size > 0, step > 0, 1 <= count <= order.max_parts
+  proved require fit_a_grid(readings, step), 1 <= count <= order.max_parts
   claim if result is some(parts) { parts.cover(readings, step) } else { not readings.is_sorted() }
 
   var starts = [0; order.max_parts + 1], first_edges = [0; order.max_parts + 1]
@@ -116,6 +124,7 @@ fn Parts.of(readings: [Int], step: Int, count: Int) -> Parts? {
     if readings[starts[part + 1]] < readings[starts[part]] { return none }
   }
 
+  proof quotient_bound(readings[readings.size - 1] - readings[0], step, max_cells)
   for part in 0..count + 1 {
     invariant every k in 0..part { first_edges[k] == first_edge(readings, step, starts[k]) }
 
@@ -127,6 +136,10 @@ fn Parts.of(readings: [Int], step: Int, count: Int) -> Parts? {
   } by {
     edges_rise(readings, step, starts[k], starts[k + 1])
     edges_rise(readings, step, starts[k + 1], starts[count])
+  }
+
+  prove every later in 0..count + 1 {
+    every k in 0..later { first_edges[k] <= first_edges[later] }
   }
 
   Parts { count, starts, first_edges }
@@ -171,6 +184,7 @@ fn integrals_at_edges(readings: [Int], step: Int, parts: Parts) -> List<Int>? {
       }
     }
 
+    proof unfold parts.is_own_sum(readings, step, part, sums[part])
     proof next_part(readings, starts[part], starts[part + 1], sums[part], sum)
     sum = sum +% (try sums[part])
   }
@@ -185,14 +199,12 @@ fn integrals_at_edges(readings: [Int], step: Int, parts: Parts) -> List<Int>? {
 fn integrate_parts(readings: [Int], step: Int, parts: Parts, edit integrals: [Int]) -> List<Int?> {
   proved require parts.cover(readings, step), integrals.size > parts.first_edges[parts.count]
   claim result.size == parts.count and integrals[0] == (old integrals)[0]
-  claim every part in 0..parts.count {
-    is_sum(readings[parts.starts[part]..parts.starts[part + 1] + 1], result[part])
-  }
-
+  claim every part in 0..parts.count { parts.is_own_sum(readings, step, part, result[part]) }
   claim parts.have_integrated(readings, step, parts.count, integrals)
 
   parallel.map_parts(edit integrals, parts.first_edges[..parts.count + 1], (part, edit own) => {
     invariant parts.have_integrated(readings, step, part, integrals)
+    invariant integrals[0] == (old integrals)[0]
 
     integrate_part(readings, step, parts, part, edit own)
   })
@@ -200,11 +212,13 @@ fn integrate_parts(readings: [Int], step: Int, parts: Parts, edit integrals: [In
 
 fn integrate_part(readings: [Int], step: Int, parts: Parts, part: Int, edit own: [Int]) -> Int? {
   proved require parts.cover(readings, step), 0 <= part < parts.count
-  claim is_sum(readings[parts.starts[part]..parts.starts[part + 1] + 1], result)
+  proved require own.size == parts.first_edges[part + 1] - parts.first_edges[part]
+  claim parts.is_own_sum(readings, step, part, result)
   claim every i in 0..own.size {
     parts.is_own_integral(readings, step, part, parts.first_edges[part] + i, own[i])
   }
 
+  proof edge_is_above(readings, step, parts.starts[part + 1], parts.first_edges[part + 1] - 1)
   grid = Grid { origin: readings[0], step, first_edge: parts.first_edges[part] }
   integrate(
     readings[parts.starts[part]..parts.starts[part + 1] + 1],
@@ -228,7 +242,11 @@ type Grid { origin: Int, step: Int, first_edge: Int }
 // Sets each integral as if the `earlier` readings before these were all 0. Returns the sum of all
 // but the last reading, or none if they aren't sorted.
 simd fn integrate(readings: [Int], earlier: Int, grid: Grid, edit integrals: [Int]) -> Int? {
-  proved require readings.size > 0, grid.step > 0
+  proved require readings.size > 0,
+    grid.step > 0,
+    0 < grid.first_edge <= max_cells,
+    integrals.size <= max_cells
+  proved require grid.edge(integrals.size - 1) <= min(grid.origin, 0) + Int.max_value()
   claim is_sum(readings, result)
   claim if readings.is_sorted() {
     every i in 0..integrals.size {
@@ -248,6 +266,7 @@ simd fn integrate(readings: [Int], earlier: Int, grid: Grid, edit integrals: [In
       }
     }
 
+    proof mul_monotonic(grid.first_edge + i, grid.first_edge + integrals.size - 1, grid.step)
     edge = grid.origin + (grid.first_edge + i) * grid.step
     while pass.at + stride < readings.size and readings[pass.at + stride] < edge {
       invariant pass.has_read(readings)

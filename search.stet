@@ -6,7 +6,7 @@
 
 import ./facts { far }
 import ./listing
-import ./split { Split, Trial }
+import ./split { Split, Trial, max_cells }
 import ./staircase
 
 const spare_walks = 12
@@ -27,13 +27,21 @@ pub type Search {
   max_width: i128,                // This halves with each walk, which is what limits their number.
   pub readonly walks: Int,
   streak: Int,  // How many walks in a row have moved `low`, or if it's negative, `high`.
-} where 0 <= high - low <= max_width and 0 <= under_low < rank <= up_to_high <= total
+}
+  where -far < low <= high < far
+    and high - low <= max_width
+    and 0 <= under_low < rank <= up_to_high <= total
   claim 0 <= @walks <= max_walks and @max_width < 1 << (max_walks - @walks)
-  claim -far < @low and @high < far
+  claim -@walks <= @streak <= @walks and @total <= max_cells
+  claim 0 <= @ties_low <= @total and 0 <= @ties_high <= @total
 
 // The search's counts and ties are true of this table.
 pub spec fn Search.is_of(self, rows: [Int], columns: [Int]) -> Bool {
   @total == rows.size * columns.size
+    and rows.size > 0
+    and columns.size > 0
+    and rows[0] - columns[columns.size - 1] <= @low
+    and @high <= rows[rows.size - 1] - columns[0]
     and @under_low == listing.at_most(rows, columns, @low - 1)
     and @up_to_high == listing.at_most(rows, columns, @high)
     and @under_low + @ties_low <= listing.at_most(rows, columns, @low)
@@ -81,6 +89,8 @@ pub fn Search.new(rows: [Int], columns: [Int], rank: i128) -> Search {
 }
 
 pub fn Search.answer(self) -> Answer? {
+  claim if result is some(answer) { -far < answer.value < far } else { @is_open() }
+
   if @low == @high or @rank > @up_to_high - @ties_high {
     return Answer { value: @high, last_rank: @up_to_high }
   }
@@ -97,12 +107,16 @@ pub proof fn answer_is_right(search: Search, answer: Answer, rows: [Int], column
   claim answer.is_right(rows, columns, search.rank)
 }
 
+// A search that has no answer yet is still open.
+pub spec fn Search.is_open(self) -> Bool { @low < @high }
+
 pub spec fn Search.allows(self, trial: Int) -> Bool {
   @low <= trial < @high and max(trial - @low, @high - 1 - trial) <= @max_width / 2
 }
 
 // Returns the value to walk at next. It has a difference on each side.
 pub fn Search.trial(self) -> Trial {
+  proved require @is_open()
   claim @allows(result)
 
   @allowed(@guess())
@@ -137,7 +151,7 @@ fn Search.log_odds(self, count: F64) -> F64 { ((count + 0.25) / (F64(@total) - c
 
 // The split moves an end far enough, and not past the other.
 pub spec fn Search.accepts(self, split: Split) -> Bool {
-  split.count <= @total
+  max(split.count, max(split.ties_below, split.ties_above)) <= @total
     and if split.count >= @rank {
       @low <= split.below < @high and split.below - @low <= @max_width / 2
     } else {
@@ -155,7 +169,7 @@ pub proof fn true_split_narrows(
   require search.is_of(rows, columns), search.allows(trial), split.describes(rows, columns, trial)
   claim search.accepts(split) and search.narrowed(split).is_of(rows, columns)
 
-  listing.counts_rise(rows, columns, trial, trial)
+  listing.counts_rise(rows, columns, split.below - 1, split.above)
   if split.below < search.low {
     listing.counts_rise(rows, columns, split.below, search.low - 1)
   }

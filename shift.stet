@@ -3,6 +3,9 @@
 
 pub module
 
+must not panic
+
+import ./facts { far }
 import ./listing
 import ./order
 import ./search { Answer, Search, answer_is_right, max_walks, true_split_narrows }
@@ -144,18 +147,22 @@ pub fn Differences.median(self) -> Median {
 // next value up, so it usually takes one walk and not a search.
 fn Differences.after(self, previous: i128, rank: i128) -> i128 {
   proved require @has_rank(previous, rank - 1), rank <= @treated.size * @untreated.size
-  claim @has_rank(result, rank)
+  proved require -far < previous < far
+  claim @has_rank(result, rank) and -far < result < far
 
   proof listing.beyond_the_ends(@treated, @untreated, previous)
   if previous == staircase.largest(@treated, @untreated) { return previous }
 
+  proof listing.counts_rise(@treated, @untreated, previous - 1, previous)
   found = @split(previous)
+  proof listing.beyond_the_ends(@treated, @untreated, found.above - 1)
   if found.count >= rank { return previous }
   if found.ties_above > 0 { found.above } else { @select(rank).value }
 }
 
 fn Differences.select(self, rank: i128) -> Answer {
-  claim result.is_right(@treated, @untreated, rank)
+  proved require 1 <= rank <= @treated.size * @untreated.size
+  claim result.is_right(@treated, @untreated, rank) and -far < result.value < far
 
   var search = Search(@treated, @untreated, rank)
   if @summary is :sketch(guide) { guide.narrow(@treated, @untreated, edit search) }
@@ -177,6 +184,9 @@ fn Differences.select(self, rank: i128) -> Answer {
 }
 
 fn Differences.split(self, trial: Trial) -> Split {
+  proved require @treated[0] - @untreated[@untreated.size - 1]
+    <= trial
+    <= @treated[@treated.size - 1] - @untreated[0]
   claim result.describes(@treated, @untreated, trial)
 
   proof if @summary is :tallies(tallies) {
@@ -193,6 +203,7 @@ fn Differences.split(self, trial: Trial) -> Split {
 
 // The median is halfway between `lower` and `upper`. It prints exactly, as in "12" or "-0.5".
 pub type Median { pub readonly lower: i128, pub readonly upper: i128 }
+  claim -far < @lower < far and -far < @upper < far
 
 // Returns twice the median, which is always a whole number.
 pub fn Median.doubled(self) -> i128 {

@@ -31,6 +31,7 @@ pub fn of_sorted(rows: [Int], columns: [Int]) -> Sketch? {
   step = max(max(span(rows), span(columns)), 0) / cells + 1
   if step * max(rows.size, columns.size) > Int.max_value() { return none }
 
+  prove max(span(rows), span(columns)) < step * cells
   (row_areas, column_areas) = try curve.areas_of_both(rows, columns, Int(step))
   Sketch {
     step: Int(step),
@@ -50,7 +51,11 @@ fn points(readings: [Int], areas: [Int], step: Int) -> List<F64> {
   })
 }
 
-fn span(readings: [Int]) -> i128 { i128(readings[readings.size - 1]) - readings[0] }
+fn span(readings: [Int]) -> i128 {
+  require readings.size > 0
+
+  i128(readings[readings.size - 1]) - readings[0]
+}
 
 // Walks at the sketch's guesses, for as long as each comes much closer than the one before.
 // Tests pass a small `min_shared_length`, to walk a small table as they would a large one.
@@ -143,6 +148,8 @@ fn share(before: F64, count: F64, after: F64, weight: F64) -> F64 {
 // Counts along the curves' own staircase, on which the columns' point `i` meets the rows'
 // `i + lag`.
 fn Sketch.blurred_count(self, lag: Int) -> F64 {
+  require -4 * max_cells <= lag <= 4 * max_cells
+
   // The points before `first` meet no rows, and those from `end` meet them all.
   first = (-lag).clamp(1, @columns.size)
   end = (@rows.size - lag).clamp(first, @columns.size)

@@ -38,7 +38,7 @@ pub spec fn Split.facts(self) -> Facts {
 pub spec fn Split.plus(self, more: Facts) -> Facts { @facts().plus(more) }
 
 // No table has more cells than this, so the totals of one that has room can't overflow.
-const max_cells: i128 = 1 << 112
+pub const max_cells: i128 = 1 << 112
 
 pub spec fn Split.has_room(self, more: Facts) -> Bool {
   0 <= @count + more.count <= max_cells

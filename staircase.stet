@@ -1,8 +1,6 @@
 // Counts the differences at or below a trial value, by one walk along the staircase that block.stet
 // describes. A long one is cut into pieces, which are walked on several cores.
 
-must not panic
-
 import parallel
 import ./block { Block, Corner, Staircase, corners_are_in_order, quarters }
 import ./facts

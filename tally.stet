@@ -7,6 +7,7 @@ part proofs/steps
 
 import cpu/simd512
 import ./curve
+import ./facts { far }
 import ./listing
 import ./split { Split, Trial }
 
@@ -19,14 +20,20 @@ pub type Tallies {
   heights: List<u32>,  // How many rows are at or below the value.
   widths: List<u32>,   // How many columns equal the value.
 } where 0 < heights.size <= max_values and 0 < widths.size <= max_values
+  claim -far < @corner < far
 
 // Only looks at each group's size and its ends, so the readings needn't have been checked.
 pub fn are_worthwhile(rows: [Int], columns: [Int]) -> Bool {
   require rows.size > 0, columns.size > 0
+  claim if result { can_tally(rows) and can_tally(columns) }
 
   values = value_count(rows) + value_count(columns)
   values <= min((rows.size + columns.size) / readings_per_value, max_values)
     and max(rows.size, columns.size) <= u32.max_value()
+}
+
+pub spec fn can_tally(readings: [Int]) -> Bool {
+  0 < readings.size <= u32.max_value() and readings[readings.size - 1] - readings[0] < max_values
 }
 
 fn value_count(readings: [Int]) -> i128 {
@@ -38,6 +45,7 @@ fn value_count(readings: [Int]) -> i128 {
 // Returns none if either group is unsorted.
 pub fn of_sorted(rows: [Int], columns: [Int]) -> Tallies? {
   require rows.size > 0, columns.size > 0
+  proved require can_tally(rows), can_tally(columns)
   claim (result is not none) == (rows.is_sorted() and columns.is_sorted())
   claim if result is some(tallies) { tallies.describe(rows, columns) }
 
@@ -78,6 +86,7 @@ pub spec fn Tallies.describe(self, rows: [Int], columns: [Int]) -> Bool {
 
 // The trial has to be within the range of the differences.
 pub fn Tallies.split(self, trial: Trial) -> Split {
+  proved require -max_values <= trial - @corner <= max_values
   claim result == Split.of_count(trial, result.count)
   claim result.count == @at_most(trial)
   claim never allocates

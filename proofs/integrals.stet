@@ -29,6 +29,21 @@ spec fn first_edge(readings: [Int], step: Int, index: Int) -> Int {
 }
 
 spec fn Parts.cover(self, readings: [Int], step: Int) -> Bool {
+  @are_in_order() and @match_edges(readings, step)
+}
+
+spec fn Parts.are_in_order(self) -> Bool {
+  1 <= @count <= order.max_parts
+    and @first_edges[0] == 1
+    and @first_edges[@count] <= max_cells
+    and every later in 0..@count + 1 {
+      every k in 0..later { @first_edges[k] <= @first_edges[later] }
+    }
+}
+
+spec fn Parts.match_edges(self, readings: [Int], step: Int) -> Bool {
+  opaque
+
   step > 0
     and 1 <= @count <= order.max_parts
     and @starts[0] == 0
@@ -36,7 +51,7 @@ spec fn Parts.cover(self, readings: [Int], step: Int) -> Bool {
     and @first_edges[0] == 1
     and (every k in 0..@count + 1 {
       0 <= @starts[k] < readings.size
-        and readings[0] <= readings[@starts[k]]
+        and 0 <= readings[@starts[k]] - readings[0] < Int.max_value()
         and 1 <= @first_edges[k] <= @first_edges[@count]
         and @first_edges[k] == first_edge(readings, step, @starts[k])
     })
@@ -114,6 +129,14 @@ proof fn first_integral(readings: [Int], step: Int) {
   claim is_integral(readings, step, 0, 0)
 
   prove exact_integral(readings, readings[0]) == 0
+}
+
+spec fn Parts.is_own_sum(self, readings: [Int], step: Int, part: Int, sum: Int?) -> Bool {
+  opaque
+
+  require @cover(readings, step), 0 <= part < @count
+
+  is_sum(readings[@starts[part]..@starts[part + 1] + 1], sum)
 }
 
 // The first `count` parts have set their integrals.
