@@ -70,6 +70,8 @@ pub fn Block.up_to(self, corner: Corner) -> Block {
 pub fn Block.past(self, corner: Corner, edit found: Split) -> Block {
   proved require @has_corner(corner.row, corner.column)
   proved require found.has_room(@facts_past(corner.row, corner.column))
+  claim result.rows.size == @rows.size - corner.row
+    and result.columns.size == @columns.size - corner.column
   claim found.plus(result.facts())
     .are_true_of((old found).plus(@facts_past(corner.row, corner.column)))
 

@@ -81,7 +81,14 @@ fn areas(readings: [Int], step: Int, parts: Int) -> List<Int>? {
     invariant every i in 0..cell { list[i] == area(readings, readings[0] + i * step, step) }
     invariant every i in cell..list.size { list[i] == integrals[i] }
 
-    proof area_is_exact(readings, step, cell, list[cell], list[cell + 1])
+    proof area_is_exact(
+      readings,
+      step,
+      cell,
+      list[cell],
+      list[cell + 1],
+      list[cell + 1] -% list[cell],
+    )
     list[cell] = list[cell + 1] -% list[cell]
   }
 
@@ -180,7 +187,7 @@ fn integrals_at_edges(readings: [Int], step: Int, parts: Parts) -> List<Int>? {
       prove every edge in first_edges[part]..first_edges[part + 1] {
         is_integral(readings, step, edge, integrals[edge])
       } by {
-        joining_parts(readings, step, parts, part, edge, of_parts[edge], sum)
+        joining_parts(readings, step, parts, part, edge, of_parts[edge], sum, integrals[edge])
       }
     }
 
@@ -190,8 +197,9 @@ fn integrals_at_edges(readings: [Int], step: Int, parts: Parts) -> List<Int>? {
   }
 
   sum = sum +% readings[readings.size - 1]
-  proof last_edge(readings, step, cells, sum)
-  integrals[cells] = readings.size *% (readings[0] +% cells *% step) -% sum
+  end = readings[0] +% cells *% step
+  integrals[cells] = readings.size *% end -% sum
+  proof last_edge(readings, step, cells, sum, end, integrals[cells])
   integrals
 }
 

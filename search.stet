@@ -11,7 +11,7 @@ import ./staircase
 
 const spare_walks = 12
 
-pub const max_walks = 65 + spare_walks
+const max_walks = 65 + spare_walks
 
 // The answer is in `low..=high`. Where it can, a walk moves an end to a difference that really
 // occurs, so a run of ties or an empty stretch of values is passed at once.
@@ -24,7 +24,7 @@ pub type Search {
   pub readonly up_to_high: i128,  // How many are at or below `high`.
   ties_low: i128,                 // At least this many equal `low`.
   ties_high: i128,                // At least this many equal `high`.
-  max_width: i128,                // This halves with each walk, which is what limits their number.
+  pub readonly max_width: i128,   // This halves with each walk, which is what limits their number.
   pub readonly walks: Int,
   streak: Int,  // How many walks in a row have moved `low`, or if it's negative, `high`.
 }
@@ -89,7 +89,7 @@ pub fn Search.new(rows: [Int], columns: [Int], rank: i128) -> Search {
 }
 
 pub fn Search.answer(self) -> Answer? {
-  claim if result is some(answer) { -far < answer.value < far } else { @is_open() }
+  claim if result is some(answer) { -far < answer.value < far } else { @low < @high }
 
   if @low == @high or @rank > @up_to_high - @ties_high {
     return Answer { value: @high, last_rank: @up_to_high }
@@ -107,16 +107,13 @@ pub proof fn answer_is_right(search: Search, answer: Answer, rows: [Int], column
   claim answer.is_right(rows, columns, search.rank)
 }
 
-// A search that has no answer yet is still open.
-pub spec fn Search.is_open(self) -> Bool { @low < @high }
-
 pub spec fn Search.allows(self, trial: Int) -> Bool {
   @low <= trial < @high and max(trial - @low, @high - 1 - trial) <= @max_width / 2
 }
 
 // Returns the value to walk at next. It has a difference on each side.
 pub fn Search.trial(self) -> Trial {
-  proved require @is_open()
+  require @low < @high
   claim @allows(result)
 
   @allowed(@guess())
@@ -182,6 +179,7 @@ pub proof fn true_split_narrows(
 pub fn Search.narrowed(self, split: Split) -> Search {
   proved require @accepts(split)
   claim result.rank == @rank and result.total == @total and result.walks == @walks + 1
+  claim result.max_width == @max_width / 2
 
   (max_width, walks) = (@max_width / 2, @walks + 1)
   if split.count >= @rank {

@@ -8,7 +8,7 @@ must not panic
 import ./facts { far }
 import ./listing
 import ./order
-import ./search { Answer, Search, answer_is_right, max_walks, true_split_narrows }
+import ./search { Answer, Search, answer_is_right, true_split_narrows }
 import ./sketch { Sketch }
 import ./split { Split, Trial }
 import ./staircase
@@ -64,6 +64,9 @@ pub fn Differences.new(treated: [Int], untreated: [Int]) -> Differences fails Ba
     }
   }
 
+  claim never panics
+  claim terminates
+
   // Making a summary checks the readings' order, and saves a pass over them.
   if summary_of_sorted(treated, untreated) is some(summary) {
     return Differences { treated, untreated, summary }
@@ -111,6 +114,8 @@ pub fn Differences.count(self) -> i128 {
 // Returns how many differences are less than or equal to `value`. It takes one walk.
 pub fn Differences.count_at_most(self, value: i128) -> i128 {
   claim result == @pairs_at_most(value)
+  claim never panics
+  claim terminates
 
   proof listing.beyond_the_ends(@treated, @untreated, value)
   if value < staircase.smallest(@treated, @untreated) { return 0 }
@@ -127,6 +132,8 @@ pub fn Differences.at_rank(self, rank: i128) -> i128 fails ImpossibleRank {
   }
 
   claim if succeeds { @has_rank(result, rank) }
+  claim never panics
+  claim terminates
 
   if not (1 <= rank <= @count()) { fail ImpossibleRank { rank, count: @count() } }
   @select(rank).value
@@ -136,6 +143,8 @@ pub fn Differences.at_rank(self, rank: i128) -> i128 fails ImpossibleRank {
 pub fn Differences.median(self) -> Median {
   claim @has_rank(result.lower, (@treated.size * @untreated.size + 1) / 2)
   claim @has_rank(result.upper, @treated.size * @untreated.size / 2 + 1)
+  claim never panics
+  claim terminates
 
   lower = @select((@count() + 1) / 2)
   upper_rank = @count() / 2 + 1
@@ -168,7 +177,7 @@ fn Differences.select(self, rank: i128) -> Answer {
   if @summary is :sketch(guide) { guide.narrow(@treated, @untreated, edit search) }
 
   loop {
-    decreases max_walks - search.walks
+    decreases search.max_width
     invariant search.is_of(@treated, @untreated) and search.rank == rank
 
     if search.answer() is some(answer) {

@@ -8,7 +8,7 @@ import ./block { Block }
 import ./curve
 import ./facts
 import ./floors
-import ./search { Search, max_walks, true_split_narrows }
+import ./search { Search, true_split_narrows }
 import ./split { Split, any_table_fits }
 import ./staircase
 
@@ -71,7 +71,7 @@ pub fn Sketch.narrow(
 
   var aim = search.rank, last_miss = 2 * search.total
   while search.answer() is none {
-    decreases max_walks - search.walks
+    decreases search.max_width
     invariant search.is_of(rows, columns) and search.rank == old search.rank
 
     trial = search.allowed(@guess(rows, columns, aim))
@@ -98,7 +98,7 @@ fn Sketch.guess(self, rows: [Int], columns: [Int], rank: i128) -> i128 {
 
   var search = Search(rows, columns, rank)
   loop {
-    decreases max_walks - search.walks
+    decreases search.max_width
     invariant search.total == rows.size * columns.size
 
     if search.answer() is some(answer) {

@@ -4,6 +4,11 @@ part of curve
 
 spec fn wraps_to(exact: Int, kept: Int) -> Bool { (exact - kept) % (1 << 64) == 0 }
 
+// This is `is_sorted` for a proof's list, whose items needn't fit in an Int.
+spec fn is_rising(readings: [Int]) -> Bool {
+  every i in 1..readings.size { readings[i - 1] <= readings[i] }
+}
+
 // The sum of how far the readings are below the edge.
 spec fn exact_integral(readings: [Int], edge: Int) -> Int {
   readings.sum(reading => max(edge - reading, 0))
@@ -29,35 +34,29 @@ spec fn first_edge(readings: [Int], step: Int, index: Int) -> Int {
 }
 
 spec fn Parts.cover(self, readings: [Int], step: Int) -> Bool {
-  @are_in_order() and @match_edges(readings, step)
-}
-
-spec fn Parts.are_in_order(self) -> Bool {
   1 <= @count <= order.max_parts
     and @first_edges[0] == 1
     and @first_edges[@count] <= max_cells
-    and every later in 0..@count + 1 {
+    and (every later in 0..@count + 1 {
       every k in 0..later { @first_edges[k] <= @first_edges[later] }
-    }
+    })
+    and @match_edges(readings, step)
 }
 
 spec fn Parts.match_edges(self, readings: [Int], step: Int) -> Bool {
   opaque
 
+  require 1 <= @count <= order.max_parts
+
   step > 0
-    and 1 <= @count <= order.max_parts
     and @starts[0] == 0
     and @starts[@count] == readings.size - 1
-    and @first_edges[0] == 1
     and (every k in 0..@count + 1 {
       0 <= @starts[k] < readings.size
         and 0 <= readings[@starts[k]] - readings[0] < Int.max_value()
-        and 1 <= @first_edges[k] <= @first_edges[@count]
         and @first_edges[k] == first_edge(readings, step, @starts[k])
     })
-    and every k in 0..@count {
-      @starts[k] <= @starts[k + 1] and @first_edges[k] <= @first_edges[k + 1]
-    }
+    and every k in 0..@count { @starts[k] <= @starts[k + 1] }
 }
 
 proof fn starts_rise(last: Int, part: Int, count: Int) {
@@ -84,10 +83,10 @@ spec fn is_sum(readings: [Int], sum: Int?) -> Bool {
 
   if sum is some(kept) {
     readings.size > 0
-      and readings.is_sorted()
+      and is_rising(readings)
       and wraps_to(readings[..readings.size - 1].sum(), kept)
   } else {
-    not readings.is_sorted()
+    not is_rising(readings)
   }
 }
 
@@ -96,7 +95,7 @@ proof fn capping(readings: [Int], edge: Int) {
 }
 
 proof fn only_the_middle_matters(readings: [Int], from: Int, to: Int, edge: Int) {
-  require 0 <= from <= to <= readings.size, readings.is_sorted()
+  require 0 <= from <= to <= readings.size, is_rising(readings)
   require from == 0 or readings[from - 1] <= edge, to == readings.size or edge <= readings[to]
   claim exact_integral(readings, edge)
     == from * edge - readings[..from].sum() + exact_integral(readings[from..to], edge)
@@ -114,10 +113,11 @@ proof fn area_is_between_integrals(readings: [Int], start: Int, step: Int) {
 }
 
 // This is where the wrapping is undone. An area fits in an Int, so its low 64 bits are all of it.
-proof fn area_is_exact(readings: [Int], step: Int, cell: Int, low: Int, high: Int) {
+proof fn area_is_exact(readings: [Int], step: Int, cell: Int, low: Int, high: Int, kept: Int) {
   require is_integral(readings, step, cell, low), is_integral(readings, step, cell + 1, high)
   require step > 0, step * readings.size <= Int.max_value()
-  claim high -% low == area(readings, readings[0] + cell * step, step)
+  require wraps_to(high - low, kept), Int.min_value() <= kept <= Int.max_value()
+  claim kept == area(readings, readings[0] + cell * step, step)
 
   unfold is_integral(readings, step, cell, low)
   unfold is_integral(readings, step, cell + 1, high)
@@ -125,7 +125,7 @@ proof fn area_is_exact(readings: [Int], step: Int, cell: Int, low: Int, high: In
 }
 
 proof fn first_integral(readings: [Int], step: Int) {
-  require readings.size > 0, readings.is_sorted()
+  require readings.size > 0, is_rising(readings)
   claim is_integral(readings, step, 0, 0)
 
   prove exact_integral(readings, readings[0]) == 0
@@ -171,7 +171,7 @@ spec fn Parts.is_own_integral(
 
   own = readings[@starts[part]..@starts[part + 1] + 1]
   value = readings[0] + edge * step
-  not own.is_sorted() or wraps_to(@starts[part] * value + exact_integral(own, value), kept)
+  not is_rising(own) or wraps_to(@starts[part] * value + exact_integral(own, value), kept)
 }
 
 // A part's integral only lacks the sum of the readings before that part.
@@ -183,16 +183,17 @@ proof fn joining_parts(
   edge: Int,
   kept: Int,
   earlier: Int,
+  joined: Int,
 ) {
-  require parts.cover(readings, step), 0 <= part < parts.count, readings.is_sorted()
+  require parts.cover(readings, step), 0 <= part < parts.count, is_rising(readings)
   require parts.first_edges[part] <= edge < parts.first_edges[part + 1]
   require parts.is_own_integral(readings, step, part, edge, kept)
-  require wraps_to(readings[..parts.starts[part]].sum(), earlier)
-  claim is_integral(readings, step, edge, kept -% earlier)
+  require wraps_to(readings[..parts.starts[part]].sum(), earlier), wraps_to(kept - earlier, joined)
+  claim is_integral(readings, step, edge, joined)
 
   (from, to) = (parts.starts[part], parts.starts[part + 1] + 1)
   unfold parts.is_own_integral(readings, step, part, edge, kept)
-  prove readings[from..to].is_sorted()
+  prove is_rising(readings[from..to])
   edge_is_above(readings, step, from, edge)
   edge_is_above(readings, step, to - 1, edge)
   only_the_middle_matters(readings, from, to, readings[0] + edge * step)
@@ -200,25 +201,27 @@ proof fn joining_parts(
 
 proof fn next_part(readings: [Int], start: Int, next: Int, sum: Int?, earlier: Int) {
   require 0 <= start <= next < readings.size, is_sum(readings[start..next + 1], sum)
-  require readings[..start + 1].is_sorted(), wraps_to(readings[..start].sum(), earlier)
+  require is_rising(readings[..start + 1]), wraps_to(readings[..start].sum(), earlier)
   claim if sum is some(kept) {
-    readings[..next + 1].is_sorted() and wraps_to(readings[..next].sum(), earlier + kept)
+    is_rising(readings[..next + 1]) and wraps_to(readings[..next].sum(), earlier + kept)
   } else {
-    not readings.is_sorted()
+    not is_rising(readings)
   }
 
   unfold is_sum(readings[start..next + 1], sum)
 }
 
-proof fn last_edge(readings: [Int], step: Int, cells: Int, sum: Int) {
-  require readings.size > 0, step > 0, readings.is_sorted(), wraps_to(readings.sum(), sum)
+proof fn last_edge(readings: [Int], step: Int, cells: Int, sum: Int, kept_edge: Int, kept: Int) {
+  require readings.size > 0, step > 0, is_rising(readings), wraps_to(readings.sum(), sum)
   require cells == first_edge(readings, step, readings.size - 1)
-  claim is_integral(readings, step, cells, readings.size *% (readings[0] +% cells *% step) -% sum)
+  require wraps_to(readings[0] + cells * step, kept_edge),
+    wraps_to(readings.size * kept_edge - sum, kept)
+  claim is_integral(readings, step, cells, kept)
 
   edge = readings[0] + cells * step
   edge_is_above(readings, step, readings.size - 1, cells)
   only_the_middle_matters(readings, readings.size, readings.size, edge)
-  scaling(edge, readings[0] +% cells *% step, readings.size)
+  scaling(edge, kept_edge, readings.size)
 }
 
 proof fn scaling(exact: Int, kept: Int, factor: Int) {
