@@ -221,6 +221,7 @@ fn integrate_parts(readings: [Int], step: Int, parts: Parts, edit integrals: [In
 fn integrate_part(readings: [Int], step: Int, parts: Parts, part: Int, edit own: [Int]) -> Int? {
   proved require parts.cover(readings, step), 0 <= part < parts.count
   proved require own.size == parts.first_edges[part + 1] - parts.first_edges[part]
+  claim never allocates
   claim parts.is_own_sum(readings, step, part, result)
   claim every i in 0..own.size {
     parts.is_own_integral(readings, step, part, parts.first_edges[part] + i, own[i])

@@ -20,6 +20,7 @@ pub fn size(readings: [Int]) -> Int {
 pub fn remove(table: Block, edit found: Split) -> Block {
   proved require found.has_room(table.facts())
   claim found.plus(result.facts()).are_true_of((old found).plus(table.facts()))
+  claim never allocates
 
   rest = remove_rows(table, edit found)
   var swapped = Split.empty()

@@ -14,7 +14,12 @@ pub fn is_sorted(readings: [Int], part_size: PartSize = default_part_size) -> Bo
   claim result == readings.is_sorted()
 
   parts = part_count(readings.size, part_size)
-  if parts == 1 { return is_part_sorted(readings) }
+  if parts == 1 { is_part_sorted(readings) } else { are_parts_sorted(readings, parts) }
+}
+
+fn are_parts_sorted(readings: [Int], parts: Int) -> Bool {
+  require readings.size > 0, 1 <= parts <= max_parts
+  claim result == readings.is_sorted()
 
   var verdicts = [true; max_parts]
   parallel.each_index(parts, part => {
@@ -42,6 +47,8 @@ pub fn part_start(size: Size, part: Int, parts: Int) -> Int {
 }
 
 simd fn is_part_sorted(readings: [Int]) -> Bool {
+  claim never allocates
+
   simd512.enable()
 
   readings.is_sorted()

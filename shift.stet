@@ -5,6 +5,8 @@ pub module
 
 must not panic
 
+import cost
+import ./curve
 import ./facts { far }
 import ./listing
 import ./order
@@ -47,6 +49,7 @@ pub type Differences { treated: [Int], untreated: [Int], summary: Summary }
   claim @treated.size > 0 and @untreated.size > 0
   claim @treated.is_sorted() and @untreated.is_sorted()
   claim if @summary is :tallies(tallies) { tallies.describe(@treated, @untreated) }
+  claim @summary.is_small()
 
 type Summary = nothing | tallies(Tallies) | sketch(Sketch)
 
@@ -64,6 +67,7 @@ pub fn Differences.new(treated: [Int], untreated: [Int]) -> Differences fails Ba
     }
   }
 
+  claim if is_on_one_thread() and curve.areas_of_both never called { cost.memory() == 0 }
   claim never panics
   claim terminates
 
@@ -83,6 +87,7 @@ fn summary_of_sorted(treated: [Int], untreated: [Int]) -> Summary? {
     treated.size > 0 and untreated.size > 0 and treated.is_sorted() and untreated.is_sorted()
   }
 
+  claim if result is some(summary) { summary.is_small() }
   claim if result is some(:tallies(tallies)) { tallies.describe(treated, untreated) }
 
   if treated.is_empty() or untreated.is_empty() { return none }
@@ -107,6 +112,7 @@ fn check_readings(group: Group, readings: [Int]) fails BadReadings {
 // Returns how many differences there are, including ties.
 pub fn Differences.count(self) -> i128 {
   claim result == @treated.size * @untreated.size
+  claim never allocates
 
   i128(@treated.size) * @untreated.size
 }
@@ -114,6 +120,7 @@ pub fn Differences.count(self) -> i128 {
 // Returns how many differences are less than or equal to `value`. It takes one walk.
 pub fn Differences.count_at_most(self, value: i128) -> i128 {
   claim result == @pairs_at_most(value)
+  claim if is_on_one_thread() { cost.memory() == 0 }
   claim never panics
   claim terminates
 
@@ -132,6 +139,7 @@ pub fn Differences.at_rank(self, rank: i128) -> i128 fails ImpossibleRank {
   }
 
   claim if succeeds { @has_rank(result, rank) }
+  claim if is_on_one_thread() { cost.memory() == 0 }
   claim never panics
   claim terminates
 
@@ -143,6 +151,7 @@ pub fn Differences.at_rank(self, rank: i128) -> i128 fails ImpossibleRank {
 pub fn Differences.median(self) -> Median {
   claim @has_rank(result.lower, (@treated.size * @untreated.size + 1) / 2)
   claim @has_rank(result.upper, @treated.size * @untreated.size / 2 + 1)
+  claim if is_on_one_thread() { cost.memory() == 0 }
   claim never panics
   claim terminates
 
@@ -233,6 +242,20 @@ Median is Shown {
     halves = @doubled().abs()
     fraction = if halves % 2 == 1 { ".5" } else { "" }
     "{sign}{halves / 2}{fraction}"
+  }
+}
+
+// Stet can't count what a parallel loop allocates, so the claims on memory are about the calls that
+// run none. The work that each thread does has its own `claim never allocates`.
+spec fn is_on_one_thread() -> Bool {
+  staircase.walk_pieces never called and order.are_parts_sorted never called
+}
+
+spec fn Summary.is_small(self) -> Bool {
+  match self {
+    :nothing => true
+    :tallies(tallies) => tallies.bytes() <= 128 * 1024
+    :sketch(guide) => guide.bytes() <= 17 * 1024
   }
 }
 

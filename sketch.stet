@@ -20,10 +20,13 @@ const lanes = 16
 pub type Sketch { step: Int, rows: List<F64>, columns: List<F64> }
   where step > 0 and rows.size >= 2 and columns.size >= 2
 
+pub spec fn Sketch.bytes(self) -> Int { 8 * (@rows.size + @columns.size) }
+
 // Returns none if either group is unsorted, or if they're too small or too wide for a sketch.
 pub fn of_sorted(rows: [Int], columns: [Int]) -> Sketch? {
   require rows.size > 0, columns.size > 0
   claim if result is not none { rows.is_sorted() and columns.is_sorted() }
+  claim if result is some(sketch) { sketch.bytes() <= 16 * (max_cells + 2) }
 
   if rows.size + columns.size < min_readings { return none }
 
@@ -33,6 +36,8 @@ pub fn of_sorted(rows: [Int], columns: [Int]) -> Sketch? {
 
   prove max(span(rows), span(columns)) < step * cells
   (row_areas, column_areas) = try curve.areas_of_both(rows, columns, Int(step))
+  proof quotient_bound(span(rows), step, cells)
+  proof quotient_bound(span(columns), step, cells)
   Sketch {
     step: Int(step),
     rows: points(rows, row_areas, Int(step)),
@@ -115,6 +120,7 @@ fn Sketch.guess(self, rows: [Int], columns: [Int], rank: i128) -> i128 {
 fn Sketch.estimate(self, table: Block) -> i128 {
   proved require table.rows.size > 0, table.columns.size > 0
   claim 0 <= result <= table.rows.size * table.columns.size
+  claim never allocates
 
   var found = Split.empty()
   proof any_table_fits(table.rows, table.columns, table.trial)

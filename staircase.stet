@@ -60,16 +60,7 @@ fn walk_pieces(table: Block, edit found: Split) {
   proved require found.has_room(table.facts())
   claim found.facts().are_true_of((old found).plus(table.facts()))
 
-  var steps = [0; pieces + 1]
-  for k in 0..=pieces { steps[k] = table.length() * k / pieces }
-  corners = table.corners(steps)
-
-  prove every k in 0..pieces {
-    corners[k].row <= corners[k + 1].row and corners[k].column <= corners[k + 1].column
-  } by {
-    corners_are_in_order(table, corners[k], corners[k + 1])
-  }
-
+  corners = cut(table)
   var splits = [Split.empty(); pieces]
   parallel.each_index(pieces, k => {
     invariant every j in 0..k { is_piece(table, corners[j], corners[j + 1], splits[j]) }
@@ -77,18 +68,62 @@ fn walk_pieces(table: Block, edit found: Split) {
     splits[k] = walk_piece(table, corners[k], corners[k + 1])
   })
 
+  add_pieces(table, corners, splits, edit found)
+}
+
+fn add_pieces(
+  table: Block,
+  corners: [Corner; pieces + 1],
+  splits: [Split; pieces],
+  edit found: Split,
+) {
+  proved require spans(table, corners), found.has_room(table.facts())
+  proved require every k in 0..pieces { is_piece(table, corners[k], corners[k + 1], splits[k]) }
+  claim found.facts().are_true_of((old found).plus(table.facts()))
+  claim never allocates
+
   proof facts.no_cells(table.rows[..0], table.columns[..0], table.trial)
   for k in 0..pieces {
     invariant found.facts()
       .are_true_of((old found).plus(table.facts_up_to(corners[k].row, corners[k].column)))
 
+    proof unfold is_piece(table, corners[k], corners[k + 1], splits[k])
     proof quarters(table, corners[k + 1].row, corners[k + 1].column)
     found.add(splits[k])
   }
 }
 
+spec fn spans(table: Block, corners: [Corner; pieces + 1]) -> Bool {
+  corners[0] == Corner { row: 0, column: 0 }
+    and corners[pieces] == Corner { row: table.rows.size, column: table.columns.size }
+}
+
+// Returns the corners that cut the staircase into pieces of equal length.
+fn cut(table: Block) -> [Corner; pieces + 1] {
+  claim spans(table, result)
+  claim every k in 0..pieces + 1 { table.has_corner(result[k].row, result[k].column) }
+  claim every k in 0..pieces {
+    result[k].row <= result[k + 1].row and result[k].column <= result[k + 1].column
+  }
+
+  claim never allocates
+
+  var steps = [0; pieces + 1]
+  for k in 0..=pieces { steps[k] = table.length() * k / pieces }
+  corners = table.corners(steps)
+  prove every k in 0..pieces {
+    corners[k].row <= corners[k + 1].row and corners[k].column <= corners[k + 1].column
+  } by {
+    corners_are_in_order(table, corners[k], corners[k + 1])
+  }
+
+  corners
+}
+
 // The split is what the table gains from one corner to the other.
 spec fn is_piece(table: Block, from: Corner, to: Corner, piece: Split) -> Bool {
+  opaque
+
   from.row <= to.row <= table.rows.size
     and from.column <= to.column <= table.columns.size
     and piece.plus(table.facts_up_to(from.row, from.column))
@@ -99,6 +134,7 @@ fn walk_piece(table: Block, from: Corner, to: Corner) -> Split {
   proved require table.has_corner(from.row, from.column), table.has_corner(to.row, to.column)
   proved require from.row <= to.row, from.column <= to.column
   claim is_piece(table, from, to, result)
+  claim never allocates
 
   var part = Split.empty()
   proof any_table_fits(table.rows[..to.row], table.columns[..to.column], table.trial)

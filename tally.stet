@@ -22,10 +22,13 @@ pub type Tallies {
 } where 0 < heights.size <= max_values and 0 < widths.size <= max_values
   claim -far < @corner < far
 
+pub spec fn Tallies.bytes(self) -> Int { 4 * (@heights.size + @widths.size) }
+
 // Only looks at each group's size and its ends, so the readings needn't have been checked.
 pub fn are_worthwhile(rows: [Int], columns: [Int]) -> Bool {
   require rows.size > 0, columns.size > 0
   claim if result { can_tally(rows) and can_tally(columns) }
+  claim if result { value_count(rows) + value_count(columns) <= max_values }
 
   values = value_count(rows) + value_count(columns)
   values <= min((rows.size + columns.size) / readings_per_value, max_values)
