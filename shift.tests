@@ -161,6 +161,24 @@ test "a query allocates nothing, even on a staircase that is cut into pieces" {
   }) == 0
 }
 
+// test/memory.stet measures the same in the built program, with its threads.
+test "a million readings take a small summary, and their queries allocate nothing" {
+  set_time_limit(120s)
+
+  // They have the largest tallies that there can be, a sketch, or no summary.
+  (ties, gap, max_bytes) = each((61, 1, 400_000), (1, 3, 40_000), (1, 1 << 43, 0))
+  readings = List.filled_by(16_384 * 61, index => index / ties * gap)
+  expect sim.bytes_allocated(() => { _ = Differences(readings, readings) }) <= max_bytes
+
+  differences = Differences(readings, readings)
+  expect (differences.summary is :tallies(_)) == (ties > 1)
+  expect sim.bytes_allocated(() => {
+    _ = differences.median()
+    _ = differences.at_rank(differences.count() / 100)
+    _ = differences.count_at_most(0)
+  }) == 0
+}
+
 // A sketch can't span the whole range of an Int.
 fn narrower(readings: [Int]) -> List<Int> { readings.map(reading => reading % (1 << 55)).sorted() }
 
