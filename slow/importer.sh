@@ -1,0 +1,30 @@
+#!/bin/sh
+# Adds this package to a new program, as a user would. That program shouldn't be told of any guard
+# or loop that isn't proved, and should be able to prove that its own call ends without a panic.
+# It takes a few minutes, since the package's claims are proved again there.
+set -eu
+
+package=$(cd "$(dirname "$0")/.." && pwd)
+user=$(mktemp -d)
+trap 'rm -rf "$user"' EXIT
+cd "$user"
+
+stet new . tool empty > /dev/null
+stet add "$package" field/shift > added.txt 2>&1
+if grep -E 'unproved guard|may not terminate' added.txt; then exit 1; fi
+
+rm -f src/main.tests
+cat > src/main.stet << 'END'
+import field/shift
+
+fn doubled_median(treated: [Int], untreated: [Int]) -> i128? {
+  claim never panics
+  claim terminates
+
+  differences = shift.Differences(treated, untreated) catch _ { return none }
+  differences.median().doubled()
+}
+
+fn main() -> u8 { u8(doubled_median([1, 2], [0]) != 3) }
+END
+stet prove --thorough
