@@ -77,7 +77,7 @@ fn areas(readings: [Int], step: Int, parts: Int) -> List<Int>? {
   spec integrals = list
   cells = list.size - 1
   for cell in 0..cells {
-    invariant list.size == integrals.size
+    // Each integral in turn is replaced by the area that follows it.
     invariant every i in 0..cell { list[i] == area(readings, readings[0] + i * step, step) }
     invariant every i in cell..list.size { list[i] == integrals[i] }
 
@@ -109,15 +109,9 @@ fn Parts.of(readings: [Int], step: Int, count: Int) -> Parts? {
   claim if result is some(parts) { parts.cover(readings, step) } else { not readings.is_sorted() }
 
   var starts = [0; order.max_parts + 1], first_edges = [0; order.max_parts + 1]
-  for part in 0..count + 1 {
-    invariant every k in 0..part { starts[k] == (readings.size - 1) * k / count }
+  for part in 0..count + 1 { starts[part] = order.part_start(readings.size, part, count) }
 
-    starts[part] = order.part_start(readings.size, part, count)
-  }
-
-  prove every k in 0..count { 0 <= starts[k] <= starts[k + 1] < readings.size } by {
-    starts_rise(readings.size - 1, k, count)
-  }
+  prove every k in 0..count { 0 <= starts[k] <= starts[k + 1] < readings.size }
 
   for part in 0..count {
     invariant every k in 0..part {
@@ -143,10 +137,6 @@ fn Parts.of(readings: [Int], step: Int, count: Int) -> Parts? {
   } by {
     edges_rise(readings, step, starts[k], starts[k + 1])
     edges_rise(readings, step, starts[k + 1], starts[count])
-  }
-
-  prove every later in 0..count + 1 {
-    every k in 0..later { first_edges[k] <= first_edges[later] }
   }
 
   Parts { count, starts, first_edges }
@@ -191,7 +181,6 @@ fn integrals_at_edges(readings: [Int], step: Int, parts: Parts) -> List<Int>? {
       }
     }
 
-    proof unfold parts.is_own_sum(readings, step, part, sums[part])
     proof next_part(readings, starts[part], starts[part + 1], sums[part], sum)
     sum = sum +% (try sums[part])
   }
@@ -211,9 +200,6 @@ fn integrate_parts(readings: [Int], step: Int, parts: Parts, edit integrals: [In
   claim parts.have_integrated(readings, step, parts.count, integrals)
 
   parallel.map_parts(edit integrals, parts.first_edges[..parts.count + 1], (part, edit own) => {
-    invariant parts.have_integrated(readings, step, part, integrals)
-    invariant integrals[0] == (old integrals)[0]
-
     integrate_part(readings, step, parts, part, edit own)
   })
 }
@@ -227,7 +213,6 @@ fn integrate_part(readings: [Int], step: Int, parts: Parts, part: Int, edit own:
     parts.is_own_integral(readings, step, part, parts.first_edges[part] + i, own[i])
   }
 
-  proof edge_is_above(readings, step, parts.starts[part + 1], parts.first_edges[part + 1] - 1)
   grid = Grid { origin: readings[0], step, first_edge: parts.first_edges[part] }
   integrate(
     readings[parts.starts[part]..parts.starts[part + 1] + 1],
@@ -267,31 +252,24 @@ simd fn integrate(readings: [Int], earlier: Int, grid: Grid, edit integrals: [In
 
   var pass = Pass {}
   for i, edit integral in integrals {
-    invariant pass.has_read(readings)
+    // The pass never goes beyond the next edge.
     invariant pass.at == 0 or readings[pass.at] < grid.edge(i)
+    invariant pass.has_read(readings)
     invariant if readings.is_sorted() {
       every j in 0..i {
         wraps_to(earlier * grid.edge(j) + exact_integral(readings, grid.edge(j)), integrals[j])
       }
     }
 
-    proof mul_monotonic(grid.first_edge + i, grid.first_edge + integrals.size - 1, grid.step)
     edge = grid.origin + (grid.first_edge + i) * grid.step
     while pass.at + stride < readings.size and readings[pass.at + stride] < edge {
-      invariant pass.has_read(readings)
-      invariant pass.at == 0 or readings[pass.at] < edge
-
       pass.advance(readings)
     }
 
     integral = earlier *% edge +% pass.integral(readings, edge)
   }
 
-  while pass.at + stride < readings.size {
-    invariant pass.has_read(readings)
-
-    pass.advance(readings)
-  }
+  while pass.at + stride < readings.size { pass.advance(readings) }
 
   if pass.has_fallen() or not readings[pass.at..].is_sorted() { return none }
 
@@ -326,8 +304,6 @@ inline fn Pass.advance(edit self, readings: [Int]) {
   claim @at == old @at + stride and @has_read(readings)
 
   for line in 0..stride / lanes {
-    invariant @has_read_to(readings, @at + line * lanes)
-
     at = @at + line * lanes
     readings.prefetch(at + prefetch_distance)
     for k in 0..lanes {
@@ -365,8 +341,6 @@ inline fn Pass.integral(self, readings: [Int], edge: Int) -> Int {
 
   var sums = @sums
   for line in 0..stride / lanes {
-    invariant wraps_to(start + capped_sum(readings[@at..@at + line * lanes], edge), sums.sum())
-
     for k in 0..lanes {
       invariant wraps_to(
         start + capped_sum(readings[@at..@at + line * lanes + k], edge),

@@ -79,7 +79,6 @@ pub proof fn sides_have_every_cell(rows: [Int], columns: [Int], trial: Int) {
     == rows.size * columns.size
 
   side_counts(rows, columns, trial)
-  side_counts(columns, rows, -trial - 1)
   listing.swapping_counts_the_rest(rows, columns, trial)
 }
 
@@ -104,9 +103,6 @@ pub proof fn cut_columns(rows: [Int], columns: [Int], trial: Int, at: Int) {
 pub proof fn no_cells(rows: [Int], columns: [Int], trial: Int) {
   require rows.size == 0 or columns.size == 0
   claim of(rows, columns, trial) == Facts.empty()
-
-  side_is_empty(rows, columns, trial)
-  side_is_empty(columns, rows, -trial - 1)
 }
 
 // If a sorted table's highest cell is at or below the trial, they all are.
@@ -120,7 +116,6 @@ pub proof fn all_below(rows: [Int], columns: [Int], trial: Int) {
   claim all.below.nearest == rows[rows.size - 1] - columns[0]
 
   side_is_empty(columns, rows, -trial - 1)
-  sides_have_every_cell(rows, columns, trial)
   side_has(rows, columns, trial, rows.size - 1, 0)
   side_within(rows, columns, trial, rows[rows.size - 1] - columns[0])
 }
@@ -132,8 +127,6 @@ pub proof fn all_above(rows: [Int], columns: [Int], trial: Int) {
   require trial < rows[0] - columns[columns.size - 1] < far
 
   claim all.below == Side.empty() and all.above.nearest == columns[columns.size - 1] - rows[0]
-
-  all_below(columns, rows, -trial - 1)
 }
 
 // A row's cells are at or below the trial from its `edge` on.
@@ -147,7 +140,6 @@ pub proof fn one_row(rows: [Int], columns: [Int], trial: Int, row: Int, edge: In
   claim below.cells == columns.size - edge and below.nearest == rows[row] - columns[edge]
 
   side_by_columns(rows[row..row + 1], columns, trial, edge)
-  side_is_empty(rows[row..row + 1], columns[..edge], trial)
   all_below(rows[row..row + 1], columns[edge..], trial)
 }
 

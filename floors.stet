@@ -24,7 +24,6 @@ pub fn remove(table: Block, edit found: Split) -> Block {
 
   rest = remove_rows(table, edit found)
   var swapped = Split.empty()
-  proof any_table_fits(rest.columns, rest.rows, -rest.trial - 1)
   inner = remove_rows(rest.swapped(), edit swapped).swapped()
   proof facts.sides_have_every_cell(rest.rows, rest.columns, rest.trial)
   proof facts.sides_have_every_cell(inner.rows, inner.columns, inner.trial)

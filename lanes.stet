@@ -26,14 +26,12 @@ pub fn walk(stairs: Staircase, edit found: Split, lane_steps: LaneSteps = max_la
 
   found.count += i128(stairs.rows.size) * stairs.columns.size
   spec counted = found
-  proof no_stretch(stairs, 0)
   proof whole_path(stairs)
 
   // The walk ends when it leaves the last row.
   length = stairs.rows.size + stairs.columns.size - 1
   var walked = 0
   while length - walked >= min_length {
-    invariant 0 <= walked <= length
     invariant found.facts().are_true_of(counted.plus(stretch(stairs, 0, walked)))
 
     steps = min((length - walked) / lanes, lane_steps)
@@ -53,13 +51,10 @@ fn row_after(stairs: Staircase, steps: Int) -> Int {
   proved require 0 <= steps <= path_length(stairs)
   claim result == row_at(stairs, steps)
 
-  reached = min(steps, stairs.rows.size).partition_point(row => {
+  min(steps, stairs.rows.size).partition_point(row => {
     column = steps - row - 1
     column >= stairs.columns.size or stairs.columns[column] >= stairs.threshold(row)
   })
-
-  proof only_one_row(stairs, reached, steps)
-  reached
 }
 
 // Takes `width * steps` steps, from step `start`. It subtracts the cells that are above the trial
@@ -90,8 +85,6 @@ simd fn walk_lanes<width>(stairs: Staircase, start: Int, steps: LaneSteps, edit 
   prove every k in 0..width {
     lane_of(start + k * steps, row[k], column[k], 0, gap_below[k], gap_above[k])
       .has_walked(stairs, 0)
-  } by {
-    first_step(stairs, start + k * steps)
   }
 
   for _step in 0..steps {
@@ -100,24 +93,14 @@ simd fn walk_lanes<width>(stairs: Staircase, start: Int, steps: LaneSteps, edit 
         .has_walked(stairs, _step)
     }
 
-    prove every k in 0..width {
-      0 <= row[k] < stairs.rows.size and 0 <= column[k] < stairs.columns.size
-    } by {
-      prove start + k * steps + _step < path_length(stairs)
-    }
-
     var threshold = [0; width], reading = [0; width]
     for lane in 0..width { threshold[lane] = stairs.threshold(row[lane]) }
     for lane in 0..width { reading[lane] = stairs.columns[column[lane]] }
     for lane in 0..width {
+      // The lanes before this one are a step ahead.
       invariant every k in 0..width {
         lane_of(start + k * steps, row[k], column[k], area[k], gap_below[k], gap_above[k])
           .has_walked(stairs, _step + Int(k < lane))
-      }
-
-      invariant every k in lane..width {
-        threshold[k] == stairs.rows[row[k]] - stairs.trial
-          and reading[k] == stairs.columns[column[k]]
       }
 
       proof next_step(

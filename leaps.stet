@@ -18,7 +18,6 @@ pub fn walk(stairs: Staircase, edit found: Split) {
   if stairs.rows.size <= stairs.columns.size { return walk_rows(stairs, edit found) }
 
   var swapped = Split.empty()
-  proof any_table_fits(stairs.columns, stairs.rows, -stairs.trial - 1)
   if stairs.block().swapped().staircase(edit swapped) is some(rest) {
     walk_rows(rest, edit swapped)
   }
@@ -31,10 +30,8 @@ fn walk_rows(stairs: Staircase, edit found: Split) {
   proved require found.has_room(stairs.facts())
   claim found.facts().are_true_of((old found).plus(stairs.facts()))
 
-  proof block.no_rows(stairs, 0)
   var row: Size = 0
   while row < stairs.rows.size {
-    invariant row <= stairs.rows.size
     invariant found.facts().are_true_of((old found).plus(stairs.facts_of_rows(0, row)))
 
     height = min(stairs.rows.size - row, lanes)
@@ -93,7 +90,6 @@ simd fn leap(stairs: Staircase, first_row: Size, height: Size, edit found: Split
   }
 
   var cells = 0
-  proof block.no_rows(stairs, first_row)
   for lane in 0..height {
     invariant cells == stairs.facts_of_rows(first_row, first_row + lane).count
 
@@ -120,7 +116,6 @@ inline fn least(gaps: [u64; lanes], height: Size) -> (u64, Int) {
 
   var gap = u64.max_value(), ties = 0
   for lane in 0..lanes {
-    invariant every earlier in 0..lane { gap <= gaps[earlier] }
     invariant if lane == 0 { gap == u64.max_value() } else { gaps.has(gap) }
 
     gap = min(gap, gaps[lane])

@@ -27,7 +27,6 @@ pub proof fn sorting_agrees(rows: [Int], columns: [Int], sorted: [Int], value: I
 
   counts_the_list(rows, columns, value)
   counts_the_list(rows, columns, value - 1)
-  prove sorted.count(each => each <= value - 1) < rank <= sorted.count(each => each <= value)
   counts_a_prefix(sorted, value, rank - 1)
   counts_a_prefix(sorted, value - 1, rank - 1)
 }
@@ -36,12 +35,6 @@ pub proof fn sorting_agrees(rows: [Int], columns: [Int], sorted: [Int], value: I
 pub proof fn counts_a_prefix(items: [Int], value: Int, index: Int) {
   require items.sorted((a, b) => a < b), 0 <= index < items.size
   claim (items[index] <= value) == (index < items.count(item => item <= value))
-
-  if items[index] <= value {
-    prove items[..index + 1].count(item => item <= value) == index + 1
-  } else {
-    prove items[index..].count(item => item <= value) == 0
-  }
 }
 
 pub proof fn counts_rise(rows: [Int], columns: [Int], low: Int, high: Int) {
@@ -68,7 +61,6 @@ pub proof fn beyond_the_ends(rows: [Int], columns: [Int], value: Int) {
   claim (count == 0) == (value < rows[0] - columns[columns.size - 1])
   claim (count == rows.size * columns.size) == (value >= rows[rows.size - 1] - columns[0])
 
-  none_under_the_smallest(rows, columns, value)
   none_under_the_smallest(columns, rows, -value - 1)
   swapping_counts_the_rest(rows, columns, value)
 }

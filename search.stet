@@ -67,8 +67,6 @@ pub fn Search.new(rows: [Int], columns: [Int], rank: i128) -> Search {
   total = i128(rows.size) * columns.size
   low = staircase.smallest(rows, columns)
   high = staircase.largest(rows, columns)
-  proof listing.beyond_the_ends(rows, columns, low - 1)
-  proof listing.beyond_the_ends(rows, columns, low)
   proof listing.beyond_the_ends(rows, columns, high - 1)
   proof listing.beyond_the_ends(rows, columns, high)
   proof listing.counts_rise(rows, columns, low, low)

@@ -168,6 +168,8 @@ fn Differences.after(self, previous: i128, rank: i128) -> i128 {
   proved require -far < previous < far
   claim @has_rank(result, rank) and -far < result < far
 
+  // A value that has a rank is within the table's range.
+  proof listing.beyond_the_ends(@treated, @untreated, previous - 1)
   proof listing.beyond_the_ends(@treated, @untreated, previous)
   if previous == staircase.largest(@treated, @untreated) { return previous }
 

@@ -62,7 +62,6 @@ pub proof fn true_facts_describe(found: Split, rows: [Int], columns: [Int], tria
   facts.side_at(columns, rows, -trial - 1, -found.above)
   facts.sides_have_every_cell(rows, columns, trial)
   listing.swapping_counts_the_rest(rows, columns, found.above - 1)
-  listing.swapping_counts_the_rest(rows, columns, found.above)
 }
 
 // Says nothing more than the count does.

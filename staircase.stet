@@ -82,7 +82,6 @@ fn add_pieces(
   claim found.facts().are_true_of((old found).plus(table.facts()))
   claim never allocates
 
-  proof facts.no_cells(table.rows[..0], table.columns[..0], table.trial)
   for k in 0..pieces {
     invariant found.facts()
       .are_true_of((old found).plus(table.facts_up_to(corners[k].row, corners[k].column)))

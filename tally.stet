@@ -56,6 +56,10 @@ pub fn of_sorted(rows: [Int], columns: [Int]) -> Tallies? {
   (row_counts, column_counts) = try curve.areas_of_both(rows, columns, 1)
   proof areas_are_counts(rows, row_counts)
   proof areas_are_counts(columns, column_counts)
+
+  // A count is at most its group's size, so it fits in a u32.
+  prove every count in row_counts { 0 <= count <= rows.size }
+  prove every count in column_counts { 0 <= count <= columns.size }
   heights = row_counts.map(count => u32(count))
   var widths = column_counts.map(count => u32(count))
   for i in reverse 1..widths.size {
@@ -128,6 +132,7 @@ simd fn area(widths: [u32], heights: [u32]) -> i128 {
 
   var low: u64 = 0, high: u64 = 0
   for i in 0..widths.size {
+    // Together, the two sums are the exact total so far.
     invariant high * (1 << 32) + low == products(widths, heights, i)
 
     product = u64(widths[i]) * u64(heights[i])

@@ -109,7 +109,6 @@ inline fn leading_lanes(passes: fn(masks.Lane32) -> Bool) -> Int {
   claim every k in 0..side { passes(k) == (k < result) }
 
   mask = masks.bitmask_x32(passes)
-  proof low_ones(mask)
   mask.count_ones()
 }
 
@@ -137,7 +136,6 @@ inline fn Totals.add(edit self, thresholds: Row, readings: Row, last_reading: u1
 
     for k in 0..side {
       invariant every j in 0..k { is_within(readings, thresholds[j], last_above[j], level) }
-      invariant every j in k..side { is_within(readings, thresholds[j], last_above[j], level + 1) }
 
       proof halving(readings, thresholds[k], last_above[k], level)
       probe = last_above[k] | (u16(1) << level)
@@ -146,17 +144,9 @@ inline fn Totals.add(edit self, thresholds: Row, readings: Row, last_reading: u1
   }
 
   // A row that doesn't end here has no cell at or below the trial, so its `below` wraps, unused.
-  prove every j in 0..side { last_above[j] == last_under(readings, thresholds[j]) } by {
-    search_ends(readings, thresholds[j], last_above[j])
-  }
+  prove every j in 0..side { last_above[j] == last_under(readings, thresholds[j]) }
 
   for k in 0..side {
-    invariant every j in 0..k {
-      @lane(j) == (old self).lane(j).with_row(thresholds[j], readings)
-    }
-
-    invariant every j in k..side { @lane(j) == (old self).lane(j) }
-
     is_finished = thresholds[k] <= last_reading
     above = thresholds[k] -% readings[Int(last_above[k] & 31)]
     below = readings[Int((last_above[k] +% 1) & 31)] -% thresholds[k]
@@ -186,7 +176,6 @@ inline fn least(lanes: Row) -> u16 {
 
   var lowest = u16.max_value()
   for k in 0..side {
-    invariant every earlier in 0..k { lowest <= lanes[earlier] }
     invariant if k == 0 { lowest == u16.max_value() } else { lanes.has(lowest) }
 
     lowest = min(lowest, lanes[k])

@@ -45,9 +45,7 @@ proof fn top_right_is_true(block: Block, row: Int, column: Int) {
   claim block.top_right(row, column)
     .are_true_of(facts.of(block.rows[..row], block.columns[column..], block.trial))
 
-  if row == 0 or column == block.columns.size {
-    facts.no_cells(block.rows[..row], block.columns[column..], block.trial)
-  } else {
+  if row > 0 and column < block.columns.size {
     facts.all_below(block.rows[..row], block.columns[column..], block.trial)
   }
 }

@@ -59,22 +59,10 @@ spec fn Parts.match_edges(self, readings: [Int], step: Int) -> Bool {
     and every k in 0..@count { @starts[k] <= @starts[k + 1] }
 }
 
-proof fn starts_rise(last: Int, part: Int, count: Int) {
-  require last >= 0, 0 <= part < count
-  claim 0 <= last * part / count <= last * (part + 1) / count <= last
-}
-
 proof fn edges_rise(readings: [Int], step: Int, first: Int, second: Int) {
   require 0 <= first < readings.size, 0 <= second < readings.size, step > 0
   require readings[0] <= readings[first] <= readings[second]
   claim 1 <= first_edge(readings, step, first) <= first_edge(readings, step, second)
-}
-
-proof fn edge_is_above(readings: [Int], step: Int, index: Int, edge: Int) {
-  require 0 <= index < readings.size, step > 0, readings[0] <= readings[index]
-  claim (readings[index] < readings[0] + edge * step) == (first_edge(readings, step, index) <= edge)
-
-  quotient_bound(readings[index] - readings[0], step, edge)
 }
 
 // The sum of all but the last reading, or none if they aren't sorted.
@@ -102,7 +90,6 @@ proof fn only_the_middle_matters(readings: [Int], from: Int, to: Int, edge: Int)
 
   capping(readings[..from], edge)
   prove capped_sum(readings[..from], edge) == readings[..from].sum()
-  prove exact_integral(readings[to..], edge) == 0
 }
 
 proof fn area_is_between_integrals(readings: [Int], start: Int, step: Int) {
@@ -119,16 +106,12 @@ proof fn area_is_exact(readings: [Int], step: Int, cell: Int, low: Int, high: In
   require wraps_to(high - low, kept), Int.min_value() <= kept <= Int.max_value()
   claim kept == area(readings, readings[0] + cell * step, step)
 
-  unfold is_integral(readings, step, cell, low)
-  unfold is_integral(readings, step, cell + 1, high)
   area_is_between_integrals(readings, readings[0] + cell * step, step)
 }
 
 proof fn first_integral(readings: [Int], step: Int) {
   require readings.size > 0, is_rising(readings)
   claim is_integral(readings, step, 0, 0)
-
-  prove exact_integral(readings, readings[0]) == 0
 }
 
 spec fn Parts.is_own_sum(self, readings: [Int], step: Int, part: Int, sum: Int?) -> Bool {
@@ -192,10 +175,6 @@ proof fn joining_parts(
   claim is_integral(readings, step, edge, joined)
 
   (from, to) = (parts.starts[part], parts.starts[part + 1] + 1)
-  unfold parts.is_own_integral(readings, step, part, edge, kept)
-  prove is_rising(readings[from..to])
-  edge_is_above(readings, step, from, edge)
-  edge_is_above(readings, step, to - 1, edge)
   only_the_middle_matters(readings, from, to, readings[0] + edge * step)
 }
 
@@ -207,8 +186,6 @@ proof fn next_part(readings: [Int], start: Int, next: Int, sum: Int?, earlier: I
   } else {
     not is_rising(readings)
   }
-
-  unfold is_sum(readings[start..next + 1], sum)
 }
 
 proof fn last_edge(readings: [Int], step: Int, cells: Int, sum: Int, kept_edge: Int, kept: Int) {
@@ -219,15 +196,5 @@ proof fn last_edge(readings: [Int], step: Int, cells: Int, sum: Int, kept_edge: 
   claim is_integral(readings, step, cells, kept)
 
   edge = readings[0] + cells * step
-  edge_is_above(readings, step, readings.size - 1, cells)
   only_the_middle_matters(readings, readings.size, readings.size, edge)
-  scaling(edge, kept_edge, readings.size)
-}
-
-proof fn scaling(exact: Int, kept: Int, factor: Int) {
-  require wraps_to(exact, kept)
-  claim wraps_to(factor * exact, factor * kept)
-
-  laps = (exact - kept) / (1 << 64)
-  prove factor * exact - factor * kept == (factor * laps) * (1 << 64)
 }

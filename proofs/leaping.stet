@@ -27,7 +27,6 @@ proof fn least_gap_below(
     <= if side.nearest == nearest { side.ties } else { 0 }
   claim height <= side.cells
 
-  block.no_rows(stairs, first_row)
   if height > 0 {
     least_gap_below(stairs, first_row, height - 1, last_above, gaps, gap)
     block.next_row(stairs, first_row, first_row + height - 1, last_above[height - 1])

@@ -28,11 +28,6 @@ spec fn row_at(stairs: Staircase, steps: Int) -> Int {
   if stairs.rows[row] - stairs.columns[steps - 1 - row] > stairs.trial { row } else { row + 1 }
 }
 
-proof fn only_one_row(stairs: Staircase, row: Int, steps: Int) {
-  require is_on_path(stairs, row, steps - row)
-  claim row == row_at(stairs, steps)
-}
-
 proof fn never_goes_back(stairs: Staircase, from: Int, to: Int) {
   require 0 <= from <= to <= path_length(stairs)
   claim 0 <= row_at(stairs, to) - row_at(stairs, from) <= to - from
@@ -59,11 +54,6 @@ spec fn stretch(stairs: Staircase, from: Int, to: Int) -> Facts {
 proof fn no_stretch(stairs: Staircase, at: Int) {
   require 0 <= at <= path_length(stairs)
   claim stretch(stairs, at, at) == Facts.empty()
-
-  row = row_at(stairs, at)
-  unfold stretch(stairs, at, at)
-  facts.side_is_empty(stairs.rows[row..row], stairs.columns, stairs.trial)
-  facts.side_is_empty(stairs.columns[at - row..at - row], stairs.rows, -stairs.trial - 1)
 }
 
 proof fn joining_stretches(stairs: Staircase, from: Int, middle: Int, to: Int) {
@@ -72,9 +62,6 @@ proof fn joining_stretches(stairs: Staircase, from: Int, middle: Int, to: Int) {
 
   never_goes_back(stairs, from, middle)
   never_goes_back(stairs, middle, to)
-  unfold stretch(stairs, from, to)
-  unfold stretch(stairs, from, middle)
-  unfold stretch(stairs, middle, to)
   (top, bottom) = (row_at(stairs, from), row_at(stairs, to))
   downs = row_at(stairs, middle) - top
   facts.side_by_rows(stairs.rows[top..bottom], stairs.columns, stairs.trial, downs)
@@ -93,10 +80,7 @@ proof fn whole_path(stairs: Staircase) {
     == Facts { ..all, count: all.count - stairs.rows.size * stairs.columns.size }
 
   last = stairs.columns.size - 1
-  unfold stretch(stairs, 0, path_length(stairs))
-  prove row_at(stairs, 0) == 0 and row_at(stairs, path_length(stairs)) == stairs.rows.size
   facts.side_by_rows(stairs.columns, stairs.rows, -stairs.trial - 1, last)
-  facts.side_is_empty(stairs.columns[last..], stairs.rows, -stairs.trial - 1)
 }
 
 proof fn one_step(stairs: Staircase, at: Int) {
@@ -119,13 +103,9 @@ proof fn one_step(stairs: Staircase, at: Int) {
       and 0 < step.below.ties <= step.below.cells
   }
 
-  unfold row_at(stairs, at + 1)
-  unfold stretch(stairs, at, at + 1)
   if cell > stairs.trial {
-    facts.side_is_empty(stairs.rows[row..row], stairs.columns, stairs.trial)
     facts.one_row(stairs.columns, stairs.rows, -stairs.trial - 1, at - row, row)
   } else {
-    facts.side_is_empty(stairs.columns[at - row..at - row], stairs.rows, -stairs.trial - 1)
     facts.one_row(stairs.rows, stairs.columns, stairs.trial, row, at - row)
   }
 }
@@ -166,16 +146,6 @@ spec fn is_least_gap(gap: Int, side: Side, trial: Int, steps: Int) -> Bool {
   }
 }
 
-proof fn first_step(stairs: Staircase, start: Int) {
-  spec row = row_at(stairs, start)
-
-  require 0 <= start <= path_length(stairs)
-
-  claim lane_of(start, row, start - row, 0, u64.max_value(), u64.max_value()).has_walked(stairs, 0)
-
-  no_stretch(stairs, start)
-}
-
 proof fn next_step(stairs: Staircase, lane: Lane, steps: Int) {
   spec gap = stairs.rows[lane.row] - stairs.trial - stairs.columns[lane.column]
   spec width = lane.column - (lane.start - row_at(stairs, lane.start))
@@ -199,7 +169,6 @@ proof fn next_step(stairs: Staircase, lane: Lane, steps: Int) {
     }.has_walked(stairs, steps + 1)
   }
 
-  unfold lane.has_found(stairs, steps)
   one_step(stairs, lane.start + steps)
   joining_stretches(stairs, lane.start, lane.start + steps, lane.start + steps + 1)
 }

@@ -50,6 +50,5 @@ pub proof fn next_row(stairs: Staircase, from: Int, row: Int, column: Int) {
   facts.cut_columns(one, stairs.columns, stairs.trial, column + 1)
   facts.all_above(one, stairs.columns[..column + 1], stairs.trial)
   facts.all_below(one, stairs.columns[column + 1..], stairs.trial)
-  prove stairs.row_facts(row, column).are_true_of(stairs.facts_of_rows(row, row + 1))
   joining_rows(stairs, from, row, row + 1)
 }

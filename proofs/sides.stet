@@ -7,7 +7,6 @@ pub proof fn side_counts(rows: [Int], columns: [Int], trial: Int) {
 
   claim found.cells == listing.at_most(rows, columns, trial)
 
-  unfold side(rows, columns, trial)
   if rows.size > 0 { side_counts(rows[..rows.size - 1], columns, trial) }
 }
 
@@ -31,7 +30,6 @@ pub proof fn side_at(rows: [Int], columns: [Int], trial: Int, value: Int) {
   claim listing.at_most(rows, columns, value - 1)
     == found.cells - if value == found.nearest { found.ties } else { 0 }
 
-  unfold side(rows, columns, trial)
   if rows.size > 0 {
     side_at(rows[..rows.size - 1], columns, trial, value)
     row_side_at(rows[rows.size - 1], columns, trial, value)
@@ -43,11 +41,7 @@ pub proof fn side_by_rows(rows: [Int], columns: [Int], trial: Int, at: Int) {
   claim side(rows, columns, trial)
     == side(rows[..at], columns, trial).plus(side(rows[at..], columns, trial))
 
-  unfold side(rows[at..], columns, trial)
-  if at < rows.size {
-    unfold side(rows, columns, trial)
-    side_by_rows(rows[..rows.size - 1], columns, trial, at)
-  }
+  if at < rows.size { side_by_rows(rows[..rows.size - 1], columns, trial, at) }
 }
 
 proof fn row_side_by_columns(row: Int, columns: [Int], trial: Int, at: Int) {
@@ -65,9 +59,6 @@ pub proof fn side_by_columns(rows: [Int], columns: [Int], trial: Int, at: Int) {
   claim side(rows, columns, trial)
     == side(rows, columns[..at], trial).plus(side(rows, columns[at..], trial))
 
-  unfold side(rows, columns, trial)
-  unfold side(rows, columns[..at], trial)
-  unfold side(rows, columns[at..], trial)
   if rows.size > 0 {
     side_by_columns(rows[..rows.size - 1], columns, trial, at)
     row_side_by_columns(rows[rows.size - 1], columns, trial, at)
@@ -87,7 +78,6 @@ pub proof fn side_within(rows: [Int], columns: [Int], trial: Int, value: Int) {
 
   claim side(rows, columns, trial).nearest <= value
 
-  unfold side(rows, columns, trial)
   if rows.size > 0 {
     side_within(rows[..rows.size - 1], columns, trial, value)
     row_side_within(rows[rows.size - 1], columns, trial, value)
@@ -103,17 +93,11 @@ pub proof fn side_has(rows: [Int], columns: [Int], trial: Int, row: Int, column:
   require 0 <= row < rows.size, 0 <= column < columns.size, rows[row] - columns[column] <= trial
   claim side(rows, columns, trial).nearest >= rows[row] - columns[column]
 
-  unfold side(rows, columns, trial)
   if row < rows.size - 1 {
     side_has(rows[..rows.size - 1], columns, trial, row, column)
   } else {
     row_side_has(rows[row], columns, trial, column)
   }
-}
-
-proof fn row_side_is_empty(row: Int, columns: [Int], trial: Int) {
-  require every column in columns { row - column > trial }
-  claim row_side(row, columns, trial) == Side.empty()
 }
 
 pub proof fn side_is_empty(rows: [Int], columns: [Int], trial: Int) {
@@ -123,9 +107,5 @@ pub proof fn side_is_empty(rows: [Int], columns: [Int], trial: Int) {
 
   claim side(rows, columns, trial) == Side.empty()
 
-  unfold side(rows, columns, trial)
-  if rows.size > 0 {
-    side_is_empty(rows[..rows.size - 1], columns, trial)
-    row_side_is_empty(rows[rows.size - 1], columns, trial)
-  }
+  if rows.size > 0 { side_is_empty(rows[..rows.size - 1], columns, trial) }
 }

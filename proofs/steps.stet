@@ -23,16 +23,10 @@ spec fn products(widths: [u32], heights: [u32], count: Int) -> Int {
   products(widths, heights, count - 1) + Int(widths[count - 1]) * Int(heights[count - 1])
 }
 
-proof fn unit_area(readings: [Int], value: Int) {
-  claim curve.area(readings, value, 1) == readings.count(reading => reading <= value)
-}
-
 proof fn areas_are_counts(readings: [Int], areas: [Int]) {
   require curve.are_areas(areas, readings, 1)
   claim every i in 0..areas.size {
     areas[i] == readings.count(reading => reading <= readings[0] + i)
-  } by {
-    unit_area(readings, readings[0] + i)
   }
 }
 
@@ -56,7 +50,6 @@ proof fn three_runs(tallies: Tallies, lag: Int, first: Int, end: Int) {
         0
       }
 
-  prove every n in 0..first + 1 { tallies.steps(n, lag) == 0 }
   if first < end {
     prove every n in first..end + 1 {
       tallies.steps(n, lag)
@@ -104,8 +97,6 @@ proof fn first_steps(tallies: Tallies, rows: [Int], columns: [Int], trial: Int, 
     first_steps(tallies, rows, columns, trial, count - 1)
     next_value(rows, columns, trial, columns[0] + count - 1)
     height_is_a_count(tallies, rows, columns, count - 1 + trial - tallies.corner)
-    prove tallies.height(count - 1 + trial - tallies.corner)
-      == rows.count(row => row - (columns[0] + count - 1) <= trial)
   }
 }
 

@@ -8,12 +8,6 @@ proof fn low_bits_are_enough(number: Int, base: Int, trial: Trial) {
   claim u16.wrap(number) -% (u16.wrap(base) +% u16.wrap(trial)) == number - trial - base
 }
 
-proof fn low_ones(mask: u32) {
-  require every k in 1..32 { (u64(mask) >> (k - 1)) & 1 == 1 or (u64(mask) >> k) & 1 != 1 }
-  claim 0 <= mask.count_ones() <= 32
-  claim every k in 0..32 { ((u64(mask) >> k) & 1 == 1) == (k < mask.count_ones()) } by bits
-}
-
 // Returns the last reading that's under the threshold, whose cell is the last above the trial.
 spec fn last_under(readings: [u16], threshold: Int) -> Int {
   opaque
@@ -51,20 +45,10 @@ proof fn halving(readings: Row, threshold: u16, start: u16, level: Int) {
     level,
   )
 
-  unfold is_within(readings, threshold, start, level + 1)
-  unfold is_within(readings, threshold, start, level)
-  unfold is_within(readings, threshold, probe, level)
   prove probe == start + (1 << level)
-      and probe < side
-      and probe % (1 << level) == 0
-      and start % (1 << level) == 0 by {
-    cases level
-  }
-}
-
-proof fn search_ends(readings: Row, threshold: u16, start: u16) {
-  require is_within(readings, threshold, start, 0)
-  claim start == last_under(readings, threshold)
+    and probe < side
+    and probe % (1 << level) == 0
+    and start % (1 << level) == 0
 }
 
 // One lane of the totals, in exact numbers.
@@ -135,11 +119,6 @@ proof fn next_gap(
 
   require new_gaps[k] == min(gaps[k], gap), new_touching[k] == touching[k] + Int(gap == closest)
   claim gaps_describe(new_gaps, new_touching, after, origin, closest)
-
-  unfold gaps_describe(gaps, touching, before, origin, closest)
-  unfold gaps_describe(new_gaps, new_touching, after, origin, closest)
-  prove new_touching == touching.with_item_at(k, new_touching[k])
-  prove new_touching.sum() == touching.sum() + Int(gap == closest)
 }
 
 // The totals are those of the staircase's first rows.
@@ -214,10 +193,7 @@ proof fn next_lane(
   row = tile.row + k
   edge = last_under(tile.readings, tile.thresholds[k])
   prove edge < side - 1 and tile.readings[edge] < tile.thresholds[k] <= tile.readings[edge + 1]
-  prove stairs.is_last_above(row, tile.column + edge)
   block.next_row(stairs, 0, row, tile.column + edge)
-  unfold before.describe(stairs, row, cells_left)
-  unfold after.describe(stairs, row + 1, cells_left + tile.column)
 
   (so_far, next) = (stairs.facts_of_rows(0, row), stairs.facts_of_rows(0, row + 1))
   below = Int(tile.readings[edge + 1]) - tile.thresholds[k]
@@ -247,7 +223,6 @@ proof fn next_lane(
     above,
   )
   prove after.cells_above[..] == before.cells_above[..].with_item_at(k, after.cells_above[k])
-  prove after.cells_above.sum() == before.cells_above.sum() + edge
 }
 
 proof fn first_lanes(
@@ -268,9 +243,7 @@ proof fn first_lanes(
   claim partly_added(before, after, count)
     .describe(stairs, tile.row + count, cells_left + count * tile.column)
 
-  if count == 0 {
-    unfold partly_added(before, after, 0)
-  } else {
+  if count > 0 {
     k = count - 1
     first_lanes(stairs, tile, before, after, cells_left, k)
     next_lane(
@@ -311,8 +284,5 @@ proof fn last_tile(stairs: Staircase, row: Int, column: Int) {
   facts.cut_rows(stairs.rows, stairs.columns, stairs.trial, row)
   if row < stairs.rows.size {
     block.trimming_left(stairs.rows[row..], stairs.columns, stairs.trial, column)
-  } else {
-    facts.no_cells(stairs.rows[row..], stairs.columns, stairs.trial)
-    facts.no_cells(stairs.rows[row..], stairs.columns[column..], stairs.trial)
   }
 }
