@@ -1,7 +1,7 @@
 # Notes
 
 ## Open questions
-- Is it all right for a query to use every core? Speed came first, so it does, and `STET_CORES=1` keeps it to one. The threads' runtime takes 1 to 2 MB, and a caller can no longer prove that a query never allocates.
+- Is it all right for a query to use every core? Speed came first, so it does, and `STET_CORES=1` keeps it to one. The threads' runtime takes 1 to 2 MB, and Stet counts any call that may start threads as allocating, so a caller can't write `claim never allocates`.
 
 ## Rules that must always hold
 1. The difference at a rank is the one I'd get by listing every difference and sorting them, however many are tied.
@@ -10,6 +10,7 @@
 4. Unsorted readings and impossible ranks are refused, and all others are answered.
 5. A query on a million readings in each group takes about a second or less, however they're spread.
 6. A query needs almost no memory beyond my readings.
+7. The check of the readings, and every query, comes to an end.
 
 ## Other rules
 - If both groups are bad, the failure names the treated one.

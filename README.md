@@ -61,18 +61,30 @@ bench/shapes.stet times other tables. These are for the check, the median and tw
 | A million, heavily skewed | 12 ms | 20 ms |
 | A million, of every scale up to 2^63, the slowest that was tried | 35 ms | 75 ms |
 
-However many readings there are, a sketch holds at most 16 KB and tallies 128 KB, and making one takes about twice as much again for a moment. A query keeps its work on the stack. Stet's runtime for threads adds 1 to 2 MB to a program that doesn't have it already. Since these calls may use the heap and start threads, a caller can't claim that it never allocates.
+However many readings there are, a sketch holds at most about 16 KB and tallies 128 KB, and making one takes about twice as much again for a moment. A query keeps its work on the stack. Stet's runtime for threads adds 1 to 2 MB to a program that doesn't have it already. Since these calls may use the heap and start threads, a caller can't claim that it never allocates.
 
 ## What's proved
-- Readings are refused exactly when a group is empty or unsorted, and a rank exactly when it's outside 1 to `count()`, which is the product of the two sizes.
-- All integer arithmetic that doesn't wrap on purpose, and every index, is proved safe or checked at run time. The two subtractions in block.stet that wrap are proved to give the exact result.
-- The walk of one piece, a walk of tallies and a sketch's guess each end, and don't allocate.
+These hold for readings of any size and value, whichever summary and ways of walking they get.
+- **The answers.** `at_rank`, both ends of `median` and `count_at_most` give what listing every difference and sorting would. listing.stet defines that, and shares no code with the package. `doubled()` is the sum of the two ends, and a median prints as exactly half of it.
+- **The refusals.** Readings are refused exactly when a group is empty or unsorted, and a rank exactly when it's outside 1 to `count()`, which is the product of the two sizes. A refusal of readings names the first bad group and its first fall. A refusal of a rank has that rank and the count.
+- **Every call ends, and none panics.** So every sorted input and every possible rank is answered. A search narrows its range at most 77 times.
+- **Nothing overflows.** Ordinary arithmetic always fits. What wraps on purpose is proved to give the exact result wherever it's used: the two subtractions in block.stet, the 16-bit offsets in tiles.stet and the sums modulo 2^64 in curve.stet.
+- **Memory, as far as the threads allow.**
+  - A query that runs no parallel loop takes nothing from the heap. Only a long staircase without tallies runs one. The same goes for a check that runs none and tries no summary.
+  - In a parallel loop, each thread's work never allocates. Nor does cutting a staircase into pieces, or adding them up.
+  - The items of a summary take at most 128 KB for tallies, and under 17 KB for a sketch.
+
+facts.stet says what a walk has to find in a rectangle of the table, and each way of walking is proved against that. The lemmas are in proofs/.
+
+The proofs stop at the source code. They assume that Stet's compiler and standard library are right, that a parallel loop gives a plain loop's result, and that memory doesn't run out. Nothing is proved about how good a guess is, which only affects speed.
+
+A program that imports the package is told of no unproved guard or loop, and can prove `claim never panics` and `claim terminates` of its own calls. That proves the package's claims again, and takes a few minutes. A `must not panic` line over those calls doesn't pass yet. The checks whose proofs rest on claims still run, though they can't fail.
 
 ## What's only tested
-- That ranks, medians and `count_at_most` are right, and that no run-time check fails. The tests compare them with listing and sorting every difference: at every rank of small tables, on generated readings, and with many ties and the most extreme Ints. Each way of walking is also compared by itself. test/generated.stet compares the built package, with its vectors and threads, against a plain walk on larger tables.
-- That the arithmetic that wraps on purpose in tiles.stet and curve.stet loses nothing.
-- That a whole check or query ends, and the limit of 77 walks, against walks that are as unhelpful as they can be.
-- That a summary is small, and that a query on one thread allocates nothing.
-- Speed. test/million.stet times queries on a trillion differences, spread in nine ways, and checks each answer by counting another way.
+- **The rest of the memory,** which is what a parallel loop itself takes, and what making a summary takes for a moment. On a million readings in each group, shift.tests counts the bytes on one thread. test/memory.stet measures the built program with its threads, whose peak may grow by 900 KB once they've started. It grows by about 400 KB.
+- **Speed.** test/million.stet times queries on a trillion differences, spread in nine ways, and checks each answer by counting another way.
+- **The built vectors and threads.** test/generated.stet compares them with a plain walk, with several queries running at once. The other tests compare the answers, and each way of walking, with listing and sorting.
+- **The wording of a refusal's message.**
+- **What an importer is told and can prove.** slow/importer.sh tries that. It takes a few minutes, so run it by hand after changing a proof.
 
-A table of more than 2^63 differences needs billions of readings, and hasn't been run. Only the search and the tallies' sum have been tested with counts that large.
+A table of more than 2^63 differences needs billions of readings. The proofs cover it, but it hasn't been run.
