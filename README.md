@@ -70,8 +70,8 @@ These hold for readings of any size and value, whichever summary and ways of wal
 - **Every call ends, and none panics.** So every sorted input and every possible rank is answered. A search narrows its range at most 77 times.
 - **Nothing overflows.** Ordinary arithmetic always fits. What wraps on purpose is proved to give the exact result wherever it's used: the two subtractions in block.stet, the 16-bit offsets in tiles.stet and the sums modulo 2^64 in curve.stet.
 - **Memory, as far as the threads allow.**
-  - A query that runs no parallel loop takes nothing from the heap. Only a long staircase without tallies runs one. The same goes for a check that runs none and tries no summary.
-  - In a parallel loop, each thread's work never allocates. Nor does cutting a staircase into pieces, or adding them up.
+  - The search and the walks behind a count, a rank and a median never allocate, apart from the one parallel loop that shares out a long staircase. That's shown of the same code with a plain loop in its place.
+  - Each thread's share of checking the readings never allocates.
   - The items of a summary take at most 128 KB for tallies, and under 17 KB for a sketch.
 
 facts.stet says what a walk has to find in a rectangle of the table, and each way of walking is proved against that. The lemmas are in proofs/.
@@ -81,7 +81,7 @@ The proofs stop at the source code. They assume that Stet's compiler and standar
 A program that imports the package is told of no unproved guard or loop, and can prove `claim never panics` and `claim terminates` of its own calls. That proves the package's claims again, and takes a few minutes. A `must not panic` line over those calls doesn't pass yet. The checks whose proofs rest on claims still run, though they can't fail.
 
 ## What's only tested
-- **The rest of the memory,** which is what a parallel loop itself takes, and what making a summary takes for a moment. On a million readings in each group, shift.tests counts the bytes on one thread. test/memory.stet measures the built program with its threads, whose peak may grow by 900 KB once they've started. It grows by about 400 KB.
+- **The rest of the memory,** which is what a parallel loop itself takes, what making a summary takes for a moment, and the few lines of each public call that lead to the proved code. On a million readings in each group, shift.tests counts the bytes on one thread. test/memory.stet measures the built program with its threads, whose peak may grow by 900 KB once they've started. It grows by about 400 KB.
 - **Speed.** test/million.stet times queries on a trillion differences, spread in nine ways, and checks each answer by counting another way.
 - **The built vectors and threads.** test/generated.stet compares them with a plain walk, with several queries running at once. The other tests compare the answers, and each way of walking, with listing and sorting.
 - **The wording of a refusal's message.**

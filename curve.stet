@@ -107,6 +107,7 @@ type Parts {
 fn Parts.of(readings: [Int], step: Int, count: Int) -> Parts? {
   proved require fit_a_grid(readings, step), 1 <= count <= order.max_parts
   claim if result is some(parts) { parts.cover(readings, step) } else { not readings.is_sorted() }
+  claim never allocates
 
   var starts = [0; order.max_parts + 1], first_edges = [0; order.max_parts + 1]
   for part in 0..count + 1 { starts[part] = order.part_start(readings.size, part, count) }

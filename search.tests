@@ -10,7 +10,8 @@ test "evenly spread readings take fewer than half the walks that halving would" 
   for rank in ranks {
     var search = Search(rows, columns, rank)
     while search.answer() is none {
-      search = search.narrowed(staircase.split(rows, columns, search.trial()))
+      search =
+        search.narrowed(staircase.split<staircase.on_all_cores>(rows, columns, search.trial()))
       walks += 1
     }
   }

@@ -5,15 +5,13 @@ pub module
 
 must not panic
 
-import cost
-import ./curve
 import ./facts { far }
 import ./listing
 import ./order
 import ./search { Answer, Search, answer_is_right, true_split_narrows }
 import ./sketch { Sketch }
 import ./split { Split, Trial }
-import ./staircase
+import ./staircase { in_turn, on_all_cores }
 import ./tally { Tallies }
 
 pub type Group = treated | untreated
@@ -67,7 +65,6 @@ pub fn Differences.new(treated: [Int], untreated: [Int]) -> Differences fails Ba
     }
   }
 
-  claim if is_on_one_thread() and curve.areas_of_both never called { cost.memory() == 0 }
   claim never panics
   claim terminates
 
@@ -120,14 +117,13 @@ pub fn Differences.count(self) -> i128 {
 // Returns how many differences are less than or equal to `value`. It takes one walk.
 pub fn Differences.count_at_most(self, value: i128) -> i128 {
   claim result == @pairs_at_most(value)
-  claim if is_on_one_thread() { cost.memory() == 0 }
   claim never panics
   claim terminates
 
   proof listing.beyond_the_ends(@treated, @untreated, value)
   if value < staircase.smallest(@treated, @untreated) { return 0 }
   if value >= staircase.largest(@treated, @untreated) { return @count() }
-  @split(value).count
+  @split<on_all_cores>(value).count
 }
 
 // Returns the kth smallest difference. The smallest has rank 1, and each of a run of ties has a
@@ -139,31 +135,34 @@ pub fn Differences.at_rank(self, rank: i128) -> i128 fails ImpossibleRank {
   }
 
   claim if succeeds { @has_rank(result, rank) }
-  claim if is_on_one_thread() { cost.memory() == 0 }
   claim never panics
   claim terminates
 
   if not (1 <= rank <= @count()) { fail ImpossibleRank { rank, count: @count() } }
-  @select(rank).value
+  @select<on_all_cores>(rank).value
 }
 
 // Returns the two middle differences, which are the same one if the count is odd.
 pub fn Differences.median(self) -> Median {
   claim @has_rank(result.lower, (@treated.size * @untreated.size + 1) / 2)
   claim @has_rank(result.upper, @treated.size * @untreated.size / 2 + 1)
-  claim if is_on_one_thread() { cost.memory() == 0 }
   claim never panics
   claim terminates
 
-  lower = @select((@count() + 1) / 2)
+  lower = @select<on_all_cores>((@count() + 1) / 2)
   upper_rank = @count() / 2 + 1
-  upper = if upper_rank <= lower.last_rank { lower.value } else { @after(lower.value, upper_rank) }
+  upper = if upper_rank <= lower.last_rank {
+    lower.value
+  } else {
+    @after<on_all_cores>(lower.value, upper_rank)
+  }
+
   Median { lower: lower.value, upper }
 }
 
 // Returns the difference at `rank`, given the one at the rank before it. That's either a tie or the
 // next value up, so it usually takes one walk and not a search.
-fn Differences.after(self, previous: i128, rank: i128) -> i128 {
+fn Differences.after<sharing>(self, previous: i128, rank: i128) -> i128 {
   proved require @has_rank(previous, rank - 1), rank <= @treated.size * @untreated.size
   proved require -far < previous < far
   claim @has_rank(result, rank) and -far < result < far
@@ -174,18 +173,18 @@ fn Differences.after(self, previous: i128, rank: i128) -> i128 {
   if previous == staircase.largest(@treated, @untreated) { return previous }
 
   proof listing.counts_rise(@treated, @untreated, previous - 1, previous)
-  found = @split(previous)
+  found = @split<sharing>(previous)
   proof listing.beyond_the_ends(@treated, @untreated, found.above - 1)
   if found.count >= rank { return previous }
-  if found.ties_above > 0 { found.above } else { @select(rank).value }
+  if found.ties_above > 0 { found.above } else { @select<sharing>(rank).value }
 }
 
-fn Differences.select(self, rank: i128) -> Answer {
+fn Differences.select<sharing>(self, rank: i128) -> Answer {
   proved require 1 <= rank <= @treated.size * @untreated.size
   claim result.is_right(@treated, @untreated, rank) and -far < result.value < far
 
   var search = Search(@treated, @untreated, rank)
-  if @summary is :sketch(guide) { guide.narrow(@treated, @untreated, edit search) }
+  if @summary is :sketch(guide) { guide.narrow<sharing>(@treated, @untreated, edit search) }
 
   loop {
     decreases search.max_width
@@ -197,13 +196,13 @@ fn Differences.select(self, rank: i128) -> Answer {
     }
 
     trial = search.trial()
-    found = @split(trial)
+    found = @split<sharing>(trial)
     proof true_split_narrows(search, found, @treated, @untreated, trial)
     search = search.narrowed(found)
   }
 }
 
-fn Differences.split(self, trial: Trial) -> Split {
+fn Differences.split<sharing>(self, trial: Trial) -> Split {
   proved require @treated[0] - @untreated[@untreated.size - 1]
     <= trial
     <= @treated[@treated.size - 1] - @untreated[0]
@@ -216,9 +215,20 @@ fn Differences.split(self, trial: Trial) -> Split {
   proof listing.counts_rise(@treated, @untreated, trial - 1, trial)
   proof listing.counts_rise(@treated, @untreated, trial, trial + 1)
   match @summary {
-    :nothing | :sketch(_) => staircase.split(@treated, @untreated, trial)
+    :nothing | :sketch(_) => staircase.split<sharing>(@treated, @untreated, trial)
     :tallies(tallies) => tallies.split(trial)
   }
+}
+
+// Stet counts any parallel loop as allocating, so the public queries can't claim that they never
+// do. This runs the same code with a plain loop in its place, which shows that nothing else
+// allocates. Only a test calls it.
+fn Differences.first_two_in_turn(self) -> (i128, i128) {
+  require @count() >= 2
+  claim never allocates
+
+  first = @select<in_turn>(1).value
+  (first, @after<in_turn>(first, 2))
 }
 
 // The median is halfway between `lower` and `upper`. It prints exactly, as in "12" or "-0.5".
@@ -228,6 +238,7 @@ pub type Median { pub readonly lower: i128, pub readonly upper: i128 }
 // Returns twice the median, which is always a whole number.
 pub fn Median.doubled(self) -> i128 {
   claim result == @lower + @upper
+  claim never allocates
 
   @lower + @upper
 }
@@ -245,12 +256,6 @@ Median is Shown {
     fraction = if halves % 2 == 1 { ".5" } else { "" }
     "{sign}{halves / 2}{fraction}"
   }
-}
-
-// Stet can't count what a parallel loop allocates, so the claims on memory are about the calls that
-// run none. The work that each thread does has its own `claim never allocates`.
-spec fn is_on_one_thread() -> Bool {
-  staircase.walk_pieces never called and order.are_parts_sorted never called
 }
 
 spec fn Summary.is_small(self) -> Bool {

@@ -161,6 +161,12 @@ test "a query allocates nothing, even on a staircase that is cut into pieces" {
   }) == 0
 }
 
+test "a search whose pieces are walked in turn finds the same differences" {
+  readings = List.filled_by(17_000, index => index * index)
+  differences = Differences(readings, readings)
+  expect differences.first_two_in_turn() == (differences.at_rank(1), differences.at_rank(2))
+}
+
 // test/memory.stet measures the same in the built program, with its threads.
 test "a million readings take a small summary, and their queries allocate nothing" {
   set_time_limit(120s)

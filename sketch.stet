@@ -64,7 +64,7 @@ fn span(readings: [Int]) -> i128 {
 
 // Walks at the sketch's guesses, for as long as each comes much closer than the one before.
 // Tests pass a small `min_shared_length`, to walk a small table as they would a large one.
-pub fn Sketch.narrow(
+pub fn Sketch.narrow<sharing>(
   self,
   rows: [Int],
   columns: [Int],
@@ -80,7 +80,7 @@ pub fn Sketch.narrow(
     invariant search.is_of(rows, columns) and search.rank == old search.rank
 
     trial = search.allowed(@guess(rows, columns, aim))
-    found = staircase.split(rows, columns, trial, min_shared_length)
+    found = staircase.split<sharing>(rows, columns, trial, min_shared_length)
     proof true_split_narrows(search, found, rows, columns, trial)
     search = search.narrowed(found)
 

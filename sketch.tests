@@ -1,4 +1,5 @@
 import random
+import ./staircase
 
 // One plant in fifty yields nothing.
 fn harvest(typical_yield: F64, seed: Int) -> List<Int> {
@@ -19,7 +20,7 @@ test "one walk is usually enough to find a rank in a smooth harvest" {
   percents = [1, 5, 25, 40, 50, 60, 75, 95, 99]
   for percent in percents {
     var search = Search(rows, columns, percent * 1_000_000)
-    sketch.narrow(rows, columns, edit search, min_shared_length: 0)
+    sketch.narrow<staircase.on_all_cores>(rows, columns, edit search, min_shared_length: 0)
     expect search.answer() is not none
     walks += search.walks
   }

@@ -17,6 +17,11 @@ const first_detour = 512
 // A shorter staircase isn't worth waking other cores.
 pub const default_min_shared_length = 1 << 15
 
+// The two ways of `sharing` out the pieces. It's a size and not an argument, so that code which
+// walks them in turn has no parallel loop in it, and can claim that it never allocates.
+pub const in_turn = 0
+pub const on_all_cores = 1
+
 pub fn smallest(rows: [Int], columns: [Int]) -> i128 {
   require rows.size > 0, columns.size > 0
 
@@ -31,7 +36,7 @@ pub fn largest(rows: [Int], columns: [Int]) -> i128 {
 
 // The result's `below` and `above` really occur, unless no difference is on that side. Tests pass a
 // small `min_shared_length`, to get pieces from a small table.
-pub fn split(
+pub fn split<sharing>(
   rows: [Int],
   columns: [Int],
   trial: Trial,
@@ -47,7 +52,7 @@ pub fn split(
   // A row or column takes about as long to leap along as `min_leap` steps do.
   if min(table.length(), table.shorter_side() * min_leap) >= min_shared_length {
     rest = floors.remove(table, edit found)
-    walk_pieces(rest, edit found)
+    walk_pieces<sharing>(rest, edit found)
   } else {
     walk(table, edit found)
   }
@@ -56,17 +61,25 @@ pub fn split(
   found
 }
 
-fn walk_pieces(table: Block, edit found: Split) {
+fn walk_pieces<sharing>(table: Block, edit found: Split) {
   proved require found.has_room(table.facts())
   claim found.facts().are_true_of((old found).plus(table.facts()))
 
   corners = cut(table)
   var splits = [Split.empty(); pieces]
-  parallel.each_index(pieces, k => {
-    invariant every j in 0..k { is_piece(table, corners[j], corners[j + 1], splits[j]) }
+  if sharing == on_all_cores {
+    parallel.each_index(pieces, k => {
+      invariant every j in 0..k { is_piece(table, corners[j], corners[j + 1], splits[j]) }
 
-    splits[k] = walk_piece(table, corners[k], corners[k + 1])
-  })
+      splits[k] = walk_piece(table, corners[k], corners[k + 1])
+    })
+  } else {
+    for k in 0..pieces {
+      invariant every j in 0..k { is_piece(table, corners[j], corners[j + 1], splits[j]) }
+
+      splits[k] = walk_piece(table, corners[k], corners[k + 1])
+    }
+  }
 
   add_pieces(table, corners, splits, edit found)
 }

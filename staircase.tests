@@ -2,16 +2,22 @@ import ./model
 import ./splits
 
 fn expect_splits_match(rows: [Int], columns: [Int], trials: Int) {
-  splits.expect_match(rows, columns, trials, trial => split(rows, columns, trial))
+  splits.expect_match(rows, columns, trials, trial => split<on_all_cores>(rows, columns, trial))
   splits.expect_match(
     rows,
     columns,
     trials,
-    trial => split(rows, columns, trial, min_shared_length: 0),
+    trial => split<on_all_cores>(rows, columns, trial, min_shared_length: 0),
+  )
+  splits.expect_match(
+    rows,
+    columns,
+    trials,
+    trial => split<in_turn>(rows, columns, trial, min_shared_length: 0),
   )
 }
 
-expect split([10, 20, 30], [1, 5], 16) is Split { count: 3, below: 15, above: 19, .. }
+expect split<on_all_cores>([10, 20, 30], [1, 5], 16) is Split { count: 3, below: 15, above: 19, .. }
 
 test "a split matches the listed differences, however the readings are spread" {
   rows = model.readings(each(model.Spread.all), 40, 1)
