@@ -8,7 +8,7 @@ part proofs/path
 import cpu/simd
 import ./block { Staircase, distance }
 import ./facts { Facts, Side }
-import ./split { Split }
+import ./split { Split, Trial, max_cells }
 
 const lanes = 16       // This timed faster than 8 or 32.
 const min_length = 64  // A shorter staircase takes longer to share out than to walk.
@@ -132,9 +132,63 @@ simd fn walk_lanes<width>(stairs: Staircase, start: Int, steps: LaneSteps, edit 
 
     proof joining_stretches(stairs, start, start + lane * steps, start + (lane + 1) * steps)
     proof joining_stretches(stairs, start, start + (lane + 1) * steps, path_length(stairs))
+
+    // A lane's totals are what its own stretch finds, so they have room as the rest of the path
+    // does.
+    spec own = stretch(stairs, start + lane * steps, start + (lane + 1) * steps)
+    prove found.count + own.count >= 0
+    prove found.ties_below + own.below.cells <= max_cells
+    prove found.ties_above + own.above.cells <= max_cells
     downs = row[lane] - first_row[lane]
-    found.count -= i128(downs) * first_column[lane] + area[lane]
-    if downs > 0 { found.meet_below(stairs.trial - gap_below[lane], 1) }
-    if downs < steps { found.meet_above(stairs.trial + gap_above[lane], 1) }
+    proof lane_totals(
+      stairs,
+      lane_of(
+        start + lane * steps,
+        row[lane],
+        column[lane],
+        area[lane],
+        gap_below[lane],
+        gap_above[lane],
+      ),
+      steps,
+      downs,
+      first_column[lane],
+    )
+    add_lane(
+      stairs.trial,
+      steps,
+      downs,
+      first_column[lane],
+      area[lane],
+      gap_below[lane],
+      gap_above[lane],
+      edit found,
+    )
   }
+}
+
+inline fn add_lane(
+  trial: Trial,
+  steps: LaneSteps,
+  downs: Int,
+  first_column: Int,
+  area: Int,
+  gap_below: u64,
+  gap_above: u64,
+  edit found: Split,
+) {
+  spec noted = lane_facts(trial, steps, downs, downs * first_column + area, gap_below, gap_above)
+
+  proved require 0 <= downs <= steps,
+    0 <= first_column <= 1 << 56,
+    area >= 0,
+    found.count + noted.count >= 0
+  proved require found.ties_below + noted.below.cells <= max_cells
+  proved require found.ties_above + noted.above.cells <= max_cells
+  proved require noted.below.nearest >= -facts.far, noted.above.nearest >= -facts.far
+  claim found.facts().are_true_of((old found).plus(noted))
+
+  found.count -= i128(downs) * first_column + area
+  if downs > 0 { found.meet_below(trial - gap_below, 1) }
+  if downs < steps { found.meet_above(trial + gap_above, 1) }
 }

@@ -117,6 +117,7 @@ pub fn Tallies.split(self, trial: Trial) -> Split {
 simd fn total(widths: [u32]) -> u64 {
   require widths.size <= max_values
   claim result == widths.sum()
+  claim result < 1 << 48
 
   var sum: u64 = 0
   for width in widths { sum += width }
@@ -127,6 +128,7 @@ simd fn total(widths: [u32]) -> u64 {
 simd fn area(widths: [u32], heights: [u32]) -> i128 {
   require widths.size == heights.size, widths.size <= max_values
   claim result == products(widths, heights, widths.size)
+  claim 0 <= result < 1 << 97
 
   simd512.enable()
 

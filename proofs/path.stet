@@ -172,3 +172,31 @@ proof fn next_step(stairs: Staircase, lane: Lane, steps: Int) {
   one_step(stairs, lane.start + steps)
   joining_stretches(stairs, lane.start, lane.start + steps, lane.start + steps + 1)
 }
+
+// What's noted of a lane, which subtracts this many cells.
+spec fn lane_facts(
+  trial: Int,
+  steps: Int,
+  downs: Int,
+  cells: Int,
+  below: Int,
+  above: Int,
+) -> Facts {
+  Facts {
+    count: -cells,
+    below: if downs > 0 { Side.tied(trial - below, 1) } else { Side.empty() },
+    above: if downs < steps { Side.tied(-trial - above, 1) } else { Side.empty() },
+  }
+}
+
+proof fn lane_totals(stairs: Staircase, lane: Lane, steps: Int, downs: Int, first_column: Int) {
+  spec cells = downs * first_column + lane.area
+  spec noted = lane_facts(stairs.trial, steps, downs, cells, lane.gap_below, lane.gap_above)
+
+  require lane.has_walked(stairs, steps), downs == lane.row - row_at(stairs, lane.start)
+  require first_column == lane.start - row_at(stairs, lane.start)
+
+  claim 0 <= downs <= steps and lane.area >= 0
+  claim noted.below.nearest >= -facts.far and noted.above.nearest >= -facts.far
+  claim noted.are_true_of(stretch(stairs, lane.start, lane.start + steps))
+}
