@@ -74,12 +74,10 @@ fn areas(readings: [Int], step: Int, parts: Int) -> List<Int>? {
     < min(i128(step) * max_cells, Int.max_value())
 
   var list = try integrals_at_edges(readings, step, try Parts.of(readings, step, parts))
-  spec integrals = list
   cells = list.size - 1
   for cell in 0..cells {
     // Each integral in turn is replaced by the area that follows it.
     invariant every i in 0..cell { list[i] == area(readings, readings[0] + i * step, step) }
-    invariant every i in cell..list.size { list[i] == integrals[i] }
 
     proof area_is_exact(
       readings,
@@ -157,7 +155,6 @@ fn integrals_at_edges(readings: [Int], step: Int, parts: Parts) -> List<Int>? {
   var integrals = List.filled(cells + 1, 0)
   sums = integrate_parts(readings, step, parts, edit integrals)
   spec of_parts = integrals
-  proof if readings.is_sorted() { first_integral(readings, step) }
 
   var sum = 0
   for part in 0..count {

@@ -172,9 +172,7 @@ fn Differences.after<sharing>(self, previous: i128, rank: i128) -> i128 {
   proof listing.beyond_the_ends(@treated, @untreated, previous)
   if previous == staircase.largest(@treated, @untreated) { return previous }
 
-  proof listing.counts_rise(@treated, @untreated, previous - 1, previous)
   found = @split<sharing>(previous)
-  proof listing.beyond_the_ends(@treated, @untreated, found.above - 1)
   if found.count >= rank { return previous }
   if found.ties_above > 0 { found.above } else { @select<sharing>(rank).value }
 }
@@ -191,6 +189,7 @@ fn Differences.select<sharing>(self, rank: i128) -> Answer {
     invariant search.is_of(@treated, @untreated) and search.rank == rank
 
     if search.answer() is some(answer) {
+      // The search's counts are true, so the end that it picks has the rank.
       proof answer_is_right(search, answer, @treated, @untreated)
       return answer
     }

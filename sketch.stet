@@ -34,10 +34,7 @@ pub fn of_sorted(rows: [Int], columns: [Int]) -> Sketch? {
   step = max(max(span(rows), span(columns)), 0) / cells + 1
   if step * max(rows.size, columns.size) > Int.max_value() { return none }
 
-  prove max(span(rows), span(columns)) < step * cells
   (row_areas, column_areas) = try curve.areas_of_both(rows, columns, Int(step))
-  proof quotient_bound(span(rows), step, cells)
-  proof quotient_bound(span(columns), step, cells)
   Sketch {
     step: Int(step),
     rows: points(rows, row_areas, Int(step)),
@@ -77,6 +74,8 @@ pub fn Sketch.narrow<sharing>(
   var aim = search.rank, last_miss = 2 * search.total
   while search.answer() is none {
     decreases search.max_width
+
+    // Only real walks narrow the search, so a bad guess can't make it wrong.
     invariant search.is_of(rows, columns) and search.rank == old search.rank
 
     trial = search.allowed(@guess(rows, columns, aim))
@@ -104,7 +103,6 @@ fn Sketch.guess(self, rows: [Int], columns: [Int], rank: i128) -> i128 {
   var search = Search(rows, columns, rank)
   loop {
     decreases search.max_width
-    invariant search.total == rows.size * columns.size
 
     if search.answer() is some(answer) {
       is_nearer = search.up_to_high - rank < rank - search.under_low

@@ -74,11 +74,7 @@ fn walk_pieces<sharing>(table: Block, edit found: Split) {
       splits[k] = walk_piece(table, corners[k], corners[k + 1])
     })
   } else {
-    for k in 0..pieces {
-      invariant every j in 0..k { is_piece(table, corners[j], corners[j + 1], splits[j]) }
-
-      splits[k] = walk_piece(table, corners[k], corners[k + 1])
-    }
+    for k in 0..pieces { splits[k] = walk_piece(table, corners[k], corners[k + 1]) }
   }
 
   add_pieces(table, corners, splits, edit found)

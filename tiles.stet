@@ -175,11 +175,7 @@ inline fn least(lanes: Row) -> u16 {
   claim (every lane in lanes { result <= lane }) and lanes.has(result)
 
   var lowest = u16.max_value()
-  for k in 0..side {
-    invariant if k == 0 { lowest == u16.max_value() } else { lanes.has(lowest) }
-
-    lowest = min(lowest, lanes[k])
-  }
+  for k in 0..side { lowest = min(lowest, lanes[k]) }
 
   lowest
 }

@@ -96,7 +96,6 @@ pub proof fn trimming_left(rows: [Int], columns: [Int], trial: Int, left: Int) {
   if left > 0 {
     facts.cut_columns(rows, columns, trial, left)
     facts.all_above(rows, columns[..left], trial)
-    facts.side_has(columns[left..], rows, -trial - 1, 0, 0)
   }
 }
 

@@ -109,11 +109,6 @@ proof fn area_is_exact(readings: [Int], step: Int, cell: Int, low: Int, high: In
   area_is_between_integrals(readings, readings[0] + cell * step, step)
 }
 
-proof fn first_integral(readings: [Int], step: Int) {
-  require readings.size > 0, is_rising(readings)
-  claim is_integral(readings, step, 0, 0)
-}
-
 spec fn Parts.is_own_sum(self, readings: [Int], step: Int, part: Int, sum: Int?) -> Bool {
   opaque
 
