@@ -87,4 +87,4 @@ A program that imports the package is told of no unproved guard or loop, and can
 - **The wording of a refusal's message.**
 - **What an importer is told and can prove.** slow/importer.sh tries that. It takes a few minutes, so run it by hand after changing a proof.
 
-A table of more than 2^63 differences needs billions of readings. The proofs cover it, but it hasn't been run.
+A table of more than 2^63 differences needs billions of readings. The proofs cover it, and slow/huge.stet runs one with each kind of summary. Run that by hand.
