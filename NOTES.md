@@ -2,6 +2,7 @@
 
 ## Open questions
 - Is it all right for a query to use every core? Speed came first, so it does, and `STET_CORES=1` keeps it to one. The threads' runtime takes 1 to 2 MB, and Stet counts any call that may start threads as allocating, so a caller can't write `claim never allocates`.
+- Does any caller need a `must not panic` line over its queries? Stet refuses that line in an importer, though it proves the same caller's `claim never panics`. For now the README tells callers to write the claim.
 
 ## Rules that must always hold
 1. The difference at a rank is the one I'd get by listing every difference and sorting them, however many are tied.

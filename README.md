@@ -78,7 +78,7 @@ facts.stet says what a walk has to find in a rectangle of the table, and each wa
 
 The proofs stop at the source code. They assume that Stet's compiler and standard library are right, that a parallel loop gives a plain loop's result, and that memory doesn't run out. Nothing is proved about how good a guess is, which only affects speed.
 
-A program that imports the package is told of no unproved guard or loop, and can prove `claim never panics` and `claim terminates` of its own calls. That proves the package's claims again, and takes a few minutes. A `must not panic` line over those calls doesn't pass yet. The checks whose proofs rest on claims still run, though they can't fail.
+A program that imports the package is told of no unproved guard or loop, and can prove `claim never panics` and `claim terminates` of its own calls. That proves the package's claims again, and takes a few minutes. A `must not panic` line over those calls doesn't pass yet, so write `must only panic explicitly` with those claims. The checks whose proofs rest on claims still run, though they can't fail.
 
 ## What's only tested
 - **The rest of the memory,** which is what a parallel loop itself takes, what making a summary takes for a moment, and the few lines of each public call that lead to the proved code. On a million readings in each group, shift.tests counts the bytes on one thread. test/memory.stet measures the built program with its threads, whose peak may grow by 900 KB once they've started. It grows by about 400 KB.
