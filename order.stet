@@ -9,6 +9,16 @@ const default_part_size = 16_384  // Less than this isn't worth another core's w
 
 pub type PartSize = Size where it > 0
 
+// Returns the index of the first reading that's less than the one before it.
+pub fn first_fall(readings: [Int]) -> Int? {
+  if is_sorted(readings) { return none }
+  for index in 1..readings.size {
+    if readings[index] < readings[index - 1] { return index }
+  }
+
+  none
+}
+
 // Tests pass a small `part_size`, to get several parts from a few readings.
 pub fn is_sorted(readings: [Int], part_size: PartSize = default_part_size) -> Bool {
   claim result == readings.is_sorted()

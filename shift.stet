@@ -5,12 +5,15 @@ pub module
 
 must not panic
 
+part field_trial
+
 import ./facts { far }
+import ./field
 import ./listing
 import ./order
 import ./search { Answer, Search, answer_is_right, true_split_narrows }
 import ./sketch { Sketch }
-import ./split { Split, Trial }
+import ./split { Split, Trial, max_cells }
 import ./staircase { in_turn, on_all_cores }
 import ./tally { Tallies }
 
@@ -100,10 +103,7 @@ fn check_readings(group: Group, readings: [Int]) fails BadReadings {
   claim if fails problem { problem.is_first_fault(group, readings) }
 
   if readings.is_empty() { fail :empty(group) }
-  if order.is_sorted(readings) { return }
-  for index in 1..readings.size {
-    if readings[index] < readings[index - 1] { fail :unsorted(group, index) }
-  }
+  if order.first_fall(readings) is some(index) { fail :unsorted(group, index) }
 }
 
 // Returns how many differences there are, including ties.
