@@ -58,3 +58,10 @@ fn checked_count(blocks: [FieldBlock], limit: i128 = max_cells) -> i128 fails Ba
 
 // Returns how many differences there are in all the blocks, including ties.
 pub fn FieldTrial.count(self) -> i128 { @total }
+
+// Returns how many differences are less than or equal to `value`. It takes one walk of each block.
+pub fn FieldTrial.count_at_most(self, value: i128) -> i128 {
+  if value < -far { return 0 }
+  if value >= far { return @total }
+  field.split(@blocks, value).count
+}

@@ -1,3 +1,5 @@
+import ./model
+
 fn block_of(treated: [Int], untreated: [Int]) -> FieldBlock { FieldBlock { treated, untreated } }
 
 fn block_a() -> FieldBlock { block_of([12, 13, 15], [10]) }
@@ -49,4 +51,52 @@ test "a refusal of a trial says what is wrong" {
     == "in block 1, the untreated readings are out of order at index 2"
   expect BadTrial.no_differences.text() == "no block has both treated and untreated readings"
   expect BadTrial.too_many_differences.text() == "the blocks have more than 2^112 differences"
+}
+
+test "neither the blocks' order nor lost plots change the answers" {
+  for blocks in [[block_a(), block_b()].list(), [block_b(), block_a()].list(), with_lost_plots()] {
+    trial = FieldTrial(blocks)
+    expect trial.count_at_most(3) == 4 and trial.count_at_most(0) == 0
+  }
+}
+
+fn expect_answers_match(readings: [(List<Int>, List<Int>)]) {
+  listed = model.sorted_block_differences(readings)
+  var blocks = List<FieldBlock>()
+  for (treated, untreated) in readings { blocks.push(block_of(treated, untreated)) }
+  if listed.is_empty() {
+    expect FieldTrial(blocks) fails :no_differences
+    return
+  }
+
+  trial = FieldTrial(blocks)
+  expect trial.count() == listed.size
+  expect trial.count_at_most(i128.min_value()) == 0
+  expect trial.count_at_most(i128.max_value()) == listed.size
+  stride = 1 + listed.size / 12
+  model.for_trials(listed, stride, value => {
+    expect trial.count_at_most(value) == listed.count(difference => difference <= value)
+  })
+}
+
+test "answers match each block's listed differences" (readings: List<(List<Int>, List<Int>)>) {
+  expect_answers_match(readings.map(((first, second)) => (first.sorted(), second.sorted())))
+}
+
+test "answers match each block's listed differences, when blocks tie with each other" {
+  groups =
+    each(model.small_groups(-1, 0, 2), model.small_groups(Int.min_value(), 0, Int.max_value()))
+  first = groups[each(0..34)]
+  for second in groups {
+    expect_answers_match([(first, second), (second, first), (first, first)])
+  }
+}
+
+test "answers match each block's listed differences, however the readings are spread" {
+  (first, second) = (each(model.Spread.all), each(model.Spread.all))
+  expect_answers_match(
+    [(3, 4), (0, 2), (40, 45), (1, 90), (1, 1), (90, 2)].map(((rows, columns)) => {
+      (model.readings(first, rows, columns), model.readings(second, columns, 100 + rows))
+    })
+  )
 }

@@ -12,6 +12,12 @@ pub fn sorted_differences(treated: [Int], untreated: [Int]) -> List<i128> {
   differences.sorted()
 }
 
+// Lists each block's own differences, puts the lists together and sorts them. A block is its
+// treated readings and its untreated ones.
+pub fn sorted_block_differences(blocks: [(List<Int>, List<Int>)]) -> List<i128> {
+  blocks.flat_map(((treated, untreated)) => sorted_differences(treated, untreated)).sorted()
+}
+
 // The plain staircase walk, for tables that are too large to list.
 pub fn count_at_most(treated: [Int], untreated: [Int], value: i128) -> i128 {
   var count: i128 = 0, edge = 0
