@@ -1,5 +1,7 @@
 // The blocks of a field trial. Each has a table of differences of its own.
 
+import ./facts { far }
+import ./search { Answer, Search }
 import ./split { Split, Trial }
 import ./staircase { on_all_cores }
 
@@ -7,6 +9,19 @@ import ./staircase { on_all_cores }
 pub data FieldBlock { treated: [Int], untreated: [Int] }
 
 pub fn pair_count(block: FieldBlock) -> i128 { i128(block.treated.size) * block.untreated.size }
+
+// Returns the difference at a rank, among all that the blocks have.
+pub fn select(blocks: [FieldBlock], rank: i128) -> Answer {
+  // A walk beyond either end finds the difference at that end.
+  (under, over) = (split(blocks, -far), split(blocks, far - 1))
+  var search = Search.between(under.above, over.below, over.count, rank)
+  loop {
+    decreases search.max_width
+
+    if search.answer() is some(answer) { return answer }
+    search = search.narrowed(split(blocks, search.trial()))
+  }
+}
 
 // Walks each block's own staircase, and adds up what the walks find.
 pub fn split(blocks: [FieldBlock], trial: Trial) -> Split {

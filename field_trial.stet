@@ -65,3 +65,15 @@ pub fn FieldTrial.count_at_most(self, value: i128) -> i128 {
   if value >= far { return @total }
   field.split(@blocks, value).count
 }
+
+// Returns the kth smallest difference. The smallest has rank 1, and each of a run of ties has a
+// rank of its own.
+pub fn FieldTrial.at_rank(self, rank: i128) -> i128 fails ImpossibleRank {
+  if not (1 <= rank <= @total) { fail ImpossibleRank { rank, count: @total } }
+  field.select(@blocks, rank).value
+}
+
+// Returns the two middle differences, which are the same one if the count is odd.
+pub fn FieldTrial.median(self) -> Median {
+  median_of(@total, rank => field.select(@blocks, rank), trial => field.split(@blocks, trial))
+}

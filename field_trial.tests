@@ -57,7 +57,41 @@ test "neither the blocks' order nor lost plots change the answers" {
   for blocks in [[block_a(), block_b()].list(), [block_b(), block_a()].list(), with_lost_plots()] {
     trial = FieldTrial(blocks)
     expect trial.count_at_most(3) == 4 and trial.count_at_most(0) == 0
+    for index, expected in [1, 2, 3, 3, 4, 5] { expect trial.at_rank(index + 1) == expected }
+    expect "{trial.median()}" == "3"
+    expect trial.at_rank(0) fails ImpossibleRank { rank: 0, count: 6 }
+    expect trial.at_rank(7) fails ImpossibleRank { rank: 7, count: 6 }
   }
+}
+
+// Pooling the same readings mixes the soil into the answer.
+expect "{Differences([12, 13, 15, 34], [10, 30, 31, 33]).median()}" == "-15.5"
+
+test "one block has the answers of its two groups" {
+  trial = FieldTrial([block_of([52, 55, 55, 61], [48, 50, 57])])
+  expect trial.count() == 12 and trial.at_rank(1) == -5 and trial.count_at_most(0) == 3
+  expect "{trial.median()}" == "4.5"
+}
+
+test "a median can fall between the differences of two blocks" {
+  trial = FieldTrial([block_a(), block_b(), block_of([1, 2], [40, 41, 41])])
+  expect trial.count() == 12 and trial.median() == Median { lower: -38, upper: 1 }
+  expect "{trial.median()}" == "-18.5"
+}
+
+test "a trial's differences that don't fit in an Int are exact" {
+  trial = FieldTrial([
+    block_of([Int.max_value()], [Int.min_value()]),
+    block_of([Int.min_value()], [Int.max_value() - 1]),
+  ])
+  expect trial.at_rank(1) == -18_446_744_073_709_551_614
+  expect trial.at_rank(2) == 18_446_744_073_709_551_615
+  expect "{trial.median()}" == "0.5"
+}
+
+fn expect_middle(median: Median, listed: [i128]) {
+  expect median.lower == listed[(listed.size - 1) / 2]
+  expect median.upper == listed[listed.size / 2]
 }
 
 fn expect_answers_match(readings: [(List<Int>, List<Int>)]) {
@@ -77,6 +111,10 @@ fn expect_answers_match(readings: [(List<Int>, List<Int>)]) {
   model.for_trials(listed, stride, value => {
     expect trial.count_at_most(value) == listed.count(difference => difference <= value)
   })
+
+  for index in 0..listed.size by stride { expect trial.at_rank(index + 1) == listed[index] }
+  expect trial.at_rank(listed.size) == listed[listed.size - 1]
+  expect_middle(trial.median(), listed)
 }
 
 test "answers match each block's listed differences" (readings: List<(List<Int>, List<Int>)>) {

@@ -71,6 +71,13 @@ pub fn Search.new(rows: [Int], columns: [Int], rank: i128) -> Search {
   proof listing.beyond_the_ends(rows, columns, high)
   proof listing.counts_rise(rows, columns, low, low)
   proof listing.counts_rise(rows, columns, high - 1, high)
+  Search.between(low, high, total, rank)
+}
+
+// `low` and `high` are the smallest and the largest of `total` differences.
+pub fn Search.between(low: i128, high: i128, total: i128, rank: i128) -> Search {
+  require -far < low <= high < far, 1 <= rank <= total <= max_cells
+
   Search {
     rank,
     total,

@@ -149,32 +149,27 @@ pub fn Differences.median(self) -> Median {
   claim never panics
   claim terminates
 
-  lower = @select<on_all_cores>((@count() + 1) / 2)
-  upper_rank = @count() / 2 + 1
+  median_of(@count(), rank => @select<on_all_cores>(rank), trial => @split<on_all_cores>(trial))
+}
+
+// Returns the median of `count` differences, given how to search for a rank and how to walk once.
+inline fn median_of(count: i128, select: fn(i128) -> Answer, walk: fn(Trial) -> Split) -> Median {
+  lower = select((count + 1) / 2)
+  upper_rank = count / 2 + 1
   upper = if upper_rank <= lower.last_rank {
     lower.value
   } else {
-    @after<on_all_cores>(lower.value, upper_rank)
+    next_after(lower.value, upper_rank, walk(lower.value)) else select(upper_rank).value
   }
 
   Median { lower: lower.value, upper }
 }
 
-// Returns the difference at `rank`, given the one at the rank before it. That's either a tie or the
-// next value up, so it usually takes one walk and not a search.
-fn Differences.after<sharing>(self, previous: i128, rank: i128) -> i128 {
-  proved require @has_rank(previous, rank - 1), rank <= @treated.size * @untreated.size
-  proved require -far < previous < far
-  claim @has_rank(result, rank) and -far < result < far
-
-  // A value that has a rank is within the table's range.
-  proof listing.beyond_the_ends(@treated, @untreated, previous - 1)
-  proof listing.beyond_the_ends(@treated, @untreated, previous)
-  if previous == staircase.largest(@treated, @untreated) { return previous }
-
-  found = @split<sharing>(previous)
+// Returns the difference at `rank`, given the one at the rank before it and a walk at that. It's
+// either a tie or the next value up, so this is only none if the walk didn't find that value.
+fn next_after(previous: i128, rank: i128, found: Split) -> i128? {
   if found.count >= rank { return previous }
-  if found.ties_above > 0 { found.above } else { @select<sharing>(rank).value }
+  if found.ties_above > 0 { found.above } else { none }
 }
 
 fn Differences.select<sharing>(self, rank: i128) -> Answer {
@@ -222,12 +217,10 @@ fn Differences.split<sharing>(self, trial: Trial) -> Split {
 // Stet counts any parallel loop as allocating, so the public queries can't claim that they never
 // do. This runs the same code with a plain loop in its place, which shows that nothing else
 // allocates. Only a test calls it.
-fn Differences.first_two_in_turn(self) -> (i128, i128) {
-  require @count() >= 2
+fn Differences.median_in_turn(self) -> Median {
   claim never allocates
 
-  first = @select<in_turn>(1).value
-  (first, @after<in_turn>(first, 2))
+  median_of(@count(), rank => @select<in_turn>(rank), trial => @split<in_turn>(trial))
 }
 
 // The median is halfway between `lower` and `upper`. It prints exactly, as in "12" or "-0.5".

@@ -164,7 +164,10 @@ test "a query allocates nothing, even on a staircase that is cut into pieces" {
 test "a search whose pieces are walked in turn finds the same differences" {
   readings = List.filled_by(17_000, index => index * index)
   differences = Differences(readings, readings)
-  expect differences.first_two_in_turn() == (differences.at_rank(1), differences.at_rank(2))
+  expect differences.median_in_turn() == differences.median()
+  for rank in [1, 2] {
+    expect differences.select<in_turn>(rank).value == differences.at_rank(rank)
+  }
 }
 
 // test/memory.stet measures the same in the built program, with its threads.
