@@ -22,6 +22,18 @@ BadTrial is Shown {
   }
 }
 
+// Each case holds the block's number, as it was given.
+pub type CannotLeaveOut = no_such_block(Int) | no_differences_left(Int)
+
+CannotLeaveOut is Shown {
+  fn text(self) -> Text {
+    match self {
+      :no_such_block(block) => "there is no block {block}"
+      :no_differences_left(block) => "block {block} is the only one that has differences"
+    }
+  }
+}
+
 // Stands for every `treated[i] - untreated[j]` of each block, gathered into one collection. It
 // borrows the blocks, and stores nothing for any of them.
 pub type FieldTrial { blocks: [FieldBlock], total: i128 }
@@ -63,17 +75,28 @@ pub fn FieldTrial.count(self) -> i128 { @total }
 pub fn FieldTrial.count_at_most(self, value: i128) -> i128 {
   if value < -far { return 0 }
   if value >= far { return @total }
-  field.split(@blocks, value).count
+  Field.whole(@blocks).split(value).count
 }
 
 // Returns the kth smallest difference. The smallest has rank 1, and each of a run of ties has a
 // rank of its own.
 pub fn FieldTrial.at_rank(self, rank: i128) -> i128 fails ImpossibleRank {
   if not (1 <= rank <= @total) { fail ImpossibleRank { rank, count: @total } }
-  field.select(@blocks, rank).value
+  Field.whole(@blocks).select(rank).value
 }
 
 // Returns the two middle differences, which are the same one if the count is odd.
-pub fn FieldTrial.median(self) -> Median {
-  median_of(@total, rank => field.select(@blocks, rank), trial => field.split(@blocks, trial))
+pub fn FieldTrial.median(self) -> Median { median_of_field(Field.whole(@blocks), @total) }
+
+// Returns the median that the trial would have without the block that has this number.
+pub fn FieldTrial.median_without(self, block: Int) -> Median fails CannotLeaveOut {
+  if not (0 <= block < @blocks.size) { fail :no_such_block(block) }
+
+  count = @total - field.pair_count(@blocks[block])
+  if count == 0 { fail :no_differences_left(block) }
+  median_of_field(Field.without(@blocks, block), count)
+}
+
+fn median_of_field(kept: Field, count: i128) -> Median {
+  median_of(count, rank => kept.select(rank), trial => kept.split(trial))
 }

@@ -71,6 +71,7 @@ test "one block has the answers of its two groups" {
   trial = FieldTrial([block_of([52, 55, 55, 61], [48, 50, 57])])
   expect trial.count() == 12 and trial.at_rank(1) == -5 and trial.count_at_most(0) == 3
   expect "{trial.median()}" == "4.5"
+  expect trial.median_without(0) fails :no_differences_left(0)
 }
 
 test "a median can fall between the differences of two blocks" {
@@ -78,6 +79,32 @@ test "a median can fall between the differences of two blocks" {
   expect trial.count() == 12 and trial.median() == Median { lower: -38, upper: 1 }
   expect "{trial.median()}" == "-18.5"
 }
+
+test "leaving a block out doesn't affect a later query" {
+  trial = FieldTrial([block_a(), block_b(), block_of([1, 2], [40, 41, 41])])
+  expect "{trial.median_without(2)}" == "3"
+  expect "{trial.median_without(0)}" == "-39"
+  expect "{trial.median()}" == "-18.5"
+}
+
+test "a lost plot keeps its number, and can be left out" {
+  blocks = with_lost_plots()
+  for number in [0, 2, 4] { expect "{FieldTrial(blocks).median_without(number)}" == "3" }
+
+  trial = FieldTrial(blocks[..3])
+  expect trial.median_without(1) fails :no_differences_left(1)
+}
+
+test "a number that names no block is refused" {
+  number = each(Int.min_value(), -1, 5, Int.max_value())
+  expect FieldTrial(with_lost_plots()).median_without(number) fails :no_such_block(named)
+    and named == number
+}
+
+expect CannotLeaveOut.no_such_block(5).text() == "there is no block 5"
+
+expect CannotLeaveOut.no_differences_left(0).text()
+  == "block 0 is the only one that has differences"
 
 test "a trial's differences that don't fit in an Int are exact" {
   trial = FieldTrial([
@@ -115,6 +142,15 @@ fn expect_answers_match(readings: [(List<Int>, List<Int>)]) {
   for index in 0..listed.size by stride { expect trial.at_rank(index + 1) == listed[index] }
   expect trial.at_rank(listed.size) == listed[listed.size - 1]
   expect_middle(trial.median(), listed)
+
+  for number in 0..readings.size by 1 + readings.size / 8 {
+    left = model.sorted_block_differences(readings[..number] + readings[number + 1..])
+    if left.is_empty() {
+      expect trial.median_without(number) fails :no_differences_left(_)
+    } else {
+      expect_middle(trial.median_without(number), left)
+    }
+  }
 }
 
 test "answers match each block's listed differences" (readings: List<(List<Int>, List<Int>)>) {

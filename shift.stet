@@ -8,7 +8,7 @@ must not panic
 part field_trial
 
 import ./facts { far }
-import ./field
+import ./field { Field }
 import ./listing
 import ./order
 import ./search { Answer, Search, answer_is_right, true_split_narrows }
