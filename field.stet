@@ -1,7 +1,9 @@
 // The blocks of a field trial. Each has a table of differences of its own.
 
+import ./block { Block }
 import ./facts { far }
 import ./search { Answer, Search }
+import ./short
 import ./split { Split, Trial }
 import ./staircase { on_all_cores }
 
@@ -44,7 +46,12 @@ pub fn Field.split(self, trial: Trial) -> Split {
 fn walk(blocks: [FieldBlock], trial: Trial) -> Split {
   var found = Split.empty()
   for block in blocks {
-    found.add(staircase.split<on_all_cores>(block.treated, block.untreated, trial))
+    table = Block(block.treated, block.untreated, trial)
+    if table.length() <= short.max_length {
+      short.walk(table, edit found)
+    } else {
+      found.add(staircase.split<on_all_cores>(block.treated, block.untreated, trial))
+    }
   }
 
   found

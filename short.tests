@@ -1,0 +1,22 @@
+import ./model
+import ./splits
+
+fn expect_splits_match(rows: [Int], columns: [Int]) {
+  splits.expect_match(rows, columns, 30, trial => {
+    var found = Split.empty()
+    walk(Block(rows, columns, trial), edit found)
+    found
+  })
+}
+
+test "a short walk matches the listed differences, however the readings are spread" {
+  rows = model.readings(each(model.Spread.all), 12, 1)
+  columns = model.readings(each(model.Spread.all), 15, 2)
+  expect_splits_match(rows, columns)
+}
+
+test "a short walk matches the listed differences in every small table" {
+  groups = model.small_groups(-1, 0, 2)
+  rows = groups[each(0..34)]
+  for columns in groups { expect_splits_match(rows, columns) }
+}
