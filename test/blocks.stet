@@ -1,0 +1,133 @@
+// Runs trials of a million readings in each group, divided into blocks in several ways. It times
+// the check and each query, and checks each answer by counting another way.
+
+import parallel
+import random
+import shift { FieldBlock, FieldTrial, Median }
+
+const time_limit = 2s  // The ticket asks for about a second, and the machine may be busy.
+
+type Layout = large | middling | small | tens | pairs | one_huge | lopsided | uneven
+
+// Returns how many treated and untreated readings each block has.
+fn Layout.sizes(self, edit rng: random.Rng) -> List<(Int, Int)> {
+  match self {
+    :large => List.filled(8, (125_000, 125_000))
+    :middling => List.filled(1000, (1000, 1000))
+    :small => List.filled(20_000, (50, 50))
+    :tens => List.filled(100_000, (10, 10))
+    :pairs => List.filled(1_000_000, (1, 1))
+    :one_huge => List.filled_by(100_001, k => if k == 50_000 { (800_000, 800_000) } else { (2, 2) })
+    :lopsided => List.filled_by(20_000, k => if k % 2 == 0 { (1, 99) } else { (99, 1) })
+    :uneven => List.filled_by(400_000, _ => (rng.below(6), rng.below(6)))
+  }
+}
+
+type Spread = tied | narrow | whole_range | every_scale
+
+fn readings(spread: Spread, count: Size, edit rng: random.Rng) -> List<Int> {
+  var list = List.filled_by(count, _ => match spread {
+    :tied => rng.below(40) * 1_000_000_000
+    :narrow => rng.below(1_000_000)
+    :whole_range => Int.wrap(rng.next())
+    :every_scale => Int.wrap(rng.next()) >> rng.below(64)
+  })
+
+  list.sort()
+  list
+}
+
+fn borrowed(groups: [(List<Int>, List<Int>)]) -> List<FieldBlock> {
+  groups.map(((treated, untreated)) => FieldBlock { treated, untreated })
+}
+
+fn pairs_at_most(blocks: [FieldBlock], value: i128) -> i128 {
+  var count: i128 = 0
+  for block in blocks {
+    var edge = 0
+    for a in block.treated {
+      while edge < block.untreated.size and i128(a) - block.untreated[edge] > value { edge += 1 }
+      count += block.untreated.size - edge
+    }
+  }
+
+  count
+}
+
+fn check_rank(blocks: [FieldBlock], rank: i128, answer: i128) {
+  if not (pairs_at_most(blocks, answer - 1) < rank <= pairs_at_most(blocks, answer)) {
+    panic("{answer} doesn't have rank {rank}")
+  }
+}
+
+fn check_median(blocks: [FieldBlock], median: Median) {
+  count = pairs_at_most(blocks, i128.max_value())
+  check_rank(blocks, (count + 1) / 2, median.lower)
+  check_rank(blocks, count / 2 + 1, median.upper)
+}
+
+fn check_equal(name: Str, found: i128, expected: i128) {
+  if found != expected { panic("{name} is {found}, and should be {expected}") }
+}
+
+fn timed<T: Plain, E>(edit slowest: Duration, query: fn() -> T fails E) -> T fails E {
+  start = Clock.monotonic()
+  answer = query()
+  slowest = max(slowest, Clock.monotonic() - start)
+  answer
+}
+
+fn check_queries(name: Str, blocks: [FieldBlock]) {
+  start = Clock.monotonic()
+  trial = FieldTrial(blocks)
+  var slowest = Clock.monotonic() - start
+
+  count = trial.count()
+  middle = blocks.size / 2
+  check_equal("the count", count, pairs_at_most(blocks, i128.max_value()))
+  check_median(blocks, timed(edit slowest, () => trial.median()))
+  others = blocks[..middle] + blocks[middle + 1..]
+  check_median(others, timed(edit slowest, () => trial.median_without(middle)))
+  for rank in [1000, count - count / 4] {
+    check_rank(blocks, rank, timed(edit slowest, () => trial.at_rank(rank)))
+  }
+
+  up_to_zero = timed(edit slowest, () => trial.count_at_most(0))
+  check_equal("the count up to zero", up_to_zero, pairs_at_most(blocks, 0))
+
+  Console.print("{name}: slowest call in {slowest.ms()} ms")
+  if slowest > time_limit { panic("a call took more than {time_limit}") }
+}
+
+// The soil adds 1000 from each block to the next, and the treatment adds 50.
+fn check_rising_soil() {
+  groups = List.filled_by(100_000, block => {
+    (List.filled_by(10, k => 1000 * block + 50 + k), List.filled_by(10, k => 1000 * block + k))
+  })
+
+  trial = FieldTrial(borrowed(groups))
+  check_equal("the count", trial.count(), 10_000_000)
+  check_equal("twice the median", trial.median().doubled(), 100)
+  check_equal("the count up to 50", trial.count_at_most(50), 5_500_000)
+
+  // The queries share the trial, and run at the same time.
+  _ = parallel.map([(1, 41), (100_000, 41), (100_001, 42), (10_000_000, 59)], ((rank, value)) => {
+    check_equal("twice the median of the rest", trial.median_without(value).doubled(), 100)
+    check_equal("rank {rank}", trial.at_rank(rank), value)
+  })
+}
+
+fn main() {
+  check_rising_soil()
+
+  var rng = random.new(1)
+  for layout in Layout.all {
+    for spread in Spread.all {
+      groups = layout.sizes(edit rng).map(((treated, untreated)) => {
+        (readings(spread, treated, edit rng), readings(spread, untreated, edit rng))
+      })
+
+      check_queries("{layout.name}, {spread.name}", borrowed(groups))
+    }
+  }
+}
