@@ -1,3 +1,4 @@
+import sim
 import ./model
 
 fn block_of(treated: [Int], untreated: [Int]) -> FieldBlock { FieldBlock { treated, untreated } }
@@ -169,8 +170,25 @@ test "answers match each block's listed differences, when blocks tie with each o
 test "answers match each block's listed differences, however the readings are spread" {
   (first, second) = (each(model.Spread.all), each(model.Spread.all))
   expect_answers_match(
-    [(3, 4), (0, 2), (40, 45), (1, 90), (1, 1), (90, 2)].map(((rows, columns)) => {
+    [(3, 4), (0, 2), (40, 45), (1, 260), (1, 1), (260, 2)].map(((rows, columns)) => {
       (model.readings(first, rows, columns), model.readings(second, columns, 100 + rows))
     })
   )
+}
+
+// Tests run a parallel loop on one thread. test/memory.stet measures the built program.
+test "a trial and its queries allocate nothing, with a large block among many small ones" {
+  readings = List.filled_by(17_000, index => index / 2)
+  blocks = List.filled_by(200, number => {
+    size = if number == 70 { readings.size } else { number % 5 }
+    block_of(readings[..size], readings[readings.size - size..])
+  })
+
+  expect sim.bytes_allocated(() => {
+    trial = FieldTrial(blocks)
+    _ = trial.median()
+    _ = trial.median_without(100)
+    _ = trial.at_rank(1000)
+    _ = trial.count_at_most(0)
+  }) == 0
 }

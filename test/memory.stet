@@ -47,6 +47,24 @@ fn query(treated: [Int], untreated: [Int]) -> i128 {
   sum
 }
 
+// The blocks are the caller's, so the peak is measured from when they've been made.
+fn query_blocks(treated: [Int], untreated: [Int], count: Int) -> i128 {
+  plants = size / count
+  blocks = List.filled_by(count, k => {
+    shift.FieldBlock { treated: treated.chunk(k, plants), untreated: untreated.chunk(k, plants) }
+  })
+
+  with_blocks = peak()
+  trial = shift.FieldTrial(blocks)
+  sum = trial.median().doubled()
+    + trial.median_without(count / 2).doubled()
+    + trial.count_at_most(trial.at_rank(trial.count() / 4))
+  growth = peak() - with_blocks
+  Console.print("{count} blocks: {growth / kilobyte} KB more")
+  if growth > max_growth { panic("the trial took {growth / kilobyte} KB") }
+  sum
+}
+
 fn main() {
   var treated = List.filled(size, 0), untreated = List.filled(size, 0)
   fill(edit treated, :milligrams, 1)
@@ -69,6 +87,9 @@ fn main() {
     Console.print("{spacing.name}: {growth / kilobyte} KB more")
     if growth > max_growth { panic("the queries took {growth / kilobyte} KB") }
   }
+
+  // Each list of blocks is larger than the last, so that the last can't hide a trial's memory.
+  for count in [8, 1000, 100_000, size] { sum += query_blocks(treated, untreated, count) }
 
   Console.print("sum of the answers: {sum}")
 }
