@@ -1,7 +1,7 @@
 // What a walk should find out about a rectangle of the table, for claims to use. The facts of two
 // rectangles add up to those of both, so each way of walking is proved by itself.
 
-part proofs/sides
+part proofs/dividing, proofs/sides
 
 import ./listing
 

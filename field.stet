@@ -1,11 +1,14 @@
 // The blocks of a field trial. Each has a table of differences of its own.
 
+part proofs/fields
+
 import parallel
 import ./block { Block }
 import ./facts { far }
-import ./search { Answer, Search }
+import ./listing { within_blocks }
+import ./search { Answer, Search, answer_is_right, dividing_narrows }
 import ./short
-import ./split { Split, Trial }
+import ./split { Split, Trial, max_cells }
 import ./staircase { on_all_cores }
 
 const batches = 128  // Far more than there are cores, since the larger blocks may lie together.
@@ -17,25 +20,51 @@ pub fn pair_count(block: FieldBlock) -> i128 { i128(block.treated.size) * block.
 
 // The blocks that a query covers. They're in two runs, so that leaving one out copies nothing.
 pub type Field { before: [FieldBlock], after: [FieldBlock] }
+  claim are_sorted(@before) and are_sorted(@after)
+  claim within_blocks(@before).size + within_blocks(@after).size <= max_cells
 
-pub fn Field.whole(blocks: [FieldBlock]) -> Field { Field { before: blocks, after: [] } }
+pub spec fn Field.listed(self) -> [Int] { within_blocks(@before) + within_blocks(@after) }
+
+pub fn Field.whole(blocks: [FieldBlock]) -> Field {
+  proved require can_walk(blocks)
+  claim result.listed() == within_blocks(blocks)
+
+  Field { before: blocks, after: [] }
+}
 
 pub fn Field.without(blocks: [FieldBlock], number: Int) -> Field {
   require 0 <= number < blocks.size
+  proved require can_walk(blocks)
+  claim result.listed() == within_blocks(blocks[..number] + blocks[number + 1..])
 
+  proof leaving_out(blocks, number)
+  proof listing.joining_blocks(blocks[..number], blocks[number + 1..])
   Field { before: blocks[..number], after: blocks[number + 1..] }
 }
 
 // Returns the difference at a rank, among all that the blocks have.
 pub fn Field.select(self, rank: i128) -> Answer {
+  proved require 1 <= rank <= @listed().size
+  claim result.is_right(@listed(), rank) and -far < result.value < far
+
   // A walk beyond either end finds the difference at that end.
   (under, over) = (@split(-far), @split(far - 1))
-  var search = Search.between(under.above, over.below, over.count, rank)
+  proof none_is_far(self)
+  proof listing.list_counts_rise(@listed(), over.below, under.above - 1)
+  var search = Search.between(under, over, rank)
   loop {
     decreases search.max_width
+    invariant search.is_among(@listed()) and search.rank == rank
 
-    if search.answer() is some(answer) { return answer }
-    search = search.narrowed(@split(search.trial()))
+    if search.answer() is some(answer) {
+      proof answer_is_right(search, answer, @listed())
+      return answer
+    }
+
+    trial = search.trial()
+    found = @split(trial)
+    proof dividing_narrows(search, found, @listed(), trial)
+    search = search.narrowed(found)
   }
 }
 
@@ -46,21 +75,44 @@ pub fn Field.split(
   trial: Trial,
   min_shared_length: Size = staircase.default_min_shared_length,
 ) -> Split {
+  claim result.divides(@listed(), trial)
+
   var found = walk(@before, trial, min_shared_length)
-  found.add(walk(@after, trial, min_shared_length))
+  rest = walk(@after, trial, min_shared_length)
+  proof facts.sum_divides_both(
+    found.facts(),
+    rest.facts(),
+    within_blocks(@before),
+    within_blocks(@after),
+    trial,
+  )
+  found.add(rest)
   found
 }
 
 // Each batch has as many blocks as the others, though they may be far larger. A long staircase is
 // shared out again, so one huge block doesn't leave the other cores idle.
 fn walk(blocks: [FieldBlock], trial: Trial, min_shared_length: Size) -> Split {
+  proved require can_walk(blocks)
+  claim result.divides(within_blocks(blocks), trial)
+
   if not is_worth_sharing(blocks, min_shared_length) { return walk_in_turn(blocks, trial) }
 
   var splits = [Split.empty(); batches]
-  parallel.each_index(batches, k => { splits[k] = walk_in_turn(batch(blocks, k), trial) })
+  parallel.each_index(batches, k => {
+    invariant every j in 0..k { is_batch(blocks, j, trial, splits[j]) }
+
+    splits[k] = walk_batch(blocks, k, trial)
+  })
 
   var found = Split.empty()
-  for k in 0..batches { found.add(splits[k]) }
+  for k in 0..batches {
+    invariant found.divides(within_blocks(blocks[..batch_start(blocks.size, k)]), trial)
+
+    proof adding_a_batch(blocks, k, trial, found, splits[k])
+    found.add(splits[k])
+  }
+
   found
 }
 
@@ -75,22 +127,43 @@ fn is_worth_sharing(blocks: [FieldBlock], min_shared_length: Size) -> Bool {
   false
 }
 
-fn batch(blocks: [FieldBlock], k: Int) -> [FieldBlock] {
-  require 0 <= k < batches
+fn batch_start(size: Size, k: Int) -> Int {
+  require 0 <= k <= batches
 
-  blocks[blocks.size * k / batches..blocks.size * (k + 1) / batches]
+  Int(i128(size) * k / batches)
+}
+
+fn walk_batch(blocks: [FieldBlock], k: Int, trial: Trial) -> Split {
+  proved require can_walk(blocks), 0 <= k < batches
+  claim is_batch(blocks, k, trial, result)
+
+  (start, end) = (batch_start(blocks.size, k), batch_start(blocks.size, k + 1))
+  proof listing.more_blocks(blocks, start, end)
+  walk_in_turn(blocks[start..end], trial)
 }
 
 fn walk_in_turn(blocks: [FieldBlock], trial: Trial) -> Split {
+  proved require can_walk(blocks)
+  claim result.divides(within_blocks(blocks), trial)
+
   var found = Split.empty()
-  for block in blocks {
-    table = Block(block.treated, block.untreated, trial)
-    if table.length() <= short.max_length {
-      short.walk(table, edit found)
-    } else {
-      found.add(staircase.split<on_all_cores>(block.treated, block.untreated, trial))
-    }
+  for _at, block in blocks {
+    invariant found.divides(within_blocks(blocks[.._at]), trial)
+
+    proof adding_a_block(blocks, _at, trial, found)
+    walk_table(Block(block.treated, block.untreated, trial), edit found)
   }
 
   found
+}
+
+fn walk_table(table: Block, edit found: Split) {
+  proved require found.has_room(table.facts()), found.below <= table.trial < found.above
+  claim found.facts().are_true_of((old found).plus(table.facts()))
+
+  if table.length() <= short.max_length {
+    short.walk(table, edit found)
+  } else {
+    found.add(staircase.split<on_all_cores>(table.rows, table.columns, table.trial))
+  }
 }

@@ -37,11 +37,30 @@ CannotLeaveOut is Shown {
 // Stands for every `treated[i] - untreated[j]` of each block, gathered into one collection. It
 // borrows the blocks, and stores nothing for any of them.
 pub type FieldTrial { blocks: [FieldBlock], total: i128 }
+  claim field.are_sorted(@blocks)
+  claim @total == listing.within_blocks(@blocks).size and 0 < @total <= max_cells
 
 // Checks the readings once, for any number of queries. Each group of each block has to be in
 // ascending order, and may have ties or be empty. The blocks are numbered from 0.
 pub fn FieldTrial.new(blocks: [FieldBlock]) -> FieldTrial fails BadTrial {
+  spec count = listing.within_blocks(blocks).size
+
+  claim succeeds == (field.are_sorted(blocks) and 0 < count <= 1 << 112)
+  claim if succeeds { identical(result.blocks, blocks) }
+  claim if fails problem {
+    match problem {
+      :unsorted(fall) => fall.is_first_in(blocks)
+      :no_differences => field.are_sorted(blocks) and count == 0
+      :too_many_differences => field.are_sorted(blocks) and count > 1 << 112
+    }
+  }
+
+  claim never panics
+  claim terminates
+
   for number, block in blocks {
+    invariant field.are_sorted(blocks[..number])
+
     check_order(number, :treated, block.treated)
     check_order(number, :untreated, block.untreated)
   }
@@ -50,16 +69,31 @@ pub fn FieldTrial.new(blocks: [FieldBlock]) -> FieldTrial fails BadTrial {
 }
 
 fn check_order(block: Int, group: Group, readings: [Int]) fails BadTrial {
+  claim succeeds == readings.is_sorted()
+  claim if fails problem {
+    problem is :unsorted(fall) and fall.block == block and fall.is_first_fall(group, readings)
+  }
+
   if order.first_fall(readings) is some(index) { fail :unsorted(Unsorted { block, group, index }) }
 }
 
 // Blocks can share their readings, so the size of memory doesn't limit the count. Tests pass a
 // small `limit`, since the real one takes too many readings to check.
 fn checked_count(blocks: [FieldBlock], limit: i128 = max_cells) -> i128 fails BadTrial {
+  spec size = listing.within_blocks(blocks).size
+
   require 0 <= limit <= max_cells
+  claim if succeeds { result == size and 0 < size <= limit }
+  claim if fails problem {
+    (problem is :no_differences and size == 0)
+      or (problem is :too_many_differences and size > limit)
+  }
 
   var count: i128 = 0
-  for block in blocks {
+  for _at, block in blocks {
+    invariant count == listing.within_blocks(blocks[.._at]).size and count <= limit
+
+    proof listing.next_block(blocks, _at)
     count += field.pair_count(block)
     if count > limit { fail :too_many_differences }
   }
@@ -69,34 +103,104 @@ fn checked_count(blocks: [FieldBlock], limit: i128 = max_cells) -> i128 fails Ba
 }
 
 // Returns how many differences there are in all the blocks, including ties.
-pub fn FieldTrial.count(self) -> i128 { @total }
+pub fn FieldTrial.count(self) -> i128 {
+  claim result == @listed().size
+  claim never allocates
+
+  @total
+}
 
 // Returns how many differences are less than or equal to `value`. It takes one walk of each block.
 pub fn FieldTrial.count_at_most(self, value: i128) -> i128 {
+  claim result == listing.up_to(@listed(), value)
+  claim never panics
+  claim terminates
+
+  whole = Field.whole(@blocks)
+  proof field.none_is_far(whole)
+  proof listing.list_counts_rise(@listed(), value, -far)
+  proof listing.list_counts_rise(@listed(), far - 1, value)
   if value < -far { return 0 }
   if value >= far { return @total }
-  Field.whole(@blocks).split(value).count
+  whole.split(value).count
 }
 
 // Returns the kth smallest difference. The smallest has rank 1, and each of a run of ties has a
 // rank of its own.
 pub fn FieldTrial.at_rank(self, rank: i128) -> i128 fails ImpossibleRank {
+  claim succeeds == (1 <= rank <= @listed().size)
+  claim if fails problem { problem.rank == rank and problem.count == @listed().size }
+  claim if succeeds { listing.has_rank_in(@listed(), result, rank) }
+  claim never panics
+  claim terminates
+
   if not (1 <= rank <= @total) { fail ImpossibleRank { rank, count: @total } }
   Field.whole(@blocks).select(rank).value
 }
 
 // Returns the two middle differences, which are the same one if the count is odd.
-pub fn FieldTrial.median(self) -> Median { median_of_field(Field.whole(@blocks), @total) }
+pub fn FieldTrial.median(self) -> Median {
+  claim result.is_middle_of(@listed())
+  claim never panics
+  claim terminates
+
+  median_of_field(Field.whole(@blocks), @total)
+}
 
 // Returns the median that the trial would have without the block that has this number.
 pub fn FieldTrial.median_without(self, block: Int) -> Median fails CannotLeaveOut {
+  claim succeeds == (0 <= block < @blocks.size and @listed_without(block).size > 0)
+  claim if succeeds {
+    0 <= block < @blocks.size and result.is_middle_of(@listed_without(block))
+  }
+
+  claim if fails problem {
+    problem
+      == if 0 <= block < @blocks.size { :no_differences_left(block) } else { :no_such_block(block) }
+  }
+
+  claim never panics
+  claim terminates
+
   if not (0 <= block < @blocks.size) { fail :no_such_block(block) }
 
+  proof field.leaving_out(@blocks, block)
   count = @total - field.pair_count(@blocks[block])
   if count == 0 { fail :no_differences_left(block) }
   median_of_field(Field.without(@blocks, block), count)
 }
 
 fn median_of_field(kept: Field, count: i128) -> Median {
+  proved require count == kept.listed().size, count > 0
+  claim result.is_middle_of(kept.listed())
+
+  proof field.none_is_far(kept)
   median_of(count, rank => kept.select(rank), trial => kept.split(trial))
+}
+
+spec fn FieldTrial.listed(self) -> [Int] { listing.within_blocks(@blocks) }
+
+spec fn FieldTrial.listed_without(self, block: Int) -> [Int] {
+  require 0 <= block < @blocks.size
+
+  listing.within_blocks(@blocks[..block] + @blocks[block + 1..])
+}
+
+spec fn Median.is_middle_of(self, listed: [Int]) -> Bool {
+  listing.has_rank_in(listed, @lower, (listed.size + 1) / 2)
+    and listing.has_rank_in(listed, @upper, listed.size / 2 + 1)
+}
+
+spec fn Unsorted.is_first_in(self, blocks: [FieldBlock]) -> Bool {
+  0 <= @block < blocks.size
+    and field.are_sorted(blocks[..@block])
+    and if blocks[@block].treated.is_sorted() {
+      @is_first_fall(:untreated, blocks[@block].untreated)
+    } else {
+      @is_first_fall(:treated, blocks[@block].treated)
+    }
+}
+
+spec fn Unsorted.is_first_fall(self, group: Group, readings: [Int]) -> Bool {
+  BadReadings.unsorted(@group, @index).is_first_fault(group, readings)
 }

@@ -1,8 +1,19 @@
 // What the answers mean, for claims to use. Nothing here is built, so it can be slow and obvious.
 
+import ./field { FieldBlock }
+
 // Every difference, one for each pair of readings.
 pub spec fn differences(rows: [Int], columns: [Int]) -> [Int] {
+  opaque
+
   rows.flat_map(row => columns.map(column => row - column))
+}
+
+// Each block's own differences, put together. No reading meets one of another block.
+pub spec fn within_blocks(blocks: [FieldBlock]) -> [Int] {
+  opaque
+
+  blocks.flat_map(block => differences(block.treated, block.untreated))
 }
 
 // How many differences are at or below the value.
@@ -14,9 +25,23 @@ pub spec fn has_rank(rows: [Int], columns: [Int], value: Int, rank: Int) -> Bool
   at_most(rows, columns, value - 1) < rank <= at_most(rows, columns, value)
 }
 
+// The same two for any list of differences, in any order.
+pub spec fn up_to(listed: [Int], value: Int) -> Int {
+  opaque
+
+  claim 0 <= result <= listed.size
+
+  listed.count(each => each <= value)
+}
+
+pub spec fn has_rank_in(listed: [Int], value: Int, rank: Int) -> Bool {
+  up_to(listed, value - 1) < rank <= up_to(listed, value)
+}
+
 pub proof fn counts_the_list(rows: [Int], columns: [Int], value: Int) {
+  about up_to(differences(rows, columns), value)
   claim differences(rows, columns).size == rows.size * columns.size
-  claim at_most(rows, columns, value) == differences(rows, columns).count(each => each <= value)
+  claim at_most(rows, columns, value) == up_to(differences(rows, columns), value)
 }
 
 // A value that has a rank is the one that listing and sorting the differences puts at that place.
@@ -27,6 +52,14 @@ pub proof fn sorting_agrees(rows: [Int], columns: [Int], sorted: [Int], value: I
 
   counts_the_list(rows, columns, value)
   counts_the_list(rows, columns, value - 1)
+  sorting_a_list_agrees(differences(rows, columns), sorted, value, rank)
+}
+
+pub proof fn sorting_a_list_agrees(listed: [Int], sorted: [Int], value: Int, rank: Int) {
+  require is_permutation(sorted, listed), sorted.sorted((a, b) => a < b)
+  require has_rank_in(listed, value, rank)
+  claim 1 <= rank <= sorted.size and sorted[rank - 1] == value
+
   counts_a_prefix(sorted, value, rank - 1)
   counts_a_prefix(sorted, value - 1, rank - 1)
 }
@@ -40,6 +73,10 @@ pub proof fn counts_a_prefix(items: [Int], value: Int, index: Int) {
 pub proof fn counts_rise(rows: [Int], columns: [Int], low: Int, high: Int) {
   require low <= high
   claim 0 <= at_most(rows, columns, low) <= at_most(rows, columns, high) <= rows.size * columns.size
+}
+
+pub proof fn list_counts_rise(listed: [Int], low: Int, high: Int) {
+  claim if low <= high { up_to(listed, low) <= up_to(listed, high) }
 }
 
 pub proof fn counting_by_columns(rows: [Int], columns: [Int], value: Int) {
@@ -68,4 +105,34 @@ pub proof fn beyond_the_ends(rows: [Int], columns: [Int], value: Int) {
 proof fn none_under_the_smallest(rows: [Int], columns: [Int], value: Int) {
   require rows.size > 0, columns.size > 0, rows.is_sorted(), columns.is_sorted()
   claim (at_most(rows, columns, value) == 0) == (value < rows[0] - columns[columns.size - 1])
+}
+
+pub proof fn joining_lists(first: [Int], second: [Int], value: Int) {
+  claim up_to(first + second, value) == up_to(first, value) + up_to(second, value)
+}
+
+pub proof fn joining_blocks(first: [FieldBlock], second: [FieldBlock]) {
+  claim within_blocks(first + second) == within_blocks(first) + within_blocks(second)
+}
+
+pub proof fn more_blocks(blocks: [FieldBlock], from: Int, to: Int) {
+  require 0 <= from <= to <= blocks.size
+  claim within_blocks(blocks[..to])
+    == within_blocks(blocks[..from]) + within_blocks(blocks[from..to])
+  claim within_blocks(blocks[..to]).size <= within_blocks(blocks).size
+
+  joining_blocks(blocks[..from], blocks[from..to])
+  joining_blocks(blocks[..to], blocks[to..])
+}
+
+pub proof fn next_block(blocks: [FieldBlock], at: Int) {
+  require 0 <= at < blocks.size
+  claim within_blocks(blocks[..at + 1])
+    == within_blocks(blocks[..at]) + differences(blocks[at].treated, blocks[at].untreated)
+  claim within_blocks(blocks[..at + 1]).size <= within_blocks(blocks).size
+  claim differences(blocks[at].treated, blocks[at].untreated).size
+    == blocks[at].treated.size * blocks[at].untreated.size
+
+  more_blocks(blocks, at, at + 1)
+  counts_the_list(blocks[at].treated, blocks[at].untreated, 0)
 }

@@ -11,6 +11,13 @@ pub type PartSize = Size where it > 0
 
 // Returns the index of the first reading that's less than the one before it.
 pub fn first_fall(readings: [Int]) -> Int? {
+  claim (result is none) == readings.is_sorted()
+  claim if result is some(index) {
+    0 < index < readings.size
+      and readings[index] < readings[index - 1]
+      and readings[..index].is_sorted()
+  }
+
   if is_sorted(readings) { return none }
   for index in 1..readings.size {
     if readings[index] < readings[index - 1] { return index }

@@ -35,26 +35,31 @@ pub type Search {
   claim -@walks <= @streak <= @walks and @total <= max_cells
   claim 0 <= @ties_low <= @total and 0 <= @ties_high <= @total
 
-// The search's counts and ties are true of this table.
+// The search's counts and ties are true of these differences.
+pub spec fn Search.is_among(self, listed: [Int]) -> Bool {
+  @total == listed.size
+    and @under_low == listing.up_to(listed, @low - 1)
+    and @up_to_high == listing.up_to(listed, @high)
+    and @under_low + @ties_low <= listing.up_to(listed, @low)
+    and @up_to_high - @ties_high >= listing.up_to(listed, @high - 1)
+}
+
+// They're true of this table, and the search is within its range.
 pub spec fn Search.is_of(self, rows: [Int], columns: [Int]) -> Bool {
   @total == rows.size * columns.size
     and rows.size > 0
     and columns.size > 0
     and rows[0] - columns[columns.size - 1] <= @low
     and @high <= rows[rows.size - 1] - columns[0]
-    and @under_low == listing.at_most(rows, columns, @low - 1)
-    and @up_to_high == listing.at_most(rows, columns, @high)
-    and @under_low + @ties_low <= listing.at_most(rows, columns, @low)
-    and @up_to_high - @ties_high >= listing.at_most(rows, columns, @high - 1)
+    and @is_among(listing.differences(rows, columns))
 }
 
 // `value` has the rank that was asked for, and every rank from there up to `last_rank`, if not
 // more.
 pub data Answer { value: i128, last_rank: i128 }
 
-pub spec fn Answer.is_right(self, rows: [Int], columns: [Int], rank: Int) -> Bool {
-  listing.has_rank(rows, columns, @value, rank)
-    and rank <= @last_rank <= listing.at_most(rows, columns, @value)
+pub spec fn Answer.is_right(self, listed: [Int], rank: Int) -> Bool {
+  listing.has_rank_in(listed, @value, rank) and rank <= @last_rank <= listing.up_to(listed, @value)
 }
 
 // The smallest difference has rank 1.
@@ -67,17 +72,23 @@ pub fn Search.new(rows: [Int], columns: [Int], rank: i128) -> Search {
   total = i128(rows.size) * columns.size
   low = staircase.smallest(rows, columns)
   high = staircase.largest(rows, columns)
+  proof listing.beyond_the_ends(rows, columns, low - 1)
+  proof listing.beyond_the_ends(rows, columns, low)
   proof listing.beyond_the_ends(rows, columns, high - 1)
   proof listing.beyond_the_ends(rows, columns, high)
   proof listing.counts_rise(rows, columns, low, low)
   proof listing.counts_rise(rows, columns, high - 1, high)
-  Search.between(low, high, total, rank)
+  under = Split { ..Split.empty(), above: low, ties_above: 1 }
+  over = Split { ..Split.empty(), count: total, below: high, ties_below: 1 }
+  Search.between(under, over, rank)
 }
 
-// `low` and `high` are the smallest and the largest of `total` differences.
-pub fn Search.between(low: i128, high: i128, total: i128, rank: i128) -> Search {
-  require -far < low <= high < far, 1 <= rank <= total <= max_cells
+// Starts from a split that's under every difference, and one that's over them all.
+pub fn Search.between(under: Split, over: Split, rank: i128) -> Search {
+  proved require -far < under.above <= over.below < far, 1 <= rank <= over.count <= max_cells
+  proved require under.ties_above <= over.count, over.ties_below <= over.count
 
+  (low, high, total) = (under.above, over.below, over.count)
   Search {
     rank,
     total,
@@ -85,8 +96,8 @@ pub fn Search.between(low: i128, high: i128, total: i128, rank: i128) -> Search 
     high,
     under_low: 0,
     up_to_high: total,
-    ties_low: 1,
-    ties_high: 1,
+    ties_low: under.ties_above,
+    ties_high: over.ties_below,
     max_width: (high - low) * (1 << spare_walks),
     walks: 0,
     streak: 0,
@@ -107,9 +118,9 @@ pub fn Search.answer(self) -> Answer? {
   none
 }
 
-pub proof fn answer_is_right(search: Search, answer: Answer, rows: [Int], columns: [Int]) {
-  require search.is_of(rows, columns), search.answer() == answer
-  claim answer.is_right(rows, columns, search.rank)
+pub proof fn answer_is_right(search: Search, answer: Answer, listed: [Int]) {
+  require search.is_among(listed), search.answer() == answer
+  claim answer.is_right(listed, search.rank)
 }
 
 pub spec fn Search.allows(self, trial: Int) -> Bool {
@@ -171,14 +182,15 @@ pub proof fn true_split_narrows(
   require search.is_of(rows, columns), search.allows(trial), split.describes(rows, columns, trial)
   claim search.accepts(split) and search.narrowed(split).is_of(rows, columns)
 
-  listing.counts_rise(rows, columns, split.below - 1, split.above)
-  if split.below < search.low {
-    listing.counts_rise(rows, columns, split.below, search.low - 1)
-  }
+  dividing_narrows(search, split, listing.differences(rows, columns), trial)
+}
 
-  if split.above > search.high {
-    listing.counts_rise(rows, columns, search.high, split.above - 1)
-  }
+pub proof fn dividing_narrows(search: Search, split: Split, listed: [Int], trial: Int) {
+  require search.is_among(listed), search.allows(trial), split.divides(listed, trial)
+  claim search.accepts(split) and search.narrowed(split).is_among(listed)
+
+  listing.list_counts_rise(listed, split.below, search.low - 1)
+  listing.list_counts_rise(listed, search.high, split.above - 1)
 }
 
 pub fn Search.narrowed(self, split: Split) -> Search {

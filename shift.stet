@@ -149,6 +149,8 @@ pub fn Differences.median(self) -> Median {
   claim never panics
   claim terminates
 
+  proof listing.beyond_the_ends(@treated, @untreated, far - 1)
+  proof listing.counts_the_list(@treated, @untreated, far - 1)
   median_of(@count(), rank => @select<on_all_cores>(rank), trial => @split<on_all_cores>(trial))
 }
 
@@ -174,7 +176,10 @@ fn next_after(previous: i128, rank: i128, found: Split) -> i128? {
 
 fn Differences.select<sharing>(self, rank: i128) -> Answer {
   proved require 1 <= rank <= @treated.size * @untreated.size
-  claim result.is_right(@treated, @untreated, rank) and -far < result.value < far
+  claim result.is_right(@listed(), rank) and -far < result.value < far
+  claim staircase.smallest(@treated, @untreated)
+    <= result.value
+    <= staircase.largest(@treated, @untreated)
 
   var search = Search(@treated, @untreated, rank)
   if @summary is :sketch(guide) { guide.narrow<sharing>(@treated, @untreated, edit search) }
@@ -185,7 +190,7 @@ fn Differences.select<sharing>(self, rank: i128) -> Answer {
 
     if search.answer() is some(answer) {
       // The search's counts are true, so the end that it picks has the rank.
-      proof answer_is_right(search, answer, @treated, @untreated)
+      proof answer_is_right(search, answer, @listed())
       return answer
     }
 
@@ -220,6 +225,8 @@ fn Differences.split<sharing>(self, trial: Trial) -> Split {
 fn Differences.median_in_turn(self) -> Median {
   claim never allocates
 
+  proof listing.beyond_the_ends(@treated, @untreated, far - 1)
+  proof listing.counts_the_list(@treated, @untreated, far - 1)
   median_of(@count(), rank => @select<in_turn>(rank), trial => @split<in_turn>(trial))
 }
 
@@ -267,6 +274,8 @@ spec fn BadReadings.is_first_fault(self, group: Group, readings: [Int]) -> Bool 
       and readings[..index].is_sorted()
   }
 }
+
+spec fn Differences.listed(self) -> [Int] { listing.differences(@treated, @untreated) }
 
 spec fn Differences.has_rank(self, value: Int, rank: Int) -> Bool {
   listing.has_rank(@treated, @untreated, value, rank)

@@ -1,7 +1,8 @@
 // Walks a short staircase one step at a time. A trial can have a million of those, and trimming
 // each or sharing it among lanes would take longer than its steps.
 
-import ./block { Block }
+import ./block { Block, one_step }
+import ./facts { Facts }
 import ./split { Split }
 
 pub const max_length = 256
@@ -9,9 +10,20 @@ pub const max_length = 256
 // Adds the block's cells to `found`.
 pub fn walk(block: Block, edit found: Split) {
   require block.length() <= max_length
+  proved require found.has_room(block.facts()), found.below <= block.trial < found.above
+  claim found.facts().are_true_of((old found).plus(block.facts()))
 
   var row: Size = 0, column: Size = 0, count = 0
   while row < block.rows.size and column < block.columns.size {
+    decreases block.length() - row - column
+    invariant row <= block.rows.size and column <= block.columns.size
+    invariant 0 <= count <= row * max_length and found.below <= block.trial < found.above
+    invariant found.plus(Facts {
+      ..block.facts_from(row, column),
+      count: count + block.facts_from(row, column).count,
+    }).are_true_of((old found).plus(block.facts()))
+
+    proof one_step(block, row, column)
     cell = block.cell(row, column)
     down = Int(cell <= block.trial)
     count += down * (block.columns.size - column)
@@ -24,5 +36,6 @@ pub fn walk(block: Block, edit found: Split) {
     }
   }
 
+  proof facts.no_cells(block.rows[row..], block.columns[column..], block.trial)
   found.count += count
 }

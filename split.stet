@@ -18,13 +18,12 @@ pub data Split {
 }
 
 // All that a search relies on.
+pub spec fn Split.divides(self, listed: [Int], trial: Int) -> Bool {
+  @facts().divide(listed, trial)
+}
+
 pub spec fn Split.describes(self, rows: [Int], columns: [Int], trial: Int) -> Bool {
-  @count == listing.at_most(rows, columns, trial)
-    and @below <= trial < @above
-    and listing.at_most(rows, columns, @below) == @count
-    and listing.at_most(rows, columns, @above - 1) == @count
-    and listing.at_most(rows, columns, @below - 1) <= @count - @ties_below
-    and listing.at_most(rows, columns, @above) >= @count + @ties_above
+  @divides(listing.differences(rows, columns), trial)
 }
 
 pub spec fn Split.facts(self) -> Facts {
@@ -57,11 +56,7 @@ pub proof fn true_facts_describe(found: Split, rows: [Int], columns: [Int], tria
   require found.facts().are_true_of(facts.of(rows, columns, trial))
   claim found.describes(rows, columns, trial)
 
-  facts.side_counts(rows, columns, trial)
-  facts.side_at(rows, columns, trial, found.below)
-  facts.side_at(columns, rows, -trial - 1, -found.above)
-  facts.sides_have_every_cell(rows, columns, trial)
-  listing.swapping_counts_the_rest(rows, columns, found.above - 1)
+  facts.table_is_divided(rows, columns, trial)
 }
 
 // Says nothing more than the count does.

@@ -44,6 +44,7 @@ pub fn split<sharing>(
 ) -> Split {
   proved require rows.is_sorted(), columns.is_sorted()
   claim result.describes(rows, columns, trial)
+  claim result.facts().are_true_of(facts.of(rows, columns, trial))
 
   table = Block(rows, columns, trial)
   var found = Split.empty()

@@ -120,3 +120,37 @@ proof fn trimming_columns(block: Block, top: Int, bottom: Int, left: Int, end: I
     facts.side_has(rows, block.columns[..end], block.trial, rows.size - 1, end - 1)
   }
 }
+
+pub spec fn Block.facts_from(self, row: Int, column: Int) -> Facts {
+  require 0 <= row <= @rows.size, 0 <= column <= @columns.size
+
+  facts.of(@rows[row..], @columns[column..], @trial)
+}
+
+// A step passes the rest of a row or of a column, and its own cell is the nearest of those.
+pub proof fn one_step(block: Block, row: Int, column: Int) {
+  spec cell = block.rows[row] - block.columns[column]
+
+  require 0 <= row < block.rows.size, 0 <= column < block.columns.size
+
+  claim if cell <= block.trial {
+    Facts {
+      count: block.columns.size - column,
+      below: Side.tied(cell, 1),
+      above: Side.empty(),
+    }.plus(block.facts_from(row + 1, column)).are_true_of(block.facts_from(row, column))
+  } else {
+    Facts { count: 0, below: Side.empty(), above: Side.tied(-cell, 1) }.plus(
+      block.facts_from(row, column + 1)
+    ).are_true_of(block.facts_from(row, column))
+  }
+
+  spec (rows, columns) = (block.rows[row..], block.columns[column..])
+  if cell <= block.trial {
+    facts.cut_rows(rows, columns, block.trial, 1)
+    facts.all_below(rows[..1], columns, block.trial)
+  } else {
+    facts.cut_columns(rows, columns, block.trial, 1)
+    facts.all_above(rows, columns[..1], block.trial)
+  }
+}

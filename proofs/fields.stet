@@ -1,0 +1,109 @@
+// Lemmas about adding up the walks of a trial's blocks.
+
+part of field
+
+pub spec fn are_sorted(blocks: [FieldBlock]) -> Bool {
+  every block in blocks { block.treated.is_sorted() and block.untreated.is_sorted() }
+}
+
+pub spec fn can_walk(blocks: [FieldBlock]) -> Bool {
+  are_sorted(blocks) and within_blocks(blocks).size <= max_cells
+}
+
+spec fn is_batch(blocks: [FieldBlock], k: Int, trial: Int, found: Split) -> Bool {
+  opaque
+
+  blocks.size <= 1 << 56
+    and 0 <= k < batches
+    and found.divides(
+      within_blocks(blocks[batch_start(blocks.size, k)..batch_start(blocks.size, k + 1)]),
+      trial,
+    )
+}
+
+proof fn adding_a_batch(blocks: [FieldBlock], k: Int, trial: Int, found: Split, more: Split) {
+  spec (start, end) = (batch_start(blocks.size, k), batch_start(blocks.size, k + 1))
+
+  require blocks.size <= 1 << 56, 0 <= k < batches, within_blocks(blocks).size <= max_cells
+  require is_batch(blocks, k, trial, more), found.divides(within_blocks(blocks[..start]), trial)
+
+  claim found.has_room(more.facts())
+  claim found.plus(more.facts()).divide(within_blocks(blocks[..end]), trial)
+
+  unfold is_batch(blocks, k, trial, more)
+  listing.more_blocks(blocks, start, end)
+  spec (earlier, later) = (within_blocks(blocks[..start]), within_blocks(blocks[start..end]))
+  facts.sum_divides_both(found.facts(), more.facts(), earlier, later, trial)
+}
+
+proof fn adding_a_block(blocks: [FieldBlock], at: Int, trial: Trial, found: Split) {
+  spec (rows, columns) = (blocks[at].treated, blocks[at].untreated)
+  spec more = facts.of(rows, columns, trial)
+
+  require 0 <= at < blocks.size, within_blocks(blocks).size <= max_cells
+  require found.divides(within_blocks(blocks[..at]), trial)
+
+  claim found.has_room(more)
+  claim found.plus(more).divide(within_blocks(blocks[..at + 1]), trial)
+
+  listing.next_block(blocks, at)
+  facts.sides_have_every_cell(rows, columns, trial)
+  facts.table_is_divided(rows, columns, trial)
+  spec (earlier, later) = (within_blocks(blocks[..at]), listing.differences(rows, columns))
+  facts.sum_divides_both(found.facts(), more, earlier, later, trial)
+}
+
+pub proof fn leaving_out(blocks: [FieldBlock], at: Int) {
+  require 0 <= at < blocks.size
+  claim within_blocks(blocks[..at] + blocks[at + 1..]).size
+    == within_blocks(blocks).size - blocks[at].treated.size * blocks[at].untreated.size
+
+  listing.next_block(blocks, at)
+  listing.more_blocks(blocks, at + 1, blocks.size)
+  listing.joining_blocks(blocks[..at], blocks[at + 1..])
+}
+
+// Every difference is more than `-far`, and less than `far`.
+pub spec fn are_near(listed: [Int]) -> Bool {
+  listing.up_to(listed, -far) == 0 and listing.up_to(listed, far - 1) == listed.size
+}
+
+pub proof fn none_is_far(kept: Field) {
+  claim are_near(kept.listed())
+
+  blocks_are_near(kept.before)
+  blocks_are_near(kept.after)
+  both_are_near(within_blocks(kept.before), within_blocks(kept.after))
+}
+
+proof fn blocks_are_near(blocks: [FieldBlock]) {
+  claim are_near(within_blocks(blocks))
+
+  if blocks.last() is some(last) {
+    spec earlier = blocks[..blocks.size - 1]
+    blocks_are_near(earlier)
+    block_is_near(last)
+    listing.next_block(blocks, blocks.size - 1)
+    both_are_near(within_blocks(earlier), listing.differences(last.treated, last.untreated))
+  }
+}
+
+proof fn block_is_near(block: FieldBlock) {
+  spec (rows, columns) = (block.treated, block.untreated)
+
+  claim are_near(listing.differences(rows, columns))
+
+  facts.side_is_empty(rows, columns, -far)
+  facts.side_is_empty(columns, rows, -far)
+  facts.side_counts(rows, columns, -far)
+  facts.side_counts(rows, columns, far - 1)
+  facts.sides_have_every_cell(rows, columns, far - 1)
+}
+
+proof fn both_are_near(first: [Int], second: [Int]) {
+  require are_near(first), are_near(second)
+  claim are_near(first + second)
+
+  listing.joining_lists(first, second, -far)
+  listing.joining_lists(first, second, far - 1)
+}
