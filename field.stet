@@ -37,8 +37,6 @@ pub fn Field.without(blocks: [FieldBlock], number: Int) -> Field {
   proved require can_walk(blocks)
   claim result.listed() == within_blocks(blocks[..number] + blocks[number + 1..])
 
-  proof leaving_out(blocks, number)
-  proof listing.joining_blocks(blocks[..number], blocks[number + 1..])
   Field { before: blocks[..number], after: blocks[number + 1..] }
 }
 
@@ -56,10 +54,7 @@ pub fn Field.select(self, rank: i128) -> Answer {
     decreases search.max_width
     invariant search.is_among(@listed()) and search.rank == rank
 
-    if search.answer() is some(answer) {
-      proof answer_is_right(search, answer, @listed())
-      return answer
-    }
+    if search.answer() is some(answer) { return answer }
 
     trial = search.trial()
     found = @split(trial)
@@ -107,6 +102,7 @@ fn walk(blocks: [FieldBlock], trial: Trial, min_shared_length: Size) -> Split {
 
   var found = Split.empty()
   for k in 0..batches {
+    // It's the split of all the differences in the batches so far.
     invariant found.divides(within_blocks(blocks[..batch_start(blocks.size, k)]), trial)
 
     proof adding_a_batch(blocks, k, trial, found, splits[k])
@@ -138,7 +134,6 @@ fn walk_batch(blocks: [FieldBlock], k: Int, trial: Trial) -> Split {
   claim is_batch(blocks, k, trial, result)
 
   (start, end) = (batch_start(blocks.size, k), batch_start(blocks.size, k + 1))
-  proof listing.more_blocks(blocks, start, end)
   walk_in_turn(blocks[start..end], trial)
 }
 
@@ -148,6 +143,7 @@ fn walk_in_turn(blocks: [FieldBlock], trial: Trial) -> Split {
 
   var found = Split.empty()
   for _at, block in blocks {
+    // It's the split of all the differences in the blocks so far.
     invariant found.divides(within_blocks(blocks[.._at]), trial)
 
     proof adding_a_block(blocks, _at, trial, found)

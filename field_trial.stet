@@ -59,8 +59,6 @@ pub fn FieldTrial.new(blocks: [FieldBlock]) -> FieldTrial fails BadTrial {
   claim terminates
 
   for number, block in blocks {
-    invariant field.are_sorted(blocks[..number])
-
     check_order(number, :treated, block.treated)
     check_order(number, :untreated, block.untreated)
   }
@@ -91,8 +89,6 @@ fn checked_count(blocks: [FieldBlock], limit: i128 = max_cells) -> i128 fails Ba
 
   var count: i128 = 0
   for _at, block in blocks {
-    invariant count == listing.within_blocks(blocks[.._at]).size and count <= limit
-
     proof listing.next_block(blocks, _at)
     count += field.pair_count(block)
     if count > limit { fail :too_many_differences }

@@ -50,8 +50,6 @@ pub proof fn sorting_agrees(rows: [Int], columns: [Int], sorted: [Int], value: I
   require has_rank(rows, columns, value, rank)
   claim 1 <= rank <= sorted.size and sorted[rank - 1] == value
 
-  counts_the_list(rows, columns, value)
-  counts_the_list(rows, columns, value - 1)
   sorting_a_list_agrees(differences(rows, columns), sorted, value, rank)
 }
 
@@ -120,9 +118,6 @@ pub proof fn more_blocks(blocks: [FieldBlock], from: Int, to: Int) {
   claim within_blocks(blocks[..to])
     == within_blocks(blocks[..from]) + within_blocks(blocks[from..to])
   claim within_blocks(blocks[..to]).size <= within_blocks(blocks).size
-
-  joining_blocks(blocks[..from], blocks[from..to])
-  joining_blocks(blocks[..to], blocks[to..])
 }
 
 pub proof fn next_block(blocks: [FieldBlock], at: Int) {

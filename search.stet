@@ -189,6 +189,7 @@ pub proof fn dividing_narrows(search: Search, split: Split, listed: [Int], trial
   require search.is_among(listed), search.allows(trial), split.divides(listed, trial)
   claim search.accepts(split) and search.narrowed(split).is_among(listed)
 
+  // Counts only rise, so neither end can pass the other.
   listing.list_counts_rise(listed, split.below, search.low - 1)
   listing.list_counts_rise(listed, search.high, split.above - 1)
 }

@@ -150,7 +150,6 @@ pub fn Differences.median(self) -> Median {
   claim terminates
 
   proof listing.beyond_the_ends(@treated, @untreated, far - 1)
-  proof listing.counts_the_list(@treated, @untreated, far - 1)
   median_of(@count(), rank => @select<on_all_cores>(rank), trial => @split<on_all_cores>(trial))
 }
 
@@ -226,7 +225,6 @@ fn Differences.median_in_turn(self) -> Median {
   claim never allocates
 
   proof listing.beyond_the_ends(@treated, @untreated, far - 1)
-  proof listing.counts_the_list(@treated, @untreated, far - 1)
   median_of(@count(), rank => @select<in_turn>(rank), trial => @split<in_turn>(trial))
 }
 

@@ -16,12 +16,11 @@ pub fn walk(block: Block, edit found: Split) {
   var row: Size = 0, column: Size = 0, count = 0
   while row < block.rows.size and column < block.columns.size {
     decreases block.length() - row - column
-    invariant row <= block.rows.size and column <= block.columns.size
     invariant 0 <= count <= row * max_length and found.below <= block.trial < found.above
-    invariant found.plus(Facts {
-      ..block.facts_from(row, column),
-      count: count + block.facts_from(row, column).count,
-    }).are_true_of((old found).plus(block.facts()))
+    invariant found
+      .plus(Facts { ..Facts.empty(), count })
+      .plus(block.facts_from(row, column))
+      .are_true_of((old found).plus(block.facts()))
 
     proof one_step(block, row, column)
     cell = block.cell(row, column)
@@ -36,6 +35,5 @@ pub fn walk(block: Block, edit found: Split) {
     }
   }
 
-  proof facts.no_cells(block.rows[row..], block.columns[column..], block.trial)
   found.count += count
 }

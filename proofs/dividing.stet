@@ -19,7 +19,6 @@ pub proof fn table_is_divided(rows: [Int], columns: [Int], trial: Int) {
 
   claim all.divide(listing.differences(rows, columns), trial)
 
-  side_counts(rows, columns, trial)
   side_at(rows, columns, trial, all.below.nearest)
   side_at(columns, rows, -trial - 1, all.above.nearest)
   sides_have_every_cell(rows, columns, trial)
@@ -40,14 +39,8 @@ pub proof fn sum_divides_both(
 
   claim sum.divide(earlier + later, trial)
 
-  spec (below, above) = (sum.below.nearest, -sum.above.nearest)
   level_between(first, earlier, trial)
   level_between(second, later, trial)
-  listing.joining_lists(earlier, later, below - 1)
-  listing.joining_lists(earlier, later, below)
-  listing.joining_lists(earlier, later, trial)
-  listing.joining_lists(earlier, later, above - 1)
-  listing.joining_lists(earlier, later, above)
 }
 
 // The count doesn't change between the two nearest differences.
@@ -55,8 +48,5 @@ proof fn level_between(found: Facts, listed: [Int], trial: Int) {
   require found.divide(listed, trial)
   claim every value in found.below.nearest..-found.above.nearest {
     listing.up_to(listed, value) == found.count
-  } by {
-    listing.list_counts_rise(listed, found.below.nearest, value)
-    listing.list_counts_rise(listed, value, -found.above.nearest - 1)
   }
 }

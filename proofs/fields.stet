@@ -30,7 +30,6 @@ proof fn adding_a_batch(blocks: [FieldBlock], k: Int, trial: Int, found: Split, 
   claim found.has_room(more.facts())
   claim found.plus(more.facts()).divide(within_blocks(blocks[..end]), trial)
 
-  unfold is_batch(blocks, k, trial, more)
   listing.more_blocks(blocks, start, end)
   spec (earlier, later) = (within_blocks(blocks[..start]), within_blocks(blocks[start..end]))
   facts.sum_divides_both(found.facts(), more.facts(), earlier, later, trial)
@@ -76,6 +75,7 @@ pub proof fn none_is_far(kept: Field) {
   both_are_near(within_blocks(kept.before), within_blocks(kept.after))
 }
 
+// It's true of each block, and stays true as their lists are joined.
 proof fn blocks_are_near(blocks: [FieldBlock]) {
   claim are_near(within_blocks(blocks))
 
