@@ -32,6 +32,40 @@ The demo makes up a harvest of two million plants, and prints its median and qua
 
     stet build demo/main.stet -o tmp/demo && tmp/demo
 
+## A trial in blocks
+Soil varies, so a plant is fairly compared only with plants of its own block. A `FieldTrial` stands for every treated reading minus every untreated reading of the same block, gathered into one collection. Each pair counts once, so a larger block weighs more.
+
+```stet
+import field/shift
+
+fn main() {
+  blocks = [
+    shift.FieldBlock { treated: [12, 13, 15], untreated: [10] },
+    shift.FieldBlock { treated: [34], untreated: [30, 31, 33] },
+    shift.FieldBlock { treated: [1, 2], untreated: [40, 41, 41] },
+  ]
+  trial = shift.FieldTrial(blocks)
+
+  Console.print("{trial.count()}")            // 12
+  Console.print("{trial.median()}")           // -18.5
+  Console.print("{trial.at_rank(12)}")        // 5
+  Console.print("{trial.count_at_most(0)}")   // 6
+  Console.print("{trial.median_without(2)}")  // 3
+}
+```
+
+| Call | What it does |
+|-|-|
+| `FieldBlock { treated, untreated }` | Borrows one block's readings, each group in ascending order. Either or both may be empty. Such a block adds no differences, and keeps its number. |
+| `FieldTrial(blocks)` | Borrows an array or a List of any number of blocks, which are numbered from 0. Make it once for any number of queries. It fails with `BadTrial`. |
+| `count()`, `at_rank(k)`, `median()`, `count_at_most(value)` | Work as they do for `Differences`. |
+| `median_without(block)` | Returns the median of the other blocks, and leaves the trial as it was. It fails with `CannotLeaveOut`, which is `:no_such_block(block)`, or `:no_differences_left(block)` if no other block has any. |
+
+A `BadTrial` is the first of these that applies:
+- `:unsorted(Unsorted { block, group, index })` names the lowest-numbered bad block, its bad group (treated first), and the index in that group of the first reading that's less than the one before it.
+- `:no_differences` includes a trial with no blocks.
+- `:too_many_differences` means more than 2^112 (about 5 × 10^33), which is the limit.
+
 ## How it works
 The table of differences is ordered along its rows and columns, so the cells above a trial value end at a staircase. One walk along it counts them, and finds the nearest difference on each side, with many of its ties. search.stet narrows in on a rank by such walks. It interpolates between the counts so far, and falls back on halving, so that a search takes at most 77 walks.
 
@@ -40,6 +74,8 @@ The pass that checks large groups also makes a small summary of them (curve.stet
 - **A sketch** otherwise, unless the readings span most of an Int's range (sketch.stet). On a smooth harvest its guess is so close that one walk usually confirms it.
 
 staircase.stet cuts a long staircase into pieces, and walks them on all cores. Each piece goes by the fastest way that fits it: tiles of 32 by 32 closely spaced readings (tiles.stet), binary searches where one group far outnumbers the other (leaps.stet), or single steps in sixteen lanes (lanes.stet).
+
+A trial in blocks takes the same search. For each value that it tries, field.stet walks every block's own staircase and adds up what they find, with the blocks shared among the cores. A small block takes plain steps (short.stet). No block has a summary, so memory doesn't grow with their number.
 
 ## Speed and memory
 bench/season.stet times ten trials with a million plants in each group, half weighed in milligrams and half in grams. Each is checked, and asked for its median, eight other ranks and one count. These times are from a shared Xeon, and vary by a fifth with its load. A development build is far slower.
@@ -63,6 +99,18 @@ bench/shapes.stet times other tables. These are for the check, the median and tw
 
 However many readings there are, a sketch holds at most about 16 KB and tallies 128 KB, and making one takes about twice as much again for a moment. A query keeps its work on the stack. Stet's runtime for threads adds 1 to 2 MB to a program that doesn't have it already. Since these calls may use the heap and start threads, a caller can't claim that it never allocates.
 
+test/blocks.stet times trials with a million readings in each group. These are for the slowest single call, on four cores with AVX-512. One core takes three or four times as long.
+
+| Blocks | Evenly spread | Of every scale up to 2^63 |
+|-|-:|-:|
+| Eight large ones | 30 ms | 70 ms |
+| A thousand middling ones | 50 ms | 220 ms |
+| 100,000 of ten and ten | 60 ms | 280 ms |
+| A million of one and one | 70 ms | 430 ms |
+| One huge one among 100,000 tiny ones | 50 ms | 140 ms |
+
+A trial and its queries take nothing from the heap, apart from what the threads do. The list of blocks is the caller's, at 32 bytes a block.
+
 ## What's proved
 These hold for readings of any size and value, whichever summary and ways of walking they get.
 - **The answers.** `at_rank`, both ends of `median` and `count_at_most` give what listing every difference and sorting would. listing.stet defines that, and shares no code with the package. `doubled()` is the sum of the two ends, and a median prints as exactly half of it.
@@ -74,6 +122,11 @@ These hold for readings of any size and value, whichever summary and ways of wal
   - Each thread's share of checking the readings never allocates.
   - The items of a summary take at most 128 KB for tallies, and under 17 KB for a sketch.
 
+These hold for a trial in blocks, with any number of blocks of any sizes.
+- **The answers.** `count`, `at_rank`, both ends of `median` and `count_at_most` give what listing each block's own differences, putting the lists together and sorting would. `median_without` gives the same for the other blocks. So no answer compares plants of two blocks.
+- **The refusals.** A trial is refused exactly when a group is unsorted, or else it has no differences or more than 2^112, and the refusal says which. It names the first bad block, group and index. A rank is refused exactly when it's outside 1 to `count()`. Leaving a block out is refused exactly when there's no such block or no differences would be left, and says which.
+- **Every call ends, none panics, and nothing overflows.**
+
 facts.stet says what a walk has to find in a rectangle of the table, and each way of walking is proved against that. The lemmas are in proofs/.
 
 The proofs stop at the source code. They assume that Stet's compiler and standard library are right, that a parallel loop gives a plain loop's result, and that memory doesn't run out. Nothing is proved about how good a guess is, which only affects speed.
@@ -84,7 +137,8 @@ A program that imports the package is told of no unproved guard or loop, and can
 - **The rest of the memory,** which is what a parallel loop itself takes, what making a summary takes for a moment, and the few lines of each public call that lead to the proved code. On a million readings in each group, shift.tests counts the bytes on one thread. test/memory.stet measures the built program with its threads, whose peak may grow by 900 KB once they've started. It grows by about 400 KB.
 - **Speed.** test/million.stet times queries on a trillion differences, spread in nine ways, and checks each answer by counting another way.
 - **The built vectors and threads.** test/generated.stet compares them with a plain walk, with several queries running at once. The other tests compare the answers, and each way of walking, with listing and sorting.
+- **The speed and memory of a trial in blocks.** test/blocks.stet times eight ways of dividing the readings and four of spreading them, checks each answer by counting another way, and runs several queries at once. field_trial.tests finds that no call allocates on one thread, and test/memory.stet holds the built program to the same 900 KB with up to a million blocks.
 - **The wording of a refusal's message.**
-- **What an importer is told and can prove.** slow/importer.sh tries that. It takes a few minutes, so run it by hand after changing a proof.
+- **What an importer is told and can prove.** slow/importer.sh tries that, and runs the two examples above. It takes a few minutes, so run it by hand after changing a proof.
 
-A table of more than 2^63 differences needs billions of readings. The proofs cover it, and slow/huge.stet runs one with each kind of summary. Run that by hand.
+A table of more than 2^63 differences needs billions of readings. The proofs cover it, and slow/huge.stet runs one with each kind of summary. Run that by hand. No machine could check a trial of more than 2^112 differences, so that refusal is proved, and run only with a smaller limit.

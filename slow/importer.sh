@@ -1,6 +1,7 @@
 #!/bin/sh
 # Adds this package to a new program, as a user would. That program shouldn't be told of any guard
 # or loop that isn't proved, and should be able to prove that its own call ends without a panic.
+# The README's examples should print what their comments say.
 # It takes a few minutes, since the package's claims are proved again there.
 set -eu
 
@@ -14,6 +15,14 @@ stet add "$package" field/shift > added.txt 2>&1
 if grep -E 'unproved guard|may not terminate' added.txt; then exit 1; fi
 
 rm -f src/main.tests
+for example in 1 2; do
+  awk -v wanted="$example" '/^```/ { inside = /stet/ && ++seen == wanted; next } inside' \
+    "$package/README.md" > src/main.stet
+  sed -n 's|.*Console.print.*// ||p' src/main.stet > expected.txt
+  stet run src/main.stet > printed.txt
+  diff expected.txt printed.txt
+done
+
 cat > src/main.stet << 'END'
 import field/shift
 
@@ -25,6 +34,18 @@ fn doubled_median(treated: [Int], untreated: [Int]) -> i128? {
   differences.median().doubled()
 }
 
-fn main() -> u8 { u8(doubled_median([1, 2], [0]) != 3) }
+fn pull_of_block(blocks: [shift.FieldBlock], block: Int) -> i128? {
+  claim never panics
+  claim terminates
+
+  trial = shift.FieldTrial(blocks) catch _ { return none }
+  without = trial.median_without(block) catch _ { return none }
+  trial.median().doubled() - without.doubled()
+}
+
+fn main() -> u8 {
+  block = shift.FieldBlock { treated: [1, 2], untreated: [0] }
+  u8(doubled_median([1, 2], [0]) != 3 or pull_of_block([block, block], 1) != 0)
+}
 END
 stet prove --thorough
