@@ -11,6 +11,9 @@
 8. Every answer for a trial in blocks is what I'd get by listing each block's own differences, putting the lists together and sorting. No plant is ever compared with one from another block.
 9. A trial in blocks is refused only for unsorted readings, no differences, or more than can be counted. Leaving a block out is refused only if there's no such block, or no differences would be left.
 10. My readings are never copied or changed, and leaving a block out doesn't affect a later query.
+11. A confidence interval's ends are what I'd get by listing the differences, sorting them and counting k in from each end. k is the largest whole number at or below N/2 − (z/1000) × √(S/12), and nothing is rounded before that. N is the count of differences, and S is the sum of t × u × (t + u + 1) over blocks of t treated and u untreated readings. Two groups count as one block.
+12. An interval is refused only if z is zero or less, or else if k is under 1. The refusal says which, and has the z that I gave.
+13. The median lies in the interval, ends included, and a larger z never narrows it.
 
 ## Other rules
 - If both groups are bad, the failure names the treated one. In a trial in blocks, it names the lowest-numbered bad block, and that block's treated group first.
