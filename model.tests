@@ -1,6 +1,7 @@
 // The slow and obvious way to get each answer, and readings to try it on. It uses nothing of the
 // package's.
 
+import big { Integer }
 import random
 
 pub fn sorted_differences(treated: [Int], untreated: [Int]) -> List<i128> {
@@ -27,6 +28,24 @@ pub fn count_at_most(treated: [Int], untreated: [Int], value: i128) -> i128 {
   }
 
   count
+}
+
+// The largest whole number at or below N/2 - (z/1000) * sqrt(S/12), or none if that's under 1. Each
+// block is given by its two sizes. The formula is (3000 * N - sqrt(3 * S * z^2)) / 6000, and
+// rounding that root up doesn't change the whole part.
+pub fn interval_k(sizes: [(Int, Int)], z: Int) -> i128? {
+  var count = Integer.from_int(0), weight = Integer.from_int(0)
+  for (t, u) in sizes {
+    pairs = Integer.from_int(t).mul_int(u)
+    count = count.add(pairs)
+    weight = weight.add(pairs.mul_int(t + u + 1))
+  }
+
+  square = weight.mul_int(3).mul_int(z).mul_int(z)
+  var root = square.magnitude.sqrt().to_integer()
+  if root.mul(root) != square { root = root.add_int(1) }
+  k = (try count.mul_int(3000).sub(root).div_rem_floor(Integer.from_int(6000))).quotient
+  if k.sign() > 0 { k.to_i128() } else { none }
 }
 
 // Returns each of the 34 sorted arrays that have one to four readings, all from the three values.
