@@ -5,8 +5,9 @@ pub module
 
 must not panic
 
-part field_trial
+part field_trial, interval
 
+import ./confidence
 import ./facts { far }
 import ./field { Field }
 import ./listing
@@ -151,6 +152,15 @@ pub fn Differences.median(self) -> Median {
 
   proof listing.beyond_the_ends(@treated, @untreated, far - 1)
   median_of(@count(), rank => @select<on_all_cores>(rank), trial => @split<on_all_cores>(trial))
+}
+
+// Returns the median's confidence interval. `z` is the usual multiplier in thousandths, such as
+// 1960 for 95%.
+pub fn Differences.interval(self, z: Int) -> Interval fails NoInterval {
+  k = checked_k([FieldBlock { treated: @treated, untreated: @untreated }], @count(), z)
+  lower = @select<on_all_cores>(k).value
+  upper = @select<on_all_cores>(@count() + 1 - k).value
+  Interval { lower, upper, k }
 }
 
 // Returns the median of `count` differences, given how to search for a rank and how to walk once.

@@ -1,0 +1,28 @@
+// A confidence interval for the shift, of two groups or of a trial in blocks.
+
+part of shift
+
+// `lower` is the kth smallest difference, and `upper` is the kth largest. It prints as "-2 to 7".
+pub type Interval { pub readonly lower: i128, pub readonly upper: i128, pub readonly k: i128 }
+
+Interval is Shown {
+  fn text(self) -> Text { "{@lower} to {@upper}" }
+}
+
+// Each case holds z, as it was given.
+pub type NoInterval = z_not_positive(Int) | too_few_readings(Int)
+
+NoInterval is Shown {
+  fn text(self) -> Text {
+    match self {
+      :z_not_positive(z) => "z is {z}, but it has to be more than zero"
+      :too_few_readings(z) => "there are too few readings for an interval with z = {z} thousandths"
+    }
+  }
+}
+
+// The blocks have `count` differences.
+fn checked_k(blocks: [FieldBlock], count: i128, z: Int) -> i128 fails NoInterval {
+  if z <= 0 { fail :z_not_positive(z) }
+  confidence.lower_rank(blocks, count, z) else fail :too_few_readings(z)
+}
