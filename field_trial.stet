@@ -166,6 +166,14 @@ pub fn FieldTrial.median_without(self, block: Int) -> Median fails CannotLeaveOu
   median_of_field(Field.without(@blocks, block), count)
 }
 
+// Returns the median's confidence interval. `z` is the usual multiplier in thousandths, such as
+// 1960 for 95%.
+pub fn FieldTrial.interval(self, z: Int) -> Interval fails NoInterval {
+  k = checked_k(@blocks, @total, z)
+  whole = Field.whole(@blocks)
+  Interval { lower: whole.select(k).value, upper: whole.select(@total + 1 - k).value, k }
+}
+
 fn median_of_field(kept: Field, count: i128) -> Median {
   proved require count == kept.listed().size, count > 0
   claim result.is_middle_of(kept.listed())

@@ -105,3 +105,77 @@ test "intervals match the listed differences, however the readings are spread" {
   untreated = model.readings(each(model.Spread.all), columns, 2)
   expect_groups_match(treated, untreated)
 }
+
+fn block_of(treated: [Int], untreated: [Int]) -> FieldBlock { FieldBlock { treated, untreated } }
+
+fn block_a() -> FieldBlock { block_of([12, 13, 15], [10]) }
+
+fn block_b() -> FieldBlock { block_of([34], [30, 31, 33]) }
+
+test "one block has the intervals and refusals of its two groups" {
+  trial = FieldTrial([block_of([52, 55, 55, 61], [48, 50, 57])])
+  expect_interval(trial.interval(1000), 3, "-2 to 7")
+  expect_interval(trial.interval(1), 5, "4 to 5")
+  for z in [1645, 1767] { expect_interval(trial.interval(z), 1, "-5 to 13") }
+  for z in [1768, 1960] {
+    expect trial.interval(z) fails :too_few_readings(named) and named == z
+  }
+
+  for z in [0, -1960] {
+    expect trial.interval(z) fails :z_not_positive(named) and named == z
+  }
+
+  expect "{trial.median()}" == "4.5"
+}
+
+test "a trial's weight is the sum of its blocks' own" {
+  trial = FieldTrial([block_a(), block_b(), block_of([1, 2], [40, 41, 41])])
+  expect_interval(trial.interval(1645), 2, "-40 to 4")
+  expect_interval(trial.interval(1960), 1, "-40 to 5")
+  expect trial.interval(2576) fails :too_few_readings(2576)
+}
+
+test "lost plots don't change an interval" {
+  blocks = [block_of([], [5, 6]), block_a(), block_of([7], []), block_b(), block_of([], [])]
+  expect_interval(FieldTrial(blocks).interval(500), 2, "2 to 4")
+  expect_interval(FieldTrial([block_a(), block_b()]).interval(500), 2, "2 to 4")
+}
+
+test "eight blocks give a narrower interval than one of them" {
+  readings = List.filled_by(8000, index => index)
+  blocks = List.filled_by(8, b => {
+    block_of(readings[1000 * b + 50..1000 * b + 60], readings[1000 * b..1000 * b + 10])
+  })
+
+  expect_interval(FieldTrial(blocks).interval(1960), 326, "49 to 51")
+  expect_interval(FieldTrial(blocks[..1]).interval(1960), 24, "47 to 53")
+  expect_interval(FieldTrial(blocks[..1]).interval(2576), 15, "45 to 55")
+}
+
+fn expect_blocks_match(readings: [(List<Int>, List<Int>)]) {
+  trial = FieldTrial(readings.map(((treated, untreated)) => block_of(treated, untreated)))
+  expect_intervals_match(
+    model.sorted_block_differences(readings),
+    readings.map(((treated, untreated)) => (treated.size, untreated.size)),
+    trial.median(),
+    z => trial.interval(z),
+  )
+}
+
+// The last block makes sure that there's a difference.
+test "a trial's intervals match each block's listed differences" (
+  readings: List<(List<Int>, List<Int>)>,
+  a: Int,
+  b: Int,
+) {
+  var sorted = readings.map(((first, second)) => (first.sorted(), second.sorted()))
+  sorted.push(([a], [b]))
+  expect_blocks_match(sorted)
+}
+
+test "a trial's intervals match the listed differences, however the readings are spread" {
+  (first, second) = (each(model.Spread.all), each(model.Spread.all))
+  expect_blocks_match([(3, 4), (0, 2), (20, 25), (1, 260), (1, 1)].map(((rows, columns)) => {
+    (model.readings(first, rows, columns), model.readings(second, columns, 100 + rows))
+  }))
+}
