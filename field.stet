@@ -40,8 +40,9 @@ pub fn Field.without(blocks: [FieldBlock], number: Int) -> Field {
   Field { before: blocks[..number], after: blocks[number + 1..] }
 }
 
-// Returns the difference at a rank, among all that the blocks have.
-pub fn Field.select(self, rank: i128) -> Answer {
+// Returns the difference at a rank, among all that the blocks have. The search starts from `near`,
+// which saves most of its walks if that's the difference at a nearby rank.
+pub fn Field.select(self, rank: i128, near: i128? = none) -> Answer {
   proved require 1 <= rank <= @listed().size
   claim result.is_right(@listed(), rank) and -far < result.value < far
 
@@ -56,7 +57,12 @@ pub fn Field.select(self, rank: i128) -> Answer {
 
     if search.answer() is some(answer) { return answer }
 
-    trial = search.trial()
+    trial = if search.walks == 0 and near is some(value) {
+      search.allowed(value)
+    } else {
+      search.trial()
+    }
+
     found = @split(trial)
     proof dividing_narrows(search, found, @listed(), trial)
     search = search.narrowed(found)

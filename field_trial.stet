@@ -171,7 +171,9 @@ pub fn FieldTrial.median_without(self, block: Int) -> Median fails CannotLeaveOu
 pub fn FieldTrial.interval(self, z: Int) -> Interval fails NoInterval {
   k = checked_k(@blocks, @total, z)
   whole = Field.whole(@blocks)
-  Interval { lower: whole.select(k).value, upper: whole.select(@total + 1 - k).value, k }
+  lower = whole.select(k).value
+  upper = whole.select(@total + 1 - k, near: lower).value
+  Interval { lower, upper, k }
 }
 
 fn median_of_field(kept: Field, count: i128) -> Median {

@@ -190,5 +190,6 @@ test "a trial and its queries allocate nothing, with a large block among many sm
     _ = trial.median_without(100)
     _ = trial.at_rank(1000)
     _ = trial.count_at_most(0)
+    _ = trial.interval(1960)
   }) == 0
 }

@@ -158,6 +158,7 @@ test "a query allocates nothing, even on a staircase that is cut into pieces" {
     _ = differences.median()
     _ = differences.at_rank(1000)
     _ = differences.count_at_most(0)
+    _ = differences.interval(1960)
   }) == 0
 }
 
@@ -185,6 +186,7 @@ test "a million readings take a small summary, and their queries allocate nothin
     _ = differences.median()
     _ = differences.at_rank(differences.count() / 100)
     _ = differences.count_at_most(0)
+    _ = differences.interval(1960)
   }) == 0
 }
 

@@ -3,7 +3,7 @@
 
 import parallel
 import random
-import shift { FieldBlock, FieldTrial, Median }
+import shift { FieldBlock, FieldTrial, Interval, Median }
 
 const time_limit = 2s  // The ticket asks for about a second, and the machine may be busy.
 
@@ -66,6 +66,20 @@ fn check_median(blocks: [FieldBlock], median: Median) {
   check_rank(blocks, count / 2 + 1, median.upper)
 }
 
+// It's for z = 1960. At these sizes, a float is good to a thousandth.
+fn check_interval(blocks: [FieldBlock], interval: Interval) {
+  count = pairs_at_most(blocks, i128.max_value())
+  weight = blocks.sum(block => {
+    (t, u) = (i128(block.treated.size), i128(block.untreated.size))
+    t * u * (t + u + 1)
+  })
+
+  formula = F64(count) / 2.0 - 1.96 * (F64(weight) / 12.0).sqrt()
+  if F64(interval.k) != formula.floor() { panic("k is {interval.k}, and the formula is {formula}") }
+  check_rank(blocks, interval.k, interval.lower)
+  check_rank(blocks, count + 1 - interval.k, interval.upper)
+}
+
 fn check_equal(name: Str, found: i128, expected: i128) {
   if found != expected { panic("{name} is {found}, and should be {expected}") }
 }
@@ -95,8 +109,12 @@ fn check_queries(name: Str, blocks: [FieldBlock]) {
   up_to_zero = timed(edit slowest, () => trial.count_at_most(0))
   check_equal("the count up to zero", up_to_zero, pairs_at_most(blocks, 0))
 
-  Console.print("{name}: slowest call in {slowest.ms()} ms")
-  if slowest > time_limit { panic("a call took more than {time_limit}") }
+  // An interval takes two searches, so it's timed apart.
+  var interval_time = 0s
+  check_interval(blocks, timed(edit interval_time, () => trial.interval(1960)))
+
+  Console.print("{name}: interval in {interval_time.ms()} ms, other calls in {slowest.ms()} ms")
+  if max(slowest, interval_time) > time_limit { panic("a call took more than {time_limit}") }
 }
 
 // The soil adds 1000 from each block to the next, and the treatment adds 50.
@@ -105,7 +123,8 @@ fn check_rising_soil() {
     (List.filled_by(10, k => 1000 * block + 50 + k), List.filled_by(10, k => 1000 * block + k))
   })
 
-  trial = FieldTrial(borrowed(groups))
+  blocks = borrowed(groups)
+  trial = FieldTrial(blocks)
   check_equal("the count", trial.count(), 10_000_000)
   check_equal("twice the median", trial.median().doubled(), 100)
   check_equal("the count up to 50", trial.count_at_most(50), 5_500_000)
@@ -114,6 +133,7 @@ fn check_rising_soil() {
   _ = parallel.map([(1, 41), (100_000, 41), (100_001, 42), (10_000_000, 59)], ((rank, value)) => {
     check_equal("twice the median of the rest", trial.median_without(value).doubled(), 100)
     check_equal("rank {rank}", trial.at_rank(rank), value)
+    check_interval(blocks, trial.interval(1960))
   })
 }
 

@@ -39,7 +39,7 @@ fn peak() -> Int {
 // There are enough queries for a small leak to show.
 fn query(treated: [Int], untreated: [Int]) -> i128 {
   differences = shift.Differences(treated, untreated)
-  var sum = differences.median().doubled()
+  var sum = differences.median().doubled() + differences.interval(1960).lower
   for part in 1..=20 {
     sum += differences.count_at_most(differences.at_rank(differences.count() * part / 20))
   }
@@ -58,6 +58,7 @@ fn query_blocks(treated: [Int], untreated: [Int], count: Int) -> i128 {
   trial = shift.FieldTrial(blocks)
   sum = trial.median().doubled()
     + trial.median_without(count / 2).doubled()
+    + trial.interval(1960).lower
     + trial.count_at_most(trial.at_rank(trial.count() / 4))
   growth = peak() - with_blocks
   Console.print("{count} blocks: {growth / kilobyte} KB more")

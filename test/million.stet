@@ -60,6 +60,12 @@ fn check_rank(treated: [Int], untreated: [Int], rank: i128, answer: i128) {
   }
 }
 
+// At these sizes, a float is good to a thousandth.
+fn check_k(count: i128, weight: i128, k: i128) {
+  formula = F64(count) / 2.0 - 1.96 * (F64(weight) / 12.0).sqrt()
+  if F64(k) != formula.floor() { panic("k is {k}, and the formula comes to {formula}") }
+}
+
 fn check_queries(name: Str, treated: [Int], untreated: [Int]) {
   count = i128(treated.size) * untreated.size
   var start = Clock.monotonic()
@@ -76,6 +82,13 @@ fn check_queries(name: Str, treated: [Int], untreated: [Int]) {
     slowest = max(slowest, Clock.monotonic() - start)
     check_rank(treated, untreated, rank, answer)
   }
+
+  start = Clock.monotonic()
+  interval = differences.interval(1960)
+  slowest = max(slowest, Clock.monotonic() - start)
+  check_k(count, count * (treated.size + untreated.size + 1), interval.k)
+  check_rank(treated, untreated, interval.k, interval.lower)
+  check_rank(treated, untreated, count + 1 - interval.k, interval.upper)
 
   if differences.count_at_most(0) != pairs_at_most(treated, untreated, 0) {
     panic("a count is wrong")
