@@ -169,6 +169,23 @@ pub fn FieldTrial.median_without(self, block: Int) -> Median fails CannotLeaveOu
 // Returns the median's confidence interval. `z` is the usual multiplier in thousandths, such as
 // 1960 for 95%.
 pub fn FieldTrial.interval(self, z: Int) -> Interval fails NoInterval {
+  spec n = @listed().size
+  spec s = listing.weight(@blocks)
+
+  claim succeeds == (z > 0 and listing.is_within_formula(1, n, s, z))
+  claim if fails problem {
+    problem == if z <= 0 { :z_not_positive(z) } else { :too_few_readings(z) }
+  }
+
+  claim if succeeds { listing.is_k(result.k, n, s, z) }
+  claim if succeeds { listing.has_rank_in(@listed(), result.lower, result.k) }
+  claim if succeeds {
+    listing.has_rank_in(@listed(), result.upper, n + 1 - result.k)
+  }
+
+  claim never panics
+  claim terminates
+
   k = checked_k(@blocks, @total, z)
   whole = Field.whole(@blocks)
   lower = whole.select(k).value

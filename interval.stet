@@ -6,7 +6,11 @@ part of shift
 pub type Interval { pub readonly lower: i128, pub readonly upper: i128, pub readonly k: i128 }
 
 Interval is Shown {
-  fn text(self) -> Text { "{@lower} to {@upper}" }
+  fn text(self) -> Text {
+    claim result == signed_decimal(@lower) + " to " + signed_decimal(@upper)
+
+    "{@lower} to {@upper}"
+  }
 }
 
 // Each case holds z, as it was given.
@@ -23,6 +27,8 @@ NoInterval is Shown {
 
 // The blocks have `count` differences.
 fn checked_k(blocks: [FieldBlock], count: i128, z: Int) -> i128 fails NoInterval {
+  proved require count == listing.within_blocks(blocks).size, count <= max_cells
+
   if z <= 0 { fail :z_not_positive(z) }
   confidence.lower_rank(blocks, count, z) else fail :too_few_readings(z)
 }

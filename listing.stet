@@ -38,6 +38,32 @@ pub spec fn has_rank_in(listed: [Int], value: Int, rank: Int) -> Bool {
   up_to(listed, value - 1) < rank <= up_to(listed, value)
 }
 
+// S, in the formula for a confidence interval.
+pub spec fn weight(blocks: [FieldBlock]) -> Int {
+  blocks.sum(block => block_weight(block.treated.size, block.untreated.size))
+}
+
+pub spec fn block_weight(t: Int, u: Int) -> Int { t * u * (t + u + 1) }
+
+// The rank is at or below N/2 - (z/1000) * sqrt(S/12), for a positive z. Claims have no square
+// roots, so this says that N/2 - rank isn't negative, and that its square is at least
+// (z/1000)^2 * S/12. Each side is multiplied by its divisors.
+pub spec fn is_within_formula(rank: Int, n: Int, s: Int, z: Int) -> Bool {
+  n - 2 * rank >= 0 and (n - 2 * rank) * (n - 2 * rank) * (1000 * 1000 * 12) >= s * z * z * (2 * 2)
+}
+
+pub spec fn is_k(rank: Int, n: Int, s: Int, z: Int) -> Bool {
+  is_within_formula(rank, n, s, z) and not is_within_formula(rank + 1, n, s, z)
+}
+
+// So k is the largest rank within the formula, and a larger z never raises it.
+pub proof fn less_stays_within(rank: Int, lower_rank: Int, n: Int, s: Int, z: Int, lower_z: Int) {
+  require s >= 0, 0 < lower_z <= z
+  claim if lower_rank <= rank and is_within_formula(rank, n, s, z) {
+    is_within_formula(lower_rank, n, s, lower_z)
+  }
+}
+
 pub proof fn counts_the_list(rows: [Int], columns: [Int], value: Int) {
   about up_to(differences(rows, columns), value)
   claim differences(rows, columns).size == rows.size * columns.size
@@ -130,4 +156,12 @@ pub proof fn next_block(blocks: [FieldBlock], at: Int) {
 
   more_blocks(blocks, at, at + 1)
   counts_the_list(blocks[at].treated, blocks[at].untreated, 0)
+}
+
+pub proof fn one_block(blocks: [FieldBlock]) {
+  require blocks.size == 1
+  claim within_blocks(blocks).size == blocks[0].treated.size * blocks[0].untreated.size
+  claim weight(blocks) == block_weight(blocks[0].treated.size, blocks[0].untreated.size)
+
+  next_block(blocks, 0)
 }

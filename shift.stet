@@ -157,7 +157,25 @@ pub fn Differences.median(self) -> Median {
 // Returns the median's confidence interval. `z` is the usual multiplier in thousandths, such as
 // 1960 for 95%.
 pub fn Differences.interval(self, z: Int) -> Interval fails NoInterval {
-  k = checked_k([FieldBlock { treated: @treated, untreated: @untreated }], @count(), z)
+  spec n = @treated.size * @untreated.size
+  spec s = listing.block_weight(@treated.size, @untreated.size)
+
+  claim succeeds == (z > 0 and listing.is_within_formula(1, n, s, z))
+  claim if fails problem {
+    problem == if z <= 0 { :z_not_positive(z) } else { :too_few_readings(z) }
+  }
+
+  claim if succeeds { listing.is_k(result.k, n, s, z) }
+  claim if succeeds {
+    @has_rank(result.lower, result.k) and @has_rank(result.upper, n + 1 - result.k)
+  }
+
+  claim never panics
+  claim terminates
+
+  blocks = [FieldBlock { treated: @treated, untreated: @untreated }]
+  proof listing.one_block(blocks)
+  k = checked_k(blocks, @count(), z)
   lower = @select<on_all_cores>(k).value
   upper = @select<on_all_cores>(@count() + 1 - k).value
   Interval { lower, upper, k }
