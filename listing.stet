@@ -165,3 +165,11 @@ pub proof fn one_block(blocks: [FieldBlock]) {
 
   next_block(blocks, 0)
 }
+
+pub proof fn ranks_are_in_order(listed: [Int], low: Int, low_rank: Int, high: Int, high_rank: Int) {
+  require has_rank_in(listed, low, low_rank), has_rank_in(listed, high, high_rank)
+  require low_rank <= high_rank
+  claim low <= high
+
+  list_counts_rise(listed, high, low - 1)
+}

@@ -5,7 +5,7 @@ pub module
 
 must not panic
 
-part field_trial, interval
+part field_trial, interval, proofs/intervals
 
 import ./confidence
 import ./facts { far }
