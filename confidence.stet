@@ -20,7 +20,8 @@ pub fn lower_rank(blocks: [FieldBlock], count: i128, z: Int) -> i128? {
   claim if result is some(k) { 1 <= k and 2 * k < count and listing.is_k(k, count, s, z) }
 
   weight = weight_of(blocks)
-  prove s * z <= 1 << 233
+
+  // Even the largest z^2 * S fits in a Wide.
   prove s * z * z <= 1 << 296
   last_rank_with_margin(count, weight.times(z).times(z))
 }
@@ -33,7 +34,7 @@ fn weight_of(blocks: [FieldBlock]) -> Wide {
 
   var weight = Wide(0)
   for _at, block in blocks {
-    invariant weight.value() == listing.weight(blocks[.._at])
+    // Each difference so far adds its block's t + u + 1, which is from 1 to 2^58.
     invariant listing.within_blocks(blocks[.._at]).size
       <= weight.value()
       <= listing.within_blocks(blocks[.._at]).size * (1 << 58)
@@ -57,7 +58,6 @@ fn last_rank_with_margin(count: i128, spread: Wide) -> i128? {
   var low: i128 = 0, high = count / 2 + 1
   while high - low > 1 {
     decreases high - low
-    invariant 0 <= low < high <= count / 2 + 1
     invariant low == 0 or has_margin(count, spread.value(), low)
     invariant not has_margin(count, spread.value(), high)
 

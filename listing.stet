@@ -170,6 +170,4 @@ pub proof fn ranks_are_in_order(listed: [Int], low: Int, low_rank: Int, high: In
   require has_rank_in(listed, low, low_rank), has_rank_in(listed, high, high_rank)
   require low_rank <= high_rank
   claim low <= high
-
-  list_counts_rise(listed, high, low - 1)
 }

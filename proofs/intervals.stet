@@ -26,8 +26,11 @@ pub proof fn larger_z_never_narrows(differences: Differences, z: Int, larger_z: 
   spec n = differences.treated.size * differences.untreated.size
   spec s = listing.block_weight(differences.treated.size, differences.untreated.size)
   if differences.interval(larger_z) returns outer {
+    // The larger z's k is within the smaller one's formula, so that has a k too.
     listing.less_stays_within(outer.k, 1, n, s, larger_z, z)
     spec inner = differences.interval(z)
+
+    // That k can't be less, or the next rank would be within its formula.
     listing.less_stays_within(outer.k, inner.k + 1, n, s, larger_z, z)
     smaller_k_covers(differences.listed(), outer, inner)
   }
@@ -39,8 +42,11 @@ pub proof fn larger_z_never_narrows_a_trial(trial: FieldTrial, z: Int, larger_z:
 
   spec (n, s) = (trial.listed().size, listing.weight(trial.blocks))
   if trial.interval(larger_z) returns outer {
+    // The larger z's k is within the smaller one's formula, so that has a k too.
     listing.less_stays_within(outer.k, 1, n, s, larger_z, z)
     spec inner = trial.interval(z)
+
+    // That k can't be less, or the next rank would be within its formula.
     listing.less_stays_within(outer.k, inner.k + 1, n, s, larger_z, z)
     smaller_k_covers(trial.listed(), outer, inner)
   }
@@ -60,6 +66,8 @@ proof fn middle_is_inside(listed: [Int], interval: Interval, median: Median) {
   claim interval.holds(median)
 
   spec (n, k) = (listed.size, interval.k)
+
+  // The four ranks are in order, and so are their differences.
   listing.ranks_are_in_order(listed, interval.lower, k, median.lower, (n + 1) / 2)
   listing.ranks_are_in_order(listed, median.lower, (n + 1) / 2, median.upper, n / 2 + 1)
   listing.ranks_are_in_order(listed, median.upper, n / 2 + 1, interval.upper, n + 1 - k)
