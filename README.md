@@ -15,6 +15,7 @@ fn main() {
   Console.print("{differences.median()}")          // 4.5
   Console.print("{differences.at_rank(1)}")        // -5
   Console.print("{differences.count_at_most(0)}")  // 3
+  Console.print("{differences.interval(1645)}")    // -5 to 13
 }
 ```
 
@@ -25,6 +26,7 @@ fn main() {
 | `at_rank(k)` | Returns the kth smallest. Ranks run from 1 to `count()`, and any other fails with `ImpossibleRank`. |
 | `median()` | Returns a `Median`, whose `lower` and `upper` are the two middle differences, or both the middle one. It prints as their exact mean, and `doubled()` is their sum. |
 | `count_at_most(value)` | Returns how many differences are at or below a value. |
+| `interval(z)` | Returns the median's [confidence interval](#a-confidence-interval), or fails with `NoInterval`. |
 
 A reading can be any Int. Differences, counts and ranks are i128s, which hold them all. `Int.of(x)` narrows one, or returns none if it doesn't fit.
 
@@ -51,6 +53,7 @@ fn main() {
   Console.print("{trial.at_rank(12)}")        // 5
   Console.print("{trial.count_at_most(0)}")   // 6
   Console.print("{trial.median_without(2)}")  // 3
+  Console.print("{trial.interval(1960)}")     // -40 to 5
 }
 ```
 
@@ -58,13 +61,32 @@ fn main() {
 |-|-|
 | `FieldBlock { treated, untreated }` | Borrows one block's readings, each group in ascending order. Either or both may be empty. Such a block adds no differences, and keeps its number. |
 | `FieldTrial(blocks)` | Borrows an array or a List of any number of blocks, which are numbered from 0. Make it once for any number of queries. It fails with `BadTrial`. |
-| `count()`, `at_rank(k)`, `median()`, `count_at_most(value)` | Work as they do for `Differences`. |
+| `count()`, `at_rank(k)`, `median()`, `count_at_most(value)`, `interval(z)` | Work as they do for `Differences`. |
 | `median_without(block)` | Returns the median of the other blocks, and leaves the trial as it was. It fails with `CannotLeaveOut`, which is `:no_such_block(block)`, or `:no_differences_left(block)` if no other block has any. |
 
 A `BadTrial` is the first of these that applies:
 - `:unsorted(Unsorted { block, group, index })` names the lowest-numbered bad block, its bad group (treated first), and the index in that group of the first reading that's less than the one before it.
 - `:no_differences` includes a trial with no blocks.
 - `:too_many_differences` means more than 2^112 (about 5 × 10^33), which is the limit.
+
+## A confidence interval
+`interval(z)` takes the usual multiplier in thousandths, as an Int.
+
+| Confidence | z |
+|-|-:|
+| 90% | 1645 |
+| 95% | 1960 |
+| 99% | 2576 |
+
+It returns an `Interval`, whose `lower` is the difference at rank `k` and whose `upper` is the one at rank N + 1 − `k`. It prints as its two ends, as in "-2 to 7".
+
+`k` is the largest whole number at or below N/2 − (z/1000) × √(S/12), and nothing is rounded before that. N is the count of differences, and S is the sum of t × u × (t + u + 1) over blocks of t treated and u untreated readings. Two groups count as one block.
+
+That's the textbook rule for large samples, with no correction for ties or continuity. So **the confidence is approximate for small or heavily tied trials.**
+
+A `NoInterval` is the first of these that applies:
+- `:z_not_positive(z)` means that z is zero or less.
+- `:too_few_readings(z)` means that `k` would be under 1, so there are too few readings for that much confidence.
 
 ## How it works
 The table of differences is ordered along its rows and columns, so the cells above a trial value end at a staircase. One walk along it counts them, and finds the nearest difference on each side, with many of its ties. search.stet narrows in on a rank by such walks. It interpolates between the counts so far, and falls back on halving, so that a search takes at most 77 walks.
@@ -76,6 +98,8 @@ The pass that checks large groups also makes a small summary of them (curve.stet
 staircase.stet cuts a long staircase into pieces, and walks them on all cores. Each piece goes by the fastest way that fits it: tiles of 32 by 32 closely spaced readings (tiles.stet), binary searches where one group far outnumbers the other (leaps.stet), or single steps in sixteen lanes (lanes.stet).
 
 A trial in blocks takes the same search. For each value that it tries, field.stet walks every block's own staircase and adds up what they find, with the blocks shared among the cores. A small block takes plain steps (short.stet). No block has a summary, so memory doesn't grow with their number.
+
+An interval takes one search for each end. confidence.stet finds its k without a square root, by comparing squares in exact numbers of 300 bits (wide.stet).
 
 ## Speed and memory
 bench/season.stet times ten trials with a million plants in each group, half weighed in milligrams and half in grams. Each is checked, and asked for its median, eight other ranks and one count. These times are from a shared Xeon, and vary by a fifth with its load. A development build is far slower.
@@ -99,7 +123,7 @@ bench/shapes.stet times other tables. These are for the check, the median and tw
 
 However many readings there are, a sketch holds at most about 16 KB and tallies 128 KB, and making one takes about twice as much again for a moment. A query keeps its work on the stack. Stet's runtime for threads adds 1 to 2 MB to a program that doesn't have it already. Since these calls may use the heap and start threads, a caller can't claim that it never allocates.
 
-test/blocks.stet times trials with a million readings in each group. These are for the slowest single call, on four cores with AVX-512. One core takes three or four times as long.
+test/blocks.stet times trials with a million readings in each group. These are for the slowest call other than `interval`, on four cores with AVX-512. One core takes three or four times as long.
 
 | Blocks | Evenly spread | Of every scale up to 2^63 |
 |-|-:|-:|
@@ -108,6 +132,8 @@ test/blocks.stet times trials with a million readings in each group. These are f
 | 100,000 of ten and ten | 60 ms | 280 ms |
 | A million of one and one | 70 ms | 430 ms |
 | One huge one among 100,000 tiny ones | 50 ms | 140 ms |
+
+An interval takes up to about twice as long as a median, for two groups or for blocks. The slowest, a million blocks with readings of every scale, takes about a third longer than the table's time.
 
 A trial and its queries take nothing from the heap, apart from what the threads do. The list of blocks is the caller's, at 32 bytes a block.
 
@@ -127,6 +153,13 @@ These hold for a trial in blocks, with any number of blocks of any sizes.
 - **The refusals.** A trial is refused exactly when a group is unsorted, or else it has no differences or more than 2^112, and the refusal says which. It names the first bad block, group and index. A rank is refused exactly when it's outside 1 to `count()`. Leaving a block out is refused exactly when there's no such block or no differences would be left, and says which.
 - **Every call ends, none panics, and nothing overflows.**
 
+These hold for the interval of two groups or of a trial in blocks, with any z.
+- **The answer.** `k` is exactly the formula's. Claims have no square roots, so listing.stet states the formula with both sides squared. The ends are what listing the differences, sorting them and counting `k` in from each end would give, and an interval prints as those two.
+- **The refusals.** It's refused exactly when z is zero or less, or else `k` would be under 1. The refusal says which, and has that z.
+- **The median lies in the interval,** ends included, and so do both of the middle differences.
+- **A larger z never narrows it.** Neither end moves inward, and if a z is answered then so is every smaller one above zero.
+- **Every call ends, none panics, and nothing overflows.**
+
 facts.stet says what a walk has to find in a rectangle of the table, and each way of walking is proved against that. The lemmas are in proofs/.
 
 The proofs stop at the source code. They assume that Stet's compiler and standard library are right, that a parallel loop gives a plain loop's result, and that memory doesn't run out. Nothing is proved about how good a guess is, which only affects speed.
@@ -138,7 +171,11 @@ A program that imports the package is told of no unproved guard or loop, and can
 - **Speed.** test/million.stet times queries on a trillion differences, spread in nine ways, and checks each answer by counting another way.
 - **The built vectors and threads.** test/generated.stet compares them with a plain walk, with several queries running at once. The other tests compare the answers, and each way of walking, with listing and sorting.
 - **The speed and memory of a trial in blocks.** test/blocks.stet times eight ways of dividing the readings and four of spreading them, checks each answer by counting another way, and runs several queries at once. field_trial.tests finds that no call allocates on one thread, and test/memory.stet holds the built program to the same 900 KB with up to a million blocks.
+- **The speed and memory of an interval.** The same tests and scripts time it and measure it, on a million readings in each group.
+- **That squaring the formula keeps its meaning.** confidence.tests compares k with a model that takes an exact square root, up to the largest sizes and z.
 - **The wording of a refusal's message.**
 - **What an importer is told and can prove.** slow/importer.sh tries that, and runs the two examples above. It takes a few minutes, so run it by hand after changing a proof.
+
+How often an interval really covers the true shift is neither proved nor tested. That rests on the textbook's approximation.
 
 A table of more than 2^63 differences needs billions of readings. The proofs cover it, and slow/huge.stet runs one with each kind of summary. Run that by hand. No machine could check a trial of more than 2^112 differences, so that refusal is proved, and run only with a smaller limit.

@@ -4,6 +4,7 @@ part of shift
 
 // `lower` is the kth smallest difference, and `upper` is the kth largest. It prints as "-2 to 7".
 pub type Interval { pub readonly lower: i128, pub readonly upper: i128, pub readonly k: i128 }
+  claim -far < @lower < far and -far < @upper < far
 
 Interval is Shown {
   fn text(self) -> Text {

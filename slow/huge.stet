@@ -23,7 +23,8 @@ fn readings(size: Size, gap: Int) -> List<Int> {
   list
 }
 
-fn check(size: Size, gap: Int) {
+// `k` is that of the interval for z = 1960. It was worked out separately, with exact integers.
+fn check(size: Size, gap: Int, k: i128) {
   group = readings(size, gap)
   differences = shift.Differences(group, group)
 
@@ -40,6 +41,11 @@ fn check(size: Size, gap: Int) {
   check_equal("the last zero", differences.at_rank(negatives + zeros), 0)
   check_equal("the first positive", differences.at_rank(negatives + zeros + 1), gap)
   check_equal("the largest", differences.at_rank(count), 2 * values * gap)
+
+  interval = differences.interval(1960)
+  check_equal("the interval's k", interval.k, k)
+  check_equal("its lower end", interval.lower, 0)
+  check_equal("its upper end", interval.upper, 0)
   Console.print("{count} differences, {gap} apart: right")
 }
 
@@ -49,10 +55,10 @@ fn check_equal(name: Str, found: i128, expected: i128) {
 
 fn main() {
   // If zeros take memory here, it's better to find out on 800 MB of them.
-  check(100_000_000, 1)
+  check(100_000_000, 1, 4_999_199_833_348_690)
   :ok(_, _, peak) = Process.resource_usage() else panic("the system reports its peak memory")
   if peak > 200_000_000 { panic("unwritten zeros take memory on this system") }
 
   // These get tallies, a sketch, and no summary.
-  for gap in [1, 1000, 1 << 50] { check(huge_size, gap) }
+  for gap in [1, 1000, 1 << 50] { check(huge_size, gap, 4_804_861_890_680_004_052) }
 }

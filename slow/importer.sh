@@ -43,9 +43,19 @@ fn pull_of_block(blocks: [shift.FieldBlock], block: Int) -> i128? {
   trial.median().doubled() - without.doubled()
 }
 
+fn widths(differences: shift.Differences, trial: shift.FieldTrial, z: Int) -> (i128, i128)? {
+  claim never panics
+  claim terminates
+
+  pooled = differences.interval(z) catch _ { return none }
+  blocked = trial.interval(z) catch _ { return none }
+  (pooled.upper - pooled.lower, blocked.upper - blocked.lower)
+}
+
 fn main() -> u8 {
   block = shift.FieldBlock { treated: [1, 2], untreated: [0] }
-  u8(doubled_median([1, 2], [0]) != 3 or pull_of_block([block, block], 1) != 0)
+  found = widths(shift.Differences([1, 2, 3], [0]), shift.FieldTrial([block, block]), 1)
+  u8(doubled_median([1, 2], [0]) != 3 or pull_of_block([block, block], 1) != 0 or found != (2, 1))
 }
 END
 stet prove --thorough
