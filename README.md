@@ -133,7 +133,7 @@ test/blocks.stet times trials with a million readings in each group. These are f
 | A million of one and one | 70 ms | 430 ms |
 | One huge one among 100,000 tiny ones | 50 ms | 140 ms |
 
-An interval takes up to about twice as long as a median, for two groups or for blocks. The slowest, a million blocks with readings of every scale, takes about a third longer than the table's time.
+An interval takes about twice as long as a median, for two groups or for blocks. The slowest, a million blocks with readings of every scale, takes about a third longer than the table's time.
 
 A trial and its queries take nothing from the heap, apart from what the threads do. The list of blocks is the caller's, at 32 bytes a block.
 
