@@ -138,19 +138,19 @@ An interval takes about twice as long as a median, for two groups or for blocks.
 A trial and its queries take nothing from the heap, apart from what the threads do. The list of blocks is the caller's, at 32 bytes a block.
 
 ## What's proved
-These hold for readings of any size and value, whichever summary and ways of walking they get.
+These hold for two groups, with any number of readings of any value.
 - **The answers.** `at_rank`, both ends of `median` and `count_at_most` give what listing every difference and sorting would. listing.stet defines that, and shares no code with the package. `doubled()` is the sum of the two ends, and a median prints as exactly half of it.
-- **The refusals.** Readings are refused exactly when a group is empty or unsorted, and a rank exactly when it's outside 1 to `count()`, which is the product of the two sizes. A refusal of readings names the first bad group and its first fall. A refusal of a rank has that rank and the count.
+- **The refusals.** Readings are refused exactly when a group is empty or unsorted, and a rank exactly when it's outside 1 to `count()`, which is the product of the two sizes. A refusal of readings names the first bad group and, if it's unsorted, the first reading that's out of order. A refusal of a rank has that rank and the count.
 - **Every call ends, and none panics.** So every sorted input and every possible rank is answered. A search narrows its range at most 77 times.
 - **Nothing overflows.** Ordinary arithmetic always fits. What wraps on purpose is proved to give the exact result wherever it's used: the two subtractions in block.stet, the 16-bit offsets in tiles.stet and the sums modulo 2^64 in curve.stet.
-- **Memory, as far as the threads allow.**
-  - The search and the walks behind a count, a rank and a median never allocate, apart from the one parallel loop that shares out a long staircase. That's shown of the same code with a plain loop in its place.
-  - Each thread's share of checking the readings never allocates.
-  - The items of a summary take at most 128 KB for tallies, and under 17 KB for a sketch.
+- **Almost no memory is needed.** These parts of that are proved, and [the rest](#whats-only-tested) is only tested.
+  - The search for a count, a rank or a median takes nothing from the heap, apart from what it takes to share the work among the cores.
+  - Nor does the scan that finds whether the readings are in order. The check as a whole does, to make its summary of them.
+  - The finished summary holds at most 128 KB of numbers for tallies, and under 17 KB for a sketch.
 
 These hold for a trial in blocks, with any number of blocks of any sizes.
 - **The answers.** `count`, `at_rank`, both ends of `median` and `count_at_most` give what listing each block's own differences, putting the lists together and sorting would. `median_without` gives the same for the other blocks. So no answer compares plants of two blocks.
-- **The refusals.** A trial is refused exactly when a group is unsorted, or else it has no differences or more than 2^112, and the refusal says which. It names the first bad block, group and index. A rank is refused exactly when it's outside 1 to `count()`. Leaving a block out is refused exactly when there's no such block or no differences would be left, and says which.
+- **The refusals.** A trial is refused exactly when a group is unsorted, or else it has no differences or more than 2^112, and the refusal says which. If it's unsorted, the refusal names the first bad block, group and index. A rank is refused exactly when it's outside 1 to `count()`. Leaving a block out is refused exactly when there's no such block or no differences would be left, and says which.
 - **Every call ends, none panics, and nothing overflows.**
 
 These hold for the interval of two groups or of a trial in blocks, with any z.
@@ -164,17 +164,17 @@ facts.stet says what a walk has to find in a rectangle of the table, and each wa
 
 The proofs stop at the source code. They assume that Stet's compiler and standard library are right, that a parallel loop gives a plain loop's result, and that memory doesn't run out. Nothing is proved about how good a guess is, which only affects speed.
 
-A program that imports the package is told of no unproved guard or loop, and can prove `claim never panics` and `claim terminates` of its own calls. That proves the package's claims again, and takes a few minutes. A `must not panic` line over those calls doesn't pass yet, so write `must only panic explicitly` with those claims. The checks whose proofs rest on claims still run, though they can't fail.
-
 ## What's only tested
-- **The rest of the memory,** which is what a parallel loop itself takes, what making a summary takes for a moment, and the few lines of each public call that lead to the proved code. On a million readings in each group, shift.tests counts the bytes on one thread. test/memory.stet measures the built program with its threads, whose peak may grow by 900 KB once they've started. It grows by about 400 KB.
+- **The rest of the memory for two groups,** which is what sharing work among the cores takes, what making a summary takes for a moment, and the few lines of each public call that lead to the proved code. On a million readings in each group, shift.tests counts the bytes on one thread. test/memory.stet measures the built program with its threads, whose peak may grow by 900 KB once they've started. It grows by about 400 KB.
 - **Speed.** test/million.stet times queries on a trillion differences, spread in nine ways, and checks each answer by counting another way.
 - **The built vectors and threads.** test/generated.stet compares them with a plain walk, with several queries running at once. The other tests compare the answers, and each way of walking, with listing and sorting.
 - **The speed and memory of a trial in blocks.** test/blocks.stet times eight ways of dividing the readings and four of spreading them, checks each answer by counting another way, and runs several queries at once. field_trial.tests finds that no call allocates on one thread, and test/memory.stet holds the built program to the same 900 KB with up to a million blocks.
 - **The speed and memory of an interval.** The same tests and scripts time it and measure it, on a million readings in each group.
 - **That squaring the formula keeps its meaning.** confidence.tests compares k with a model that takes an exact square root, up to the largest sizes and z.
 - **The wording of a refusal's message.**
-- **What an importer is told and can prove.** slow/importer.sh tries that, and runs the two examples above. It takes a few minutes, so run it by hand after changing a proof.
+- **What an importer is told and can prove.** A program that imports the package is told of no unproved guard or loop, and can prove `claim never panics` and `claim terminates` of its own calls. That proves the package's claims again, and takes a few minutes. slow/importer.sh tries it, and runs the two examples above, so run that by hand after changing a proof.
+  - A `must not panic` line over those calls doesn't pass yet, so write `must only panic explicitly` with those claims. The script tries neither line.
+  - Under that line, a release may refuse your own arithmetic on the answers, such as `interval.upper - interval.lower`, as an unproved overflow. Use `checked_sub` there.
 
 How often an interval really covers the true shift is neither proved nor tested. That rests on the textbook's approximation.
 
