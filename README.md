@@ -26,7 +26,7 @@ fn main() {
 | `at_rank(k)` | Returns the kth smallest. Ranks run from 1 to `count()`, and any other fails with `ImpossibleRank`. |
 | `median()` | Returns a `Median`, whose `lower` and `upper` are the two middle differences, or both the middle one. It prints as their exact mean, and `doubled()` is their sum. |
 | `count_at_most(value)` | Returns how many differences are at or below a value. |
-| `interval(z)` | Returns the median's [confidence interval](#a-confidence-interval), or fails with `NoInterval`. |
+| `interval(z)` | Returns the median's confidence interval, or fails with `NoInterval`. Read [its limits](#a-confidence-interval) before you report one. |
 
 A reading can be any Int. Differences, counts and ranks are i128s, which hold them all. `Int.of(x)` narrows one, or returns none if it doesn't fit.
 
@@ -82,7 +82,8 @@ It returns an `Interval`, whose `lower` is the difference at rank `k` and whose 
 
 `k` is the largest whole number at or below N/2 − (z/1000) × √(S/12), and nothing is rounded before that. N is the count of differences, and S is the sum of t × u × (t + u + 1) over blocks of t treated and u untreated readings. Two groups count as one block.
 
-That's the textbook rule for large samples, with no correction for ties or continuity. So **the confidence is approximate for small or heavily tied trials.**
+That's the textbook rule for large samples, with no correction for ties or continuity. So **the confidence is approximate for small or heavily tied trials.** It can also be far off, with no warning, since the readings can't show how they were weighed or grown:
+- **The weighing step has to be much finer than the interval's width,** or the interval can nearly always miss. More plants make this worse, since they narrow it. A million plants a group with a true shift of 50.4 g, weighed in whole grams, give "50 to 50". If you can't weigh more finely, move each end out by one step, here to 49 and 51. That contains the interval that the unrounded readings would give, and half a step isn't enough. Count the step in the readings' unit, so it's 1000 for whole grams that are written as milligrams.
 
 A `NoInterval` is the first of these that applies:
 - `:z_not_positive(z)` means that z is zero or less.

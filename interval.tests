@@ -1,3 +1,4 @@
+import random
 import ./model
 
 fn expect_interval(interval: Interval, k: i128, printed: Str) {
@@ -178,4 +179,62 @@ test "a trial's intervals match the listed differences, however the readings are
   expect_blocks_match([(3, 4), (0, 2), (20, 25), (1, 260), (1, 1)].map(((rows, columns)) => {
     (model.readings(first, rows, columns), model.readings(second, columns, 100 + rows))
   }))
+}
+
+test "a coarse step can miss the whole interval, until each end is moved out by that step" {
+  (treated, untreated) = ([2501, 2502, 2503, 2504, 2504], [1996, 1997, 1998, 1999, 2000])
+  exact = Differences(treated, untreated).interval(1960)
+  expect_interval(exact, 3, "502 to 507")
+
+  expect model.rounded(treated, 10, true) == [2500; 5]
+  expect model.rounded(untreated, 10, true) == [2000; 5]
+  coarse = Differences([2500; 5], [2000; 5]).interval(1960)
+  expect_interval(coarse, 3, "500 to 500")
+  expect coarse.upper < exact.lower
+
+  (lower, upper) = (coarse.lower - 10, coarse.upper + 10)
+  expect (lower, upper) == (490, 510)
+  expect lower <= exact.lower and exact.upper <= upper
+}
+
+test "half a step isn't enough on either side" {
+  (a, b, printed) = each((2504, 1996, "508 to 508"), (2496, 2004, "492 to 492"))
+  expect_interval(Differences([a; 5], [b; 5]).interval(1960), 3, printed)
+
+  (treated, untreated) = (model.rounded([a; 5], 10, true), model.rounded([b; 5], 10, true))
+  expect_interval(Differences(treated, untreated).interval(1960), 3, "500 to 500")
+}
+
+fn expect_within_a_step(exact: Interval, coarse: Interval, step: Int) {
+  expect coarse.k == exact.k
+  expect (coarse.lower - exact.lower).abs() <= step
+  expect (coarse.upper - exact.upper).abs() <= step
+}
+
+test "rounding the readings moves neither end by more than the step" (seed: Int, up: Bool) {
+  var rng = random.new(seed)
+  step = 1 + rng.below(1 << rng.below(12))
+  exact = List.filled_by(6, _ => model.readings(:even, rng.between(5, 20), rng.below(1 << 32)))
+  coarse = exact.map(group => model.rounded(group, step, up))
+
+  for z in [1, 1000, 1960, 2576] {
+    expect_within_a_step(
+      FieldTrial(paired(exact)).interval(z),
+      FieldTrial(paired(coarse)).interval(z),
+      step,
+    )
+  }
+
+  for z in [1, 1000, 1960] {
+    expect_within_a_step(
+      Differences(exact[0], exact[1]).interval(z),
+      Differences(coarse[0], coarse[1]).interval(z),
+      step,
+    )
+  }
+}
+
+// Each two groups make a block.
+fn paired(groups: [List<Int>]) -> List<FieldBlock> {
+  List.filled_by(groups.size / 2, number => block_of(groups[2 * number], groups[2 * number + 1]))
 }
