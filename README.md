@@ -159,6 +159,7 @@ These hold for the interval of two groups or of a trial in blocks, with any z.
 - **The refusals.** It's refused exactly when z is zero or less, or else `k` would be under 1. The refusal says which, and has that z.
 - **The median lies in the interval,** ends included, and so do both of the middle differences.
 - **A larger z never narrows it.** Neither end moves inward, and if a z is answered then so is every smaller one above zero.
+- **Rounding moves neither end by more than a step.** If no reading moves by more than half a step, as when each is rounded to the nearest multiple of it, then the same z is answered, with the same `k`, and each end is within a step of where it was.
 - **Every call ends, none panics, and nothing overflows.**
 
 facts.stet says what a walk has to find in a rectangle of the table, and each way of walking is proved against that. The lemmas are in proofs/.

@@ -100,7 +100,7 @@ pub fn for_trials(listed: [i128], stride: Int, check: fn(i128)) {
   }
 }
 
-// Rounds each reading to the nearest multiple of the step. One that's halfway goes up, or else down.
+// Rounds each reading to the nearest multiple of the step.
 pub fn rounded(exact: [Int], step: Int, halves_go_up: Bool) -> List<Int> {
   half = if halves_go_up { step / 2 } else { (step - 1) / 2 }
   exact.map(each => (each + half).floor_div(step) * step)

@@ -5,7 +5,7 @@ pub module
 
 must not panic
 
-part field_trial, interval, proofs/intervals
+part field_trial, interval, proofs/intervals, proofs/rounding
 
 import ./confidence
 import ./facts { far }
