@@ -22,8 +22,6 @@ pub proof fn rounding_moves_an_end_a_step_at_most(
   spec second = [FieldBlock { treated: rounded.treated, untreated: rounded.untreated }]
   listing.one_block(first)
   listing.one_block(second)
-  listing.next_block(first, 0)
-  listing.next_block(second, 0)
   prove listing.within_blocks(first) == exact.listed()
   prove listing.within_blocks(second) == rounded.listed()
   if exact.interval(z) returns interval {
@@ -86,7 +84,6 @@ proof fn ends_are_within(
   sizes_are_kept(first, second, step)
   listing.less_stays_within(one.k, other.k + 1, n, s, z, z)
   listing.less_stays_within(other.k, one.k + 1, n, s, z, z)
-  prove one.k == other.k
 
   rank_is_within(first, second, one.lower, other.lower, one.k, step)
   rank_is_within(first, second, one.upper, other.upper, n + 1 - one.k, step)
@@ -121,12 +118,10 @@ proof fn rank_is_within(
   // Each side has counted `rank` differences by a step past the other's answer.
   blocks_keep_up(first, second, step, one)
   blocks_keep_up(second, first, step, other)
-  listing.list_counts_rise(listing.within_blocks(second), one + step, other - 1)
-  listing.list_counts_rise(listing.within_blocks(first), other + step, one - 1)
 }
 
-// A difference that was at or below a value ends up at most a step above it. The next two lemmas
-// say that of one block, and of one row.
+// A difference that was at or below a value ends up at most a step above it. The next lemma says
+// that of one block.
 proof fn blocks_keep_up(first: [FieldBlock], second: [FieldBlock], step: Int, value: Int) {
   require blocks_are_within_half(first, second, step)
   claim listing.up_to(listing.within_blocks(first), value)
@@ -137,8 +132,6 @@ proof fn blocks_keep_up(first: [FieldBlock], second: [FieldBlock], step: Int, va
     spec (a, b) = (first[last], second[last])
     blocks_keep_up(first[..last], second[..last], step, value)
     rows_keep_up(a.treated, a.untreated, b.treated, b.untreated, step, value)
-    listing.next_block(first, last)
-    listing.next_block(second, last)
     listing.joining_lists(
       listing.within_blocks(first[..last]),
       listing.differences(a.treated, a.untreated),
@@ -167,24 +160,5 @@ proof fn rows_keep_up(
   if rows.size > 0 {
     spec last = rows.size - 1
     rows_keep_up(rows[..last], columns, new_rows[..last], new_columns, step, value)
-    row_keeps_up(rows[last], columns, new_rows[last], new_columns, step, value)
-  }
-}
-
-proof fn row_keeps_up(
-  row: Int,
-  columns: [Int],
-  new_row: Int,
-  new_columns: [Int],
-  step: Int,
-  value: Int,
-) {
-  require -step <= 2 * (new_row - row) <= step, are_within_half(columns, new_columns, step)
-  claim columns.count(column => row - column <= value)
-    <= new_columns.count(column => new_row - column <= value + step)
-
-  if columns.size > 0 {
-    spec last = columns.size - 1
-    row_keeps_up(row, columns[..last], new_row, new_columns[..last], step, value)
   }
 }
