@@ -64,6 +64,8 @@ fn main() {
 | `count()`, `at_rank(k)`, `median()`, `count_at_most(value)`, `interval(z)` | Work as they do for `Differences`. |
 | `median_without(block)` | Returns the median of the other blocks, and leaves the trial as it was. It fails with `CannotLeaveOut`, which is `:no_such_block(block)`, or `:no_differences_left(block)` if no other block has any. |
 
+**Each plant has to be in just one block, and that isn't checked.** Blocks that share their untreated plants get too narrow an interval. For eight blocks of 20 treated plants that all used the same 20 untreated ones, a "95%" interval held the true shift in 65% of harvests. Join such blocks into one, with all their treated readings in ascending order and the untreated ones just once. That keeps the median, and brought that interval back to 95%.
+
 A `BadTrial` is the first of these that applies:
 - `:unsorted(Unsorted { block, group, index })` names the lowest-numbered bad block, its bad group (treated first), and the index in that group of the first reading that's less than the one before it.
 - `:no_differences` includes a trial with no blocks.
@@ -84,6 +86,7 @@ It returns an `Interval`, whose `lower` is the difference at rank `k` and whose 
 
 That's the textbook rule for large samples, with no correction for ties or continuity. So **the confidence is approximate for small or heavily tied trials.** It can also be far off, with no warning, since the readings can't show how they were weighed or grown:
 - **The weighing step has to be much finer than the interval's width,** or the interval can nearly always miss. More plants make this worse, since they narrow it. A million plants a group with a true shift of 50.4 g, weighed in whole grams, give "50 to 50". If you can't weigh more finely, move each end out by one step, here to 49 and 51. That contains the interval that the unrounded readings would give, and half a step isn't enough. Count the step in the readings' unit, so it's 1000 for whole grams that are written as milligrams.
+- **Each plant has to be in just one block,** or the interval is too narrow. [Join the blocks](#a-trial-in-blocks) that have the same untreated plants.
 
 A `NoInterval` is the first of these that applies:
 - `:z_not_positive(z)` means that z is zero or less.
@@ -135,6 +138,8 @@ test/blocks.stet times trials with a million readings in each group. These are f
 | One huge one among 100,000 tiny ones | 50 ms | 140 ms |
 
 An interval takes about twice as long as a median, for two groups or for blocks. The slowest, a million blocks with readings of every scale, takes about a third longer than the table's time.
+
+In all of these times, a reading that blocks share counts once for each block that has it.
 
 A trial and its queries take nothing from the heap, apart from what the threads do. The list of blocks is the caller's, at 32 bytes a block.
 

@@ -41,7 +41,8 @@ pub type FieldTrial { blocks: [FieldBlock], total: i128 }
   claim @total == listing.within_blocks(@blocks).size and 0 < @total <= max_cells
 
 // Checks the readings once, for any number of queries. Each group of each block has to be in
-// ascending order, and may have ties or be empty. The blocks are numbered from 0.
+// ascending order, and may have ties or be empty. The blocks are numbered from 0. Each plant
+// has to be in just one block, or an interval is too narrow, and that isn't checked.
 pub fn FieldTrial.new(blocks: [FieldBlock]) -> FieldTrial fails BadTrial {
   spec count = listing.within_blocks(blocks).size
 
@@ -75,8 +76,8 @@ fn check_order(block: Int, group: Group, readings: [Int]) fails BadTrial {
   if order.first_fall(readings) is some(index) { fail :unsorted(Unsorted { block, group, index }) }
 }
 
-// Blocks can share their readings, so the size of memory doesn't limit the count. Tests pass a
-// small `limit`, since the real one takes too many readings to check.
+// Nothing stops blocks from sharing readings, so the size of memory doesn't limit the count. Tests
+// pass a small `limit`, since the real one takes too many readings to check.
 fn checked_count(blocks: [FieldBlock], limit: i128 = max_cells) -> i128 fails BadTrial {
   spec size = listing.within_blocks(blocks).size
 

@@ -238,3 +238,25 @@ test "rounding the readings moves neither end by more than the step" (seed: Int,
 fn paired(groups: [List<Int>]) -> List<FieldBlock> {
   List.filled_by(groups.size / 2, number => block_of(groups[2 * number], groups[2 * number + 1]))
 }
+
+test "blocks that share their untreated plants are accepted, borrowed or copied" {
+  untreated: List<Int> = [48, 50, 57]
+  copied: List<Int> = [48, 50, 57]
+  for second in [untreated[..], copied[..]] {
+    trial = FieldTrial([block_of([52, 55], untreated), block_of([55, 61], second)])
+    expect "{trial.median()}" == "4.5"
+    expect_interval(trial.interval(1500), 2, "-2 to 11")
+    expect_interval(trial.interval(1960), 1, "-5 to 13")
+  }
+}
+
+test "joining those blocks keeps the median, and widens the interval" {
+  (treated, untreated) = ([52, 55, 55, 61], [48, 50, 57])
+  trial = FieldTrial([block_of(treated, untreated)])
+  differences = Differences(treated, untreated)
+  expect "{trial.median()}" == "4.5" and "{differences.median()}" == "4.5"
+  expect_interval(trial.interval(1500), 1, "-5 to 13")
+  expect_interval(differences.interval(1500), 1, "-5 to 13")
+  expect trial.interval(1960) fails :too_few_readings(1960)
+  expect differences.interval(1960) fails :too_few_readings(1960)
+}
