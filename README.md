@@ -87,6 +87,7 @@ It returns an `Interval`, whose `lower` is the difference at rank `k` and whose 
 That's the textbook rule for large samples, with no correction for ties or continuity. So **the confidence is approximate for small or heavily tied trials.** It can also be far off, with no warning, since the readings can't show how they were weighed or grown:
 - **The weighing step has to be much finer than the interval's width,** or the interval can nearly always miss. More plants make this worse, since they narrow it. A million plants a group with a true shift of 50.4 g, weighed in whole grams, give "50 to 50". If you can't weigh more finely, move each end out by one step, here to 49 and 51. That contains the interval that the unrounded readings would give, and half a step isn't enough. Count the step in the readings' unit, so it's 1000 for whole grams that are written as milligrams.
 - **Each plant has to be in just one block,** or the interval is too narrow. [Join the blocks](#a-trial-in-blocks) that have the same untreated plants.
+- **Both groups have to be spread alike,** in each block. The interval is too narrow when the smaller group is the more spread, and a little too narrow when their sizes are equal. With 50 treated plants that were three times as spread as 1,000 untreated ones, a "95%" interval held the true shift in 84% of harvests. So compare the spreads first. If they differ, grow at least twice as many plants in the more spread group as in the other, or don't report the confidence.
 
 A `NoInterval` is the first of these that applies:
 - `:z_not_positive(z)` means that z is zero or less.

@@ -168,7 +168,8 @@ pub fn FieldTrial.median_without(self, block: Int) -> Median fails CannotLeaveOu
 }
 
 // Returns the median's confidence interval. `z` is the usual multiplier in thousandths, such as
-// 1960 for 95%.
+// 1960 for 95%. That confidence assumes a weighing step much finer than the interval's width, and
+// groups that are spread alike. README.md says what to do otherwise.
 pub fn FieldTrial.interval(self, z: Int) -> Interval fails NoInterval {
   spec n = @listed().size
   spec s = listing.weight(@blocks)

@@ -155,7 +155,8 @@ pub fn Differences.median(self) -> Median {
 }
 
 // Returns the median's confidence interval. `z` is the usual multiplier in thousandths, such as
-// 1960 for 95%.
+// 1960 for 95%. That confidence assumes a weighing step much finer than the interval's width, and
+// groups that are spread alike. README.md says what to do otherwise.
 pub fn Differences.interval(self, z: Int) -> Interval fails NoInterval {
   spec n = @treated.size * @untreated.size
   spec s = listing.block_weight(@treated.size, @untreated.size)
