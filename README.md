@@ -24,7 +24,7 @@ fn main() {
 | `Differences(treated, untreated)` | Borrows two arrays of Ints, and stands for every `treated[i] - untreated[j]`. Make it once for any number of queries. It fails with `BadReadings` if one is empty or isn't in ascending order. |
 | `count()` | Returns how many differences there are. |
 | `at_rank(k)` | Returns the kth smallest. Ranks run from 1 to `count()`, and any other fails with `ImpossibleRank`. |
-| `median()` | Returns a `Median`, whose `lower` and `upper` are the two middle differences, or both the middle one. It prints as their exact mean, and `doubled()` is their sum. |
+| `median()` | Returns a `Median`, whose `lower` and `upper` are the two middle differences, or both the middle one. It prints as their exact mean, and `doubled()` is their sum. `==` compares both middle differences, so [compare `doubled()`](#whether-a-block-moves-the-median) to ask whether two medians are the same number. |
 | `count_at_most(value)` | Returns how many differences are at or below a value. |
 | `interval(z)` | Returns the median's confidence interval, or fails with `NoInterval`. Read [its limits](#a-confidence-interval) before you report one. |
 
@@ -71,6 +71,28 @@ A `BadTrial` is the first of these that applies:
 - `:no_differences` includes a trial with no blocks.
 - `:too_many_differences` means more than 2^112 (about 5 × 10^33), which is the limit.
 
+### Whether a block moves the median
+**Two medians can print the same and not be `==`,** since that compares both middle differences. Compare their doubled values instead.
+
+```stet
+import field/shift
+
+fn main() {
+  blocks = [
+    shift.FieldBlock { treated: [1, 3], untreated: [0] },
+    shift.FieldBlock { treated: [2], untreated: [0] },
+  ]
+  trial = shift.FieldTrial(blocks)
+  whole = trial.median()             // Its middle differences are 2 and 2.
+  without = trial.median_without(1)  // Here they're 1 and 3.
+  has_moved = whole.doubled() != without.doubled()
+
+  Console.print("{whole} and {without}")  // 2 and 2
+  Console.print("{whole == without}")     // false
+  Console.print("{has_moved}")            // false
+}
+```
+
 ## A confidence interval
 `interval(z)` takes the usual multiplier in thousandths, as an Int.
 
@@ -80,7 +102,7 @@ A `BadTrial` is the first of these that applies:
 | 95% | 1960 |
 | 99% | 2576 |
 
-It returns an `Interval`, whose `lower` is the difference at rank `k` and whose `upper` is the one at rank N + 1 − `k`. It prints as its two ends, as in "-2 to 7".
+It returns an `Interval`, whose `lower` is the difference at rank `k` and whose `upper` is the one at rank N + 1 − `k`. It prints as its two ends, as in "-2 to 7". `==` compares `k` too, so two intervals can print the same and not be equal. To ask whether they have the same ends, compare `lower` and `upper`.
 
 `k` is the largest whole number at or below N/2 − (z/1000) × √(S/12), and nothing is rounded before that. N is the count of differences, and S is the sum of t × u × (t + u + 1) over blocks of t treated and u untreated readings. Two groups count as one block.
 
@@ -180,7 +202,7 @@ The proofs stop at the source code. They assume that Stet's compiler and standar
 - **The speed and memory of an interval.** The same tests and scripts time it and measure it, on a million readings in each group.
 - **That squaring the formula keeps its meaning.** confidence.tests compares k with a model that takes an exact square root, up to the largest sizes and z.
 - **The wording of a refusal's message.**
-- **What an importer is told and can prove.** A program that imports the package is told of no unproved guard or loop, and can prove `claim never panics` and `claim terminates` of its own calls. That proves the package's claims again, and takes a few minutes. slow/importer.sh tries it, and runs the two examples above, so run that by hand after changing a proof.
+- **What an importer is told and can prove.** A program that imports the package is told of no unproved guard or loop, and can prove `claim never panics` and `claim terminates` of its own calls. That proves the package's claims again, and takes a few minutes. slow/importer.sh tries it, and runs the three examples above, so run that by hand after changing a proof.
   - A `must not panic` line over those calls doesn't pass yet, so write `must only panic explicitly` with those claims. The script tries neither line.
   - Under that line, a release may refuse your own arithmetic on the answers, such as `interval.upper - interval.lower`, as an unproved overflow. Use `checked_sub` there.
 

@@ -88,6 +88,16 @@ test "leaving a block out doesn't affect a later query" {
   expect "{trial.median()}" == "-18.5"
 }
 
+test "medians that print alike aren't equal if their middles differ, but their doubles are" {
+  trial = FieldTrial([block_of([1, 3], [0]), block_of([2], [0])])
+  (whole, without) = (trial.median(), trial.median_without(1))
+  expect "{whole}" == "2" and (whole.lower, whole.upper) == (2, 2)
+  expect "{without}" == "2" and (without.lower, without.upper) == (1, 3)
+  expect whole != without
+  expect whole.doubled() == 4 and without.doubled() == 4
+  expect trial.median_without(0) == whole
+}
+
 test "a lost plot keeps its number, and can be left out" {
   blocks = with_lost_plots()
   for number in [0, 2, 4] { expect "{FieldTrial(blocks).median_without(number)}" == "3" }

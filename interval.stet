@@ -3,6 +3,7 @@
 part of shift
 
 // `lower` is the kth smallest difference, and `upper` is the kth largest. It prints as "-2 to 7".
+// `==` compares `k` as well as the ends.
 pub type Interval { pub readonly lower: i128, pub readonly upper: i128, pub readonly k: i128 }
   claim -far < @lower < far and -far < @upper < far
 

@@ -260,3 +260,12 @@ test "joining those blocks keeps the median, and widens the interval" {
   expect trial.interval(1960) fails :too_few_readings(1960)
   expect differences.interval(1960) fails :too_few_readings(1960)
 }
+
+test "intervals with the same ends aren't equal if their k differs" {
+  differences = Differences([7, 7, 7, 7, 7], [4, 4, 4, 4, 4])
+  (surer, looser) = (differences.interval(1960), differences.interval(1000))
+  expect_interval(surer, 3, "3 to 3")
+  expect_interval(looser, 7, "3 to 3")
+  expect surer != looser
+  expect (surer.lower, surer.upper) == (looser.lower, looser.upper)
+}

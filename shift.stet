@@ -258,6 +258,7 @@ fn Differences.median_in_turn(self) -> Median {
 }
 
 // The median is halfway between `lower` and `upper`. It prints exactly, as in "12" or "-0.5".
+// `==` compares both of those, so compare `doubled()` to ask whether two are the same number.
 pub type Median { pub readonly lower: i128, pub readonly upper: i128 }
   claim -far < @lower < far and -far < @upper < far
 

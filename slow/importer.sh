@@ -15,7 +15,7 @@ stet add "$package" field/shift > added.txt 2>&1
 if grep -E 'unproved guard|may not terminate' added.txt; then exit 1; fi
 
 rm -f src/main.tests
-for example in 1 2; do
+for example in 1 2 3; do
   awk -v wanted="$example" '/^```/ { inside = /stet/ && ++seen == wanted; next } inside' \
     "$package/README.md" > src/main.stet
   sed -n 's|.*Console.print.*// ||p' src/main.stet > expected.txt
