@@ -129,6 +129,8 @@ A trial in blocks takes the same search. For each value that it tries, field.ste
 An interval takes one search for each end. confidence.stet finds its k without a square root, by comparing squares in exact numbers of 300 bits (wide.stet).
 
 ## Speed and memory
+**With a million readings in each group, a query or the check takes about a second or less.** That's on four cores, and with up to about a million blocks, empty ones included. One core may take two or three seconds. A reading that blocks share counts once for each block that has it.
+
 bench/season.stet times ten trials with a million plants in each group, half weighed in milligrams and half in grams. Each is checked, and asked for its median, eight other ranks and one count. These times are from a shared Xeon, and vary by a fifth with its load. A development build is far slower.
 
 | A season of ten trials | AVX-512 | AVX2 |
@@ -150,7 +152,7 @@ bench/shapes.stet times other tables. These are for the check, the median and tw
 
 However many readings there are, a sketch holds at most about 16 KB and tallies 128 KB, and making one takes about twice as much again for a moment. A query keeps its work on the stack. Stet's runtime for threads adds 1 to 2 MB to a program that doesn't have it already. Since these calls may use the heap and start threads, a caller can't claim that it never allocates.
 
-test/blocks.stet times trials with a million readings in each group. These are for the slowest call other than `interval`, on four cores with AVX-512. One core takes three or four times as long.
+test/blocks.stet times trials with a million readings in each group. These are for the slowest call other than `interval`, on four cores with AVX-512. One core takes up to about four times as long.
 
 | Blocks | Evenly spread | Of every scale up to 2^63 |
 |-|-:|-:|
@@ -159,10 +161,9 @@ test/blocks.stet times trials with a million readings in each group. These are f
 | 100,000 of ten and ten | 60 ms | 280 ms |
 | A million of one and one | 70 ms | 430 ms |
 | One huge one among 100,000 tiny ones | 50 ms | 140 ms |
+| 7,751 of 129 and 129, and then a million empty ones | 170 ms | 850 ms |
 
-An interval takes about twice as long as a median, for two groups or for blocks. The slowest, a million blocks with readings of every scale, takes about a third longer than the table's time.
-
-In all of these times, a reading that blocks share counts once for each block that has it.
+An interval takes between about one and two times as long as a median, for two groups or for blocks. The slowest that's been found is for the last row, with readings of every scale: about 1 s on four cores, and 1.1 to 2 s on one. Empty blocks take time too, and there they leave one core with all the readings. Without them it takes about 0.25 s on four cores, so leave them out if you don't need them to keep the blocks' numbers.
 
 A trial and its queries take nothing from the heap, apart from what the threads do. The list of blocks is the caller's, at 32 bytes a block.
 
@@ -198,7 +199,7 @@ The proofs stop at the source code. They assume that Stet's compiler and standar
 - **The rest of the memory for two groups,** which is what sharing work among the cores takes, what making a summary takes for a moment, and the few lines of each public call that lead to the proved code. On a million readings in each group, shift.tests counts the bytes on one thread. test/memory.stet measures the built program with its threads, whose peak may grow by 900 KB once they've started. It grows by about 400 KB.
 - **Speed.** test/million.stet times queries on a trillion differences, spread in nine ways, and checks each answer by counting another way.
 - **The built vectors and threads.** test/generated.stet compares them with a plain walk, with several queries running at once. The other tests compare the answers, and each way of walking, with listing and sorting.
-- **The speed and memory of a trial in blocks.** test/blocks.stet times eight ways of dividing the readings and four of spreading them, checks each answer by counting another way, and runs several queries at once. field_trial.tests finds that no call allocates on one thread, and test/memory.stet holds the built program to the same 900 KB with up to a million blocks.
+- **The speed and memory of a trial in blocks.** test/blocks.stet times nine ways of dividing the readings and four of spreading them, checks each answer by counting another way, and runs several queries at once. field_trial.tests finds that no call allocates on one thread, and test/memory.stet holds the built program to the same 900 KB with up to a million blocks.
 - **The speed and memory of an interval.** The same tests and scripts time it and measure it, on a million readings in each group.
 - **That squaring the formula keeps its meaning.** confidence.tests compares k with a model that takes an exact square root, up to the largest sizes and z.
 - **The wording of a refusal's message.**

@@ -5,9 +5,7 @@ import parallel
 import random
 import shift { FieldBlock, FieldTrial, Interval, Median }
 
-const time_limit = 2s  // The ticket asks for about a second, and the machine may be busy.
-
-type Layout = large | middling | small | tens | pairs | one_huge | lopsided | uneven
+type Layout = large | middling | small | tens | pairs | one_huge | lopsided | uneven | mostly_empty
 
 // Returns how many treated and untreated readings each block has.
 fn Layout.sizes(self, edit rng: random.Rng) -> List<(Int, Int)> {
@@ -20,7 +18,16 @@ fn Layout.sizes(self, edit rng: random.Rng) -> List<(Int, Int)> {
     :one_huge => List.filled_by(100_001, k => if k == 50_000 { (800_000, 800_000) } else { (2, 2) })
     :lopsided => List.filled_by(20_000, k => if k % 2 == 0 { (1, 99) } else { (99, 1) })
     :uneven => List.filled_by(400_000, _ => (rng.below(6), rng.below(6)))
+
+    // The slowest that's known, since all the readings fall in one core's batch of blocks.
+    :mostly_empty => List.filled(7751, (129, 129)) + List.filled(1_000_000, (0, 0))
   }
+}
+
+// The rule is about a second on four cores, and the machine may be busy. `stet test` runs this as a
+// development build, which takes 2.4 s for what `stet build` does in 1 s on the slowest layout.
+fn Layout.time_limit(self) -> Duration {
+  if self is :mostly_empty { 5s } else { 2s }
 }
 
 type Spread = tied | narrow | whole_range | every_scale
@@ -91,7 +98,7 @@ fn timed<T: Plain, E>(edit slowest: Duration, query: fn() -> T fails E) -> T fai
   answer
 }
 
-fn check_queries(name: Str, blocks: [FieldBlock]) {
+fn check_queries(name: Str, blocks: [FieldBlock], time_limit: Duration) {
   start = Clock.monotonic()
   trial = FieldTrial(blocks)
   var slowest = Clock.monotonic() - start
@@ -137,8 +144,25 @@ fn check_rising_soil() {
   })
 }
 
+fn check_empty_blocks_change_nothing() {
+  (treated, untreated) = (List.filled_by(129, k => 50 + k), List.filled_by(129, k => k))
+  for empty in [1_000_000, 0] {
+    blocks = List.filled(7751, FieldBlock { treated, untreated })
+      + List.filled(empty, FieldBlock { treated: [], untreated: [] })
+    trial = FieldTrial(blocks)
+    check_equal("the count", trial.count(), 128_984_391)
+    check_equal("twice the median", trial.median().doubled(), 100)
+
+    interval = trial.interval(1960)
+    check_equal("k", interval.k, 64_388_780)
+    check_equal("the lower end", interval.lower, 50)
+    check_equal("the upper end", interval.upper, 50)
+  }
+}
+
 fn main() {
   check_rising_soil()
+  check_empty_blocks_change_nothing()
 
   var rng = random.new(1)
   for layout in Layout.all {
@@ -147,7 +171,7 @@ fn main() {
         (readings(spread, treated, edit rng), readings(spread, untreated, edit rng))
       })
 
-      check_queries("{layout.name}, {spread.name}", borrowed(groups))
+      check_queries("{layout.name}, {spread.name}", borrowed(groups), layout.time_limit())
     }
   }
 }
