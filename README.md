@@ -163,7 +163,7 @@ test/blocks.stet times trials with a million readings in each group. These are f
 | One huge one among 100,000 tiny ones | 50 ms | 140 ms |
 | 7,751 of 129 and 129, and then a million empty ones | 170 ms | 850 ms |
 
-An interval takes between about one and two times as long as a median, for two groups or for blocks. The slowest that's been found is for the last row, with readings of every scale: about 1 s on four cores, and 1.1 to 2 s on one. Empty blocks take time too, and there they leave one core with all the readings. Without them it takes about 0.25 s on four cores, so leave them out if you don't need them to keep the blocks' numbers.
+An interval takes between about one and two times as long as a median, for two groups or for blocks. The slowest that's been found is for the last row, with readings of every scale: about 1 s on four cores, and 1.1 to 2 s on one. Empty blocks take time too, and there they leave one core with all the readings. Without them it takes about 0.25 s on four cores, so drop them unless you need to keep the blocks' numbers.
 
 A trial and its queries take nothing from the heap, apart from what the threads do. The list of blocks is the caller's, at 32 bytes a block.
 
@@ -203,10 +203,11 @@ The proofs stop at the source code. They assume that Stet's compiler and standar
 - **The speed and memory of an interval.** The same tests and scripts time it and measure it, on a million readings in each group.
 - **That squaring the formula keeps its meaning.** confidence.tests compares k with a model that takes an exact square root, up to the largest sizes and z.
 - **The wording of a refusal's message.**
+- **What `==` compares, and what joining blocks does.** interval.tests and field_trial.tests have cases of each.
 - **What an importer is told and can prove.** A program that imports the package is told of no unproved guard or loop, and can prove `claim never panics` and `claim terminates` of its own calls. That proves the package's claims again, and takes a few minutes. slow/importer.sh tries it, and runs the three examples above, so run that by hand after changing a proof.
   - A `must not panic` line over those calls doesn't pass yet, so write `must only panic explicitly` with those claims. The script tries neither line.
   - Under that line, a release may refuse your own arithmetic on the answers, such as `interval.upper - interval.lower`, as an unproved overflow. Use `checked_sub` there.
 
-How often an interval really covers the true shift is neither proved nor tested. That rests on the textbook's approximation.
+How often an interval really covers the true shift is neither proved nor tested. That rests on the textbook's approximation. The figures for it above, and the advice about unlike spreads, come from made-up harvests on bell curves that were run by hand.
 
 A table of more than 2^63 differences needs billions of readings. The proofs cover it, and slow/huge.stet runs one with each kind of summary. Run that by hand. No machine could check a trial of more than 2^112 differences, so that refusal is proved, and run only with a smaller limit.

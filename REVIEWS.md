@@ -1,4 +1,5 @@
 # Reviews
+The owner has settled all five of the questions below. No answer changed. README.md now gives each limit and what to do about it, and NOTES.md says what "about a second" covers.
 
 ## 2027-01-07, at c340afa
 **No bug was found.**
