@@ -127,6 +127,15 @@ test "a trial's differences that don't fit in an Int are exact" {
   expect "{trial.median()}" == "0.5"
 }
 
+test "a median can fall between the smallest and the largest difference that there can be" {
+  (lowest, highest) = ([Int.min_value()], [Int.max_value()])
+  trial = FieldTrial([block_of(highest, lowest), block_of(lowest, highest)])
+  most: i128 = 18_446_744_073_709_551_615
+  expect "{trial.median()}" == "0" and trial.median() == Median { lower: -most, upper: most }
+  expect [-most - 1, -most, most - 1, most, most + 1].map(value => trial.count_at_most(value))
+    == [0, 1, 1, 2, 2]
+}
+
 fn expect_middle(median: Median, listed: [i128]) {
   expect median.lower == listed[(listed.size - 1) / 2]
   expect median.upper == listed[listed.size / 2]

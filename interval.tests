@@ -129,6 +129,38 @@ test "one block has the intervals and refusals of its two groups" {
   expect "{trial.median()}" == "4.5"
 }
 
+test "a treatment that does harm has a negative shift, as two groups or as one block" {
+  (treated, untreated) = ([48, 50, 57], [52, 55, 55, 61])
+  differences = Differences(treated, untreated)
+  trial = FieldTrial([block_of(treated, untreated)])
+  expect "{differences.median()}" == "-4.5" and "{trial.median()}" == "-4.5"
+  for (z, k, printed) in [(1000, 3, "-7 to 2"), (1645, 1, "-13 to 5")] {
+    expect_interval(differences.interval(z), k, printed)
+    expect_interval(trial.interval(z), k, printed)
+  }
+}
+
+test "a trial's interval can run from the smallest difference that there can be to the largest" {
+  (lowest, highest) = ([Int.min_value()], [Int.max_value()])
+  (up, down) = (block_of(highest, lowest), block_of(lowest, highest))
+  expect FieldTrial([up, down]).interval(1) fails :too_few_readings(1)
+
+  trial = FieldTrial([up, down, up, down])
+  most: i128 = 18_446_744_073_709_551_615
+  expect trial.interval(1) == Interval { lower: -most, upper: most, k: 1 }
+  expect trial.median_without(0) == Median { lower: -most, upper: -most }
+  expect trial.median_without(3) == Median { lower: most, upper: most }
+}
+
+test "sixteen pairs, whose formula comes to exactly 4, have a k of 4" {
+  readings = List.filled_by(16, b => ([1000 * b + b * b], [1000 * b]))
+  trial = FieldTrial(readings.map(((treated, untreated)) => block_of(treated, untreated)))
+  expect "{trial.median()}" == "56.5"
+  expect "{trial.median_without(0)}" == "64" and "{trial.median_without(15)}" == "49"
+  expect_interval(trial.interval(2000), 4, "9 to 144")
+  expect_interval(trial.interval(2001), 3, "4 to 169")
+}
+
 test "a trial's weight is the sum of its blocks' own" {
   trial = FieldTrial([block_a(), block_b(), block_of([1, 2], [40, 41, 41])])
   expect_interval(trial.interval(1645), 2, "-40 to 4")

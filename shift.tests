@@ -10,6 +10,11 @@ test "an empty group is refused" {
   expect Differences([1], []) fails :empty(:untreated)
 }
 
+test "if both groups are bad, the refusal names the treated one" {
+  expect Differences([], []) fails :empty(:treated)
+  expect Differences([], [2, 1]) fails :empty(:treated)
+}
+
 test "unsorted readings are refused, at the first that is out of order" {
   expect Differences([2, 1, 0], [1]) fails :unsorted(:treated, 1)
   expect Differences([1], [1, 1, 3, 2]) fails :unsorted(:untreated, 3)
