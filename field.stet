@@ -49,7 +49,7 @@ pub fn Field.select(self, rank: i128, near: i128? = none) -> Answer {
   // A walk beyond either end finds the difference at that end.
   (under, over) = (@split(-far), @split(far - 1))
   proof none_is_far(self)
-  proof listing.list_counts_rise(@listed(), over.below, under.above - 1)
+  proof listing.counts_rise(@listed(), over.below, under.above - 1)
   var search = Search.between(under, over, rank)
   loop {
     decreases search.max_width

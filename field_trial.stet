@@ -109,14 +109,14 @@ pub fn FieldTrial.count(self) -> i128 {
 
 // Returns how many differences are less than or equal to `value`. It takes one walk of each block.
 pub fn FieldTrial.count_at_most(self, value: i128) -> i128 {
-  claim result == listing.up_to(@listed(), value)
+  claim result == listing.count_at_most(@listed(), value)
   claim never panics
   claim terminates
 
   whole = Field.whole(@blocks)
   proof field.none_is_far(whole)
-  proof listing.list_counts_rise(@listed(), value, -far)
-  proof listing.list_counts_rise(@listed(), far - 1, value)
+  proof listing.counts_rise(@listed(), value, -far)
+  proof listing.counts_rise(@listed(), far - 1, value)
   if value < -far { return 0 }
   if value >= far { return @total }
   whole.split(value).count
@@ -127,7 +127,7 @@ pub fn FieldTrial.count_at_most(self, value: i128) -> i128 {
 pub fn FieldTrial.at_rank(self, rank: i128) -> i128 fails ImpossibleRank {
   claim succeeds == (1 <= rank <= @listed().size)
   claim if fails problem { problem.rank == rank and problem.count == @listed().size }
-  claim if succeeds { listing.has_rank_in(@listed(), result, rank) }
+  claim if succeeds { listing.has_rank(@listed(), result, rank) }
   claim never panics
   claim terminates
 
@@ -180,11 +180,7 @@ pub fn FieldTrial.interval(self, z: Int) -> Interval fails NoInterval {
   }
 
   claim if succeeds { listing.is_k(result.k, n, s, z) }
-  claim if succeeds { listing.has_rank_in(@listed(), result.lower, result.k) }
-  claim if succeeds {
-    listing.has_rank_in(@listed(), result.upper, n + 1 - result.k)
-  }
-
+  claim if succeeds { result.is_k_in_from_each_end(@listed()) }
   claim never panics
   claim terminates
 
@@ -212,8 +208,8 @@ spec fn FieldTrial.listed_without(self, block: Int) -> [Int] {
 }
 
 spec fn Median.is_middle_of(self, listed: [Int]) -> Bool {
-  listing.has_rank_in(listed, @lower, (listed.size + 1) / 2)
-    and listing.has_rank_in(listed, @upper, listed.size / 2 + 1)
+  listing.has_rank(listed, @lower, (listed.size + 1) / 2)
+    and listing.has_rank(listed, @upper, listed.size / 2 + 1)
 }
 
 spec fn Unsorted.is_first_in(self, blocks: [FieldBlock]) -> Bool {

@@ -34,3 +34,7 @@ fn checked_k(blocks: [FieldBlock], count: i128, z: Int) -> i128 fails NoInterval
   if z <= 0 { fail :z_not_positive(z) }
   confidence.lower_rank(blocks, count, z) else fail :too_few_readings(z)
 }
+
+spec fn Interval.is_k_in_from_each_end(self, listed: [Int]) -> Bool {
+  listing.has_rank(listed, @lower, @k) and listing.has_rank(listed, @upper, listed.size + 1 - @k)
+}

@@ -16,17 +16,8 @@ pub spec fn within_blocks(blocks: [FieldBlock]) -> [Int] {
   blocks.flat_map(block => differences(block.treated, block.untreated))
 }
 
-// How many differences are at or below the value.
-pub spec fn at_most(rows: [Int], columns: [Int], value: Int) -> Int {
-  rows.sum(row => columns.count(column => row - column <= value))
-}
-
-pub spec fn has_rank(rows: [Int], columns: [Int], value: Int, rank: Int) -> Bool {
-  at_most(rows, columns, value - 1) < rank <= at_most(rows, columns, value)
-}
-
-// The same two for any list of differences, in any order.
-pub spec fn up_to(listed: [Int], value: Int) -> Int {
+// How many of the differences are at or below the value. They can be listed in any order.
+pub spec fn count_at_most(listed: [Int], value: Int) -> Int {
   opaque
 
   claim 0 <= result <= listed.size
@@ -34,8 +25,9 @@ pub spec fn up_to(listed: [Int], value: Int) -> Int {
   listed.count(each => each <= value)
 }
 
-pub spec fn has_rank_in(listed: [Int], value: Int, rank: Int) -> Bool {
-  up_to(listed, value - 1) < rank <= up_to(listed, value)
+// Sorting the differences would put the value at this place, counting from 1.
+pub spec fn has_rank(listed: [Int], value: Int, rank: Int) -> Bool {
+  count_at_most(listed, value - 1) < rank <= count_at_most(listed, value)
 }
 
 // S, in the formula for a confidence interval.
@@ -64,24 +56,30 @@ pub proof fn less_stays_within(rank: Int, lower_rank: Int, n: Int, s: Int, z: In
   }
 }
 
-pub proof fn counts_the_list(rows: [Int], columns: [Int], value: Int) {
-  about up_to(differences(rows, columns), value)
+// Counts one table a row at a time, which suits a proof by induction. No public claim uses it.
+pub spec fn cells_at_most(rows: [Int], columns: [Int], value: Int) -> Int {
+  rows.sum(row => columns.count(column => row - column <= value))
+}
+
+// A proof that lists a table's differences gets these two lemmas without asking for them.
+pub proof fn lists_every_cell(rows: [Int], columns: [Int]) {
+  about differences(rows, columns)
   claim differences(rows, columns).size == rows.size * columns.size
-  claim at_most(rows, columns, value) == up_to(differences(rows, columns), value)
+
+  if rows.size > 0 { lists_every_cell(rows[..rows.size - 1], columns) }
 }
 
-// A value that has a rank is the one that listing and sorting the differences puts at that place.
-pub proof fn sorting_agrees(rows: [Int], columns: [Int], sorted: [Int], value: Int, rank: Int) {
-  require is_permutation(sorted, differences(rows, columns)), sorted.sorted((a, b) => a < b)
-  require has_rank(rows, columns, value, rank)
-  claim 1 <= rank <= sorted.size and sorted[rank - 1] == value
+pub proof fn counts_the_list(rows: [Int], columns: [Int], value: Int) {
+  about count_at_most(differences(rows, columns), value)
+  claim cells_at_most(rows, columns, value) == count_at_most(differences(rows, columns), value)
 
-  sorting_a_list_agrees(differences(rows, columns), sorted, value, rank)
+  if rows.size > 0 { counts_the_list(rows[..rows.size - 1], columns, value) }
 }
 
-pub proof fn sorting_a_list_agrees(listed: [Int], sorted: [Int], value: Int, rank: Int) {
+// A value that has a rank is the one that sorting the differences puts at that place.
+pub proof fn sorting_agrees(listed: [Int], sorted: [Int], value: Int, rank: Int) {
   require is_permutation(sorted, listed), sorted.sorted((a, b) => a < b)
-  require has_rank_in(listed, value, rank)
+  require has_rank(listed, value, rank)
   claim 1 <= rank <= sorted.size and sorted[rank - 1] == value
 
   counts_a_prefix(sorted, value, rank - 1)
@@ -94,28 +92,23 @@ pub proof fn counts_a_prefix(items: [Int], value: Int, index: Int) {
   claim (items[index] <= value) == (index < items.count(item => item <= value))
 }
 
-pub proof fn counts_rise(rows: [Int], columns: [Int], low: Int, high: Int) {
-  require low <= high
-  claim 0 <= at_most(rows, columns, low) <= at_most(rows, columns, high) <= rows.size * columns.size
-}
-
-pub proof fn list_counts_rise(listed: [Int], low: Int, high: Int) {
-  claim if low <= high { up_to(listed, low) <= up_to(listed, high) }
+pub proof fn counts_rise(listed: [Int], low: Int, high: Int) {
+  claim if low <= high { count_at_most(listed, low) <= count_at_most(listed, high) }
 }
 
 pub proof fn counting_by_columns(rows: [Int], columns: [Int], value: Int) {
-  claim at_most(rows, columns, value)
+  claim cells_at_most(rows, columns, value)
     == columns.sum(column => rows.count(row => row - column <= value))
 }
 
 // Swapping the groups negates each difference.
 pub proof fn swapping_counts_the_rest(rows: [Int], columns: [Int], value: Int) {
-  claim at_most(rows, columns, value) + at_most(columns, rows, -value - 1)
+  claim cells_at_most(rows, columns, value) + cells_at_most(columns, rows, -value - 1)
     == rows.size * columns.size
 }
 
 pub proof fn beyond_the_ends(rows: [Int], columns: [Int], value: Int) {
-  spec count = at_most(rows, columns, value)
+  spec count = cells_at_most(rows, columns, value)
 
   require rows.size > 0, columns.size > 0, rows.is_sorted(), columns.is_sorted()
 
@@ -128,11 +121,12 @@ pub proof fn beyond_the_ends(rows: [Int], columns: [Int], value: Int) {
 
 proof fn none_under_the_smallest(rows: [Int], columns: [Int], value: Int) {
   require rows.size > 0, columns.size > 0, rows.is_sorted(), columns.is_sorted()
-  claim (at_most(rows, columns, value) == 0) == (value < rows[0] - columns[columns.size - 1])
+  claim (cells_at_most(rows, columns, value) == 0) == (value < rows[0] - columns[columns.size - 1])
 }
 
 pub proof fn joining_lists(first: [Int], second: [Int], value: Int) {
-  claim up_to(first + second, value) == up_to(first, value) + up_to(second, value)
+  claim count_at_most(first + second, value)
+    == count_at_most(first, value) + count_at_most(second, value)
 }
 
 pub proof fn joining_blocks(first: [FieldBlock], second: [FieldBlock]) {
@@ -151,11 +145,8 @@ pub proof fn next_block(blocks: [FieldBlock], at: Int) {
   claim within_blocks(blocks[..at + 1])
     == within_blocks(blocks[..at]) + differences(blocks[at].treated, blocks[at].untreated)
   claim within_blocks(blocks[..at + 1]).size <= within_blocks(blocks).size
-  claim differences(blocks[at].treated, blocks[at].untreated).size
-    == blocks[at].treated.size * blocks[at].untreated.size
 
   more_blocks(blocks, at, at + 1)
-  counts_the_list(blocks[at].treated, blocks[at].untreated, 0)
 }
 
 pub proof fn one_block(blocks: [FieldBlock]) {
@@ -167,7 +158,7 @@ pub proof fn one_block(blocks: [FieldBlock]) {
 }
 
 pub proof fn ranks_are_in_order(listed: [Int], low: Int, low_rank: Int, high: Int, high_rank: Int) {
-  require has_rank_in(listed, low, low_rank), has_rank_in(listed, high, high_rank)
+  require has_rank(listed, low, low_rank), has_rank(listed, high, high_rank)
   require low_rank <= high_rank
   claim low <= high
 }

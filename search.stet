@@ -38,10 +38,10 @@ pub type Search {
 // The search's counts and ties are true of these differences.
 pub spec fn Search.is_among(self, listed: [Int]) -> Bool {
   @total == listed.size
-    and @under_low == listing.up_to(listed, @low - 1)
-    and @up_to_high == listing.up_to(listed, @high)
-    and @under_low + @ties_low <= listing.up_to(listed, @low)
-    and @up_to_high - @ties_high >= listing.up_to(listed, @high - 1)
+    and @under_low == listing.count_at_most(listed, @low - 1)
+    and @up_to_high == listing.count_at_most(listed, @high)
+    and @under_low + @ties_low <= listing.count_at_most(listed, @low)
+    and @up_to_high - @ties_high >= listing.count_at_most(listed, @high - 1)
 }
 
 // They're true of this table, and the search is within its range.
@@ -59,7 +59,8 @@ pub spec fn Search.is_of(self, rows: [Int], columns: [Int]) -> Bool {
 pub data Answer { value: i128, last_rank: i128 }
 
 pub spec fn Answer.is_right(self, listed: [Int], rank: Int) -> Bool {
-  listing.has_rank_in(listed, @value, rank) and rank <= @last_rank <= listing.up_to(listed, @value)
+  listing.has_rank(listed, @value, rank)
+    and rank <= @last_rank <= listing.count_at_most(listed, @value)
 }
 
 // The smallest difference has rank 1.
@@ -76,8 +77,8 @@ pub fn Search.new(rows: [Int], columns: [Int], rank: i128) -> Search {
   proof listing.beyond_the_ends(rows, columns, low)
   proof listing.beyond_the_ends(rows, columns, high - 1)
   proof listing.beyond_the_ends(rows, columns, high)
-  proof listing.counts_rise(rows, columns, low, low)
-  proof listing.counts_rise(rows, columns, high - 1, high)
+  proof listing.counts_rise(listing.differences(rows, columns), low, low)
+  proof listing.counts_rise(listing.differences(rows, columns), high - 1, high)
   under = Split { ..Split.empty(), above: low, ties_above: 1 }
   over = Split { ..Split.empty(), count: total, below: high, ties_below: 1 }
   Search.between(under, over, rank)
@@ -179,7 +180,9 @@ pub proof fn true_split_narrows(
   columns: [Int],
   trial: Int,
 ) {
-  require search.is_of(rows, columns), search.allows(trial), split.describes(rows, columns, trial)
+  require search.is_of(rows, columns),
+    search.allows(trial),
+    split.divides(listing.differences(rows, columns), trial)
   claim search.accepts(split) and search.narrowed(split).is_of(rows, columns)
 
   dividing_narrows(search, split, listing.differences(rows, columns), trial)
@@ -190,8 +193,8 @@ pub proof fn dividing_narrows(search: Search, split: Split, listed: [Int], trial
   claim search.accepts(split) and search.narrowed(split).is_among(listed)
 
   // Counts only rise, so neither end can pass the other.
-  listing.list_counts_rise(listed, split.below, search.low - 1)
-  listing.list_counts_rise(listed, search.high, split.above - 1)
+  listing.counts_rise(listed, split.below, search.low - 1)
+  listing.counts_rise(listed, search.high, split.above - 1)
 }
 
 pub fn Search.narrowed(self, split: Split) -> Search {

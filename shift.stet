@@ -109,7 +109,7 @@ fn check_readings(group: Group, readings: [Int]) fails BadReadings {
 
 // Returns how many differences there are, including ties.
 pub fn Differences.count(self) -> i128 {
-  claim result == @treated.size * @untreated.size
+  claim result == @listed().size and result == @treated.size * @untreated.size
   claim never allocates
 
   i128(@treated.size) * @untreated.size
@@ -117,7 +117,7 @@ pub fn Differences.count(self) -> i128 {
 
 // Returns how many differences are less than or equal to `value`. It takes one walk.
 pub fn Differences.count_at_most(self, value: i128) -> i128 {
-  claim result == @pairs_at_most(value)
+  claim result == listing.count_at_most(@listed(), value)
   claim never panics
   claim terminates
 
@@ -130,12 +130,9 @@ pub fn Differences.count_at_most(self, value: i128) -> i128 {
 // Returns the kth smallest difference. The smallest has rank 1, and each of a run of ties has a
 // rank of its own.
 pub fn Differences.at_rank(self, rank: i128) -> i128 fails ImpossibleRank {
-  claim succeeds == (1 <= rank <= @treated.size * @untreated.size)
-  claim if fails problem {
-    problem.rank == rank and problem.count == @treated.size * @untreated.size
-  }
-
-  claim if succeeds { @has_rank(result, rank) }
+  claim succeeds == (1 <= rank <= @listed().size)
+  claim if fails problem { problem.rank == rank and problem.count == @listed().size }
+  claim if succeeds { listing.has_rank(@listed(), result, rank) }
   claim never panics
   claim terminates
 
@@ -145,8 +142,7 @@ pub fn Differences.at_rank(self, rank: i128) -> i128 fails ImpossibleRank {
 
 // Returns the two middle differences, which are the same one if the count is odd.
 pub fn Differences.median(self) -> Median {
-  claim @has_rank(result.lower, (@treated.size * @untreated.size + 1) / 2)
-  claim @has_rank(result.upper, @treated.size * @untreated.size / 2 + 1)
+  claim result.is_middle_of(@listed())
   claim never panics
   claim terminates
 
@@ -158,7 +154,7 @@ pub fn Differences.median(self) -> Median {
 // 1960 for 95%. That confidence assumes a weighing step much finer than the interval's width, and
 // groups that are spread alike. README.md says what to do otherwise.
 pub fn Differences.interval(self, z: Int) -> Interval fails NoInterval {
-  spec n = @treated.size * @untreated.size
+  spec n = @listed().size
   spec s = listing.block_weight(@treated.size, @untreated.size)
 
   claim succeeds == (z > 0 and listing.is_within_formula(1, n, s, z))
@@ -167,10 +163,7 @@ pub fn Differences.interval(self, z: Int) -> Interval fails NoInterval {
   }
 
   claim if succeeds { listing.is_k(result.k, n, s, z) }
-  claim if succeeds {
-    @has_rank(result.lower, result.k) and @has_rank(result.upper, n + 1 - result.k)
-  }
-
+  claim if succeeds { result.is_k_in_from_each_end(@listed()) }
   claim never panics
   claim terminates
 
@@ -203,7 +196,7 @@ fn next_after(previous: i128, rank: i128, found: Split) -> i128? {
 }
 
 fn Differences.select<sharing>(self, rank: i128) -> Answer {
-  proved require 1 <= rank <= @treated.size * @untreated.size
+  proved require 1 <= rank <= @listed().size
   claim result.is_right(@listed(), rank) and -far < result.value < far
   claim staircase.smallest(@treated, @untreated)
     <= result.value
@@ -233,14 +226,14 @@ fn Differences.split<sharing>(self, trial: Trial) -> Split {
   proved require @treated[0] - @untreated[@untreated.size - 1]
     <= trial
     <= @treated[@treated.size - 1] - @untreated[0]
-  claim result.describes(@treated, @untreated, trial)
+  claim result.divides(@listed(), trial)
 
   proof if @summary is :tallies(tallies) {
     tally.steps_count_the_cells(tallies, @treated, @untreated, trial)
   }
 
-  proof listing.counts_rise(@treated, @untreated, trial - 1, trial)
-  proof listing.counts_rise(@treated, @untreated, trial, trial + 1)
+  proof listing.counts_rise(@listed(), trial - 1, trial)
+  proof listing.counts_rise(@listed(), trial, trial + 1)
   match @summary {
     :nothing | :sketch(_) => staircase.split<sharing>(@treated, @untreated, trial)
     :tallies(tallies) => tallies.split(trial)
@@ -304,11 +297,3 @@ spec fn BadReadings.is_first_fault(self, group: Group, readings: [Int]) -> Bool 
 }
 
 spec fn Differences.listed(self) -> [Int] { listing.differences(@treated, @untreated) }
-
-spec fn Differences.has_rank(self, value: Int, rank: Int) -> Bool {
-  listing.has_rank(@treated, @untreated, value, rank)
-}
-
-spec fn Differences.pairs_at_most(self, value: Int) -> Int {
-  listing.at_most(@treated, @untreated, value)
-}

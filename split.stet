@@ -22,10 +22,6 @@ pub spec fn Split.divides(self, listed: [Int], trial: Int) -> Bool {
   @facts().divide(listed, trial)
 }
 
-pub spec fn Split.describes(self, rows: [Int], columns: [Int], trial: Int) -> Bool {
-  @divides(listing.differences(rows, columns), trial)
-}
-
 pub spec fn Split.facts(self) -> Facts {
   Facts {
     count: @count,
@@ -52,9 +48,9 @@ pub proof fn any_table_fits(rows: [Int], columns: [Int], trial: Int) {
   facts.sides_have_every_cell(rows, columns, trial)
 }
 
-pub proof fn true_facts_describe(found: Split, rows: [Int], columns: [Int], trial: Trial) {
+pub proof fn true_facts_divide(found: Split, rows: [Int], columns: [Int], trial: Trial) {
   require found.facts().are_true_of(facts.of(rows, columns, trial))
-  claim found.describes(rows, columns, trial)
+  claim found.divides(listing.differences(rows, columns), trial)
 
   facts.table_is_divided(rows, columns, trial)
 }

@@ -7,7 +7,8 @@ import ./facts
 import ./floors
 import ./lanes
 import ./leaps
-import ./split { Split, Trial, any_table_fits, true_facts_describe }
+import ./listing
+import ./split { Split, Trial, any_table_fits, true_facts_divide }
 import ./tiles
 
 const pieces = 32
@@ -43,7 +44,7 @@ pub fn split<sharing>(
   min_shared_length: Size = default_min_shared_length,
 ) -> Split {
   proved require rows.is_sorted(), columns.is_sorted()
-  claim result.describes(rows, columns, trial)
+  claim result.divides(listing.differences(rows, columns), trial)
   claim result.facts().are_true_of(facts.of(rows, columns, trial))
 
   table = Block(rows, columns, trial)
@@ -58,7 +59,7 @@ pub fn split<sharing>(
     walk(table, edit found)
   }
 
-  proof true_facts_describe(found, rows, columns, trial)
+  proof true_facts_divide(found, rows, columns, trial)
   found
 }
 

@@ -4,12 +4,12 @@ part of facts
 
 pub spec fn Facts.divide(self, listed: [Int], trial: Int) -> Bool {
   (below, above) = (@below.nearest, -@above.nearest)
-  @count == listing.up_to(listed, trial)
+  @count == listing.count_at_most(listed, trial)
     and below <= trial < above
-    and listing.up_to(listed, below) == @count
-    and listing.up_to(listed, above - 1) == @count
-    and listing.up_to(listed, below - 1) <= @count - @below.ties
-    and listing.up_to(listed, above) >= @count + @above.ties
+    and listing.count_at_most(listed, below) == @count
+    and listing.count_at_most(listed, above - 1) == @count
+    and listing.count_at_most(listed, below - 1) <= @count - @below.ties
+    and listing.count_at_most(listed, above) >= @count + @above.ties
 }
 
 pub proof fn table_is_divided(rows: [Int], columns: [Int], trial: Int) {
@@ -47,6 +47,6 @@ pub proof fn sum_divides_both(
 proof fn level_between(found: Facts, listed: [Int], trial: Int) {
   require found.divide(listed, trial)
   claim every value in found.below.nearest..-found.above.nearest {
-    listing.up_to(listed, value) == found.count
+    listing.count_at_most(listed, value) == found.count
   }
 }

@@ -64,7 +64,7 @@ pub proof fn leaving_out(blocks: [FieldBlock], at: Int) {
 
 // Every difference is more than `-far`, and less than `far`.
 pub spec fn are_near(listed: [Int]) -> Bool {
-  listing.up_to(listed, -far) == 0 and listing.up_to(listed, far - 1) == listed.size
+  listing.count_at_most(listed, -far) == 0 and listing.count_at_most(listed, far - 1) == listed.size
 }
 
 pub proof fn none_is_far(kept: Field) {

@@ -82,8 +82,3 @@ proof fn smaller_k_covers(listed: [Int], outer: Interval, inner: Interval) {
   listing.ranks_are_in_order(listed, outer.lower, outer.k, inner.lower, inner.k)
   listing.ranks_are_in_order(listed, inner.upper, n + 1 - inner.k, outer.upper, n + 1 - outer.k)
 }
-
-spec fn Interval.is_k_in_from_each_end(self, listed: [Int]) -> Bool {
-  listing.has_rank_in(listed, @lower, @k)
-    and listing.has_rank_in(listed, @upper, listed.size + 1 - @k)
-}

@@ -111,8 +111,8 @@ proof fn rank_is_within(
   step: Int,
 ) {
   require blocks_are_within_half(first, second, step)
-  require listing.has_rank_in(listing.within_blocks(first), one, rank)
-  require listing.has_rank_in(listing.within_blocks(second), other, rank)
+  require listing.has_rank(listing.within_blocks(first), one, rank)
+  require listing.has_rank(listing.within_blocks(second), other, rank)
   claim -step <= other - one <= step
 
   // Each side has counted `rank` differences by a step past the other's answer.
@@ -124,8 +124,8 @@ proof fn rank_is_within(
 // that of one block.
 proof fn blocks_keep_up(first: [FieldBlock], second: [FieldBlock], step: Int, value: Int) {
   require blocks_are_within_half(first, second, step)
-  claim listing.up_to(listing.within_blocks(first), value)
-    <= listing.up_to(listing.within_blocks(second), value + step)
+  claim listing.count_at_most(listing.within_blocks(first), value)
+    <= listing.count_at_most(listing.within_blocks(second), value + step)
 
   if first.size > 0 {
     spec last = first.size - 1
@@ -154,8 +154,8 @@ proof fn rows_keep_up(
   value: Int,
 ) {
   require are_within_half(rows, new_rows, step), are_within_half(columns, new_columns, step)
-  claim listing.at_most(rows, columns, value)
-    <= listing.at_most(new_rows, new_columns, value + step)
+  claim listing.cells_at_most(rows, columns, value)
+    <= listing.cells_at_most(new_rows, new_columns, value + step)
 
   if rows.size > 0 {
     spec last = rows.size - 1

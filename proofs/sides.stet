@@ -5,7 +5,7 @@ part of facts
 pub proof fn side_counts(rows: [Int], columns: [Int], trial: Int) {
   spec found = side(rows, columns, trial)
 
-  claim found.cells == listing.at_most(rows, columns, trial)
+  claim found.cells == listing.cells_at_most(rows, columns, trial)
 
   if rows.size > 0 { side_counts(rows[..rows.size - 1], columns, trial) }
 }
@@ -26,8 +26,8 @@ pub proof fn side_at(rows: [Int], columns: [Int], trial: Int, value: Int) {
 
   require found.nearest <= value <= trial
 
-  claim listing.at_most(rows, columns, value) == found.cells
-  claim listing.at_most(rows, columns, value - 1)
+  claim listing.cells_at_most(rows, columns, value) == found.cells
+  claim listing.cells_at_most(rows, columns, value - 1)
     == found.cells - if value == found.nearest { found.ties } else { 0 }
 
   if rows.size > 0 {

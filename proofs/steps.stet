@@ -102,7 +102,7 @@ proof fn first_steps(tallies: Tallies, rows: [Int], columns: [Int], trial: Int, 
 
 pub proof fn steps_count_the_cells(tallies: Tallies, rows: [Int], columns: [Int], trial: Int) {
   require tallies.describe(rows, columns), rows.is_sorted(), columns.is_sorted()
-  claim tallies.at_most(trial) == listing.at_most(rows, columns, trial)
+  claim tallies.at_most(trial) == listing.cells_at_most(rows, columns, trial)
 
   first_steps(tallies, rows, columns, trial, tallies.widths.size)
   listing.counting_by_columns(rows, columns, trial)
