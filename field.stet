@@ -6,7 +6,7 @@ import parallel
 import ./block { Block }
 import ./facts { far }
 import ./listing { within_blocks }
-import ./search { Answer, Search, answer_is_right, dividing_narrows }
+import ./search { Answer, End, Listed, Search }
 import ./short
 import ./split { Split, Trial, max_cells }
 import ./staircase { on_all_cores }
@@ -40,8 +40,8 @@ pub fn Field.without(blocks: [FieldBlock], number: Int) -> Field {
   Field { before: blocks[..number], after: blocks[number + 1..] }
 }
 
-// Returns the difference at a rank, among all that the blocks have. The search starts from `near`,
-// which saves most of its walks if that's the difference at a nearby rank.
+// Returns the difference at a rank, among all that the blocks have. `near` is the difference at a
+// nearby rank, if one is known.
 pub fn Field.select(self, rank: i128, near: i128? = none) -> Answer {
   proved require 1 <= rank <= @listed().size
   claim result.is_right(@listed(), rank) and -far < result.value < far
@@ -50,23 +50,10 @@ pub fn Field.select(self, rank: i128, near: i128? = none) -> Answer {
   (under, over) = (@split(-far), @split(far - 1))
   proof none_is_far(self)
   proof listing.counts_rise(@listed(), over.below, under.above - 1)
-  var search = Search.between(under, over, rank)
-  loop {
-    decreases search.max_width
-    invariant search.is_among(@listed()) and search.rank == rank
-
-    if search.answer() is some(answer) { return answer }
-
-    trial = if search.walks == 0 and near is some(value) {
-      search.allowed(value)
-    } else {
-      search.trial()
-    }
-
-    found = @split(trial)
-    proof dividing_narrows(search, found, @listed(), trial)
-    search = search.narrowed(found)
-  }
+  low = End { value: under.above, ties: under.ties_above }
+  high = End { value: over.below, ties: over.ties_below }
+  search = Search.between(low, high, over.count, rank)
+  search.finish(proof_only(Listed { differences: @listed() }), trial => @split(trial), near)
 }
 
 // Walks each block's own staircase, and adds up what the walks find. Tests pass a small

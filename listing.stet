@@ -61,7 +61,8 @@ pub spec fn cells_at_most(rows: [Int], columns: [Int], value: Int) -> Int {
   rows.sum(row => columns.count(column => row - column <= value))
 }
 
-// A proof that lists a table's differences gets these two lemmas without asking for them.
+// A proof that lists a table's differences gets these three lemmas without asking for them, and
+// so does an importer's.
 pub proof fn lists_every_cell(rows: [Int], columns: [Int]) {
   about differences(rows, columns)
   claim differences(rows, columns).size == rows.size * columns.size
@@ -74,6 +75,12 @@ pub proof fn counts_the_list(rows: [Int], columns: [Int], value: Int) {
   claim cells_at_most(rows, columns, value) == count_at_most(differences(rows, columns), value)
 
   if rows.size > 0 { counts_the_list(rows[..rows.size - 1], columns, value) }
+}
+
+pub proof fn ranks_the_list(rows: [Int], columns: [Int], value: Int, rank: Int) {
+  about has_rank(differences(rows, columns), value, rank)
+  claim has_rank(differences(rows, columns), value, rank)
+    == (cells_at_most(rows, columns, value - 1) < rank <= cells_at_most(rows, columns, value))
 }
 
 // A value that has a rank is the one that sorting the differences puts at that place.

@@ -6,7 +6,7 @@
 
 import ./facts { far }
 import ./listing
-import ./split { Split, Trial, max_cells }
+import ./split { Bound, Count, Split, Trial, max_cells }
 import ./staircase
 
 const spare_walks = 12
@@ -44,16 +44,6 @@ pub spec fn Search.is_among(self, listed: [Int]) -> Bool {
     and @up_to_high - @ties_high >= listing.count_at_most(listed, @high - 1)
 }
 
-// They're true of this table, and the search is within its range.
-pub spec fn Search.is_of(self, rows: [Int], columns: [Int]) -> Bool {
-  @total == rows.size * columns.size
-    and rows.size > 0
-    and columns.size > 0
-    and rows[0] - columns[columns.size - 1] <= @low
-    and @high <= rows[rows.size - 1] - columns[0]
-    and @is_among(listing.differences(rows, columns))
-}
-
 // `value` has the rank that was asked for, and every rank from there up to `last_rank`, if not
 // more.
 pub data Answer { value: i128, last_rank: i128 }
@@ -63,45 +53,87 @@ pub spec fn Answer.is_right(self, listed: [Int], rank: Int) -> Bool {
     and rank <= @last_rank <= listing.count_at_most(listed, @value)
 }
 
-// The smallest difference has rank 1.
+// The smallest or the largest difference. At least `ties` differences equal it.
+pub data End { value: Bound, ties: Count }
+
+// Starts a search of one table, whose ends are in its corners. The smallest difference has rank 1.
 pub fn Search.new(rows: [Int], columns: [Int], rank: i128) -> Search {
+  spec listed = listing.differences(rows, columns)
+
   require rows.size > 0, columns.size > 0
   require 1 <= rank <= i128(rows.size) * columns.size
   proved require rows.is_sorted(), columns.is_sorted()
-  claim result.is_of(rows, columns) and result.rank == rank
+  claim result.is_among(listed) and result.rank == rank
 
-  total = i128(rows.size) * columns.size
-  low = staircase.smallest(rows, columns)
-  high = staircase.largest(rows, columns)
-  proof listing.beyond_the_ends(rows, columns, low - 1)
-  proof listing.beyond_the_ends(rows, columns, low)
-  proof listing.beyond_the_ends(rows, columns, high - 1)
-  proof listing.beyond_the_ends(rows, columns, high)
-  proof listing.counts_rise(listing.differences(rows, columns), low, low)
-  proof listing.counts_rise(listing.differences(rows, columns), high - 1, high)
-  under = Split { ..Split.empty(), above: low, ties_above: 1 }
-  over = Split { ..Split.empty(), count: total, below: high, ties_below: 1 }
-  Search.between(under, over, rank)
+  low = End { value: staircase.smallest(rows, columns), ties: 1 }
+  high = End { value: staircase.largest(rows, columns), ties: 1 }
+  proof listing.beyond_the_ends(rows, columns, low.value - 1)
+  proof listing.beyond_the_ends(rows, columns, low.value)
+  proof listing.beyond_the_ends(rows, columns, high.value - 1)
+  proof listing.beyond_the_ends(rows, columns, high.value)
+  Search.between(low, high, i128(rows.size) * columns.size, rank)
 }
 
-// Starts from a split that's under every difference, and one that's over them all.
-pub fn Search.between(under: Split, over: Split, rank: i128) -> Search {
-  proved require -far < under.above <= over.below < far, 1 <= rank <= over.count <= max_cells
-  proved require under.ties_above <= over.count, over.ties_below <= over.count
+// Starts a search of any `total` differences, given their two ends.
+pub fn Search.between(low: End, high: End, total: i128, rank: i128) -> Search {
+  proved require -far < low.value <= high.value < far, 1 <= rank <= total <= max_cells
+  proved require low.ties <= total, high.ties <= total
 
-  (low, high, total) = (under.above, over.below, over.count)
   Search {
     rank,
     total,
-    low,
-    high,
+    low: low.value,
+    high: high.value,
     under_low: 0,
     up_to_high: total,
-    ties_low: under.ties_above,
-    ties_high: over.ties_below,
-    max_width: (high - low) * (1 << spare_walks),
+    ties_low: low.ties,
+    ties_high: high.ties,
+    max_width: (high.value - low.value) * (1 << spare_walks),
     walks: 0,
     streak: 0,
+  }
+}
+
+// A proof's list has to be in a spec type to be passed to code, since its numbers outgrow an Int.
+pub spec data Listed { differences: [Int] }
+
+// Narrows the search until it has an answer, with `walk` to split `all` the differences. It
+// starts from `near`, which saves most of the walks if that's the difference at a nearby rank.
+pub inline fn Search.finish(
+  self,
+  all: ProofOnly<Listed>,
+  walk: fn(Trial) -> Split,
+  near: i128? = none,
+) -> Answer {
+  spec listed = all.differences
+
+  proved require @is_among(listed)
+  proved require every trial: Trial {
+    if walk(trial) returns found { found.divides(listed, trial) }
+  }
+
+  claim result.is_right(listed, @rank) and -far < result.value < far
+
+  var search = self
+  loop {
+    decreases search.max_width
+    invariant search.is_among(listed) and search.rank == @rank
+
+    if search.answer() is some(answer) {
+      // The search's counts are true, so the end that it picks has the rank.
+      proof answer_is_right(search, answer, listed)
+      return answer
+    }
+
+    trial = if search.walks == 0 and near is some(value) {
+      search.allowed(value)
+    } else {
+      search.trial()
+    }
+
+    found = walk(trial)
+    proof true_split_narrows(search, found, listed, trial)
+    search = search.narrowed(found)
   }
 }
 
@@ -173,22 +205,7 @@ pub spec fn Search.accepts(self, split: Split) -> Bool {
     }
 }
 
-pub proof fn true_split_narrows(
-  search: Search,
-  split: Split,
-  rows: [Int],
-  columns: [Int],
-  trial: Int,
-) {
-  require search.is_of(rows, columns),
-    search.allows(trial),
-    split.divides(listing.differences(rows, columns), trial)
-  claim search.accepts(split) and search.narrowed(split).is_of(rows, columns)
-
-  dividing_narrows(search, split, listing.differences(rows, columns), trial)
-}
-
-pub proof fn dividing_narrows(search: Search, split: Split, listed: [Int], trial: Int) {
+pub proof fn true_split_narrows(search: Search, split: Split, listed: [Int], trial: Int) {
   require search.is_among(listed), search.allows(trial), split.divides(listed, trial)
   claim search.accepts(split) and search.narrowed(split).is_among(listed)
 

@@ -12,7 +12,7 @@ import ./facts { far }
 import ./field { Field }
 import ./listing
 import ./order
-import ./search { Answer, Search, answer_is_right, true_split_narrows }
+import ./search { Answer, Listed, Search }
 import ./sketch { Sketch }
 import ./split { Split, Trial, max_cells }
 import ./staircase { in_turn, on_all_cores }
@@ -61,6 +61,7 @@ pub fn Differences.new(treated: [Int], untreated: [Int]) -> Differences fails Ba
   claim succeeds
     == (treated.size > 0 and untreated.size > 0 and treated.is_sorted() and untreated.is_sorted())
   claim if succeeds { result.treated == treated and result.untreated == untreated }
+  claim if succeeds { result.listed() == listing.differences(treated, untreated) }
   claim if fails problem {
     if treated.size > 0 and treated.is_sorted() {
       problem.is_first_fault(:untreated, untreated)
@@ -198,34 +199,13 @@ fn next_after(previous: i128, rank: i128, found: Split) -> i128? {
 fn Differences.select<sharing>(self, rank: i128) -> Answer {
   proved require 1 <= rank <= @listed().size
   claim result.is_right(@listed(), rank) and -far < result.value < far
-  claim staircase.smallest(@treated, @untreated)
-    <= result.value
-    <= staircase.largest(@treated, @untreated)
 
   var search = Search(@treated, @untreated, rank)
   if @summary is :sketch(guide) { guide.narrow<sharing>(@treated, @untreated, edit search) }
-
-  loop {
-    decreases search.max_width
-    invariant search.is_of(@treated, @untreated) and search.rank == rank
-
-    if search.answer() is some(answer) {
-      // The search's counts are true, so the end that it picks has the rank.
-      proof answer_is_right(search, answer, @listed())
-      return answer
-    }
-
-    trial = search.trial()
-    found = @split<sharing>(trial)
-    proof true_split_narrows(search, found, @treated, @untreated, trial)
-    search = search.narrowed(found)
-  }
+  search.finish(proof_only(Listed { differences: @listed() }), trial => @split<sharing>(trial))
 }
 
 fn Differences.split<sharing>(self, trial: Trial) -> Split {
-  proved require @treated[0] - @untreated[@untreated.size - 1]
-    <= trial
-    <= @treated[@treated.size - 1] - @untreated[0]
   claim result.divides(@listed(), trial)
 
   proof if @summary is :tallies(tallies) {

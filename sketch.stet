@@ -8,6 +8,7 @@ import ./block { Block }
 import ./curve
 import ./facts
 import ./floors
+import ./listing
 import ./search { Search, true_split_narrows }
 import ./split { Split, any_table_fits }
 import ./staircase
@@ -68,19 +69,22 @@ pub fn Sketch.narrow<sharing>(
   edit search: Search,
   min_shared_length: Size = staircase.default_min_shared_length,
 ) {
-  proved require rows.is_sorted(), columns.is_sorted(), search.is_of(rows, columns)
-  claim search.is_of(rows, columns) and search.rank == old search.rank
+  spec listed = listing.differences(rows, columns)
+
+  proved require rows.is_sorted(), columns.is_sorted(), rows.size > 0, columns.size > 0
+  proved require search.is_among(listed)
+  claim search.is_among(listed) and search.rank == old search.rank
 
   var aim = search.rank, last_miss = 2 * search.total
   while search.answer() is none {
     decreases search.max_width
 
     // Only real walks narrow the search, so a bad guess can't make it wrong.
-    invariant search.is_of(rows, columns) and search.rank == old search.rank
+    invariant search.is_among(listed) and search.rank == old search.rank
 
     trial = search.allowed(@guess(rows, columns, aim))
     found = staircase.split<sharing>(rows, columns, trial, min_shared_length)
-    proof true_split_narrows(search, found, rows, columns, trial)
+    proof true_split_narrows(search, found, listed, trial)
     search = search.narrowed(found)
 
     miss = (found.count - search.rank).abs()

@@ -91,23 +91,21 @@ pub spec fn Tallies.describe(self, rows: [Int], columns: [Int]) -> Bool {
     })
 }
 
-// The trial has to be within the range of the differences.
 pub fn Tallies.split(self, trial: Trial) -> Split {
-  proved require -max_values <= trial - @corner <= max_values
   claim result == Split.of_count(trial, result.count)
   claim result.count == @at_most(trial)
   claim never allocates
   claim terminates
 
   // The step with `widths[i]` has `heights[i + lag]`.
-  lag = Int(trial - @corner)
+  lag = trial - @corner
 
   // The steps before `first` have no cells at or below the trial, and those from `end` no others.
-  first = (-lag).clamp(0, @widths.size)
-  end = (@heights.size - lag).clamp(first, @widths.size)
+  first = Int((-lag).clamp(0, @widths.size))
+  end = Int((@heights.size - lag).clamp(first, @widths.size))
   var count = i128(total(@widths[end..])) * @heights[@heights.size - 1]
   if first < end {
-    count += area(@widths[first..end], @heights[first + lag..end + lag])
+    count += area(@widths[first..end], @heights[Int(first + lag)..Int(end + lag)])
   }
 
   proof three_runs(self, lag, first, end)

@@ -26,6 +26,11 @@ test "counts are right at the ends of an Int's range" {
   expect_counts_match(highest, lowest)
 }
 
+test "a trial that is far beyond the differences has none or all of them" {
+  tallies = of_sorted([1, 1, 2], [0, 3]) else panic("the readings are sorted")
+  expect tallies.split(-far).count == 0 and tallies.split(far - 1).count == 6
+}
+
 test "only readings with many ties are tallied" {
   tied = model.readings(:tied, 200, 1)
   expect are_worthwhile(tied, tied)
