@@ -171,16 +171,12 @@ pub fn FieldTrial.median_without(self, block: Int) -> Median fails CannotLeaveOu
 // 1960 for 95%. That confidence assumes a weighing step much finer than the interval's width, and
 // groups that are spread alike. README.md says what to do otherwise.
 pub fn FieldTrial.interval(self, z: Int) -> Interval fails NoInterval {
-  spec n = @listed().size
-  spec s = listing.weight(@blocks)
-
-  claim succeeds == (z > 0 and listing.is_within_formula(1, n, s, z))
+  claim succeeds == (z > 0 and listing.is_within_formula(1, @listed().size, @weight(), z))
   claim if fails problem {
     problem == if z <= 0 { :z_not_positive(z) } else { :too_few_readings(z) }
   }
 
-  claim if succeeds { listing.is_k(result.k, n, s, z) }
-  claim if succeeds { result.is_k_in_from_each_end(@listed()) }
+  claim if succeeds { result.is_of(@listed(), @weight(), z) }
   claim never panics
   claim terminates
 
@@ -200,6 +196,8 @@ fn median_of_field(kept: Field, count: i128) -> Median {
 }
 
 spec fn FieldTrial.listed(self) -> [Int] { listing.within_blocks(@blocks) }
+
+spec fn FieldTrial.weight(self) -> Int { listing.weight(@blocks) }
 
 spec fn FieldTrial.listed_without(self, block: Int) -> [Int] {
   require 0 <= block < @blocks.size

@@ -35,6 +35,9 @@ fn checked_k(blocks: [FieldBlock], count: i128, z: Int) -> i128 fails NoInterval
   confidence.lower_rank(blocks, count, z) else fail :too_few_readings(z)
 }
 
-spec fn Interval.is_k_in_from_each_end(self, listed: [Int]) -> Bool {
-  listing.has_rank(listed, @lower, @k) and listing.has_rank(listed, @upper, listed.size + 1 - @k)
+// It has the formula's k for this weight and z, and its ends are k in from each end of the list.
+spec fn Interval.is_of(self, listed: [Int], weight: Int, z: Int) -> Bool {
+  listing.is_k(@k, listed.size, weight, z)
+    and listing.has_rank(listed, @lower, @k)
+    and listing.has_rank(listed, @upper, listed.size + 1 - @k)
 }

@@ -155,16 +155,12 @@ pub fn Differences.median(self) -> Median {
 // 1960 for 95%. That confidence assumes a weighing step much finer than the interval's width, and
 // groups that are spread alike. README.md says what to do otherwise.
 pub fn Differences.interval(self, z: Int) -> Interval fails NoInterval {
-  spec n = @listed().size
-  spec s = listing.block_weight(@treated.size, @untreated.size)
-
-  claim succeeds == (z > 0 and listing.is_within_formula(1, n, s, z))
+  claim succeeds == (z > 0 and listing.is_within_formula(1, @listed().size, @weight(), z))
   claim if fails problem {
     problem == if z <= 0 { :z_not_positive(z) } else { :too_few_readings(z) }
   }
 
-  claim if succeeds { listing.is_k(result.k, n, s, z) }
-  claim if succeeds { result.is_k_in_from_each_end(@listed()) }
+  claim if succeeds { result.is_of(@listed(), @weight(), z) }
   claim never panics
   claim terminates
 
@@ -277,3 +273,5 @@ spec fn BadReadings.is_first_fault(self, group: Group, readings: [Int]) -> Bool 
 }
 
 spec fn Differences.listed(self) -> [Int] { listing.differences(@treated, @untreated) }
+
+spec fn Differences.weight(self) -> Int { listing.block_weight(@treated.size, @untreated.size) }

@@ -6,7 +6,7 @@ pub proof fn interval_holds_the_median(differences: Differences, z: Int) {
   claim if differences.interval(z) returns interval { interval.holds(differences.median()) }
 
   if differences.interval(z) returns interval {
-    middle_is_inside(differences.listed(), interval, differences.median())
+    middle_is_inside(differences.listed(), differences.weight(), z, interval, differences.median())
   }
 }
 
@@ -14,7 +14,7 @@ pub proof fn trial_interval_holds_the_median(trial: FieldTrial, z: Int) {
   claim if trial.interval(z) returns interval { interval.holds(trial.median()) }
 
   if trial.interval(z) returns interval {
-    middle_is_inside(trial.listed(), interval, trial.median())
+    middle_is_inside(trial.listed(), trial.weight(), z, interval, trial.median())
   }
 }
 
@@ -23,16 +23,8 @@ pub proof fn larger_z_never_narrows(differences: Differences, z: Int, larger_z: 
   require 0 < z <= larger_z
   claim if differences.interval(larger_z) returns outer { outer.covers(differences.interval(z)) }
 
-  spec n = differences.treated.size * differences.untreated.size
-  spec s = listing.block_weight(differences.treated.size, differences.untreated.size)
   if differences.interval(larger_z) returns outer {
-    // The larger z's k is within the smaller one's formula, so that has a k too.
-    listing.less_stays_within(outer.k, 1, n, s, larger_z, z)
-    spec inner = differences.interval(z)
-
-    // That k can't be less, or the next rank would be within its formula.
-    listing.less_stays_within(outer.k, inner.k + 1, n, s, larger_z, z)
-    smaller_k_covers(differences.listed(), outer, inner)
+    smaller_z_is_inside(differences.listed(), differences.weight(), z, larger_z, outer)
   }
 }
 
@@ -40,15 +32,8 @@ pub proof fn larger_z_never_narrows_a_trial(trial: FieldTrial, z: Int, larger_z:
   require 0 < z <= larger_z
   claim if trial.interval(larger_z) returns outer { outer.covers(trial.interval(z)) }
 
-  spec (n, s) = (trial.listed().size, listing.weight(trial.blocks))
   if trial.interval(larger_z) returns outer {
-    // The larger z's k is within the smaller one's formula, so that has a k too.
-    listing.less_stays_within(outer.k, 1, n, s, larger_z, z)
-    spec inner = trial.interval(z)
-
-    // That k can't be less, or the next rank would be within its formula.
-    listing.less_stays_within(outer.k, inner.k + 1, n, s, larger_z, z)
-    smaller_k_covers(trial.listed(), outer, inner)
+    smaller_z_is_inside(trial.listed(), trial.weight(), z, larger_z, outer)
   }
 }
 
@@ -60,9 +45,8 @@ spec fn Interval.covers(self, inner: Interval) -> Bool {
   @lower <= inner.lower and inner.upper <= @upper
 }
 
-proof fn middle_is_inside(listed: [Int], interval: Interval, median: Median) {
-  require interval.is_k_in_from_each_end(listed), 2 * interval.k <= listed.size
-  require median.is_middle_of(listed)
+proof fn middle_is_inside(listed: [Int], weight: Int, z: Int, interval: Interval, median: Median) {
+  require interval.is_of(listed, weight, z), median.is_middle_of(listed)
   claim interval.holds(median)
 
   spec (n, k) = (listed.size, interval.k)
@@ -73,12 +57,23 @@ proof fn middle_is_inside(listed: [Int], interval: Interval, median: Median) {
   listing.ranks_are_in_order(listed, median.upper, n / 2 + 1, interval.upper, n + 1 - k)
 }
 
-proof fn smaller_k_covers(listed: [Int], outer: Interval, inner: Interval) {
-  require outer.is_k_in_from_each_end(listed), inner.is_k_in_from_each_end(listed)
-  require outer.k <= inner.k
-  claim outer.covers(inner)
-
+proof fn smaller_z_is_inside(listed: [Int], weight: Int, z: Int, larger_z: Int, outer: Interval) {
   spec n = listed.size
-  listing.ranks_are_in_order(listed, outer.lower, outer.k, inner.lower, inner.k)
-  listing.ranks_are_in_order(listed, inner.upper, n + 1 - inner.k, outer.upper, n + 1 - outer.k)
+
+  require weight >= 0, 0 < z <= larger_z, outer.is_of(listed, weight, larger_z)
+
+  claim listing.is_within_formula(1, n, weight, z)
+  claim every inner: Interval {
+    if inner.is_of(listed, weight, z) { outer.covers(inner) }
+  } by {
+    if inner.is_of(listed, weight, z) {
+      // The smaller z's k can't be less, or the next rank would be within its formula.
+      listing.less_stays_within(outer.k, inner.k + 1, n, weight, larger_z, z)
+      listing.ranks_are_in_order(listed, outer.lower, outer.k, inner.lower, inner.k)
+      listing.ranks_are_in_order(listed, inner.upper, n + 1 - inner.k, outer.upper, n + 1 - outer.k)
+    }
+  }
+
+  // The larger z's k is within the smaller one's formula, so that has a k too.
+  listing.less_stays_within(outer.k, 1, n, weight, larger_z, z)
 }

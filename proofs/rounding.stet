@@ -61,11 +61,6 @@ spec fn Interval.is_within(self, step: Int, other: Interval) -> Bool {
   @k == other.k and -step <= other.lower - @lower <= step and -step <= other.upper - @upper <= step
 }
 
-spec fn Interval.is_of(self, blocks: [FieldBlock], z: Int) -> Bool {
-  listing.is_k(@k, listing.within_blocks(blocks).size, listing.weight(blocks), z)
-    and @is_k_in_from_each_end(listing.within_blocks(blocks))
-}
-
 proof fn ends_are_within(
   first: [FieldBlock],
   second: [FieldBlock],
@@ -75,7 +70,8 @@ proof fn ends_are_within(
   z: Int,
 ) {
   require blocks_are_within_half(first, second, step), z > 0
-  require one.is_of(first, z), other.is_of(second, z)
+  require one.is_of(listing.within_blocks(first), listing.weight(first), z)
+  require other.is_of(listing.within_blocks(second), listing.weight(second), z)
   claim one.is_within(step, other)
 
   spec (n, s) = (listing.within_blocks(first).size, listing.weight(first))
