@@ -116,7 +116,7 @@ A `NoInterval` is the first of these that applies:
 - `:too_few_readings(z)` means that `k` would be under 1, so there are too few readings for that much confidence.
 
 ## How it works
-The table of differences is ordered along its rows and columns, so the cells above a trial value end at a staircase. One walk along it counts them, and finds the nearest difference on each side, with many of its ties. search.stet narrows in on a rank by such walks. It interpolates between the counts so far, and falls back on halving, so that a search takes at most 77 walks.
+The table of differences is ordered along its rows and columns, so the cells above a pivot end at a staircase. One walk along it counts them, and finds the nearest difference on each side, with many of its ties. search.stet narrows in on a rank by such walks. It interpolates between the counts so far, and falls back on halving, so that a search takes at most 77 walks.
 
 The pass that checks large groups also makes a small summary of them (curve.stet), which is one of these:
 - **Tallies,** if the readings take few values (tally.stet). A walk then takes a whole run of ties at a step, and never looks at the readings.

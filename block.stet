@@ -1,25 +1,25 @@
 // A rectangle of the table of differences, and the ways to cut it into smaller ones.
 //
 // Picture a table with `rows[i] - columns[j]` in each cell. Both arrays are sorted, so the cells
-// rise down a column and fall along a row. Those above the trial are then in the bottom left, and
+// rise down a column and fall along a row. Those above the pivot are then in the bottom left, and
 // their edge is a staircase from the top left corner to the bottom right. It steps right from a
-// cell that's above the trial, and down from any other.
+// cell that's above the pivot, and down from any other.
 
 part proofs/corners, proofs/rows
 
 import ./facts { Facts, Side }
-import ./split { Split, Trial }
+import ./split { Split, Pivot }
 
-pub type Block { pub readonly rows: [Int], pub readonly columns: [Int], pub readonly trial: Trial }
+pub type Block { pub readonly rows: [Int], pub readonly columns: [Int], pub readonly pivot: Pivot }
   claim @rows.is_sorted() and @columns.is_sorted()
 
-pub fn Block.new(rows: [Int], columns: [Int], trial: Trial) -> Block {
+pub fn Block.new(rows: [Int], columns: [Int], pivot: Pivot) -> Block {
   proved require rows.is_sorted(), columns.is_sorted()
 
-  Block { rows, columns, trial }
+  Block { rows, columns, pivot }
 }
 
-pub spec fn Block.facts(self) -> Facts { facts.of(@rows, @columns, @trial) }
+pub spec fn Block.facts(self) -> Facts { facts.of(@rows, @columns, @pivot) }
 
 // A point on the staircase, at the top left of this cell.
 pub data Corner { row: Size, column: Size }
@@ -27,22 +27,22 @@ pub data Corner { row: Size, column: Size }
 pub spec fn Block.has_corner(self, row: Int, column: Int) -> Bool {
   0 <= row <= @rows.size
     and 0 <= column <= @columns.size
-    and (row == 0 or column == @columns.size or @rows[row - 1] - @columns[column] <= @trial)
-    and (column == 0 or row == @rows.size or @rows[row] - @columns[column - 1] > @trial)
+    and (row == 0 or column == @columns.size or @rows[row - 1] - @columns[column] <= @pivot)
+    and (column == 0 or row == @rows.size or @rows[row] - @columns[column - 1] > @pivot)
 }
 
 pub spec fn Block.facts_up_to(self, row: Int, column: Int) -> Facts {
   require 0 <= row <= @rows.size, 0 <= column <= @columns.size
 
-  facts.of(@rows[..row], @columns[..column], @trial)
+  facts.of(@rows[..row], @columns[..column], @pivot)
 }
 
 pub spec fn Block.facts_past(self, row: Int, column: Int) -> Facts {
   require 0 <= row <= @rows.size, 0 <= column <= @columns.size
 
-  facts.of(@rows[..row], @columns[column..], @trial)
-    .plus(facts.of(@rows[row..], @columns[..column], @trial))
-    .plus(facts.of(@rows[row..], @columns[column..], @trial))
+  facts.of(@rows[..row], @columns[column..], @pivot)
+    .plus(facts.of(@rows[row..], @columns[..column], @pivot))
+    .plus(facts.of(@rows[row..], @columns[column..], @pivot))
 }
 
 pub inline fn Block.cell(self, row: Int, column: Int) -> i128 {
@@ -56,17 +56,17 @@ pub fn Block.length(self) -> Int { @rows.size + @columns.size }
 
 pub fn Block.shorter_side(self) -> Int { min(@rows.size, @columns.size) }
 
-// Swapping the groups negates each cell, so the sides of the trial change places.
-pub fn Block.swapped(self) -> Block { Block { rows: @columns, columns: @rows, trial: -@trial - 1 } }
+// Swapping the groups negates each cell, so the sides of the pivot change places.
+pub fn Block.swapped(self) -> Block { Block { rows: @columns, columns: @rows, pivot: -@pivot - 1 } }
 
 pub fn Block.up_to(self, corner: Corner) -> Block {
   proved require @has_corner(corner.row, corner.column)
 
-  Block { rows: @rows[..corner.row], columns: @columns[..corner.column], trial: @trial }
+  Block { rows: @rows[..corner.row], columns: @columns[..corner.column], pivot: @pivot }
 }
 
 // Returns what comes after the corner. With `up_to`, that leaves out two rectangles that are each
-// wholly on one side of the trial, and those are added to `found`.
+// wholly on one side of the pivot, and those are added to `found`.
 pub fn Block.past(self, corner: Corner, edit found: Split) -> Block {
   proved require @has_corner(corner.row, corner.column)
   proved require found.has_room(@facts_past(corner.row, corner.column))
@@ -81,7 +81,7 @@ pub fn Block.past(self, corner: Corner, edit found: Split) -> Block {
   found.count += i128(row) * (@columns.size - column)
   if row > 0 and column < @columns.size { found.meet_below(@cell(row - 1, column), 1) }
   if column > 0 and row < @rows.size { found.meet_above(@cell(row, column - 1), 1) }
-  Block { rows: @rows[row..], columns: @columns[column..], trial: @trial }
+  Block { rows: @rows[row..], columns: @columns[column..], pivot: @pivot }
 }
 
 // Returns where the staircase is after each of these numbers of steps, by a binary search along
@@ -111,7 +111,7 @@ pub fn Block.corners<n>(self, steps: [Int; n]) -> [Corner; n] {
       if left[k] == 0 { continue }
       half = left[k] / 2
       middle = row[k] + half
-      row[k] += Int(@cell(middle, steps[k] - middle - 1) <= @trial) * (left[k] - half)
+      row[k] += Int(@cell(middle, steps[k] - middle - 1) <= @pivot) * (left[k] - half)
       left[k] = half
     }
 
@@ -128,19 +128,19 @@ pub fn Block.corners<n>(self, steps: [Int; n]) -> [Corner; n] {
   corners
 }
 
-// A block whose rows all have cells on both sides of the trial. Only its first column is wholly
-// above the trial, and only its last is wholly at or below.
+// A block whose rows all have cells on both sides of the pivot. Only its first column is wholly
+// above the pivot, and only its last is wholly at or below.
 pub type Staircase {
   pub readonly rows: [Int],
   pub readonly columns: [Int],
-  pub readonly trial: Trial,
+  pub readonly pivot: Pivot,
 }
   claim @rows.is_sorted() and @columns.is_sorted() and @columns.size > 0
-  claim every row in @rows { @columns[0] < row - @trial <= @columns[@columns.size - 1] }
+  claim every row in @rows { @columns[0] < row - @pivot <= @columns[@columns.size - 1] }
   claim @rows.size > 0 and @columns.size > 1
-  claim @columns[@columns.size - 2] < @rows[@rows.size - 1] - @trial
+  claim @columns[@columns.size - 2] < @rows[@rows.size - 1] - @pivot
 
-pub spec fn Staircase.facts(self) -> Facts { facts.of(@rows, @columns, @trial) }
+pub spec fn Staircase.facts(self) -> Facts { facts.of(@rows, @columns, @pivot) }
 
 // Trims the block, and adds what's trimmed off to `found`. Returns none if that's all of it.
 pub fn Block.staircase(self, edit found: Split) -> Staircase? {
@@ -152,33 +152,33 @@ pub fn Block.staircase(self, edit found: Split) -> Staircase? {
     found.facts().are_true_of((old found).plus(@facts()))
   }
 
-  proof if @columns.is_empty() { facts.no_cells(@rows, @columns, @trial) }
+  proof if @columns.is_empty() { facts.no_cells(@rows, @columns, @pivot) }
   if @columns.is_empty() { return none }
 
   last_column = @columns.size - 1
-  top = run_length(@rows.size, row => @cell(row, 0) <= @trial)
+  top = run_length(@rows.size, row => @cell(row, 0) <= @pivot)
   bottom =
-    @rows.size - run_length(@rows.size, back => @cell(@rows.size - 1 - back, last_column) > @trial)
+    @rows.size - run_length(@rows.size, back => @cell(@rows.size - 1 - back, last_column) > @pivot)
 
   prove top <= bottom
   proof trimming_rows(self, top, bottom)
   found.count += i128(top) * @columns.size
   if top > 0 { found.meet_below(@cell(top - 1, 0), 1) }
   if bottom < @rows.size { found.meet_above(@cell(bottom, last_column), 1) }
-  spec middle = facts.of(@rows[top..bottom], @columns, @trial)
+  spec middle = facts.of(@rows[top..bottom], @columns, @pivot)
   prove found.plus(middle).are_true_of((old found).plus(@facts()))
 
-  proof if top == bottom { facts.no_cells(@rows[top..bottom], @columns, @trial) }
+  proof if top == bottom { facts.no_cells(@rows[top..bottom], @columns, @pivot) }
   if top >= bottom { return none }
 
-  left = run_length(last_column, column => @cell(top, column + 1) > @trial)
-  spare = run_length(last_column, back => @cell(bottom - 1, last_column - 1 - back) <= @trial)
+  left = run_length(last_column, column => @cell(top, column + 1) > @pivot)
+  spare = run_length(last_column, back => @cell(bottom - 1, last_column - 1 - back) <= @pivot)
   proof trimming_columns(self, top, bottom, left, @columns.size - spare)
   found.count += i128(bottom - top) * spare
   Staircase {
     rows: @rows[top..bottom],
     columns: @columns[left..@columns.size - spare],
-    trial: @trial,
+    pivot: @pivot,
   }
 }
 
@@ -200,15 +200,15 @@ pub inline fn run_length(size: Size, is_in_run: fn(Int) -> Bool) -> Int {
   start + (end - start).partition_point(index => is_in_run(start + index))
 }
 
-pub fn Staircase.block(self) -> Block { Block { rows: @rows, columns: @columns, trial: @trial } }
+pub fn Staircase.block(self) -> Block { Block { rows: @rows, columns: @columns, pivot: @pivot } }
 
-// A row's cell is above the trial if its column's reading is less than this. The row has cells on
+// A row's cell is above the pivot if its column's reading is less than this. The row has cells on
 // both sides, so its threshold lies between two readings, and 64 bits give it exactly.
 pub inline fn Staircase.threshold(self, row: Int) -> Int {
   proved require 0 <= row < @rows.size
-  claim result == @rows[row] - @trial
+  claim result == @rows[row] - @pivot
 
-  @rows[row] -% Int.wrap(@trial)
+  @rows[row] -% Int.wrap(@pivot)
 }
 
 // Two Ints are less than 2^64 apart, so the wrapped subtraction loses nothing as a u64.

@@ -8,7 +8,7 @@ import ./facts { far }
 import ./listing { within_blocks }
 import ./search { Answer, End, Listed, Search }
 import ./short
-import ./split { Split, Trial, max_cells }
+import ./split { Split, Pivot, max_cells }
 import ./staircase { on_all_cores }
 
 const batches = 128  // Far more than there are cores, since the larger blocks may lie together.
@@ -53,26 +53,26 @@ pub fn Field.select(self, rank: i128, near: i128? = none) -> Answer {
   low = End { value: under.above, ties: under.ties_above }
   high = End { value: over.below, ties: over.ties_below }
   search = Search.between(low, high, over.count, rank)
-  search.finish(proof_only(Listed { differences: @listed() }), trial => @split(trial), near)
+  search.finish(proof_only(Listed { differences: @listed() }), pivot => @split(pivot), near)
 }
 
 // Walks each block's own staircase, and adds up what the walks find. Tests pass a small
 // `min_shared_length`, to share out a few blocks.
 pub fn Field.split(
   self,
-  trial: Trial,
+  pivot: Pivot,
   min_shared_length: Size = staircase.default_min_shared_length,
 ) -> Split {
-  claim result.divides(@listed(), trial)
+  claim result.divides(@listed(), pivot)
 
-  var found = walk(@before, trial, min_shared_length)
-  rest = walk(@after, trial, min_shared_length)
+  var found = walk(@before, pivot, min_shared_length)
+  rest = walk(@after, pivot, min_shared_length)
   proof facts.sum_divides_both(
     found.facts(),
     rest.facts(),
     within_blocks(@before),
     within_blocks(@after),
-    trial,
+    pivot,
   )
   found.add(rest)
   found
@@ -80,25 +80,25 @@ pub fn Field.split(
 
 // Each batch has as many blocks as the others, though they may be far larger. A long staircase is
 // shared out again, so one huge block doesn't leave the other cores idle.
-fn walk(blocks: [FieldBlock], trial: Trial, min_shared_length: Size) -> Split {
+fn walk(blocks: [FieldBlock], pivot: Pivot, min_shared_length: Size) -> Split {
   proved require can_walk(blocks)
-  claim result.divides(within_blocks(blocks), trial)
+  claim result.divides(within_blocks(blocks), pivot)
 
-  if not is_worth_sharing(blocks, min_shared_length) { return walk_in_turn(blocks, trial) }
+  if not is_worth_sharing(blocks, min_shared_length) { return walk_in_turn(blocks, pivot) }
 
   var splits = [Split.empty(); batches]
   parallel.each_index(batches, k => {
-    invariant every j in 0..k { is_batch(blocks, j, trial, splits[j]) }
+    invariant every j in 0..k { is_batch(blocks, j, pivot, splits[j]) }
 
-    splits[k] = walk_batch(blocks, k, trial)
+    splits[k] = walk_batch(blocks, k, pivot)
   })
 
   var found = Split.empty()
   for k in 0..batches {
     // It's the split of all the differences in the batches so far.
-    invariant found.divides(within_blocks(blocks[..batch_start(blocks.size, k)]), trial)
+    invariant found.divides(within_blocks(blocks[..batch_start(blocks.size, k)]), pivot)
 
-    proof adding_a_batch(blocks, k, trial, found, splits[k])
+    proof adding_a_batch(blocks, k, pivot, found, splits[k])
     found.add(splits[k])
   }
 
@@ -122,37 +122,37 @@ fn batch_start(size: Size, k: Int) -> Int {
   Int(i128(size) * k / batches)
 }
 
-fn walk_batch(blocks: [FieldBlock], k: Int, trial: Trial) -> Split {
+fn walk_batch(blocks: [FieldBlock], k: Int, pivot: Pivot) -> Split {
   proved require can_walk(blocks), 0 <= k < batches
-  claim is_batch(blocks, k, trial, result)
+  claim is_batch(blocks, k, pivot, result)
 
   (start, end) = (batch_start(blocks.size, k), batch_start(blocks.size, k + 1))
-  walk_in_turn(blocks[start..end], trial)
+  walk_in_turn(blocks[start..end], pivot)
 }
 
-fn walk_in_turn(blocks: [FieldBlock], trial: Trial) -> Split {
+fn walk_in_turn(blocks: [FieldBlock], pivot: Pivot) -> Split {
   proved require can_walk(blocks)
-  claim result.divides(within_blocks(blocks), trial)
+  claim result.divides(within_blocks(blocks), pivot)
 
   var found = Split.empty()
   for _at, block in blocks {
     // It's the split of all the differences in the blocks so far.
-    invariant found.divides(within_blocks(blocks[.._at]), trial)
+    invariant found.divides(within_blocks(blocks[.._at]), pivot)
 
-    proof adding_a_block(blocks, _at, trial, found)
-    walk_table(Block(block.treated, block.untreated, trial), edit found)
+    proof adding_a_block(blocks, _at, pivot, found)
+    walk_table(Block(block.treated, block.untreated, pivot), edit found)
   }
 
   found
 }
 
 fn walk_table(table: Block, edit found: Split) {
-  proved require found.has_room(table.facts()), found.below <= table.trial < found.above
+  proved require found.has_room(table.facts()), found.below <= table.pivot < found.above
   claim found.facts().are_true_of((old found).plus(table.facts()))
 
   if table.length() <= short.max_length {
     short.walk(table, edit found)
   } else {
-    found.add(staircase.split<on_all_cores>(table.rows, table.columns, table.trial))
+    found.add(staircase.split<on_all_cores>(table.rows, table.columns, table.pivot))
   }
 }

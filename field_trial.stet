@@ -192,7 +192,7 @@ fn median_of_field(kept: Field, count: i128) -> Median {
   claim result.is_middle_of(kept.listed())
 
   proof field.none_is_far(kept)
-  median_of(count, rank => kept.select(rank), trial => kept.split(trial))
+  median_of(count, rank => kept.select(rank), pivot => kept.split(pivot))
 }
 
 spec fn FieldTrial.listed(self) -> [Int] { listing.within_blocks(@blocks) }

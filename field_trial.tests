@@ -155,7 +155,7 @@ fn expect_answers_match(readings: [(List<Int>, List<Int>)]) {
   expect trial.count_at_most(i128.min_value()) == 0
   expect trial.count_at_most(i128.max_value()) == listed.size
   stride = 1 + listed.size / 12
-  model.for_trials(listed, stride, value => {
+  model.for_pivots(listed, stride, value => {
     expect trial.count_at_most(value) == listed.count(difference => difference <= value)
   })
 

@@ -25,8 +25,8 @@ pub fn remove(table: Block, edit found: Split) -> Block {
   rest = remove_rows(table, edit found)
   var swapped = Split.empty()
   inner = remove_rows(rest.swapped(), edit swapped).swapped()
-  proof facts.sides_have_every_cell(rest.rows, rest.columns, rest.trial)
-  proof facts.sides_have_every_cell(inner.rows, inner.columns, inner.trial)
+  proof facts.sides_have_every_cell(rest.rows, rest.columns, rest.pivot)
+  proof facts.sides_have_every_cell(inner.rows, inner.columns, inner.pivot)
   found.add_swapped(swapped, i128(rest.rows.size) * (rest.columns.size - inner.columns.size))
   inner
 }
@@ -34,42 +34,42 @@ pub fn remove(table: Block, edit found: Split) -> Block {
 fn remove_rows(block: Block, edit found: Split) -> Block {
   proved require found.has_room(block.facts())
   claim found.plus(result.facts()).are_true_of((old found).plus(block.facts()))
-  claim result.columns == block.columns and result.trial == block.trial
+  claim result.columns == block.columns and result.pivot == block.pivot
 
   if block.rows.is_empty() { return block }
 
-  Block { rows, columns, trial } = block
+  Block { rows, columns, pivot } = block
   height = size(rows)
-  edge = columns.size.partition_point(column => block.cell(0, column) > trial)
+  edge = columns.size.partition_point(column => block.cell(0, column) > pivot)
   spec floor = rows[..height]
   spec (left, right) =
-    (facts.of(floor, columns[..edge], trial), facts.of(floor, columns[edge..], trial))
+    (facts.of(floor, columns[..edge], pivot), facts.of(floor, columns[edge..], pivot))
 
-  proof facts.cut_rows(rows, columns, trial, height)
-  proof facts.cut_columns(floor, columns, trial, edge)
+  proof facts.cut_rows(rows, columns, pivot, height)
+  proof facts.cut_columns(floor, columns, pivot, edge)
   if edge < columns.size {
     width = size(columns[edge..])
-    proof facts.all_below(floor, columns[edge..], trial)
-    proof facts.highest_ties(floor, columns[edge..], trial, height, width)
+    proof facts.all_below(floor, columns[edge..], pivot)
+    proof facts.highest_ties(floor, columns[edge..], pivot, height, width)
     found.count += i128(height) * (columns.size - edge)
     found.meet_below(block.cell(0, edge), i128(height) * width)
   }
 
   prove found.facts().are_true_of((old found).plus(right)) by {
-    if edge == columns.size { facts.no_cells(floor, columns[edge..], trial) }
+    if edge == columns.size { facts.no_cells(floor, columns[edge..], pivot) }
   }
 
   spec with_right = found
   if edge > 0 {
     width = run_length(edge, back => columns[edge - 1 - back] == columns[edge - 1])
-    proof facts.all_above(floor, columns[..edge], trial)
-    proof facts.highest_ties(columns[..edge], floor, -trial - 1, width, height)
+    proof facts.all_above(floor, columns[..edge], pivot)
+    proof facts.highest_ties(columns[..edge], floor, -pivot - 1, width, height)
     found.meet_above(block.cell(0, edge - 1), i128(height) * width)
   }
 
   prove found.facts().are_true_of(with_right.plus(left)) by {
-    if edge == 0 { facts.no_cells(floor, columns[..edge], trial) }
+    if edge == 0 { facts.no_cells(floor, columns[..edge], pivot) }
   }
 
-  Block(rows[height..], columns, trial)
+  Block(rows[height..], columns, pivot)
 }

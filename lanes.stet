@@ -8,7 +8,7 @@ part proofs/path
 import cpu/simd
 import ./block { Staircase, distance }
 import ./facts { Facts, Side }
-import ./split { Split, Trial, max_cells }
+import ./split { Split, Pivot, max_cells }
 
 const lanes = 16       // This timed faster than 8 or 32.
 const min_length = 64  // A shorter staircase takes longer to share out than to walk.
@@ -57,7 +57,7 @@ fn row_after(stairs: Staircase, steps: Int) -> Int {
   })
 }
 
-// Takes `width * steps` steps, from step `start`. It subtracts the cells that are above the trial
+// Takes `width * steps` steps, from step `start`. It subtracts the cells that are above the pivot
 // from `found.count`, and brings `found.below` and `found.above` as close as any cell that it
 // meets.
 simd fn walk_lanes<width>(stairs: Staircase, start: Int, steps: LaneSteps, edit found: Split) {
@@ -155,7 +155,7 @@ simd fn walk_lanes<width>(stairs: Staircase, start: Int, steps: LaneSteps, edit 
       first_column[lane],
     )
     add_lane(
-      stairs.trial,
+      stairs.pivot,
       steps,
       downs,
       first_column[lane],
@@ -168,7 +168,7 @@ simd fn walk_lanes<width>(stairs: Staircase, start: Int, steps: LaneSteps, edit 
 }
 
 inline fn add_lane(
-  trial: Trial,
+  pivot: Pivot,
   steps: LaneSteps,
   downs: Int,
   first_column: Int,
@@ -177,7 +177,7 @@ inline fn add_lane(
   gap_above: u64,
   edit found: Split,
 ) {
-  spec noted = lane_facts(trial, steps, downs, downs * first_column + area, gap_below, gap_above)
+  spec noted = lane_facts(pivot, steps, downs, downs * first_column + area, gap_below, gap_above)
 
   proved require 0 <= downs <= steps,
     0 <= first_column <= 1 << 56,
@@ -189,6 +189,6 @@ inline fn add_lane(
   claim found.facts().are_true_of((old found).plus(noted))
 
   found.count -= i128(downs) * first_column + area
-  if downs > 0 { found.meet_below(trial - gap_below, 1) }
-  if downs < steps { found.meet_above(trial + gap_above, 1) }
+  if downs > 0 { found.meet_below(pivot - gap_below, 1) }
+  if downs < steps { found.meet_above(pivot + gap_above, 1) }
 }

@@ -2,10 +2,10 @@ import ./block { Block }
 import ./model
 import ./splits
 
-fn expect_splits_match(rows: [Int], columns: [Int], trials: Int) {
-  splits.expect_match(rows, columns, trials, trial => {
+fn expect_splits_match(rows: [Int], columns: [Int], pivots: Int) {
+  splits.expect_match(rows, columns, pivots, pivot => {
     var found = Split.empty()
-    block = Block(rows, columns, trial)
+    block = Block(rows, columns, pivot)
     if block.staircase(edit found) is some(stairs) { walk(stairs, edit found, lane_steps: 2) }
     found
   })

@@ -22,7 +22,7 @@ pub fn walk(stairs: Staircase, edit found: Split) {
     walk_rows(rest, edit swapped)
   }
 
-  proof facts.sides_have_every_cell(stairs.rows, stairs.columns, stairs.trial)
+  proof facts.sides_have_every_cell(stairs.rows, stairs.columns, stairs.pivot)
   found.add_swapped(swapped, i128(stairs.rows.size) * stairs.columns.size)
 }
 
@@ -58,7 +58,7 @@ simd fn leap(stairs: Staircase, first_row: Size, height: Size, edit found: Split
     threshold[lane] = stairs.threshold(first_row + min(lane, height - 1))
   }
 
-  // The last column whose cell is above the trial is in `last_above..last_above + left`.
+  // The last column whose cell is above the pivot is in `last_above..last_above + left`.
   var last_above = [0; lanes], left = columns.size - 1
   while left > 1 {
     invariant every lane in 0..lanes { 0 <= last_above[lane] < columns.size - left }
@@ -104,8 +104,8 @@ simd fn leap(stairs: Staircase, first_row: Size, height: Size, edit found: Split
   prove ties_above > 0 and ties_below > 0
   proof least_gap_above(stairs, first_row, height, last_above, gap_above, above)
   proof least_gap_below(stairs, first_row, height, last_above, gap_below, below)
-  found.meet_above(stairs.trial + above, ties_above)
-  found.meet_below(stairs.trial - below, ties_below)
+  found.meet_above(stairs.pivot + above, ties_above)
+  found.meet_below(stairs.pivot - below, ties_below)
 }
 
 // Returns the least gap, and how many of the first `height` lanes have it.

@@ -3,9 +3,9 @@ import ./model
 import ./splits
 
 fn expect_splits_match(rows: [Int], columns: [Int]) {
-  splits.expect_match(rows, columns, 30, trial => {
+  splits.expect_match(rows, columns, 30, pivot => {
     var found = Split.empty()
-    block = Block(rows, columns, trial)
+    block = Block(rows, columns, pivot)
     if block.staircase(edit found) is some(stairs) { walk(stairs, edit found) }
     found
   })

@@ -88,9 +88,9 @@ fn reading(spread: Spread, edit rng: random.Rng) -> Int {
   }
 }
 
-// Calls `check` with the first and the last trial in some of the gaps between neighboring
+// Calls `check` with the first and the last pivot in some of the gaps between neighboring
 // differences, and with one beyond each end.
-pub fn for_trials(listed: [i128], stride: Int, check: fn(i128)) {
+pub fn for_pivots(listed: [i128], stride: Int, check: fn(i128)) {
   check(listed[0] - 1)
   check(listed[listed.size - 1])
   for index in 1..listed.size by stride {

@@ -1,12 +1,12 @@
-// Narrows in on the difference at a rank, with one staircase walk for each trial value.
+// Narrows in on the difference at a rank, with one staircase walk for each pivot.
 //
-// A trial is a guess, either a sketch's or one from the counts at the two ends of the range.
+// Each pivot is a guess, either a sketch's or one from the counts at the two ends of the range.
 // Guesses can mislead, so each is kept close enough to the middle that the search never takes more
 // than `spare_walks` beyond the 65 that halving can need.
 
 import ./facts { far }
 import ./listing
-import ./split { Bound, Count, Split, Trial, max_cells }
+import ./split { Bound, Count, Split, Pivot, max_cells }
 import ./staircase
 
 const spare_walks = 12
@@ -102,14 +102,14 @@ pub spec data Listed { differences: [Int] }
 pub inline fn Search.finish(
   self,
   all: ProofOnly<Listed>,
-  walk: fn(Trial) -> Split,
+  walk: fn(Pivot) -> Split,
   near: i128? = none,
 ) -> Answer {
   spec listed = all.differences
 
   proved require @is_among(listed)
-  proved require every trial: Trial {
-    if walk(trial) returns found { found.divides(listed, trial) }
+  proved require every pivot: Pivot {
+    if walk(pivot) returns found { found.divides(listed, pivot) }
   }
 
   claim result.is_right(listed, @rank) and -far < result.value < far
@@ -125,14 +125,14 @@ pub inline fn Search.finish(
       return answer
     }
 
-    trial = if search.walks == 0 and near is some(value) {
+    pivot = if search.walks == 0 and near is some(value) {
       search.allowed(value)
     } else {
-      search.trial()
+      search.pivot()
     }
 
-    found = walk(trial)
-    proof true_split_narrows(search, found, listed, trial)
+    found = walk(pivot)
+    proof true_split_narrows(search, found, listed, pivot)
     search = search.narrowed(found)
   }
 }
@@ -156,12 +156,12 @@ pub proof fn answer_is_right(search: Search, answer: Answer, listed: [Int]) {
   claim answer.is_right(listed, search.rank)
 }
 
-pub spec fn Search.allows(self, trial: Int) -> Bool {
-  @low <= trial < @high and max(trial - @low, @high - 1 - trial) <= @max_width / 2
+pub spec fn Search.allows(self, pivot: Int) -> Bool {
+  @low <= pivot < @high and max(pivot - @low, @high - 1 - pivot) <= @max_width / 2
 }
 
 // Returns the value to walk at next. It has a difference on each side.
-pub fn Search.trial(self) -> Trial {
+pub fn Search.pivot(self) -> Pivot {
   require @low < @high
   claim @allows(result)
 
@@ -170,7 +170,7 @@ pub fn Search.trial(self) -> Trial {
 
 // Returns the nearest value in `low..high` for which either outcome of the walk leaves the ends no
 // more than half of `max_width` apart. Any of them moves an end.
-pub fn Search.allowed(self, guess: i128) -> Trial {
+pub fn Search.allowed(self, guess: i128) -> Pivot {
   require @low < @high
   claim @allows(result)
 
@@ -205,8 +205,8 @@ pub spec fn Search.accepts(self, split: Split) -> Bool {
     }
 }
 
-pub proof fn true_split_narrows(search: Search, split: Split, listed: [Int], trial: Int) {
-  require search.is_among(listed), search.allows(trial), split.divides(listed, trial)
+pub proof fn true_split_narrows(search: Search, split: Split, listed: [Int], pivot: Int) {
+  require search.is_among(listed), search.allows(pivot), split.divides(listed, pivot)
   claim search.accepts(split) and search.narrowed(split).is_among(listed)
 
   // Counts only rise, so neither end can pass the other.

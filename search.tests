@@ -11,7 +11,7 @@ test "evenly spread readings take fewer than half the walks that halving would" 
     var search = Search(rows, columns, rank)
     while search.answer() is none {
       search =
-        search.narrowed(staircase.split<staircase.on_all_cores>(rows, columns, search.trial()))
+        search.narrowed(staircase.split<staircase.on_all_cores>(rows, columns, search.pivot()))
       walks += 1
     }
   }
@@ -20,7 +20,7 @@ test "evenly spread readings take fewer than half the walks that halving would" 
   expect walks < 10 * ranks.size
 }
 
-// No real table is this unhelpful. The answer is always on the wider side of the trial, the ends
+// No real table is this unhelpful. The answer is always on the wider side of the pivot, the ends
 // move as little as they can, and the counts are drawn at random or hardly change.
 test "a search ends within 77 walks, whatever the walks find" (seed: u32, is_creeping: Bool) {
   ends = [Int.min_value(), Int.max_value()]
@@ -29,17 +29,17 @@ test "a search ends within 77 walks, whatever the walks find" (seed: u32, is_cre
   var search = Search { ..Search(ends, ends, 1), rank, total, up_to_high: total }
   var walks = 0
   while search.answer() is none {
-    trial = search.trial()
-    expect search.low <= trial < search.high
+    pivot = search.pivot()
+    expect search.low <= pivot < search.high
 
     share: i128 = if is_creeping { total } else { 3 + Sim.below(10) }
-    count = if trial - search.low > search.high - trial - 1 {
+    count = if pivot - search.low > search.high - pivot - 1 {
       search.up_to_high - (search.up_to_high - rank) / share
     } else {
       search.under_low + (rank - search.under_low) / share
     }
 
-    search = search.narrowed(Split.of_count(trial, count))
+    search = search.narrowed(Split.of_count(pivot, count))
     walks += 1
   }
 

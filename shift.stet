@@ -14,7 +14,7 @@ import ./listing
 import ./order
 import ./search { Answer, Listed, Search }
 import ./sketch { Sketch }
-import ./split { Split, Trial, max_cells }
+import ./split { Split, Pivot, max_cells }
 import ./staircase { in_turn, on_all_cores }
 import ./tally { Tallies }
 
@@ -148,7 +148,7 @@ pub fn Differences.median(self) -> Median {
   claim terminates
 
   proof listing.beyond_the_ends(@treated, @untreated, far - 1)
-  median_of(@count(), rank => @select<on_all_cores>(rank), trial => @split<on_all_cores>(trial))
+  median_of(@count(), rank => @select<on_all_cores>(rank), pivot => @split<on_all_cores>(pivot))
 }
 
 // Returns the median's confidence interval. `z` is the usual multiplier in thousandths, such as
@@ -173,7 +173,7 @@ pub fn Differences.interval(self, z: Int) -> Interval fails NoInterval {
 }
 
 // Returns the median of `count` differences, given how to search for a rank and how to walk once.
-inline fn median_of(count: i128, select: fn(i128) -> Answer, walk: fn(Trial) -> Split) -> Median {
+inline fn median_of(count: i128, select: fn(i128) -> Answer, walk: fn(Pivot) -> Split) -> Median {
   lower = select((count + 1) / 2)
   upper_rank = count / 2 + 1
   upper = if upper_rank <= lower.last_rank {
@@ -198,21 +198,21 @@ fn Differences.select<sharing>(self, rank: i128) -> Answer {
 
   var search = Search(@treated, @untreated, rank)
   if @summary is :sketch(guide) { guide.narrow<sharing>(@treated, @untreated, edit search) }
-  search.finish(proof_only(Listed { differences: @listed() }), trial => @split<sharing>(trial))
+  search.finish(proof_only(Listed { differences: @listed() }), pivot => @split<sharing>(pivot))
 }
 
-fn Differences.split<sharing>(self, trial: Trial) -> Split {
-  claim result.divides(@listed(), trial)
+fn Differences.split<sharing>(self, pivot: Pivot) -> Split {
+  claim result.divides(@listed(), pivot)
 
   proof if @summary is :tallies(tallies) {
-    tally.steps_count_the_cells(tallies, @treated, @untreated, trial)
+    tally.steps_count_the_cells(tallies, @treated, @untreated, pivot)
   }
 
-  proof listing.counts_rise(@listed(), trial - 1, trial)
-  proof listing.counts_rise(@listed(), trial, trial + 1)
+  proof listing.counts_rise(@listed(), pivot - 1, pivot)
+  proof listing.counts_rise(@listed(), pivot, pivot + 1)
   match @summary {
-    :nothing | :sketch(_) => staircase.split<sharing>(@treated, @untreated, trial)
-    :tallies(tallies) => tallies.split(trial)
+    :nothing | :sketch(_) => staircase.split<sharing>(@treated, @untreated, pivot)
+    :tallies(tallies) => tallies.split(pivot)
   }
 }
 
@@ -223,7 +223,7 @@ fn Differences.median_in_turn(self) -> Median {
   claim never allocates
 
   proof listing.beyond_the_ends(@treated, @untreated, far - 1)
-  median_of(@count(), rank => @select<in_turn>(rank), trial => @split<in_turn>(trial))
+  median_of(@count(), rank => @select<in_turn>(rank), pivot => @split<in_turn>(pivot))
 }
 
 // The median is halfway between `lower` and `upper`. It prints exactly, as in "12" or "-0.5".

@@ -2,9 +2,9 @@ import ./model
 import ./splits
 
 fn expect_splits_match(rows: [Int], columns: [Int]) {
-  splits.expect_match(rows, columns, 30, trial => {
+  splits.expect_match(rows, columns, 30, pivot => {
     var found = Split.empty()
-    walk(Block(rows, columns, trial), edit found)
+    walk(Block(rows, columns, pivot), edit found)
     found
   })
 }

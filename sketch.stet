@@ -82,22 +82,22 @@ pub fn Sketch.narrow<sharing>(
     // Only real walks narrow the search, so a bad guess can't make it wrong.
     invariant search.is_among(listed) and search.rank == old search.rank
 
-    trial = search.allowed(@guess(rows, columns, aim))
-    found = staircase.split<sharing>(rows, columns, trial, min_shared_length)
-    proof true_split_narrows(search, found, listed, trial)
+    pivot = search.allowed(@guess(rows, columns, aim))
+    found = staircase.split<sharing>(rows, columns, pivot, min_shared_length)
+    proof true_split_narrows(search, found, listed, pivot)
     search = search.narrowed(found)
 
     miss = (found.count - search.rank).abs()
     if search.answer() is not none or 2 * miss >= last_miss { return }
 
     // The sketch is wrong by nearly the same amount at nearby values.
-    error = @estimate(Block(rows, columns, trial)) - found.count
+    error = @estimate(Block(rows, columns, pivot)) - found.count
     (aim, last_miss) = ((search.rank + error).clamp(1, search.total), miss)
   }
 }
 
-// Returns the trial whose count seems closest to the rank. A walk also finds most of the ties on
-// either side of its trial, so it doesn't matter which side the rank is on.
+// Returns the pivot whose count seems closest to the rank. A walk also finds most of the ties on
+// either side of its pivot, so it doesn't matter which side the rank is on.
 fn Sketch.guess(self, rows: [Int], columns: [Int], rank: i128) -> i128 {
   proved require rows.is_sorted(), columns.is_sorted()
   proved require rows.size > 0, columns.size > 0, 1 <= rank <= rows.size * columns.size
@@ -113,31 +113,31 @@ fn Sketch.guess(self, rows: [Int], columns: [Int], rank: i128) -> i128 {
       return if is_nearer { answer.value } else { answer.value - 1 }
     }
 
-    trial = search.trial()
-    search = search.narrowed(Split.of_count(trial, @estimate(Block(rows, columns, trial))))
+    pivot = search.pivot()
+    search = search.narrowed(Split.of_count(pivot, @estimate(Block(rows, columns, pivot))))
   }
 }
 
-// Returns about how many cells are at or below the trial.
+// Returns about how many cells are at or below the pivot.
 fn Sketch.estimate(self, table: Block) -> i128 {
   proved require table.rows.size > 0, table.columns.size > 0
   claim 0 <= result <= table.rows.size * table.columns.size
   claim never allocates
 
   var found = Split.empty()
-  proof any_table_fits(table.rows, table.columns, table.trial)
+  proof any_table_fits(table.rows, table.columns, table.pivot)
   rest = floors.remove(table, edit found)
 
   // The curves' points are at the middles of their cells.
-  position = (F64(table.trial - table.cell(0, 0)) - F64(@step - 1) / 2.0) / F64(@step)
+  position = (F64(table.pivot - table.cell(0, 0)) - F64(@step - 1) / 2.0) / F64(@step)
   lag = position.floor().to_int_clamped(-2 * max_cells, 2 * max_cells)
   var counts = [0.0; 4]
   for k in 0..4 { counts[k] = @blurred_count(lag + k - 1) }
   count = sharpened(counts, position - F64(lag))
 
   cells = i128(rest.rows.size) * rest.columns.size
-  proof facts.sides_have_every_cell(table.rows, table.columns, table.trial)
-  proof facts.sides_have_every_cell(rest.rows, rest.columns, rest.trial)
+  proof facts.sides_have_every_cell(table.rows, table.columns, table.pivot)
+  proof facts.sides_have_every_cell(rest.rows, rest.columns, rest.pivot)
   found.count + min(count.round().to_int_clamped(0, Int.max_value()), cells)
 }
 

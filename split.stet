@@ -1,16 +1,17 @@
-// What a walk finds out about a trial value.
+// What a walk finds out about a pivot, which is a value that a search tries. SPEC.md calls that a
+// trial value, but in the code a trial is always an experiment.
 
 import ./facts { Facts, Side, far }
 import ./listing
 
-pub type Trial = i128 where -far <= it < far
+pub type Pivot = i128 where -far <= it < far
 pub type Bound = i128 where -far <= it <= far
 pub type Count = i128 where it >= 0
 
-// How a trial value divides the table of differences. Where a side's `ties` is more than 0, its
+// How a pivot divides the table of differences. Where a side's `ties` is more than 0, its
 // value really occurs. Otherwise it's only a bound.
 pub data Split {
-  count: Count,       // How many differences are at or below the trial.
+  count: Count,       // How many differences are at or below the pivot.
   below: Bound,       // None of those is larger than this.
   above: Bound,       // None of the others is smaller than this.
   ties_below: Count,  // At least this many differences equal `below`.
@@ -18,8 +19,8 @@ pub data Split {
 }
 
 // All that a search relies on.
-pub spec fn Split.divides(self, listed: [Int], trial: Int) -> Bool {
-  @facts().divide(listed, trial)
+pub spec fn Split.divides(self, listed: [Int], pivot: Int) -> Bool {
+  @facts().divide(listed, pivot)
 }
 
 pub spec fn Split.facts(self) -> Facts {
@@ -41,23 +42,23 @@ pub spec fn Split.has_room(self, more: Facts) -> Bool {
     and @ties_above + more.above.cells <= max_cells
 }
 
-pub proof fn any_table_fits(rows: [Int], columns: [Int], trial: Int) {
+pub proof fn any_table_fits(rows: [Int], columns: [Int], pivot: Int) {
   require rows.size <= 1 << 56, columns.size <= 1 << 56
-  claim Split.empty().has_room(facts.of(rows, columns, trial))
+  claim Split.empty().has_room(facts.of(rows, columns, pivot))
 
-  facts.sides_have_every_cell(rows, columns, trial)
+  facts.sides_have_every_cell(rows, columns, pivot)
 }
 
-pub proof fn true_facts_divide(found: Split, rows: [Int], columns: [Int], trial: Trial) {
-  require found.facts().are_true_of(facts.of(rows, columns, trial))
-  claim found.divides(listing.differences(rows, columns), trial)
+pub proof fn true_facts_divide(found: Split, rows: [Int], columns: [Int], pivot: Pivot) {
+  require found.facts().are_true_of(facts.of(rows, columns, pivot))
+  claim found.divides(listing.differences(rows, columns), pivot)
 
-  facts.table_is_divided(rows, columns, trial)
+  facts.table_is_divided(rows, columns, pivot)
 }
 
 // Says nothing more than the count does.
-pub fn Split.of_count(trial: Trial, count: Count) -> Split {
-  Split { count, below: trial, above: trial + 1, ties_below: 0, ties_above: 0 }
+pub fn Split.of_count(pivot: Pivot, count: Count) -> Split {
+  Split { count, below: pivot, above: pivot + 1, ties_below: 0, ties_above: 0 }
 }
 
 // The split of no cells at all, which others can be added to.
@@ -92,7 +93,7 @@ pub fn Split.add_swapped(edit self, other: Split, cells: Count) {
   @meet_above(-other.below, other.ties_below)
 }
 
-// Takes note of `ties` cells that have this value, which is at or below the trial.
+// Takes note of `ties` cells that have this value, which is at or below the pivot.
 pub inline fn Split.meet_below(edit self, value: Bound, ties: Count) {
   proved require @ties_below + ties <= max_cells
 

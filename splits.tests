@@ -4,11 +4,11 @@ import ./model
 import ./split { Split }
 
 // The count and the nearest values have to be exact. The ties may be too few, but never too many.
-pub fn expect_match(rows: [Int], columns: [Int], trials: Int, walk: fn(i128) -> Split) {
+pub fn expect_match(rows: [Int], columns: [Int], pivots: Int, walk: fn(i128) -> Split) {
   listed = model.sorted_differences(rows, columns)
-  model.for_trials(listed, 1 + listed.size / trials, trial => {
-    found = walk(trial)
-    count = count_at_most(listed, trial)
+  model.for_pivots(listed, 1 + listed.size / pivots, pivot => {
+    found = walk(pivot)
+    count = count_at_most(listed, pivot)
     expect found.count == count
     if count > 0 {
       expect found.below == listed[count - 1]

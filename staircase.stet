@@ -1,4 +1,4 @@
-// Counts the differences at or below a trial value, by one walk along the staircase that block.stet
+// Counts the differences at or below a pivot, by one walk along the staircase that block.stet
 // describes. A long one is cut into pieces, which are walked on several cores.
 
 import parallel
@@ -8,7 +8,7 @@ import ./floors
 import ./lanes
 import ./leaps
 import ./listing
-import ./split { Split, Trial, any_table_fits, true_facts_divide }
+import ./split { Split, Pivot, any_table_fits, true_facts_divide }
 import ./tiles
 
 const pieces = 32
@@ -40,16 +40,16 @@ pub fn largest(rows: [Int], columns: [Int]) -> i128 {
 pub fn split<sharing>(
   rows: [Int],
   columns: [Int],
-  trial: Trial,
+  pivot: Pivot,
   min_shared_length: Size = default_min_shared_length,
 ) -> Split {
   proved require rows.is_sorted(), columns.is_sorted()
-  claim result.divides(listing.differences(rows, columns), trial)
-  claim result.facts().are_true_of(facts.of(rows, columns, trial))
+  claim result.divides(listing.differences(rows, columns), pivot)
+  claim result.facts().are_true_of(facts.of(rows, columns, pivot))
 
-  table = Block(rows, columns, trial)
+  table = Block(rows, columns, pivot)
   var found = Split.empty()
-  proof any_table_fits(rows, columns, trial)
+  proof any_table_fits(rows, columns, pivot)
 
   // A row or column takes about as long to leap along as `min_leap` steps do.
   if min(table.length(), table.shorter_side() * min_leap) >= min_shared_length {
@@ -59,7 +59,7 @@ pub fn split<sharing>(
     walk(table, edit found)
   }
 
-  proof true_facts_divide(found, rows, columns, trial)
+  proof true_facts_divide(found, rows, columns, pivot)
   found
 }
 
@@ -147,7 +147,7 @@ fn walk_piece(table: Block, from: Corner, to: Corner) -> Split {
   claim never allocates
 
   var part = Split.empty()
-  proof any_table_fits(table.rows[..to.row], table.columns[..to.column], table.trial)
+  proof any_table_fits(table.rows[..to.row], table.columns[..to.column], table.pivot)
   proof quarters(table.up_to(to), from.row, from.column)
   walk(table.up_to(to).past(from, edit part), edit part)
   part

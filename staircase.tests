@@ -1,19 +1,19 @@
 import ./model
 import ./splits
 
-fn expect_splits_match(rows: [Int], columns: [Int], trials: Int) {
-  splits.expect_match(rows, columns, trials, trial => split<on_all_cores>(rows, columns, trial))
+fn expect_splits_match(rows: [Int], columns: [Int], pivots: Int) {
+  splits.expect_match(rows, columns, pivots, pivot => split<on_all_cores>(rows, columns, pivot))
   splits.expect_match(
     rows,
     columns,
-    trials,
-    trial => split<on_all_cores>(rows, columns, trial, min_shared_length: 0),
+    pivots,
+    pivot => split<on_all_cores>(rows, columns, pivot, min_shared_length: 0),
   )
   splits.expect_match(
     rows,
     columns,
-    trials,
-    trial => split<in_turn>(rows, columns, trial, min_shared_length: 0),
+    pivots,
+    pivot => split<in_turn>(rows, columns, pivot, min_shared_length: 0),
   )
 }
 

@@ -9,7 +9,7 @@ import cpu/simd512
 import ./curve
 import ./facts { far }
 import ./listing
-import ./split { Split, Trial }
+import ./split { Split, Pivot }
 
 const readings_per_value = 32       // With fewer ties than this, tallies aren't worth their memory.
 const max_values = curve.max_cells  // That keeps the two tallies to 128 KB.
@@ -91,16 +91,16 @@ pub spec fn Tallies.describe(self, rows: [Int], columns: [Int]) -> Bool {
     })
 }
 
-pub fn Tallies.split(self, trial: Trial) -> Split {
-  claim result == Split.of_count(trial, result.count)
-  claim result.count == @at_most(trial)
+pub fn Tallies.split(self, pivot: Pivot) -> Split {
+  claim result == Split.of_count(pivot, result.count)
+  claim result.count == @at_most(pivot)
   claim never allocates
   claim terminates
 
   // The step with `widths[i]` has `heights[i + lag]`.
-  lag = trial - @corner
+  lag = pivot - @corner
 
-  // The steps before `first` have no cells at or below the trial, and those from `end` no others.
+  // The steps before `first` have no cells at or below the pivot, and those from `end` no others.
   first = Int((-lag).clamp(0, @widths.size))
   end = Int((@heights.size - lag).clamp(first, @widths.size))
   var count = i128(total(@widths[end..])) * @heights[@heights.size - 1]
@@ -109,7 +109,7 @@ pub fn Tallies.split(self, trial: Trial) -> Split {
   }
 
   proof three_runs(self, lag, first, end)
-  Split.of_count(trial, count)
+  Split.of_count(pivot, count)
 }
 
 simd fn total(widths: [u32]) -> u64 {

@@ -4,8 +4,8 @@ fn expect_counts_match(rows: [Int], columns: [Int], stride: Int = 1) {
   listed = model.sorted_differences(rows, columns)
   tallies = of_sorted(rows, columns) else panic("the readings are sorted")
   for offset in 0..=Int(listed[listed.size - 1] - listed[0]) by stride {
-    trial = listed[0] + offset
-    expect tallies.split(trial).count == listed.partition_point(difference => difference <= trial)
+    pivot = listed[0] + offset
+    expect tallies.split(pivot).count == listed.partition_point(difference => difference <= pivot)
   }
 }
 
@@ -26,7 +26,7 @@ test "counts are right at the ends of an Int's range" {
   expect_counts_match(highest, lowest)
 }
 
-test "a trial that is far beyond the differences has none or all of them" {
+test "a pivot that is far beyond the differences has none or all of them" {
   tallies = of_sorted([1, 1, 2], [0, 3]) else panic("the readings are sorted")
   expect tallies.split(-far).count == 0 and tallies.split(far - 1).count == 6
 }

@@ -9,7 +9,7 @@ import masks
 import cpu/simd512
 import ./block { Block, Staircase, distance }
 import ./facts { Side }
-import ./split { Split, Trial }
+import ./split { Split, Pivot }
 
 pub const side = 32
 
@@ -18,12 +18,12 @@ const prefetch_distance = 512
 
 type Row = [u16; side]
 
-// What each lane has found, over a run of tiles. A gap is a cell's distance from the trial.
+// What each lane has found, over a run of tiles. A gap is a cell's distance from the pivot.
 type Totals {
   cells_above: Row = [0; side],  // Not counting the tile's first column.
   gap_below: Row = [u16.max_value(); side],
   gap_above: Row = [u16.max_value(); side],
-  at_trial: Row = [0; side],    // How many rows have a cell that equals the trial.
+  at_pivot: Row = [0; side],    // How many rows have a cell that equals the pivot.
   just_above: Row = [0; side],  // How many have one that's 1 more.
 }
 
@@ -37,22 +37,22 @@ pub simd fn walk(stairs: Staircase, edit found: Split) -> Block {
 
   simd512.enable()
 
-  Staircase { rows, columns, trial } = stairs
+  Staircase { rows, columns, pivot } = stairs
   var totals = Totals {}, row: Size = 0, column: Size = 0, cells_left: i128 = 0
   proof no_tiles(stairs, totals)
   for tile in 0..max_tiles {
     invariant row <= rows.size and column < columns.size
-    invariant row == rows.size or columns[column] < rows[row] - trial
+    invariant row == rows.size or columns[column] < rows[row] - pivot
     invariant totals.describe(stairs, row, cells_left)
     invariant every k in 0..side {
       totals.cells_above[k] <= tile * side
-        and totals.at_trial[k] <= tile
+        and totals.at_pivot[k] <= tile
         and totals.just_above[k] <= tile
     }
 
     if row + side > rows.size or column + side > columns.size { break }
 
-    // A tile's first column is above the trial, so its reading is less than every threshold.
+    // A tile's first column is above the pivot, so its reading is less than every threshold.
     // Taking the last of each from the vectors, and not from memory, timed a tenth slower.
     base = columns[column]
     last_threshold = u16.of(distance(base, stairs.threshold(row + side - 1))) else break
@@ -63,11 +63,11 @@ pub simd fn walk(stairs: Staircase, edit found: Split) -> Block {
       columns.prefetch(column + prefetch_distance + 8 * line)
     }
 
-    thresholds = narrowed(rows[row..row + side], u16.wrap(base) +% u16.wrap(trial))
+    thresholds = narrowed(rows[row..row + side], u16.wrap(base) +% u16.wrap(pivot))
     readings = narrowed(columns[column..column + side], u16.wrap(base))
 
-    prove every k in 0..side { thresholds[k] == rows[row + k] - trial - base } by {
-      low_bits_are_enough(rows[row + k], base, trial)
+    prove every k in 0..side { thresholds[k] == rows[row + k] - pivot - base } by {
+      low_bits_are_enough(rows[row + k], base, pivot)
     }
 
     prove every k in 0..side { readings[k] == columns[column + k] - base } by {
@@ -75,7 +75,7 @@ pub simd fn walk(stairs: Staircase, edit found: Split) -> Block {
     }
 
     // A row is finished if it ends in this tile. The next tile starts at the last column that's
-    // above the trial in this one's last row.
+    // above the pivot in this one's last row.
     downs = leading_lanes(k => thresholds[k] <= last_reading)
     rights = leading_lanes(k => readings[k] < last_threshold) - 1
     spec before = totals
@@ -96,10 +96,10 @@ pub simd fn walk(stairs: Staircase, edit found: Split) -> Block {
   proof unfold totals.describe(stairs, row, cells_left)
   if row > 0 {
     found.count += i128(row) * (columns.size - 1) - cells_left - sum(totals.cells_above)
-    meet_gaps(totals, trial, edit found)
+    meet_gaps(totals, pivot, edit found)
   }
 
-  Block(rows[row..], columns[column..], trial)
+  Block(rows[row..], columns[column..], pivot)
 }
 
 // Counts the lanes that pass a test, when those all come before the ones that don't.
@@ -143,7 +143,7 @@ inline fn Totals.add(edit self, thresholds: Row, readings: Row, last_reading: u1
     }
   }
 
-  // A row that doesn't end here has no cell at or below the trial, so its `below` wraps, unused.
+  // A row that doesn't end here has no cell at or below the pivot, so its `below` wraps, unused.
   prove every j in 0..side { last_above[j] == last_under(readings, thresholds[j]) }
 
   for k in 0..side {
@@ -154,13 +154,13 @@ inline fn Totals.add(edit self, thresholds: Row, readings: Row, last_reading: u1
     @gap_above[k] = if is_finished { min(@gap_above[k], above) } else { @gap_above[k] }
     @gap_below[k] = if is_finished { min(@gap_below[k], below) } else { @gap_below[k] }
     @just_above[k] += if is_finished & (above == 1) { 1 } else { 0 }
-    @at_trial[k] += if is_finished & (below == 0) { 1 } else { 0 }
+    @at_pivot[k] += if is_finished & (below == 0) { 1 } else { 0 }
   }
 }
 
-inline fn meet_gaps(totals: Totals, trial: Trial, edit found: Split) {
-  found.meet_below(trial - least(totals.gap_below), max(sum(totals.at_trial), 1))
-  found.meet_above(trial + least(totals.gap_above), max(sum(totals.just_above), 1))
+inline fn meet_gaps(totals: Totals, pivot: Pivot, edit found: Split) {
+  found.meet_below(pivot - least(totals.gap_below), max(sum(totals.at_pivot), 1))
+  found.meet_above(pivot + least(totals.gap_above), max(sum(totals.just_above), 1))
 }
 
 inline fn sum(lanes: Row) -> Int {

@@ -18,9 +18,9 @@ fn walk_all(block: Block, edit found: Split) -> Int {
 }
 
 fn expect_splits_match(rows: [Int], columns: [Int]) {
-  splits.expect_match(rows, columns, 20, trial => {
+  splits.expect_match(rows, columns, 20, pivot => {
     var found = Split.empty()
-    _ = walk_all(Block(rows, columns, trial), edit found)
+    _ = walk_all(Block(rows, columns, pivot), edit found)
     found
   })
 }

@@ -10,46 +10,46 @@ pub spec fn can_walk(blocks: [FieldBlock]) -> Bool {
   are_sorted(blocks) and within_blocks(blocks).size <= max_cells
 }
 
-spec fn is_batch(blocks: [FieldBlock], k: Int, trial: Int, found: Split) -> Bool {
+spec fn is_batch(blocks: [FieldBlock], k: Int, pivot: Int, found: Split) -> Bool {
   opaque
 
   blocks.size <= 1 << 56
     and 0 <= k < batches
     and found.divides(
       within_blocks(blocks[batch_start(blocks.size, k)..batch_start(blocks.size, k + 1)]),
-      trial,
+      pivot,
     )
 }
 
-proof fn adding_a_batch(blocks: [FieldBlock], k: Int, trial: Int, found: Split, more: Split) {
+proof fn adding_a_batch(blocks: [FieldBlock], k: Int, pivot: Int, found: Split, more: Split) {
   spec (start, end) = (batch_start(blocks.size, k), batch_start(blocks.size, k + 1))
 
   require blocks.size <= 1 << 56, 0 <= k < batches, within_blocks(blocks).size <= max_cells
-  require is_batch(blocks, k, trial, more), found.divides(within_blocks(blocks[..start]), trial)
+  require is_batch(blocks, k, pivot, more), found.divides(within_blocks(blocks[..start]), pivot)
 
   claim found.has_room(more.facts())
-  claim found.plus(more.facts()).divide(within_blocks(blocks[..end]), trial)
+  claim found.plus(more.facts()).divide(within_blocks(blocks[..end]), pivot)
 
   listing.more_blocks(blocks, start, end)
   spec (earlier, later) = (within_blocks(blocks[..start]), within_blocks(blocks[start..end]))
-  facts.sum_divides_both(found.facts(), more.facts(), earlier, later, trial)
+  facts.sum_divides_both(found.facts(), more.facts(), earlier, later, pivot)
 }
 
-proof fn adding_a_block(blocks: [FieldBlock], at: Int, trial: Trial, found: Split) {
+proof fn adding_a_block(blocks: [FieldBlock], at: Int, pivot: Pivot, found: Split) {
   spec (rows, columns) = (blocks[at].treated, blocks[at].untreated)
-  spec more = facts.of(rows, columns, trial)
+  spec more = facts.of(rows, columns, pivot)
 
   require 0 <= at < blocks.size, within_blocks(blocks).size <= max_cells
-  require found.divides(within_blocks(blocks[..at]), trial)
+  require found.divides(within_blocks(blocks[..at]), pivot)
 
   claim found.has_room(more)
-  claim found.plus(more).divide(within_blocks(blocks[..at + 1]), trial)
+  claim found.plus(more).divide(within_blocks(blocks[..at + 1]), pivot)
 
   listing.next_block(blocks, at)
-  facts.sides_have_every_cell(rows, columns, trial)
-  facts.table_is_divided(rows, columns, trial)
+  facts.sides_have_every_cell(rows, columns, pivot)
+  facts.table_is_divided(rows, columns, pivot)
   spec (earlier, later) = (within_blocks(blocks[..at]), listing.differences(rows, columns))
-  facts.sum_divides_both(found.facts(), more, earlier, later, trial)
+  facts.sum_divides_both(found.facts(), more, earlier, later, pivot)
 }
 
 pub proof fn leaving_out(blocks: [FieldBlock], at: Int) {

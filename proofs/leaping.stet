@@ -11,7 +11,7 @@ proof fn least_gap_below(
   gap: Int,
 ) {
   spec side = stairs.facts_of_rows(first_row, first_row + height).below
-  spec nearest = stairs.trial - gap
+  spec nearest = stairs.pivot - gap
 
   require 0 <= height <= min(last_above.size, gaps.size),
     0 <= first_row <= stairs.rows.size - height
@@ -19,7 +19,7 @@ proof fn least_gap_below(
     stairs.is_last_above(first_row + lane, last_above[lane])
       and gap <= gaps[lane]
       and gaps[lane]
-        == stairs.columns[last_above[lane] + 1] - (stairs.rows[first_row + lane] - stairs.trial)
+        == stairs.columns[last_above[lane] + 1] - (stairs.rows[first_row + lane] - stairs.pivot)
   }
 
   claim height == 0 or side.nearest <= nearest
@@ -42,7 +42,7 @@ proof fn least_gap_above(
   gap: Int,
 ) {
   spec side = stairs.facts_of_rows(first_row, first_row + height).above
-  spec nearest = -stairs.trial - gap
+  spec nearest = -stairs.pivot - gap
 
   require 0 <= height <= min(last_above.size, gaps.size),
     0 <= first_row <= stairs.rows.size - height
@@ -50,7 +50,7 @@ proof fn least_gap_above(
     stairs.is_last_above(first_row + lane, last_above[lane])
       and gap <= gaps[lane]
       and gaps[lane]
-        == stairs.rows[first_row + lane] - stairs.trial - stairs.columns[last_above[lane]]
+        == stairs.rows[first_row + lane] - stairs.pivot - stairs.columns[last_above[lane]]
   }
 
   claim height == 0 or side.nearest <= nearest

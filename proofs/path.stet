@@ -1,5 +1,5 @@
 // Describes a staircase a step at a time. A step down passes the nearest cell of its row that's at
-// or below the trial, and a step right passes the nearest of its column that's above.
+// or below the pivot, and a step right passes the nearest of its column that's above.
 
 part of lanes
 
@@ -8,11 +8,11 @@ spec fn path_length(stairs: Staircase) -> Int { stairs.rows.size + stairs.column
 spec fn is_on_path(stairs: Staircase, row: Int, column: Int) -> Bool {
   0 <= row <= stairs.rows.size
     and 0 <= column < stairs.columns.size
-    and (row == 0 or stairs.rows[row - 1] - stairs.columns[column] <= stairs.trial)
+    and (row == 0 or stairs.rows[row - 1] - stairs.columns[column] <= stairs.pivot)
     and if row == stairs.rows.size {
       column == stairs.columns.size - 1
     } else {
-      column == 0 or stairs.rows[row] - stairs.columns[column - 1] > stairs.trial
+      column == 0 or stairs.rows[row] - stairs.columns[column - 1] > stairs.pivot
     }
 }
 
@@ -25,7 +25,7 @@ spec fn row_at(stairs: Staircase, steps: Int) -> Int {
 
   if steps == 0 { return 0 }
   row = row_at(stairs, steps - 1)
-  if stairs.rows[row] - stairs.columns[steps - 1 - row] > stairs.trial { row } else { row + 1 }
+  if stairs.rows[row] - stairs.columns[steps - 1 - row] > stairs.pivot { row } else { row + 1 }
 }
 
 proof fn never_goes_back(stairs: Staircase, from: Int, to: Int) {
@@ -45,9 +45,9 @@ spec fn stretch(stairs: Staircase, from: Int, to: Int) -> Facts {
   never_goes_back(stairs, from, to)
   rows = stairs.rows[row_at(stairs, from)..row_at(stairs, to)]
   columns = stairs.columns[from - row_at(stairs, from)..to - row_at(stairs, to)]
-  below = facts.side(rows, stairs.columns, stairs.trial)
-  facts.sides_have_every_cell(rows, stairs.columns, stairs.trial)
-  above = facts.side(columns, stairs.rows, -stairs.trial - 1)
+  below = facts.side(rows, stairs.columns, stairs.pivot)
+  facts.sides_have_every_cell(rows, stairs.columns, stairs.pivot)
+  above = facts.side(columns, stairs.rows, -stairs.pivot - 1)
   Facts { count: below.cells - rows.size * stairs.columns.size, below, above }
 }
 
@@ -64,11 +64,11 @@ proof fn joining_stretches(stairs: Staircase, from: Int, middle: Int, to: Int) {
   never_goes_back(stairs, middle, to)
   (top, bottom) = (row_at(stairs, from), row_at(stairs, to))
   downs = row_at(stairs, middle) - top
-  facts.side_by_rows(stairs.rows[top..bottom], stairs.columns, stairs.trial, downs)
+  facts.side_by_rows(stairs.rows[top..bottom], stairs.columns, stairs.pivot, downs)
   facts.side_by_rows(
     stairs.columns[from - top..to - bottom],
     stairs.rows,
-    -stairs.trial - 1,
+    -stairs.pivot - 1,
     middle - from - downs,
   )
 }
@@ -80,7 +80,7 @@ proof fn whole_path(stairs: Staircase) {
     == Facts { ..all, count: all.count - stairs.rows.size * stairs.columns.size }
 
   last = stairs.columns.size - 1
-  facts.side_by_rows(stairs.columns, stairs.rows, -stairs.trial - 1, last)
+  facts.side_by_rows(stairs.columns, stairs.rows, -stairs.pivot - 1, last)
 }
 
 proof fn one_step(stairs: Staircase, at: Int) {
@@ -90,8 +90,8 @@ proof fn one_step(stairs: Staircase, at: Int) {
 
   require 0 <= at < path_length(stairs)
 
-  claim row_at(stairs, at + 1) == row + Int(cell <= stairs.trial)
-  claim if cell > stairs.trial {
+  claim row_at(stairs, at + 1) == row + Int(cell <= stairs.pivot)
+  claim if cell > stairs.pivot {
     step.count == 0
       and step.below == Side.empty()
       and step.above.nearest == -cell
@@ -103,10 +103,10 @@ proof fn one_step(stairs: Staircase, at: Int) {
       and 0 < step.below.ties <= step.below.cells
   }
 
-  if cell > stairs.trial {
-    facts.one_row(stairs.columns, stairs.rows, -stairs.trial - 1, at - row, row)
+  if cell > stairs.pivot {
+    facts.one_row(stairs.columns, stairs.rows, -stairs.pivot - 1, at - row, row)
   } else {
-    facts.one_row(stairs.rows, stairs.columns, stairs.trial, row, at - row)
+    facts.one_row(stairs.rows, stairs.columns, stairs.pivot, row, at - row)
   }
 }
 
@@ -134,20 +134,20 @@ spec fn Lane.has_found(self, stairs: Staircase, steps: Int) -> Bool {
   0 <= downs <= steps
     and 0 <= @area <= downs * max_lane_steps
     and -all.count == downs * (@start - row_at(stairs, @start)) + @area
-    and is_least_gap(@gap_below, all.below, stairs.trial, downs)
-    and is_least_gap(@gap_above, all.above, -stairs.trial, steps - downs)
+    and is_least_gap(@gap_below, all.below, stairs.pivot, downs)
+    and is_least_gap(@gap_above, all.above, -stairs.pivot, steps - downs)
 }
 
-spec fn is_least_gap(gap: Int, side: Side, trial: Int, steps: Int) -> Bool {
+spec fn is_least_gap(gap: Int, side: Side, pivot: Int, steps: Int) -> Bool {
   if steps == 0 {
     gap == u64.max_value() and side == Side.empty()
   } else {
-    side.nearest == trial - gap and -facts.far < side.nearest and side.ties > 0 and side.cells > 0
+    side.nearest == pivot - gap and -facts.far < side.nearest and side.ties > 0 and side.cells > 0
   }
 }
 
 proof fn next_step(stairs: Staircase, lane: Lane, steps: Int) {
-  spec gap = stairs.rows[lane.row] - stairs.trial - stairs.columns[lane.column]
+  spec gap = stairs.rows[lane.row] - stairs.pivot - stairs.columns[lane.column]
   spec width = lane.column - (lane.start - row_at(stairs, lane.start))
 
   require lane.has_walked(stairs, steps),
@@ -175,7 +175,7 @@ proof fn next_step(stairs: Staircase, lane: Lane, steps: Int) {
 
 // What's noted of a lane, which subtracts this many cells.
 spec fn lane_facts(
-  trial: Int,
+  pivot: Int,
   steps: Int,
   downs: Int,
   cells: Int,
@@ -184,14 +184,14 @@ spec fn lane_facts(
 ) -> Facts {
   Facts {
     count: -cells,
-    below: if downs > 0 { Side.tied(trial - below, 1) } else { Side.empty() },
-    above: if downs < steps { Side.tied(-trial - above, 1) } else { Side.empty() },
+    below: if downs > 0 { Side.tied(pivot - below, 1) } else { Side.empty() },
+    above: if downs < steps { Side.tied(-pivot - above, 1) } else { Side.empty() },
   }
 }
 
 proof fn lane_totals(stairs: Staircase, lane: Lane, steps: Int, downs: Int, first_column: Int) {
   spec cells = downs * first_column + lane.area
-  spec noted = lane_facts(stairs.trial, steps, downs, cells, lane.gap_below, lane.gap_above)
+  spec noted = lane_facts(stairs.pivot, steps, downs, cells, lane.gap_below, lane.gap_above)
 
   require lane.has_walked(stairs, steps), downs == lane.row - row_at(stairs, lane.start)
   require first_column == lane.start - row_at(stairs, lane.start)

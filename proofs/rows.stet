@@ -5,16 +5,16 @@ part of block
 pub spec fn Staircase.facts_of_rows(self, from: Int, to: Int) -> Facts {
   require 0 <= from <= to <= @rows.size
 
-  facts.of(@rows[from..to], @columns, @trial)
+  facts.of(@rows[from..to], @columns, @pivot)
 }
 
 pub spec fn Staircase.is_last_above(self, row: Int, column: Int) -> Bool {
   0 <= row < @rows.size
     and 0 <= column < @columns.size - 1
-    and @columns[column] < @rows[row] - @trial <= @columns[column + 1]
+    and @columns[column] < @rows[row] - @pivot <= @columns[column + 1]
 }
 
-// What a walk notes of a row, given its last column that's above the trial.
+// What a walk notes of a row, given its last column that's above the pivot.
 pub spec fn Staircase.row_facts(self, row: Int, column: Int) -> Facts {
   require @is_last_above(row, column)
 
@@ -29,7 +29,7 @@ pub proof fn no_rows(stairs: Staircase, row: Int) {
   require 0 <= row <= stairs.rows.size
   claim stairs.facts_of_rows(row, row) == Facts.empty()
 
-  facts.no_cells(stairs.rows[row..row], stairs.columns, stairs.trial)
+  facts.no_cells(stairs.rows[row..row], stairs.columns, stairs.pivot)
 }
 
 pub proof fn joining_rows(stairs: Staircase, from: Int, middle: Int, to: Int) {
@@ -37,7 +37,7 @@ pub proof fn joining_rows(stairs: Staircase, from: Int, middle: Int, to: Int) {
   claim stairs.facts_of_rows(from, to)
     == stairs.facts_of_rows(from, middle).plus(stairs.facts_of_rows(middle, to))
 
-  facts.cut_rows(stairs.rows[from..to], stairs.columns, stairs.trial, middle - from)
+  facts.cut_rows(stairs.rows[from..to], stairs.columns, stairs.pivot, middle - from)
 }
 
 pub proof fn next_row(stairs: Staircase, from: Int, row: Int, column: Int) {
@@ -47,8 +47,8 @@ pub proof fn next_row(stairs: Staircase, from: Int, row: Int, column: Int) {
     .are_true_of(stairs.facts_of_rows(from, row + 1))
 
   spec one = stairs.rows[row..row + 1]
-  facts.cut_columns(one, stairs.columns, stairs.trial, column + 1)
-  facts.all_above(one, stairs.columns[..column + 1], stairs.trial)
-  facts.all_below(one, stairs.columns[column + 1..], stairs.trial)
+  facts.cut_columns(one, stairs.columns, stairs.pivot, column + 1)
+  facts.all_above(one, stairs.columns[..column + 1], stairs.pivot)
+  facts.all_below(one, stairs.columns[column + 1..], stairs.pivot)
   joining_rows(stairs, from, row, row + 1)
 }

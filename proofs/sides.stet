@@ -1,111 +1,111 @@
-// Lemmas about one side of a trial, each by induction on the rows and then on the columns.
+// Lemmas about one side of a pivot, each by induction on the rows and then on the columns.
 
 part of facts
 
-pub proof fn side_counts(rows: [Int], columns: [Int], trial: Int) {
-  spec found = side(rows, columns, trial)
+pub proof fn side_counts(rows: [Int], columns: [Int], pivot: Int) {
+  spec found = side(rows, columns, pivot)
 
-  claim found.cells == listing.cells_at_most(rows, columns, trial)
+  claim found.cells == listing.cells_at_most(rows, columns, pivot)
 
-  if rows.size > 0 { side_counts(rows[..rows.size - 1], columns, trial) }
+  if rows.size > 0 { side_counts(rows[..rows.size - 1], columns, pivot) }
 }
 
-proof fn row_side_at(row: Int, columns: [Int], trial: Int, value: Int) {
-  spec found = row_side(row, columns, trial)
+proof fn row_side_at(row: Int, columns: [Int], pivot: Int, value: Int) {
+  spec found = row_side(row, columns, pivot)
 
-  require found.nearest <= value <= trial
+  require found.nearest <= value <= pivot
 
   claim columns.count(column => row - column <= value) == found.cells
   claim columns.count(column => row - column <= value - 1)
     == found.cells - if value == found.nearest { found.ties } else { 0 }
 }
 
-// No cell lies between the nearest and the trial.
-pub proof fn side_at(rows: [Int], columns: [Int], trial: Int, value: Int) {
-  spec found = side(rows, columns, trial)
+// No cell lies between the nearest and the pivot.
+pub proof fn side_at(rows: [Int], columns: [Int], pivot: Int, value: Int) {
+  spec found = side(rows, columns, pivot)
 
-  require found.nearest <= value <= trial
+  require found.nearest <= value <= pivot
 
   claim listing.cells_at_most(rows, columns, value) == found.cells
   claim listing.cells_at_most(rows, columns, value - 1)
     == found.cells - if value == found.nearest { found.ties } else { 0 }
 
   if rows.size > 0 {
-    side_at(rows[..rows.size - 1], columns, trial, value)
-    row_side_at(rows[rows.size - 1], columns, trial, value)
+    side_at(rows[..rows.size - 1], columns, pivot, value)
+    row_side_at(rows[rows.size - 1], columns, pivot, value)
   }
 }
 
-pub proof fn side_by_rows(rows: [Int], columns: [Int], trial: Int, at: Int) {
+pub proof fn side_by_rows(rows: [Int], columns: [Int], pivot: Int, at: Int) {
   require 0 <= at <= rows.size
-  claim side(rows, columns, trial)
-    == side(rows[..at], columns, trial).plus(side(rows[at..], columns, trial))
+  claim side(rows, columns, pivot)
+    == side(rows[..at], columns, pivot).plus(side(rows[at..], columns, pivot))
 
-  if at < rows.size { side_by_rows(rows[..rows.size - 1], columns, trial, at) }
+  if at < rows.size { side_by_rows(rows[..rows.size - 1], columns, pivot, at) }
 }
 
-proof fn row_side_by_columns(row: Int, columns: [Int], trial: Int, at: Int) {
+proof fn row_side_by_columns(row: Int, columns: [Int], pivot: Int, at: Int) {
   require 0 <= at <= columns.size
-  claim row_side(row, columns, trial)
-    == row_side(row, columns[..at], trial).plus(row_side(row, columns[at..], trial))
+  claim row_side(row, columns, pivot)
+    == row_side(row, columns[..at], pivot).plus(row_side(row, columns[at..], pivot))
 
   if at < columns.size {
-    row_side_by_columns(row, columns[..columns.size - 1], trial, at)
+    row_side_by_columns(row, columns[..columns.size - 1], pivot, at)
   }
 }
 
-pub proof fn side_by_columns(rows: [Int], columns: [Int], trial: Int, at: Int) {
+pub proof fn side_by_columns(rows: [Int], columns: [Int], pivot: Int, at: Int) {
   require 0 <= at <= columns.size
-  claim side(rows, columns, trial)
-    == side(rows, columns[..at], trial).plus(side(rows, columns[at..], trial))
+  claim side(rows, columns, pivot)
+    == side(rows, columns[..at], pivot).plus(side(rows, columns[at..], pivot))
 
   if rows.size > 0 {
-    side_by_columns(rows[..rows.size - 1], columns, trial, at)
-    row_side_by_columns(rows[rows.size - 1], columns, trial, at)
+    side_by_columns(rows[..rows.size - 1], columns, pivot, at)
+    row_side_by_columns(rows[rows.size - 1], columns, pivot, at)
   }
 }
 
-proof fn row_side_within(row: Int, columns: [Int], trial: Int, value: Int) {
-  require value >= -far, every column in columns { row - column <= value or row - column > trial }
-  claim row_side(row, columns, trial).nearest <= value
+proof fn row_side_within(row: Int, columns: [Int], pivot: Int, value: Int) {
+  require value >= -far, every column in columns { row - column <= value or row - column > pivot }
+  claim row_side(row, columns, pivot).nearest <= value
 }
 
-pub proof fn side_within(rows: [Int], columns: [Int], trial: Int, value: Int) {
+pub proof fn side_within(rows: [Int], columns: [Int], pivot: Int, value: Int) {
   require value >= -far
   require every row in rows {
-    every column in columns { row - column <= value or row - column > trial }
+    every column in columns { row - column <= value or row - column > pivot }
   }
 
-  claim side(rows, columns, trial).nearest <= value
+  claim side(rows, columns, pivot).nearest <= value
 
   if rows.size > 0 {
-    side_within(rows[..rows.size - 1], columns, trial, value)
-    row_side_within(rows[rows.size - 1], columns, trial, value)
+    side_within(rows[..rows.size - 1], columns, pivot, value)
+    row_side_within(rows[rows.size - 1], columns, pivot, value)
   }
 }
 
-proof fn row_side_has(row: Int, columns: [Int], trial: Int, column: Int) {
-  require 0 <= column < columns.size, row - columns[column] <= trial
-  claim row_side(row, columns, trial).nearest >= row - columns[column]
+proof fn row_side_has(row: Int, columns: [Int], pivot: Int, column: Int) {
+  require 0 <= column < columns.size, row - columns[column] <= pivot
+  claim row_side(row, columns, pivot).nearest >= row - columns[column]
 }
 
-pub proof fn side_has(rows: [Int], columns: [Int], trial: Int, row: Int, column: Int) {
-  require 0 <= row < rows.size, 0 <= column < columns.size, rows[row] - columns[column] <= trial
-  claim side(rows, columns, trial).nearest >= rows[row] - columns[column]
+pub proof fn side_has(rows: [Int], columns: [Int], pivot: Int, row: Int, column: Int) {
+  require 0 <= row < rows.size, 0 <= column < columns.size, rows[row] - columns[column] <= pivot
+  claim side(rows, columns, pivot).nearest >= rows[row] - columns[column]
 
   if row < rows.size - 1 {
-    side_has(rows[..rows.size - 1], columns, trial, row, column)
+    side_has(rows[..rows.size - 1], columns, pivot, row, column)
   } else {
-    row_side_has(rows[row], columns, trial, column)
+    row_side_has(rows[row], columns, pivot, column)
   }
 }
 
-pub proof fn side_is_empty(rows: [Int], columns: [Int], trial: Int) {
+pub proof fn side_is_empty(rows: [Int], columns: [Int], pivot: Int) {
   require every row in rows {
-    every column in columns { row - column > trial }
+    every column in columns { row - column > pivot }
   }
 
-  claim side(rows, columns, trial) == Side.empty()
+  claim side(rows, columns, pivot) == Side.empty()
 
-  if rows.size > 0 { side_is_empty(rows[..rows.size - 1], columns, trial) }
+  if rows.size > 0 { side_is_empty(rows[..rows.size - 1], columns, pivot) }
 }

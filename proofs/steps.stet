@@ -2,9 +2,9 @@
 
 part of tally
 
-pub spec fn Tallies.at_most(self, trial: Int) -> Int { @steps(@widths.size, trial - @corner) }
+pub spec fn Tallies.at_most(self, pivot: Int) -> Int { @steps(@widths.size, pivot - @corner) }
 
-// The cells of the first `count` steps that are at or below the trial.
+// The cells of the first `count` steps that are at or below the pivot.
 spec fn Tallies.steps(self, count: Int, lag: Int) -> Int {
   require 0 <= count <= @widths.size
 
@@ -69,17 +69,17 @@ proof fn full_steps(tallies: Tallies, lag: Int, from: Int, to: Int) {
   if from < to { full_steps(tallies, lag, from, to - 1) }
 }
 
-// The cells at or below the trial, in the columns whose reading is less than `end`.
-spec fn cells_before(rows: [Int], columns: [Int], trial: Int, end: Int) -> Int {
-  columns.sum(column => if column < end { rows.count(row => row - column <= trial) } else { 0 })
+// The cells at or below the pivot, in the columns whose reading is less than `end`.
+spec fn cells_before(rows: [Int], columns: [Int], pivot: Int, end: Int) -> Int {
+  columns.sum(column => if column < end { rows.count(row => row - column <= pivot) } else { 0 })
 }
 
-proof fn next_value(rows: [Int], columns: [Int], trial: Int, value: Int) {
-  claim cells_before(rows, columns, trial, value + 1)
-    == cells_before(rows, columns, trial, value)
-      + columns.count(column => column == value) * rows.count(row => row - value <= trial)
+proof fn next_value(rows: [Int], columns: [Int], pivot: Int, value: Int) {
+  claim cells_before(rows, columns, pivot, value + 1)
+    == cells_before(rows, columns, pivot, value)
+      + columns.count(column => column == value) * rows.count(row => row - value <= pivot)
 
-  if columns.size > 0 { next_value(rows, columns[..columns.size - 1], trial, value) }
+  if columns.size > 0 { next_value(rows, columns[..columns.size - 1], pivot, value) }
 }
 
 proof fn height_is_a_count(tallies: Tallies, rows: [Int], columns: [Int], index: Int) {
@@ -87,23 +87,23 @@ proof fn height_is_a_count(tallies: Tallies, rows: [Int], columns: [Int], index:
   claim tallies.height(index) == rows.count(row => row <= rows[0] + index)
 }
 
-proof fn first_steps(tallies: Tallies, rows: [Int], columns: [Int], trial: Int, count: Int) {
+proof fn first_steps(tallies: Tallies, rows: [Int], columns: [Int], pivot: Int, count: Int) {
   require tallies.describe(rows, columns), rows.is_sorted(), columns.is_sorted()
   require 0 <= count <= tallies.widths.size
-  claim tallies.steps(count, trial - tallies.corner)
-    == cells_before(rows, columns, trial, columns[0] + count)
+  claim tallies.steps(count, pivot - tallies.corner)
+    == cells_before(rows, columns, pivot, columns[0] + count)
 
   if count > 0 {
-    first_steps(tallies, rows, columns, trial, count - 1)
-    next_value(rows, columns, trial, columns[0] + count - 1)
-    height_is_a_count(tallies, rows, columns, count - 1 + trial - tallies.corner)
+    first_steps(tallies, rows, columns, pivot, count - 1)
+    next_value(rows, columns, pivot, columns[0] + count - 1)
+    height_is_a_count(tallies, rows, columns, count - 1 + pivot - tallies.corner)
   }
 }
 
-pub proof fn steps_count_the_cells(tallies: Tallies, rows: [Int], columns: [Int], trial: Int) {
+pub proof fn steps_count_the_cells(tallies: Tallies, rows: [Int], columns: [Int], pivot: Int) {
   require tallies.describe(rows, columns), rows.is_sorted(), columns.is_sorted()
-  claim tallies.at_most(trial) == listing.cells_at_most(rows, columns, trial)
+  claim tallies.at_most(pivot) == listing.cells_at_most(rows, columns, pivot)
 
-  first_steps(tallies, rows, columns, trial, tallies.widths.size)
-  listing.counting_by_columns(rows, columns, trial)
+  first_steps(tallies, rows, columns, pivot, tallies.widths.size)
+  listing.counting_by_columns(rows, columns, pivot)
 }

@@ -3,12 +3,12 @@
 part of tiles
 
 // Wrapping loses nothing, if the exact answer fits.
-proof fn low_bits_are_enough(number: Int, base: Int, trial: Trial) {
-  require 0 <= number - trial - base <= u16.max_value()
-  claim u16.wrap(number) -% (u16.wrap(base) +% u16.wrap(trial)) == number - trial - base
+proof fn low_bits_are_enough(number: Int, base: Int, pivot: Pivot) {
+  require 0 <= number - pivot - base <= u16.max_value()
+  claim u16.wrap(number) -% (u16.wrap(base) +% u16.wrap(pivot)) == number - pivot - base
 }
 
-// Returns the last reading that's under the threshold, whose cell is the last above the trial.
+// Returns the last reading that's under the threshold, whose cell is the last above the pivot.
 spec fn last_under(readings: [u16], threshold: Int) -> Int {
   opaque
 
@@ -52,7 +52,7 @@ proof fn halving(readings: Row, threshold: u16, start: u16, level: Int) {
 }
 
 // One lane of the totals, in exact numbers.
-spec data Lane { cells_above: Int, gap_below: Int, gap_above: Int, at_trial: Int, just_above: Int }
+spec data Lane { cells_above: Int, gap_below: Int, gap_above: Int, at_pivot: Int, just_above: Int }
 
 spec fn Totals.lane(self, k: Int) -> Lane {
   require 0 <= k < side
@@ -61,7 +61,7 @@ spec fn Totals.lane(self, k: Int) -> Lane {
     cells_above: @cells_above[k],
     gap_below: @gap_below[k],
     gap_above: @gap_above[k],
-    at_trial: @at_trial[k],
+    at_pivot: @at_pivot[k],
     just_above: @just_above[k],
   }
 }
@@ -76,7 +76,7 @@ spec fn Lane.with_row(self, threshold: Int, readings: Row) -> Lane {
     cells_above: @cells_above + last_above,
     gap_below: min(@gap_below, below),
     gap_above: min(@gap_above, above),
-    at_trial: @at_trial + Int(below == 0),
+    at_pivot: @at_pivot + Int(below == 0),
     just_above: @just_above + Int(above == 1),
   }
 }
@@ -130,8 +130,8 @@ spec fn Totals.describe(self, stairs: Staircase, rows: Int, cells_left: Int) -> 
   all = stairs.facts_of_rows(0, rows)
   all.count == rows * (stairs.columns.size - 1) - cells_left - @cells_above.sum()
     and (rows == 0 or (all.below != Side.empty() and all.above != Side.empty()))
-    and gaps_describe(@gap_below, @at_trial, all.below, stairs.trial, 0)
-    and gaps_describe(@gap_above, @just_above, all.above, -stairs.trial, 1)
+    and gaps_describe(@gap_below, @at_pivot, all.below, stairs.pivot, 0)
+    and gaps_describe(@gap_above, @just_above, all.above, -stairs.pivot, 1)
 }
 
 proof fn no_tiles(stairs: Staircase, totals: Totals) {
@@ -149,7 +149,7 @@ spec fn Tile.is_of(self, stairs: Staircase) -> Bool {
     and 0 <= @column <= stairs.columns.size - side
     and 0 <= @downs <= side
     and every k in 0..side {
-      0 < @thresholds[k] == stairs.rows[@row + k] - stairs.trial - stairs.columns[@column]
+      0 < @thresholds[k] == stairs.rows[@row + k] - stairs.pivot - stairs.columns[@column]
         and @readings[k] == stairs.columns[@column + k] - stairs.columns[@column]
         and (@thresholds[k] <= @readings[side - 1]) == (k < @downs)
     }
@@ -171,7 +171,7 @@ spec fn partly_added(before: Totals, after: Totals, count: Int) -> Totals {
   totals.cells_above[k] = after.cells_above[k]
   totals.gap_below[k] = after.gap_below[k]
   totals.gap_above[k] = after.gap_above[k]
-  totals.at_trial[k] = after.at_trial[k]
+  totals.at_pivot[k] = after.at_pivot[k]
   totals.just_above[k] = after.just_above[k]
   totals
 }
@@ -200,12 +200,12 @@ proof fn next_lane(
   above = Int(tile.thresholds[k]) - tile.readings[edge]
   next_gap(
     before.gap_below,
-    before.at_trial,
+    before.at_pivot,
     after.gap_below,
-    after.at_trial,
+    after.at_pivot,
     so_far.below,
     next.below,
-    stairs.trial,
+    stairs.pivot,
     0,
     k,
     below,
@@ -217,7 +217,7 @@ proof fn next_lane(
     after.just_above,
     so_far.above,
     next.above,
-    -stairs.trial,
+    -stairs.pivot,
     1,
     k,
     above,
@@ -276,13 +276,13 @@ proof fn next_tile(stairs: Staircase, tile: Tile, before: Totals, after: Totals,
 // The columns that the tiles have left behind can be dropped from the other rows.
 proof fn last_tile(stairs: Staircase, row: Int, column: Int) {
   require 0 <= row <= stairs.rows.size, 0 <= column < stairs.columns.size
-  require row == stairs.rows.size or stairs.columns[column] < stairs.rows[row] - stairs.trial
+  require row == stairs.rows.size or stairs.columns[column] < stairs.rows[row] - stairs.pivot
   claim stairs.facts_of_rows(0, row)
-    .plus(facts.of(stairs.rows[row..], stairs.columns[column..], stairs.trial))
+    .plus(facts.of(stairs.rows[row..], stairs.columns[column..], stairs.pivot))
     .are_true_of(stairs.facts())
 
-  facts.cut_rows(stairs.rows, stairs.columns, stairs.trial, row)
+  facts.cut_rows(stairs.rows, stairs.columns, stairs.pivot, row)
   if row < stairs.rows.size {
-    block.trimming_left(stairs.rows[row..], stairs.columns, stairs.trial, column)
+    block.trimming_left(stairs.rows[row..], stairs.columns, stairs.pivot, column)
   }
 }
