@@ -172,7 +172,7 @@ These hold for two groups, with any number of readings of any value.
 - **The answers.** `at_rank`, both ends of `median` and `count_at_most` give what listing every difference and sorting would. listing.stet defines that, and shares no code with the package. `doubled()` is the sum of the two ends, and a median prints as exactly half of it.
 - **The refusals.** Readings are refused exactly when a group is empty or unsorted, and a rank exactly when it's outside 1 to `count()`, which is the product of the two sizes. A refusal of readings names the first bad group and, if it's unsorted, the first reading that's out of order. A refusal of a rank has that rank and the count.
 - **Every call ends, and none panics.** So every sorted input and every possible rank is answered. A search narrows its range at most 77 times.
-- **Nothing overflows.** Ordinary arithmetic always fits. What wraps on purpose is proved to give the exact result wherever it's used: the two subtractions in block.stet, the 16-bit offsets in tiles.stet and the sums modulo 2^64 in curve.stet.
+- **Nothing overflows.** Ordinary arithmetic always fits. What wraps on purpose is proved to give the exact result wherever it's used: the two subtractions in rectangle.stet, the 16-bit offsets in tiles.stet and the sums modulo 2^64 in curve.stet.
 - **Almost no memory is needed.** These parts of that are proved, and [the rest](#whats-only-tested) is only tested.
   - The search for a count, a rank or a median takes nothing from the heap, apart from what it takes to share the work among the cores.
   - Nor does the scan that finds whether the readings are in order. The check as a whole does, to make its summary of them.

@@ -3,12 +3,12 @@
 part proofs/fields
 
 import parallel
-import ./block { Block }
 import ./facts { far }
 import ./listing { within_blocks }
+import ./rectangle { Rectangle }
 import ./search { Answer, End, Listed, Search }
 import ./short
-import ./split { Split, Pivot, max_cells }
+import ./split { Pivot, Split, max_cells }
 import ./staircase { on_all_cores }
 
 const batches = 128  // Far more than there are cores, since the larger blocks may lie together.
@@ -140,13 +140,13 @@ fn walk_in_turn(blocks: [FieldBlock], pivot: Pivot) -> Split {
     invariant found.divides(within_blocks(blocks[.._at]), pivot)
 
     proof adding_a_block(blocks, _at, pivot, found)
-    walk_table(Block(block.treated, block.untreated, pivot), edit found)
+    walk_table(Rectangle(block.treated, block.untreated, pivot), edit found)
   }
 
   found
 }
 
-fn walk_table(table: Block, edit found: Split) {
+fn walk_table(table: Rectangle, edit found: Split) {
   proved require found.has_room(table.facts()), found.below <= table.pivot < found.above
   claim found.facts().are_true_of((old found).plus(table.facts()))
 

@@ -4,8 +4,8 @@
 // a value's ties, which a walk would undercount, and a jump in the counts, which a sketch would
 // blur.
 
-import ./block { Block, run_length }
 import ./facts
+import ./rectangle { Rectangle, run_length }
 import ./split { Split, any_table_fits }
 
 // Returns how many readings equal the first.
@@ -17,7 +17,7 @@ pub fn size(readings: [Int]) -> Int {
 }
 
 // Adds the cells of both floors to `found`, with all of their ties, and returns the other cells.
-pub fn remove(table: Block, edit found: Split) -> Block {
+pub fn remove(table: Rectangle, edit found: Split) -> Rectangle {
   proved require found.has_room(table.facts())
   claim found.plus(result.facts()).are_true_of((old found).plus(table.facts()))
   claim never allocates
@@ -31,16 +31,16 @@ pub fn remove(table: Block, edit found: Split) -> Block {
   inner
 }
 
-fn remove_rows(block: Block, edit found: Split) -> Block {
-  proved require found.has_room(block.facts())
-  claim found.plus(result.facts()).are_true_of((old found).plus(block.facts()))
-  claim result.columns == block.columns and result.pivot == block.pivot
+fn remove_rows(rectangle: Rectangle, edit found: Split) -> Rectangle {
+  proved require found.has_room(rectangle.facts())
+  claim found.plus(result.facts()).are_true_of((old found).plus(rectangle.facts()))
+  claim result.columns == rectangle.columns and result.pivot == rectangle.pivot
 
-  if block.rows.is_empty() { return block }
+  if rectangle.rows.is_empty() { return rectangle }
 
-  Block { rows, columns, pivot } = block
+  Rectangle { rows, columns, pivot } = rectangle
   height = size(rows)
-  edge = columns.size.partition_point(column => block.cell(0, column) > pivot)
+  edge = columns.size.partition_point(column => rectangle.cell(0, column) > pivot)
   spec floor = rows[..height]
   spec (left, right) =
     (facts.of(floor, columns[..edge], pivot), facts.of(floor, columns[edge..], pivot))
@@ -52,7 +52,7 @@ fn remove_rows(block: Block, edit found: Split) -> Block {
     proof facts.all_below(floor, columns[edge..], pivot)
     proof facts.highest_ties(floor, columns[edge..], pivot, height, width)
     found.count += i128(height) * (columns.size - edge)
-    found.meet_below(block.cell(0, edge), i128(height) * width)
+    found.meet_below(rectangle.cell(0, edge), i128(height) * width)
   }
 
   prove found.facts().are_true_of((old found).plus(right)) by {
@@ -64,12 +64,12 @@ fn remove_rows(block: Block, edit found: Split) -> Block {
     width = run_length(edge, back => columns[edge - 1 - back] == columns[edge - 1])
     proof facts.all_above(floor, columns[..edge], pivot)
     proof facts.highest_ties(columns[..edge], floor, -pivot - 1, width, height)
-    found.meet_above(block.cell(0, edge - 1), i128(height) * width)
+    found.meet_above(rectangle.cell(0, edge - 1), i128(height) * width)
   }
 
   prove found.facts().are_true_of(with_right.plus(left)) by {
     if edge == 0 { facts.no_cells(floor, columns[..edge], pivot) }
   }
 
-  Block(rows[height..], columns, pivot)
+  Rectangle(rows[height..], columns, pivot)
 }

@@ -6,9 +6,9 @@
 part proofs/path
 
 import cpu/simd
-import ./block { Staircase, distance }
 import ./facts { Facts, Side }
-import ./split { Split, Pivot, max_cells }
+import ./rectangle { Staircase, distance }
+import ./split { Pivot, Split, max_cells }
 
 const lanes = 16       // This timed faster than 8 or 32.
 const min_length = 64  // A shorter staircase takes longer to share out than to walk.

@@ -4,8 +4,8 @@
 part proofs/leaping
 
 import cpu/simd
-import ./block { Staircase, distance }
 import ./facts
+import ./rectangle { Staircase, distance }
 import ./split { Split, any_table_fits }
 
 const lanes = 32
@@ -18,7 +18,7 @@ pub fn walk(stairs: Staircase, edit found: Split) {
   if stairs.rows.size <= stairs.columns.size { return walk_rows(stairs, edit found) }
 
   var swapped = Split.empty()
-  if stairs.block().swapped().staircase(edit swapped) is some(rest) {
+  if stairs.rectangle().swapped().staircase(edit swapped) is some(rest) {
     walk_rows(rest, edit swapped)
   }
 
@@ -35,8 +35,8 @@ fn walk_rows(stairs: Staircase, edit found: Split) {
     invariant found.facts().are_true_of((old found).plus(stairs.facts_of_rows(0, row)))
 
     height = min(stairs.rows.size - row, lanes)
-    proof block.joining_rows(stairs, 0, row, row + height)
-    proof block.joining_rows(stairs, 0, row + height, stairs.rows.size)
+    proof rectangle.joining_rows(stairs, 0, row, row + height)
+    proof rectangle.joining_rows(stairs, 0, row + height, stairs.rows.size)
     leap(stairs, row, height, edit found)
     row += height
   }
@@ -93,7 +93,7 @@ simd fn leap(stairs: Staircase, first_row: Size, height: Size, edit found: Split
   for lane in 0..height {
     invariant cells == stairs.facts_of_rows(first_row, first_row + lane).count
 
-    proof block.next_row(stairs, first_row, first_row + lane, last_above[lane])
+    proof rectangle.next_row(stairs, first_row, first_row + lane, last_above[lane])
     cells += columns.size - 1 - last_above[lane]
   }
 

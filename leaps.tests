@@ -1,12 +1,12 @@
-import ./block { Block }
 import ./model
+import ./rectangle { Rectangle }
 import ./splits
 
 fn expect_splits_match(rows: [Int], columns: [Int]) {
   splits.expect_match(rows, columns, 30, pivot => {
     var found = Split.empty()
-    block = Block(rows, columns, pivot)
-    if block.staircase(edit found) is some(stairs) { walk(stairs, edit found) }
+    rectangle = Rectangle(rows, columns, pivot)
+    if rectangle.staircase(edit found) is some(stairs) { walk(stairs, edit found) }
     found
   })
 }

@@ -6,7 +6,7 @@
 
 import ./facts { far }
 import ./listing
-import ./split { Bound, Count, Split, Pivot, max_cells }
+import ./split { Bound, Count, Pivot, Split, max_cells }
 import ./staircase
 
 const spare_walks = 12

@@ -14,7 +14,7 @@ import ./listing
 import ./order
 import ./search { Answer, Listed, Search }
 import ./sketch { Sketch }
-import ./split { Split, Pivot, max_cells }
+import ./split { Pivot, Split, max_cells }
 import ./staircase { in_turn, on_all_cores }
 import ./tally { Tallies }
 

@@ -4,7 +4,7 @@ import ./splits
 fn expect_splits_match(rows: [Int], columns: [Int]) {
   splits.expect_match(rows, columns, 30, pivot => {
     var found = Split.empty()
-    walk(Block(rows, columns, pivot), edit found)
+    walk(Rectangle(rows, columns, pivot), edit found)
     found
   })
 }

@@ -4,11 +4,11 @@
 // of a trillion. The floats only affect how many walks it takes, never the answer.
 
 import cpu/simd512
-import ./block { Block }
 import ./curve
 import ./facts
 import ./floors
 import ./listing
+import ./rectangle { Rectangle }
 import ./search { Search, true_split_narrows }
 import ./split { Split, any_table_fits }
 import ./staircase
@@ -91,7 +91,7 @@ pub fn Sketch.narrow<sharing>(
     if search.answer() is not none or 2 * miss >= last_miss { return }
 
     // The sketch is wrong by nearly the same amount at nearby values.
-    error = @estimate(Block(rows, columns, pivot)) - found.count
+    error = @estimate(Rectangle(rows, columns, pivot)) - found.count
     (aim, last_miss) = ((search.rank + error).clamp(1, search.total), miss)
   }
 }
@@ -114,12 +114,12 @@ fn Sketch.guess(self, rows: [Int], columns: [Int], rank: i128) -> i128 {
     }
 
     pivot = search.pivot()
-    search = search.narrowed(Split.of_count(pivot, @estimate(Block(rows, columns, pivot))))
+    search = search.narrowed(Split.of_count(pivot, @estimate(Rectangle(rows, columns, pivot))))
   }
 }
 
 // Returns about how many cells are at or below the pivot.
-fn Sketch.estimate(self, table: Block) -> i128 {
+fn Sketch.estimate(self, table: Rectangle) -> i128 {
   proved require table.rows.size > 0, table.columns.size > 0
   claim 0 <= result <= table.rows.size * table.columns.size
   claim never allocates

@@ -77,7 +77,7 @@ pub fn Split.add(edit self, other: Split) {
   @meet_above(other.above, other.ties_above)
 }
 
-// Adds the split of a block that was swapped, and has this many cells.
+// Adds the split of a rectangle that was swapped, and has this many cells.
 pub fn Split.add_swapped(edit self, other: Split, cells: Count) {
   spec unswapped = Facts {
     count: cells - other.count,

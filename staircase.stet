@@ -1,14 +1,14 @@
-// Counts the differences at or below a pivot, by one walk along the staircase that block.stet
+// Counts the differences at or below a pivot, by one walk along the staircase that rectangle.stet
 // describes. A long one is cut into pieces, which are walked on several cores.
 
 import parallel
-import ./block { Block, Corner, Staircase, corners_are_in_order, quarters }
 import ./facts
 import ./floors
 import ./lanes
 import ./leaps
 import ./listing
-import ./split { Split, Pivot, any_table_fits, true_facts_divide }
+import ./rectangle { Corner, Rectangle, Staircase, corners_are_in_order, quarters }
+import ./split { Pivot, Split, any_table_fits, true_facts_divide }
 import ./tiles
 
 const pieces = 32
@@ -47,7 +47,7 @@ pub fn split<sharing>(
   claim result.divides(listing.differences(rows, columns), pivot)
   claim result.facts().are_true_of(facts.of(rows, columns, pivot))
 
-  table = Block(rows, columns, pivot)
+  table = Rectangle(rows, columns, pivot)
   var found = Split.empty()
   proof any_table_fits(rows, columns, pivot)
 
@@ -63,7 +63,7 @@ pub fn split<sharing>(
   found
 }
 
-fn walk_pieces<sharing>(table: Block, edit found: Split) {
+fn walk_pieces<sharing>(table: Rectangle, edit found: Split) {
   proved require found.has_room(table.facts())
   claim found.facts().are_true_of((old found).plus(table.facts()))
 
@@ -83,7 +83,7 @@ fn walk_pieces<sharing>(table: Block, edit found: Split) {
 }
 
 fn add_pieces(
-  table: Block,
+  table: Rectangle,
   corners: [Corner; pieces + 1],
   splits: [Split; pieces],
   edit found: Split,
@@ -103,13 +103,13 @@ fn add_pieces(
   }
 }
 
-spec fn spans(table: Block, corners: [Corner; pieces + 1]) -> Bool {
+spec fn spans(table: Rectangle, corners: [Corner; pieces + 1]) -> Bool {
   corners[0] == Corner { row: 0, column: 0 }
     and corners[pieces] == Corner { row: table.rows.size, column: table.columns.size }
 }
 
 // Returns the corners that cut the staircase into pieces of equal length.
-fn cut(table: Block) -> [Corner; pieces + 1] {
+fn cut(table: Rectangle) -> [Corner; pieces + 1] {
   claim spans(table, result)
   claim every k in 0..pieces + 1 { table.has_corner(result[k].row, result[k].column) }
   claim every k in 0..pieces {
@@ -131,7 +131,7 @@ fn cut(table: Block) -> [Corner; pieces + 1] {
 }
 
 // The split is what the table gains from one corner to the other.
-spec fn is_piece(table: Block, from: Corner, to: Corner, piece: Split) -> Bool {
+spec fn is_piece(table: Rectangle, from: Corner, to: Corner, piece: Split) -> Bool {
   opaque
 
   from.row <= to.row <= table.rows.size
@@ -140,7 +140,7 @@ spec fn is_piece(table: Block, from: Corner, to: Corner, piece: Split) -> Bool {
       .are_true_of(table.facts_up_to(to.row, to.column))
 }
 
-fn walk_piece(table: Block, from: Corner, to: Corner) -> Split {
+fn walk_piece(table: Rectangle, from: Corner, to: Corner) -> Split {
   proved require table.has_corner(from.row, from.column), table.has_corner(to.row, to.column)
   proved require from.row <= to.row, from.column <= to.column
   claim is_piece(table, from, to, result)
@@ -154,19 +154,19 @@ fn walk_piece(table: Block, from: Corner, to: Corner) -> Split {
 }
 
 // Tiles are the fastest way, where they fit. Where they don't, it makes a detour and tries again.
-fn walk(block: Block, edit found: Split) {
-  proved require found.has_room(block.facts())
-  claim found.facts().are_true_of((old found).plus(block.facts()))
+fn walk(rectangle: Rectangle, edit found: Split) {
+  proved require found.has_room(rectangle.facts())
+  claim found.facts().are_true_of((old found).plus(rectangle.facts()))
   claim never allocates
   claim terminates
 
-  var rest = block, detour = first_detour
+  var rest = rectangle, detour = first_detour
   while rest.staircase(edit found) is some(stairs) {
     decreases rest.length()
     invariant detour > 0
-    invariant found.plus(rest.facts()).are_true_of((old found).plus(block.facts()))
+    invariant found.plus(rest.facts()).are_true_of((old found).plus(rectangle.facts()))
 
-    trimmed = stairs.block()
+    trimmed = stairs.rectangle()
     if trimmed.shorter_side() < tiles.side or is_lopsided(trimmed) {
       return walk_without_tiles(stairs, edit found)
     }
@@ -190,11 +190,13 @@ fn walk_without_tiles(stairs: Staircase, edit found: Split) {
   proved require found.has_room(stairs.facts())
   claim found.facts().are_true_of((old found).plus(stairs.facts()))
 
-  if is_lopsided(stairs.block()) {
+  if is_lopsided(stairs.rectangle()) {
     leaps.walk(stairs, edit found)
   } else {
     lanes.walk(stairs, edit found)
   }
 }
 
-fn is_lopsided(block: Block) -> Bool { block.shorter_side() * min_leap <= block.length() }
+fn is_lopsided(rectangle: Rectangle) -> Bool {
+  rectangle.shorter_side() * min_leap <= rectangle.length()
+}

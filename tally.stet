@@ -9,7 +9,7 @@ import cpu/simd512
 import ./curve
 import ./facts { far }
 import ./listing
-import ./split { Split, Pivot }
+import ./split { Pivot, Split }
 
 const readings_per_value = 32       // With fewer ties than this, tallies aren't worth their memory.
 const max_values = curve.max_cells  // That keeps the two tallies to 128 KB.

@@ -7,9 +7,9 @@ part proofs/tiling
 
 import masks
 import cpu/simd512
-import ./block { Block, Staircase, distance }
 import ./facts { Side }
-import ./split { Split, Pivot }
+import ./rectangle { Rectangle, Staircase, distance }
+import ./split { Pivot, Split }
 
 pub const side = 32
 
@@ -29,11 +29,11 @@ type Totals {
 
 // Adds up to `max_tiles` to `found`, and returns the rest of the staircase. It stops early if a
 // tile is too wide for 16 bits, or no whole one is left.
-pub simd fn walk(stairs: Staircase, edit found: Split) -> Block {
+pub simd fn walk(stairs: Staircase, edit found: Split) -> Rectangle {
   proved require found.has_room(stairs.facts())
   claim found.plus(result.facts()).are_true_of((old found).plus(stairs.facts()))
-  claim result.length() <= stairs.block().length()
-  claim if result.length() == stairs.block().length() { found == old found }
+  claim result.length() <= stairs.rectangle().length()
+  claim if result.length() == stairs.rectangle().length() { found == old found }
 
   simd512.enable()
 
@@ -99,7 +99,7 @@ pub simd fn walk(stairs: Staircase, edit found: Split) -> Block {
     meet_gaps(totals, pivot, edit found)
   }
 
-  Block(rows[row..], columns[column..], pivot)
+  Rectangle(rows[row..], columns[column..], pivot)
 }
 
 // Counts the lanes that pass a test, when those all come before the ones that don't.

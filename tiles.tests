@@ -4,11 +4,11 @@ import ./model
 import ./splits
 
 // Takes tiles for as long as they fit, and returns how many rows were left for the lanes.
-fn walk_all(block: Block, edit found: Split) -> Int {
-  var rest = block
+fn walk_all(rectangle: Rectangle, edit found: Split) -> Int {
+  var rest = rectangle
   while rest.staircase(edit found) is some(stairs) {
     rest = walk(stairs, edit found)
-    if rest.length() == stairs.block().length() {
+    if rest.length() == stairs.rectangle().length() {
       lanes.walk(stairs, edit found)
       return stairs.rows.size
     }
@@ -20,7 +20,7 @@ fn walk_all(block: Block, edit found: Split) -> Int {
 fn expect_splits_match(rows: [Int], columns: [Int]) {
   splits.expect_match(rows, columns, 20, pivot => {
     var found = Split.empty()
-    _ = walk_all(Block(rows, columns, pivot), edit found)
+    _ = walk_all(Rectangle(rows, columns, pivot), edit found)
     found
   })
 }
@@ -51,7 +51,7 @@ test "a tile can be 65,535 wide and no wider" {
   rows = List.filled(side - 1, 1) + [width]
   columns = [0] + List.filled(side - 2, 1) + [width]
   var found = Split.empty()
-  expect walk_all(Block(rows, columns, 0), edit found) == if width == 65_535 { 0 } else { side }
+  expect walk_all(Rectangle(rows, columns, 0), edit found) == if width == 65_535 { 0 } else { side }
   expect found.count == (side - 1) * (side - 1) + 1
   expect_splits_match(rows, columns)
 }
@@ -62,6 +62,6 @@ test "a walk of more tiles than a run holds is counted exactly" {
   columns = List.filled_by(size, index => index)
   rows = List.filled_by(size / (side - 1) - 1, index => (index + 1) * (side - 1))
   var found = Split.empty()
-  expect walk_all(Block(rows, columns, 0), edit found) <= side
+  expect walk_all(Rectangle(rows, columns, 0), edit found) <= side
   expect found.count == rows.sum(row => size - row)
 }

@@ -29,7 +29,7 @@ proof fn least_gap_below(
 
   if height > 0 {
     least_gap_below(stairs, first_row, height - 1, last_above, gaps, gap)
-    block.next_row(stairs, first_row, first_row + height - 1, last_above[height - 1])
+    rectangle.next_row(stairs, first_row, first_row + height - 1, last_above[height - 1])
   }
 }
 
@@ -58,9 +58,9 @@ proof fn least_gap_above(
     <= if side.nearest == nearest { side.ties } else { 0 }
   claim height <= side.cells
 
-  block.no_rows(stairs, first_row)
+  rectangle.no_rows(stairs, first_row)
   if height > 0 {
     least_gap_above(stairs, first_row, height - 1, last_above, gaps, gap)
-    block.next_row(stairs, first_row, first_row + height - 1, last_above[height - 1])
+    rectangle.next_row(stairs, first_row, first_row + height - 1, last_above[height - 1])
   }
 }

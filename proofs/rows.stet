@@ -1,6 +1,6 @@
 // Describes a staircase a row at a time, which is how leaps and tiles walk it.
 
-part of block
+part of rectangle
 
 pub spec fn Staircase.facts_of_rows(self, from: Int, to: Int) -> Facts {
   require 0 <= from <= to <= @rows.size

@@ -138,7 +138,7 @@ proof fn no_tiles(stairs: Staircase, totals: Totals) {
   require totals == Totals {}
   claim totals.describe(stairs, 0, 0)
 
-  block.no_rows(stairs, 0)
+  rectangle.no_rows(stairs, 0)
 }
 
 // A tile's top left cell, how many rows end in it, and its offsets.
@@ -193,7 +193,7 @@ proof fn next_lane(
   row = tile.row + k
   edge = last_under(tile.readings, tile.thresholds[k])
   prove edge < side - 1 and tile.readings[edge] < tile.thresholds[k] <= tile.readings[edge + 1]
-  block.next_row(stairs, 0, row, tile.column + edge)
+  rectangle.next_row(stairs, 0, row, tile.column + edge)
 
   (so_far, next) = (stairs.facts_of_rows(0, row), stairs.facts_of_rows(0, row + 1))
   below = Int(tile.readings[edge + 1]) - tile.thresholds[k]
@@ -283,6 +283,6 @@ proof fn last_tile(stairs: Staircase, row: Int, column: Int) {
 
   facts.cut_rows(stairs.rows, stairs.columns, stairs.pivot, row)
   if row < stairs.rows.size {
-    block.trimming_left(stairs.rows[row..], stairs.columns, stairs.pivot, column)
+    rectangle.trimming_left(stairs.rows[row..], stairs.columns, stairs.pivot, column)
   }
 }

@@ -8,36 +8,40 @@
 part proofs/corners, proofs/rows
 
 import ./facts { Facts, Side }
-import ./split { Split, Pivot }
+import ./split { Pivot, Split }
 
-pub type Block { pub readonly rows: [Int], pub readonly columns: [Int], pub readonly pivot: Pivot }
+pub type Rectangle {
+  pub readonly rows: [Int],
+  pub readonly columns: [Int],
+  pub readonly pivot: Pivot,
+}
   claim @rows.is_sorted() and @columns.is_sorted()
 
-pub fn Block.new(rows: [Int], columns: [Int], pivot: Pivot) -> Block {
+pub fn Rectangle.new(rows: [Int], columns: [Int], pivot: Pivot) -> Rectangle {
   proved require rows.is_sorted(), columns.is_sorted()
 
-  Block { rows, columns, pivot }
+  Rectangle { rows, columns, pivot }
 }
 
-pub spec fn Block.facts(self) -> Facts { facts.of(@rows, @columns, @pivot) }
+pub spec fn Rectangle.facts(self) -> Facts { facts.of(@rows, @columns, @pivot) }
 
 // A point on the staircase, at the top left of this cell.
 pub data Corner { row: Size, column: Size }
 
-pub spec fn Block.has_corner(self, row: Int, column: Int) -> Bool {
+pub spec fn Rectangle.has_corner(self, row: Int, column: Int) -> Bool {
   0 <= row <= @rows.size
     and 0 <= column <= @columns.size
     and (row == 0 or column == @columns.size or @rows[row - 1] - @columns[column] <= @pivot)
     and (column == 0 or row == @rows.size or @rows[row] - @columns[column - 1] > @pivot)
 }
 
-pub spec fn Block.facts_up_to(self, row: Int, column: Int) -> Facts {
+pub spec fn Rectangle.facts_up_to(self, row: Int, column: Int) -> Facts {
   require 0 <= row <= @rows.size, 0 <= column <= @columns.size
 
   facts.of(@rows[..row], @columns[..column], @pivot)
 }
 
-pub spec fn Block.facts_past(self, row: Int, column: Int) -> Facts {
+pub spec fn Rectangle.facts_past(self, row: Int, column: Int) -> Facts {
   require 0 <= row <= @rows.size, 0 <= column <= @columns.size
 
   facts.of(@rows[..row], @columns[column..], @pivot)
@@ -45,29 +49,31 @@ pub spec fn Block.facts_past(self, row: Int, column: Int) -> Facts {
     .plus(facts.of(@rows[row..], @columns[column..], @pivot))
 }
 
-pub inline fn Block.cell(self, row: Int, column: Int) -> i128 {
+pub inline fn Rectangle.cell(self, row: Int, column: Int) -> i128 {
   require 0 <= row < @rows.size, 0 <= column < @columns.size
 
   i128(@rows[row]) - @columns[column]
 }
 
 // Returns how many steps the staircase has.
-pub fn Block.length(self) -> Int { @rows.size + @columns.size }
+pub fn Rectangle.length(self) -> Int { @rows.size + @columns.size }
 
-pub fn Block.shorter_side(self) -> Int { min(@rows.size, @columns.size) }
+pub fn Rectangle.shorter_side(self) -> Int { min(@rows.size, @columns.size) }
 
 // Swapping the groups negates each cell, so the sides of the pivot change places.
-pub fn Block.swapped(self) -> Block { Block { rows: @columns, columns: @rows, pivot: -@pivot - 1 } }
+pub fn Rectangle.swapped(self) -> Rectangle {
+  Rectangle { rows: @columns, columns: @rows, pivot: -@pivot - 1 }
+}
 
-pub fn Block.up_to(self, corner: Corner) -> Block {
+pub fn Rectangle.up_to(self, corner: Corner) -> Rectangle {
   proved require @has_corner(corner.row, corner.column)
 
-  Block { rows: @rows[..corner.row], columns: @columns[..corner.column], pivot: @pivot }
+  Rectangle { rows: @rows[..corner.row], columns: @columns[..corner.column], pivot: @pivot }
 }
 
 // Returns what comes after the corner. With `up_to`, that leaves out two rectangles that are each
 // wholly on one side of the pivot, and those are added to `found`.
-pub fn Block.past(self, corner: Corner, edit found: Split) -> Block {
+pub fn Rectangle.past(self, corner: Corner, edit found: Split) -> Rectangle {
   proved require @has_corner(corner.row, corner.column)
   proved require found.has_room(@facts_past(corner.row, corner.column))
   claim result.rows.size == @rows.size - corner.row
@@ -81,12 +87,12 @@ pub fn Block.past(self, corner: Corner, edit found: Split) -> Block {
   found.count += i128(row) * (@columns.size - column)
   if row > 0 and column < @columns.size { found.meet_below(@cell(row - 1, column), 1) }
   if column > 0 and row < @rows.size { found.meet_above(@cell(row, column - 1), 1) }
-  Block { rows: @rows[row..], columns: @columns[column..], pivot: @pivot }
+  Rectangle { rows: @rows[row..], columns: @columns[column..], pivot: @pivot }
 }
 
 // Returns where the staircase is after each of these numbers of steps, by a binary search along
 // their diagonals. The searches take turns, so that their waits for memory overlap.
-pub fn Block.corners<n>(self, steps: [Int; n]) -> [Corner; n] {
+pub fn Rectangle.corners<n>(self, steps: [Int; n]) -> [Corner; n] {
   proved require every k in 0..n { 0 <= steps[k] <= @length() }
   claim every k in 0..n { result[k].row + result[k].column == steps[k] }
   claim every k in 0..n { @has_corner(result[k].row, result[k].column) }
@@ -128,7 +134,7 @@ pub fn Block.corners<n>(self, steps: [Int; n]) -> [Corner; n] {
   corners
 }
 
-// A block whose rows all have cells on both sides of the pivot. Only its first column is wholly
+// A rectangle whose rows all have cells on both sides of the pivot. Only its first column is wholly
 // above the pivot, and only its last is wholly at or below.
 pub type Staircase {
   pub readonly rows: [Int],
@@ -142,10 +148,10 @@ pub type Staircase {
 
 pub spec fn Staircase.facts(self) -> Facts { facts.of(@rows, @columns, @pivot) }
 
-// Trims the block, and adds what's trimmed off to `found`. Returns none if that's all of it.
-pub fn Block.staircase(self, edit found: Split) -> Staircase? {
+// Trims the rectangle, and adds what's trimmed off to `found`. Returns none if that's all of it.
+pub fn Rectangle.staircase(self, edit found: Split) -> Staircase? {
   proved require found.has_room(@facts())
-  claim if result is some(stairs) { stairs.block().length() <= @length() }
+  claim if result is some(stairs) { stairs.rectangle().length() <= @length() }
   claim if result is some(stairs) {
     found.plus(stairs.facts()).are_true_of((old found).plus(@facts()))
   } else {
@@ -200,7 +206,9 @@ pub inline fn run_length(size: Size, is_in_run: fn(Int) -> Bool) -> Int {
   start + (end - start).partition_point(index => is_in_run(start + index))
 }
 
-pub fn Staircase.block(self) -> Block { Block { rows: @rows, columns: @columns, pivot: @pivot } }
+pub fn Staircase.rectangle(self) -> Rectangle {
+  Rectangle { rows: @rows, columns: @columns, pivot: @pivot }
+}
 
 // A row's cell is above the pivot if its column's reading is less than this. The row has cells on
 // both sides, so its threshold lies between two readings, and 64 bits give it exactly.
