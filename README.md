@@ -124,7 +124,7 @@ The pass that checks large groups also makes a small summary of them (curve.stet
 
 staircase.stet cuts a long staircase into pieces, and walks them on all cores. Each piece goes by the fastest way that fits it: tiles of 32 by 32 closely spaced readings (tiles.stet), binary searches where one group far outnumbers the other (leaps.stet), or single steps in sixteen lanes (lanes.stet).
 
-A trial in blocks takes the same search. For each value that it tries, field.stet walks every block's own staircase and adds up what they find, with the blocks shared among the cores. A small block takes plain steps (short.stet). No block has a summary, so memory doesn't grow with their number.
+A trial in blocks takes the same search. For each value that it tries, kept_blocks.stet walks every block's own staircase and adds up what they find, with the blocks shared among the cores. A small block takes plain steps (short.stet). No block has a summary, so memory doesn't grow with their number.
 
 An interval takes one search for each end. confidence.stet finds its k without a square root, by comparing squares in exact numbers of 300 bits (wide.stet).
 

@@ -4,7 +4,7 @@
 // A square root would have to be rounded, so this compares squares. They outgrow an i128: S can
 // take 170 bits, and z^2 another 126.
 
-import ./field { FieldBlock }
+import ./field_block { FieldBlock }
 import ./listing
 import ./split { max_cells }
 import ./wide { Wide }
@@ -41,7 +41,7 @@ fn weight_of(blocks: [FieldBlock]) -> Wide {
 
     proof listing.next_block(blocks, _at)
     plants = block.treated.size + block.untreated.size
-    weight = Wide(field.pair_count(block)).times_plus(plants + 1, weight)
+    weight = Wide(field_block.pair_count(block)).times_plus(plants + 1, weight)
   }
 
   weight

@@ -11,7 +11,7 @@ type Positive = Int where it > 0
 test "k matches the formula, for any blocks" (sizes: List<(u8, u8)>, any_z: Positive) {
   readings = [0; 255]
   blocks = sizes.map(((t, u)) => FieldBlock { treated: readings[..t], untreated: readings[..u] })
-  count = blocks.sum(block => field.pair_count(block))
+  count = blocks.sum(block => field_block.pair_count(block))
   for z in [1, 1000, 1960, any_z] {
     expect lower_rank(blocks, count, z)
       == model.interval_k(sizes.map(((t, u)) => (Int(t), Int(u))), z)

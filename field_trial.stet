@@ -2,7 +2,7 @@
 
 part of shift
 
-pub type FieldBlock = field.FieldBlock
+pub type FieldBlock = field_block.FieldBlock
 
 pub type BadTrial =
   | unsorted(Unsorted)
@@ -37,7 +37,7 @@ CannotLeaveOut is Shown {
 // Stands for every `treated[i] - untreated[j]` of each block, gathered into one collection. It
 // borrows the blocks, and stores nothing for any of them.
 pub type FieldTrial { blocks: [FieldBlock], total: i128 }
-  claim field.are_sorted(@blocks)
+  claim listing.are_sorted(@blocks)
   claim @total == listing.within_blocks(@blocks).size and 0 < @total <= max_cells
 
 // Checks the readings once, for any number of queries. Each group of each block has to be in
@@ -46,13 +46,13 @@ pub type FieldTrial { blocks: [FieldBlock], total: i128 }
 pub fn FieldTrial.new(blocks: [FieldBlock]) -> FieldTrial fails BadTrial {
   spec count = listing.within_blocks(blocks).size
 
-  claim succeeds == (field.are_sorted(blocks) and 0 < count <= 1 << 112)
+  claim succeeds == (listing.are_sorted(blocks) and 0 < count <= 1 << 112)
   claim if succeeds { identical(result.blocks, blocks) }
   claim if fails problem {
     match problem {
       :unsorted(fall) => fall.is_first_in(blocks)
-      :no_differences => field.are_sorted(blocks) and count == 0
-      :too_many_differences => field.are_sorted(blocks) and count > 1 << 112
+      :no_differences => listing.are_sorted(blocks) and count == 0
+      :too_many_differences => listing.are_sorted(blocks) and count > 1 << 112
     }
   }
 
@@ -91,7 +91,7 @@ fn checked_count(blocks: [FieldBlock], limit: i128 = max_cells) -> i128 fails Ba
   var count: i128 = 0
   for _at, block in blocks {
     proof listing.next_block(blocks, _at)
-    count += field.pair_count(block)
+    count += field_block.pair_count(block)
     if count > limit { fail :too_many_differences }
   }
 
@@ -113,13 +113,13 @@ pub fn FieldTrial.count_at_most(self, value: i128) -> i128 {
   claim never panics
   claim terminates
 
-  whole = Field.whole(@blocks)
-  proof field.none_is_far(whole)
+  kept = KeptBlocks.all_of(@blocks)
+  proof kept_blocks.none_is_far(kept)
   proof listing.counts_rise(@listed(), value, -far)
   proof listing.counts_rise(@listed(), far - 1, value)
   if value < -far { return 0 }
   if value >= far { return @total }
-  whole.split(value).count
+  kept.split(value).count
 }
 
 // Returns the kth smallest difference. The smallest has rank 1, and each of a run of ties has a
@@ -132,7 +132,7 @@ pub fn FieldTrial.at_rank(self, rank: i128) -> i128 fails ImpossibleRank {
   claim terminates
 
   if not (1 <= rank <= @total) { fail ImpossibleRank { rank, count: @total } }
-  Field.whole(@blocks).select(rank).value
+  KeptBlocks.all_of(@blocks).select(rank).value
 }
 
 // Returns the two middle differences, which are the same one if the count is odd.
@@ -141,7 +141,7 @@ pub fn FieldTrial.median(self) -> Median {
   claim never panics
   claim terminates
 
-  median_of_field(Field.whole(@blocks), @total)
+  median_of_kept(KeptBlocks.all_of(@blocks), @total)
 }
 
 // Returns the median that the trial would have without the block that has this number.
@@ -161,10 +161,10 @@ pub fn FieldTrial.median_without(self, block: Int) -> Median fails CannotLeaveOu
 
   if not (0 <= block < @blocks.size) { fail :no_such_block(block) }
 
-  proof field.leaving_out(@blocks, block)
-  count = @total - field.pair_count(@blocks[block])
+  proof kept_blocks.leaving_out(@blocks, block)
+  count = @total - field_block.pair_count(@blocks[block])
   if count == 0 { fail :no_differences_left(block) }
-  median_of_field(Field.without(@blocks, block), count)
+  median_of_kept(KeptBlocks.without(@blocks, block), count)
 }
 
 // Returns the median's confidence interval. `z` is the usual multiplier in thousandths, such as
@@ -181,17 +181,17 @@ pub fn FieldTrial.interval(self, z: Int) -> Interval fails NoInterval {
   claim terminates
 
   k = checked_k(@blocks, @total, z)
-  whole = Field.whole(@blocks)
-  lower = whole.select(k).value
-  upper = whole.select(@total + 1 - k, near: lower).value
+  kept = KeptBlocks.all_of(@blocks)
+  lower = kept.select(k).value
+  upper = kept.select(@total + 1 - k, near: lower).value
   Interval { lower, upper, k }
 }
 
-fn median_of_field(kept: Field, count: i128) -> Median {
+fn median_of_kept(kept: KeptBlocks, count: i128) -> Median {
   proved require count == kept.listed().size, count > 0
   claim result.is_middle_of(kept.listed())
 
-  proof field.none_is_far(kept)
+  proof kept_blocks.none_is_far(kept)
   median_of(count, rank => kept.select(rank), pivot => kept.split(pivot))
 }
 
@@ -212,7 +212,7 @@ spec fn Median.is_middle_of(self, listed: [Int]) -> Bool {
 
 spec fn Unsorted.is_first_in(self, blocks: [FieldBlock]) -> Bool {
   0 <= @block < blocks.size
-    and field.are_sorted(blocks[..@block])
+    and listing.are_sorted(blocks[..@block])
     and if blocks[@block].treated.is_sorted() {
       @is_first_fall(:untreated, blocks[@block].untreated)
     } else {

@@ -1,6 +1,6 @@
 // What the answers mean, for claims to use. Nothing here is built, so it can be slow and obvious.
 
-import ./field { FieldBlock }
+import ./field_block { FieldBlock }
 
 // Every difference, one for each pair of readings.
 pub spec fn differences(rows: [Int], columns: [Int]) -> [Int] {
@@ -168,4 +168,8 @@ pub proof fn ranks_are_in_order(listed: [Int], low: Int, low_rank: Int, high: In
   require has_rank(listed, low, low_rank), has_rank(listed, high, high_rank)
   require low_rank <= high_rank
   claim low <= high
+}
+
+pub spec fn are_sorted(blocks: [FieldBlock]) -> Bool {
+  every block in blocks { block.treated.is_sorted() and block.untreated.is_sorted() }
 }

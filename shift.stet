@@ -9,7 +9,8 @@ part field_trial, interval, proofs/intervals, proofs/rounding
 
 import ./confidence
 import ./facts { far }
-import ./field { Field }
+import ./field_block
+import ./kept_blocks { KeptBlocks }
 import ./listing
 import ./order
 import ./search { Answer, Listed, Search }

@@ -1,10 +1,12 @@
-// The blocks of a field trial. Each has a table of differences of its own.
+// Walks and searches the blocks that a query keeps, which are all of a trial's or all but one. Each
+// has a table of differences of its own. field_trial.stet has the public calls that lead here.
 
-part proofs/fields
+part proofs/batches
 
 import parallel
 import ./facts { far }
-import ./listing { within_blocks }
+import ./field_block { FieldBlock }
+import ./listing { are_sorted, within_blocks }
 import ./rectangle { Rectangle }
 import ./search { Answer, End, Listed, Search }
 import ./short
@@ -13,36 +15,31 @@ import ./staircase { on_all_cores }
 
 const batches = 128  // Far more than there are cores, since the larger blocks may lie together.
 
-// Plants that grew in the same soil. It borrows their readings.
-pub data FieldBlock { treated: [Int], untreated: [Int] }
-
-pub fn pair_count(block: FieldBlock) -> i128 { i128(block.treated.size) * block.untreated.size }
-
-// The blocks that a query covers. They're in two runs, so that leaving one out copies nothing.
-pub type Field { before: [FieldBlock], after: [FieldBlock] }
+// The blocks are in two runs, so that leaving one out copies nothing.
+pub type KeptBlocks { before: [FieldBlock], after: [FieldBlock] }
   claim are_sorted(@before) and are_sorted(@after)
   claim within_blocks(@before).size + within_blocks(@after).size <= max_cells
 
-pub spec fn Field.listed(self) -> [Int] { within_blocks(@before) + within_blocks(@after) }
+pub spec fn KeptBlocks.listed(self) -> [Int] { within_blocks(@before) + within_blocks(@after) }
 
-pub fn Field.whole(blocks: [FieldBlock]) -> Field {
+pub fn KeptBlocks.all_of(blocks: [FieldBlock]) -> KeptBlocks {
   proved require can_walk(blocks)
   claim result.listed() == within_blocks(blocks)
 
-  Field { before: blocks, after: [] }
+  KeptBlocks { before: blocks, after: [] }
 }
 
-pub fn Field.without(blocks: [FieldBlock], number: Int) -> Field {
+pub fn KeptBlocks.without(blocks: [FieldBlock], number: Int) -> KeptBlocks {
   require 0 <= number < blocks.size
   proved require can_walk(blocks)
   claim result.listed() == within_blocks(blocks[..number] + blocks[number + 1..])
 
-  Field { before: blocks[..number], after: blocks[number + 1..] }
+  KeptBlocks { before: blocks[..number], after: blocks[number + 1..] }
 }
 
 // Returns the difference at a rank, among all that the blocks have. `near` is the difference at a
 // nearby rank, if one is known.
-pub fn Field.select(self, rank: i128, near: i128? = none) -> Answer {
+pub fn KeptBlocks.select(self, rank: i128, near: i128? = none) -> Answer {
   proved require 1 <= rank <= @listed().size
   claim result.is_right(@listed(), rank) and -far < result.value < far
 
@@ -58,7 +55,7 @@ pub fn Field.select(self, rank: i128, near: i128? = none) -> Answer {
 
 // Walks each block's own staircase, and adds up what the walks find. Tests pass a small
 // `min_shared_length`, to share out a few blocks.
-pub fn Field.split(
+pub fn KeptBlocks.split(
   self,
   pivot: Pivot,
   min_shared_length: Size = staircase.default_min_shared_length,

@@ -8,7 +8,7 @@ test "blocks that are shared among cores are each walked once" {
   blocks = groups.map(((treated, untreated)) => FieldBlock { treated, untreated })
   listed = model.sorted_block_differences(groups)
   model.for_pivots(listed, 1 + listed.size / 10, pivot => {
-    found = Field.whole(blocks).split(pivot, min_shared_length: 0)
+    found = KeptBlocks.all_of(blocks).split(pivot, min_shared_length: 0)
     count = listed.count(difference => difference <= pivot)
     expect found.count == count
     if count > 0 { expect found.below == listed[count - 1] }

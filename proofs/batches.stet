@@ -1,10 +1,6 @@
 // Lemmas about adding up the walks of a trial's blocks.
 
-part of field
-
-pub spec fn are_sorted(blocks: [FieldBlock]) -> Bool {
-  every block in blocks { block.treated.is_sorted() and block.untreated.is_sorted() }
-}
+part of kept_blocks
 
 pub spec fn can_walk(blocks: [FieldBlock]) -> Bool {
   are_sorted(blocks) and within_blocks(blocks).size <= max_cells
@@ -67,7 +63,7 @@ pub spec fn are_near(listed: [Int]) -> Bool {
   listing.count_at_most(listed, -far) == 0 and listing.count_at_most(listed, far - 1) == listed.size
 }
 
-pub proof fn none_is_far(kept: Field) {
+pub proof fn none_is_far(kept: KeptBlocks) {
   claim are_near(kept.listed())
 
   blocks_are_near(kept.before)
