@@ -6,14 +6,14 @@
 
 import ./field_block { FieldBlock }
 import ./listing
-import ./split { max_cells }
+import ./split { max_differences }
 import ./wide { Wide }
 
 // Returns k for blocks that have `count` differences, or none if it's under 1.
 pub fn lower_rank(blocks: [FieldBlock], count: i128, z: Int) -> i128? {
   spec s = listing.weight(blocks)
 
-  require 0 <= count <= max_cells, z > 0
+  require 0 <= count <= max_differences, z > 0
   proved require count == listing.within_blocks(blocks).size
   claim s >= count
   claim (result is not none) == listing.is_within_formula(1, count, s, z)
@@ -29,7 +29,7 @@ pub fn lower_rank(blocks: [FieldBlock], count: i128, z: Int) -> i128? {
 fn weight_of(blocks: [FieldBlock]) -> Wide {
   spec count = listing.within_blocks(blocks).size
 
-  proved require count <= max_cells
+  proved require count <= max_differences
   claim result.value() == listing.weight(blocks) and count <= result.value() <= count * (1 << 58)
 
   var weight = Wide(0)
@@ -49,7 +49,7 @@ fn weight_of(blocks: [FieldBlock]) -> Wide {
 
 // `spread` is z^2 * S.
 fn last_rank_with_margin(count: i128, spread: Wide) -> i128? {
-  require 0 <= count <= max_cells
+  require 0 <= count <= max_differences
   claim (result is not none) == has_margin(count, spread.value(), 1)
   claim if result is some(k) {
     1 <= k and has_margin(count, spread.value(), k) and not has_margin(count, spread.value(), k + 1)
@@ -70,7 +70,7 @@ fn last_rank_with_margin(count: i128, spread: Wide) -> i128? {
 
 // This is (z/1000) * sqrt(S/12) <= N/2 - rank, squared and multiplied by 12,000,000.
 fn leaves_margin(count: i128, spread: Wide, rank: i128) -> Bool {
-  require 0 <= count <= max_cells, 0 <= rank <= count / 2
+  require 0 <= count <= max_differences, 0 <= rank <= count / 2
   claim result == has_margin(count, spread.value(), rank)
 
   spread.is_at_most(Wide.square_of(count - 2 * rank).times(3_000_000))

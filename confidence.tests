@@ -30,6 +30,7 @@ test "k matches the formula, up to the largest sizes and z" {
 test "a formula that comes to a whole number keeps it, and the least bit more weight loses it" {
   root: i128 = each(1, 3, (1 << 83) + 1)
   spread = Wide.square_of(root).times(12_000_000)
-  expect last_rank_with_margin(max_cells, spread) == max_cells / 2 - root
-  expect last_rank_with_margin(max_cells, spread.times_plus(1, Wide(1))) == max_cells / 2 - root - 1
+  expect last_rank_with_margin(max_differences, spread) == max_differences / 2 - root
+  expect last_rank_with_margin(max_differences, spread.times_plus(1, Wide(1)))
+    == max_differences / 2 - root - 1
 }

@@ -13,7 +13,7 @@ import parallel
 import cpu/simd512
 import ./order
 
-pub const max_cells = 1 << 15
+pub const max_grid_cells = 1 << 15
 
 const lanes = 8
 const stride = 2 * lanes
@@ -23,7 +23,7 @@ const prefetch_distance = 1024
 pub spec fn fit_a_grid(readings: [Int], step: Int) -> Bool {
   readings.size > 0
     and 0 < step * readings.size <= Int.max_value()
-    and readings[readings.size - 1] - readings[0] < min(step * max_cells, Int.max_value())
+    and readings[readings.size - 1] - readings[0] < min(step * max_grid_cells, Int.max_value())
 }
 
 // The list has the exact area of each cell, with nothing lost to wrapping.
@@ -71,7 +71,7 @@ fn areas(readings: [Int], step: Int, parts: Int) -> List<Int>? {
   require readings.size > 0, 1 <= parts <= order.max_parts
   require 0 < i128(step) * readings.size <= Int.max_value()
   require i128(readings[readings.size - 1]) - readings[0]
-    < min(i128(step) * max_cells, Int.max_value())
+    < min(i128(step) * max_grid_cells, Int.max_value())
 
   var list = try integrals_at_edges(readings, step, try Parts.of(readings, step, parts))
   cells = list.size - 1
@@ -124,7 +124,7 @@ fn Parts.of(readings: [Int], step: Int, count: Int) -> Parts? {
     if readings[starts[part + 1]] < readings[starts[part]] { return none }
   }
 
-  proof quotient_bound(readings[readings.size - 1] - readings[0], step, max_cells)
+  proof quotient_bound(readings[readings.size - 1] - readings[0], step, max_grid_cells)
   for part in 0..count + 1 {
     invariant every k in 0..part { first_edges[k] == first_edge(readings, step, starts[k]) }
 
@@ -236,8 +236,8 @@ type Grid { origin: Int, step: Int, first_edge: Int }
 simd fn integrate(readings: [Int], earlier: Int, grid: Grid, edit integrals: [Int]) -> Int? {
   proved require readings.size > 0,
     grid.step > 0,
-    0 < grid.first_edge <= max_cells,
-    integrals.size <= max_cells
+    0 < grid.first_edge <= max_grid_cells,
+    integrals.size <= max_grid_cells
   proved require grid.edge(integrals.size - 1) <= min(grid.origin, 0) + Int.max_value()
   claim is_sum(readings, result)
   claim if readings.is_sorted() {

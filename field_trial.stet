@@ -38,7 +38,7 @@ CannotLeaveOut is Shown {
 // borrows the blocks, and stores nothing for any of them.
 pub type FieldTrial { blocks: [FieldBlock], total: i128 }
   claim listing.are_sorted(@blocks)
-  claim @total == listing.within_blocks(@blocks).size and 0 < @total <= max_cells
+  claim @total == listing.within_blocks(@blocks).size and 0 < @total <= max_differences
 
 // Checks the readings once, for any number of queries. Each group of each block has to be in
 // ascending order, and may have ties or be empty. The blocks are numbered from 0. Each plant
@@ -78,10 +78,10 @@ fn check_order(block: Int, group: Group, readings: [Int]) fails BadTrial {
 
 // Nothing stops blocks from sharing readings, so the size of memory doesn't limit the count. Tests
 // pass a small `limit`, since the real one takes too many readings to check.
-fn checked_count(blocks: [FieldBlock], limit: i128 = max_cells) -> i128 fails BadTrial {
+fn checked_count(blocks: [FieldBlock], limit: i128 = max_differences) -> i128 fails BadTrial {
   spec size = listing.within_blocks(blocks).size
 
-  require 0 <= limit <= max_cells
+  require 0 <= limit <= max_differences
   claim if succeeds { result == size and 0 < size <= limit }
   claim if fails problem {
     (problem is :no_differences and size == 0)

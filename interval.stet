@@ -29,7 +29,7 @@ NoInterval is Shown {
 
 // The blocks have `count` differences.
 fn checked_k(blocks: [FieldBlock], count: i128, z: Int) -> i128 fails NoInterval {
-  proved require count == listing.within_blocks(blocks).size, count <= max_cells
+  proved require count == listing.within_blocks(blocks).size, count <= max_differences
 
   if z <= 0 { fail :z_not_positive(z) }
   confidence.lower_rank(blocks, count, z) else fail :too_few_readings(z)

@@ -10,7 +10,7 @@ import ./listing { are_sorted, within_blocks }
 import ./rectangle { Rectangle }
 import ./search { Answer, End, Listed, Search }
 import ./short
-import ./split { Pivot, Split, max_cells }
+import ./split { Pivot, Split, max_differences }
 import ./staircase { on_all_cores }
 
 const batches = 128  // Far more than there are cores, since the larger blocks may lie together.
@@ -18,7 +18,7 @@ const batches = 128  // Far more than there are cores, since the larger blocks m
 // The blocks are in two runs, so that leaving one out copies nothing.
 pub type KeptBlocks { before: [FieldBlock], after: [FieldBlock] }
   claim are_sorted(@before) and are_sorted(@after)
-  claim within_blocks(@before).size + within_blocks(@after).size <= max_cells
+  claim within_blocks(@before).size + within_blocks(@after).size <= max_differences
 
 pub spec fn KeptBlocks.listed(self) -> [Int] { within_blocks(@before) + within_blocks(@after) }
 

@@ -8,7 +8,7 @@ part proofs/path
 import cpu/simd
 import ./facts { Facts, Side }
 import ./rectangle { Staircase, distance }
-import ./split { Pivot, Split, max_cells }
+import ./split { Pivot, Split, max_differences }
 
 const lanes = 16       // This timed faster than 8 or 32.
 const min_length = 64  // A shorter staircase takes longer to share out than to walk.
@@ -137,8 +137,8 @@ simd fn walk_lanes<width>(stairs: Staircase, start: Int, steps: LaneSteps, edit 
     // does.
     spec own = stretch(stairs, start + lane * steps, start + (lane + 1) * steps)
     prove found.count + own.count >= 0
-    prove found.ties_below + own.below.cells <= max_cells
-    prove found.ties_above + own.above.cells <= max_cells
+    prove found.ties_below + own.below.cells <= max_differences
+    prove found.ties_above + own.above.cells <= max_differences
     downs = row[lane] - first_row[lane]
     proof lane_totals(
       stairs,
@@ -183,8 +183,8 @@ inline fn add_lane(
     0 <= first_column <= 1 << 56,
     area >= 0,
     found.count + noted.count >= 0
-  proved require found.ties_below + noted.below.cells <= max_cells
-  proved require found.ties_above + noted.above.cells <= max_cells
+  proved require found.ties_below + noted.below.cells <= max_differences
+  proved require found.ties_above + noted.above.cells <= max_differences
   proved require noted.below.nearest >= -facts.far, noted.above.nearest >= -facts.far
   claim found.facts().are_true_of((old found).plus(noted))
 

@@ -6,7 +6,7 @@
 
 import ./facts { far }
 import ./listing
-import ./split { Bound, Count, Pivot, Split, max_cells }
+import ./split { Bound, Count, Pivot, Split, max_differences }
 import ./staircase
 
 const spare_walks = 12
@@ -32,7 +32,7 @@ pub type Search {
     and high - low <= max_width
     and 0 <= under_low < rank <= up_to_high <= total
   claim 0 <= @walks <= max_walks and @max_width < 1 << (max_walks - @walks)
-  claim -@walks <= @streak <= @walks and @total <= max_cells
+  claim -@walks <= @streak <= @walks and @total <= max_differences
   claim 0 <= @ties_low <= @total and 0 <= @ties_high <= @total
 
 // The search's counts and ties are true of these differences.
@@ -76,7 +76,7 @@ pub fn Search.new(rows: [Int], columns: [Int], rank: i128) -> Search {
 
 // Starts a search of any `total` differences, given their two ends.
 pub fn Search.between(low: End, high: End, total: i128, rank: i128) -> Search {
-  proved require -far < low.value <= high.value < far, 1 <= rank <= total <= max_cells
+  proved require -far < low.value <= high.value < far, 1 <= rank <= total <= max_differences
   proved require low.ties <= total, high.ties <= total
 
   Search {

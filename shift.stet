@@ -15,7 +15,7 @@ import ./listing
 import ./order
 import ./search { Answer, Listed, Search }
 import ./sketch { Sketch }
-import ./split { Pivot, Split, max_cells }
+import ./split { Pivot, Split, max_differences }
 import ./staircase { in_turn, on_all_cores }
 import ./tally { Tallies }
 

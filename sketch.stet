@@ -13,9 +13,9 @@ import ./search { Search, true_split_narrows }
 import ./split { Split, any_table_fits }
 import ./staircase
 
-const min_readings = 4096     // With fewer, a guess takes as long as the walks that it saves.
-const readings_per_cell = 64  // A grid is no finer than this, on average.
-const max_cells = 1024
+const min_readings = 4096      // With fewer, a guess takes as long as the walks that it saves.
+const readings_per_cell = 64   // A grid is no finer than this, on average.
+const max_sketch_cells = 1024  // That keeps a sketch to about 16 KB.
 const lanes = 16
 
 pub type Sketch { step: Int, rows: List<F64>, columns: List<F64> }
@@ -27,11 +27,11 @@ pub spec fn Sketch.bytes(self) -> Int { 8 * (@rows.size + @columns.size) }
 pub fn of_sorted(rows: [Int], columns: [Int]) -> Sketch? {
   require rows.size > 0, columns.size > 0
   claim if result is not none { rows.is_sorted() and columns.is_sorted() }
-  claim if result is some(sketch) { sketch.bytes() <= 16 * (max_cells + 2) }
+  claim if result is some(sketch) { sketch.bytes() <= 16 * (max_sketch_cells + 2) }
 
   if rows.size + columns.size < min_readings { return none }
 
-  cells = min((rows.size + columns.size) / readings_per_cell, max_cells)
+  cells = min((rows.size + columns.size) / readings_per_cell, max_sketch_cells)
   step = max(max(span(rows), span(columns)), 0) / cells + 1
   if step * max(rows.size, columns.size) > Int.max_value() { return none }
 
@@ -130,7 +130,7 @@ fn Sketch.estimate(self, table: Rectangle) -> i128 {
 
   // The curves' points are at the middles of their cells.
   position = (F64(table.pivot - table.cell(0, 0)) - F64(@step - 1) / 2.0) / F64(@step)
-  lag = position.floor().to_int_clamped(-2 * max_cells, 2 * max_cells)
+  lag = position.floor().to_int_clamped(-2 * max_sketch_cells, 2 * max_sketch_cells)
   var counts = [0.0; 4]
   for k in 0..4 { counts[k] = @blurred_count(lag + k - 1) }
   count = sharpened(counts, position - F64(lag))
@@ -156,7 +156,7 @@ fn share(before: F64, count: F64, after: F64, weight: F64) -> F64 {
 // Counts along the curves' own staircase, on which the columns' point `i` meets the rows'
 // `i + lag`.
 fn Sketch.blurred_count(self, lag: Int) -> F64 {
-  require -4 * max_cells <= lag <= 4 * max_cells
+  require -4 * max_sketch_cells <= lag <= 4 * max_sketch_cells
 
   // The points before `first` meet no rows, and those from `end` meet them all.
   first = (-lag).clamp(1, @columns.size)

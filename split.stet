@@ -33,13 +33,13 @@ pub spec fn Split.facts(self) -> Facts {
 
 pub spec fn Split.plus(self, more: Facts) -> Facts { @facts().plus(more) }
 
-// No table has more cells than this, so the totals of one that has room can't overflow.
-pub const max_cells: i128 = 1 << 112
+// No table or trial has more than this, so the totals of a split that has room can't overflow.
+pub const max_differences: i128 = 1 << 112
 
 pub spec fn Split.has_room(self, more: Facts) -> Bool {
-  0 <= @count + more.count <= max_cells
-    and @ties_below + more.below.cells <= max_cells
-    and @ties_above + more.above.cells <= max_cells
+  0 <= @count + more.count <= max_differences
+    and @ties_below + more.below.cells <= max_differences
+    and @ties_above + more.above.cells <= max_differences
 }
 
 pub proof fn any_table_fits(rows: [Int], columns: [Int], pivot: Int) {
@@ -95,14 +95,14 @@ pub fn Split.add_swapped(edit self, other: Split, cells: Count) {
 
 // Takes note of `ties` cells that have this value, which is at or below the pivot.
 pub inline fn Split.meet_below(edit self, value: Bound, ties: Count) {
-  proved require @ties_below + ties <= max_cells
+  proved require @ties_below + ties <= max_differences
 
   if value > @below { (@below, @ties_below) = (value, 0) }
   if value == @below { @ties_below += ties }
 }
 
 pub inline fn Split.meet_above(edit self, value: Bound, ties: Count) {
-  proved require @ties_above + ties <= max_cells
+  proved require @ties_above + ties <= max_differences
 
   if value < @above { (@above, @ties_above) = (value, 0) }
   if value == @above { @ties_above += ties }

@@ -11,8 +11,8 @@ import ./facts { far }
 import ./listing
 import ./split { Pivot, Split }
 
-const readings_per_value = 32       // With fewer ties than this, tallies aren't worth their memory.
-const max_values = curve.max_cells  // That keeps the two tallies to 128 KB.
+const readings_per_value = 32            // With fewer ties, tallies aren't worth their memory.
+const max_values = curve.max_grid_cells  // That keeps the two tallies to 128 KB.
 
 // Each list has an item for every value from its group's lowest reading to its highest.
 pub type Tallies {

@@ -3,7 +3,7 @@
 part of kept_blocks
 
 pub spec fn can_walk(blocks: [FieldBlock]) -> Bool {
-  are_sorted(blocks) and within_blocks(blocks).size <= max_cells
+  are_sorted(blocks) and within_blocks(blocks).size <= max_differences
 }
 
 spec fn is_batch(blocks: [FieldBlock], k: Int, pivot: Int, found: Split) -> Bool {
@@ -20,7 +20,7 @@ spec fn is_batch(blocks: [FieldBlock], k: Int, pivot: Int, found: Split) -> Bool
 proof fn adding_a_batch(blocks: [FieldBlock], k: Int, pivot: Int, found: Split, more: Split) {
   spec (start, end) = (batch_start(blocks.size, k), batch_start(blocks.size, k + 1))
 
-  require blocks.size <= 1 << 56, 0 <= k < batches, within_blocks(blocks).size <= max_cells
+  require blocks.size <= 1 << 56, 0 <= k < batches, within_blocks(blocks).size <= max_differences
   require is_batch(blocks, k, pivot, more), found.divides(within_blocks(blocks[..start]), pivot)
 
   claim found.has_room(more.facts())
@@ -35,7 +35,7 @@ proof fn adding_a_block(blocks: [FieldBlock], at: Int, pivot: Pivot, found: Spli
   spec (rows, columns) = (blocks[at].treated, blocks[at].untreated)
   spec more = facts.of(rows, columns, pivot)
 
-  require 0 <= at < blocks.size, within_blocks(blocks).size <= max_cells
+  require 0 <= at < blocks.size, within_blocks(blocks).size <= max_differences
   require found.divides(within_blocks(blocks[..at]), pivot)
 
   claim found.has_room(more)

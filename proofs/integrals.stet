@@ -36,7 +36,7 @@ spec fn first_edge(readings: [Int], step: Int, index: Int) -> Int {
 spec fn Parts.cover(self, readings: [Int], step: Int) -> Bool {
   1 <= @count <= order.max_parts
     and @first_edges[0] == 1
-    and @first_edges[@count] <= max_cells
+    and @first_edges[@count] <= max_grid_cells
     and (every later in 0..@count + 1 {
       every k in 0..later { @first_edges[k] <= @first_edges[later] }
     })
