@@ -1,4 +1,4 @@
-import ./model
+import ./test/support/model
 
 // No machine has the readings for the largest sizes, so this starts from their count and weight.
 fn rank_for_sizes(t: Size, u: Size, z: Int) -> i128? {

@@ -1,4 +1,4 @@
-import ./model
+import ./test/support/model
 
 fn plain_areas(readings: [Int], step: Int) -> List<Int> {
   List.filled_by((readings[readings.size - 1] - readings[0]) / step + 1, cell => {

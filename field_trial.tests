@@ -1,5 +1,5 @@
 import sim
-import ./model
+import ./test/support/model
 
 fn block_of(treated: [Int], untreated: [Int]) -> FieldBlock { FieldBlock { treated, untreated } }
 

@@ -1,5 +1,5 @@
 import random
-import ./model
+import ./test/support/model
 
 fn expect_interval(interval: Interval, k: i128, printed: Str) {
   expect interval.k == k

@@ -1,4 +1,5 @@
-import ./model
+import ./test/support/model
+import ./test/support/walks
 
 test "blocks that are shared among cores are each walked once" {
   groups = List.filled_by(each(2, batches - 1, batches, batches + 1, 300), number => {
@@ -6,14 +7,7 @@ test "blocks that are shared among cores are each walked once" {
   })
 
   blocks = groups.map(((treated, untreated)) => FieldBlock { treated, untreated })
-  listed = model.sorted_block_differences(groups)
-  model.for_pivots(listed, 1 + listed.size / 10, pivot => {
-    found = KeptBlocks.all_of(blocks).split(pivot, min_shared_length: 0)
-    count = listed.count(difference => difference <= pivot)
-    expect found.count == count
-    if count > 0 { expect found.below == listed[count - 1] }
-    if count < listed.size { expect found.above == listed[count] }
-    expect found.ties_below <= listed.count(difference => difference == found.below)
-    expect found.ties_above <= listed.count(difference => difference == found.above)
+  walks.expect_match_of_list(model.sorted_block_differences(groups), 10, pivot => {
+    KeptBlocks.all_of(blocks).split(pivot, min_shared_length: 0)
   })
 }

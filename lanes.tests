@@ -1,9 +1,9 @@
-import ./model
 import ./rectangle { Rectangle }
-import ./splits
+import ./test/support/model
+import ./test/support/walks
 
 fn expect_splits_match(rows: [Int], columns: [Int], pivots: Int) {
-  splits.expect_match(rows, columns, pivots, pivot => {
+  walks.expect_match(rows, columns, pivots, pivot => {
     var found = Split.empty()
     rectangle = Rectangle(rows, columns, pivot)
     if rectangle.staircase(edit found) is some(stairs) { walk(stairs, edit found, lane_steps: 2) }

@@ -1,9 +1,9 @@
-import ./model
 import ./rectangle { Rectangle }
-import ./splits
+import ./test/support/model
+import ./test/support/walks
 
 fn expect_splits_match(rows: [Int], columns: [Int]) {
-  splits.expect_match(rows, columns, 30, pivot => {
+  walks.expect_match(rows, columns, 30, pivot => {
     var found = Split.empty()
     rectangle = Rectangle(rows, columns, pivot)
     if rectangle.staircase(edit found) is some(stairs) { walk(stairs, edit found) }

@@ -1,6 +1,6 @@
 import sim
-import ./model
 import ./staircase
+import ./test/support/model
 
 test "evenly spread readings take fewer than half the walks that halving would" {
   rows = model.readings(:whole_range, 1000, 1)

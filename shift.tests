@@ -1,5 +1,5 @@
 import sim
-import ./model
+import ./test/support/model
 
 test "there is a difference for each pair of readings" {
   expect Differences([1, 1, 5], [2, 3]).count() == 6

@@ -1,8 +1,8 @@
-import ./model
-import ./splits
+import ./test/support/model
+import ./test/support/walks
 
 fn expect_splits_match(rows: [Int], columns: [Int]) {
-  splits.expect_match(rows, columns, 30, pivot => {
+  walks.expect_match(rows, columns, 30, pivot => {
     var found = Split.empty()
     walk(Rectangle(rows, columns, pivot), edit found)
     found

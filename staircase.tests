@@ -1,15 +1,15 @@
-import ./model
-import ./splits
+import ./test/support/model
+import ./test/support/walks
 
 fn expect_splits_match(rows: [Int], columns: [Int], pivots: Int) {
-  splits.expect_match(rows, columns, pivots, pivot => split<on_all_cores>(rows, columns, pivot))
-  splits.expect_match(
+  walks.expect_match(rows, columns, pivots, pivot => split<on_all_cores>(rows, columns, pivot))
+  walks.expect_match(
     rows,
     columns,
     pivots,
     pivot => split<on_all_cores>(rows, columns, pivot, min_shared_length: 0),
   )
-  splits.expect_match(
+  walks.expect_match(
     rows,
     columns,
     pivots,

@@ -1,4 +1,4 @@
-import ./model
+import ./test/support/model
 
 fn expect_counts_match(rows: [Int], columns: [Int], stride: Int = 1) {
   listed = model.sorted_differences(rows, columns)

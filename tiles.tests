@@ -1,7 +1,7 @@
 import random
 import ./lanes
-import ./model
-import ./splits
+import ./test/support/model
+import ./test/support/walks
 
 // Takes tiles for as long as they fit, and returns how many rows were left for the lanes.
 fn walk_all(rectangle: Rectangle, edit found: Split) -> Int {
@@ -18,7 +18,7 @@ fn walk_all(rectangle: Rectangle, edit found: Split) -> Int {
 }
 
 fn expect_splits_match(rows: [Int], columns: [Int]) {
-  splits.expect_match(rows, columns, 20, pivot => {
+  walks.expect_match(rows, columns, 20, pivot => {
     var found = Split.empty()
     _ = walk_all(Rectangle(rows, columns, pivot), edit found)
     found

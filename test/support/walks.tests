@@ -1,11 +1,15 @@
 // Compares a way of walking with the listed differences.
 
+import ../../split { Split }
 import ./model
-import ./split { Split }
+
+// Walks one table at about this many pivots.
+pub fn expect_match(rows: [Int], columns: [Int], pivots: Int, walk: fn(i128) -> Split) {
+  expect_match_of_list(model.sorted_differences(rows, columns), pivots, walk)
+}
 
 // The count and the nearest values have to be exact. The ties may be too few, but never too many.
-pub fn expect_match(rows: [Int], columns: [Int], pivots: Int, walk: fn(i128) -> Split) {
-  listed = model.sorted_differences(rows, columns)
+pub fn expect_match_of_list(listed: [i128], pivots: Int, walk: fn(i128) -> Split) {
   model.for_pivots(listed, 1 + listed.size / pivots, pivot => {
     found = walk(pivot)
     count = count_at_most(listed, pivot)
