@@ -1,15 +1,6 @@
 import sim
 import ./test/support/model
-
-fn block_of(treated: [Int], untreated: [Int]) -> FieldBlock { FieldBlock { treated, untreated } }
-
-fn block_a() -> FieldBlock { block_of([12, 13, 15], [10]) }
-
-fn block_b() -> FieldBlock { block_of([34], [30, 31, 33]) }
-
-fn with_lost_plots() -> List<FieldBlock> {
-  [block_of([], [5, 6]), block_a(), block_of([7], []), block_b(), block_of([], [])]
-}
+import ./test/support/plots { block_a, block_b, block_c, block_of, with_lost_plots }
 
 test "there is a difference for each pair of readings in the same block" {
   expect FieldTrial([block_a(), block_b()]).count() == 6
@@ -76,13 +67,13 @@ test "one block has the answers of its two groups" {
 }
 
 test "a median can fall between the differences of two blocks" {
-  trial = FieldTrial([block_a(), block_b(), block_of([1, 2], [40, 41, 41])])
+  trial = FieldTrial([block_a(), block_b(), block_c()])
   expect trial.count() == 12 and trial.median() == Median { lower: -38, upper: 1 }
   expect "{trial.median()}" == "-18.5"
 }
 
 test "leaving a block out doesn't affect a later query" {
-  trial = FieldTrial([block_a(), block_b(), block_of([1, 2], [40, 41, 41])])
+  trial = FieldTrial([block_a(), block_b(), block_c()])
   expect "{trial.median_without(2)}" == "3"
   expect "{trial.median_without(0)}" == "-39"
   expect "{trial.median()}" == "-18.5"

@@ -1,5 +1,6 @@
 import random
 import ./test/support/model
+import ./test/support/plots { block_a, block_b, block_c, block_of, with_lost_plots }
 
 fn expect_interval(interval: Interval, k: i128, printed: Str) {
   expect interval.k == k
@@ -107,12 +108,6 @@ test "intervals match the listed differences, however the readings are spread" {
   expect_groups_match(treated, untreated)
 }
 
-fn block_of(treated: [Int], untreated: [Int]) -> FieldBlock { FieldBlock { treated, untreated } }
-
-fn block_a() -> FieldBlock { block_of([12, 13, 15], [10]) }
-
-fn block_b() -> FieldBlock { block_of([34], [30, 31, 33]) }
-
 test "one block has the intervals and refusals of its two groups" {
   trial = FieldTrial([block_of([52, 55, 55, 61], [48, 50, 57])])
   expect_interval(trial.interval(1000), 3, "-2 to 7")
@@ -162,15 +157,14 @@ test "sixteen pairs, whose formula comes to exactly 4, have a k of 4" {
 }
 
 test "a trial's weight is the sum of its blocks' own" {
-  trial = FieldTrial([block_a(), block_b(), block_of([1, 2], [40, 41, 41])])
+  trial = FieldTrial([block_a(), block_b(), block_c()])
   expect_interval(trial.interval(1645), 2, "-40 to 4")
   expect_interval(trial.interval(1960), 1, "-40 to 5")
   expect trial.interval(2576) fails :too_few_readings(2576)
 }
 
 test "lost plots don't change an interval" {
-  blocks = [block_of([], [5, 6]), block_a(), block_of([7], []), block_b(), block_of([], [])]
-  expect_interval(FieldTrial(blocks).interval(500), 2, "2 to 4")
+  expect_interval(FieldTrial(with_lost_plots()).interval(500), 2, "2 to 4")
   expect_interval(FieldTrial([block_a(), block_b()]).interval(500), 2, "2 to 4")
 }
 
