@@ -1,4 +1,4 @@
-import ./test/support/model
+import ./test/support/spreads { Spread }
 
 fn plain_areas(readings: [Int], step: Int) -> List<Int> {
   List.filled_by((readings[readings.size - 1] - readings[0]) / step + 1, cell => {
@@ -9,11 +9,8 @@ fn plain_areas(readings: [Int], step: Int) -> List<Int> {
 
 test "each cell has the area under the counts" {
   shift = each(0, Int.min_value() + 1000, Int.max_value() - 1000)
-  readings = model.readings(
-    each(model.Spread.constant, model.Spread.tied, model.Spread.even),
-    each(1, 100),
-    1,
-  ).map(reading => reading + shift)
+  readings = spreads.readings(each(Spread.sevens, Spread.five_values, Spread.even), each(1, 100), 1)
+    .map(reading => reading + shift)
   step = each(1, 33, 512)
   for parts in [1, 3, 32] {
     expect areas(readings, step, parts) == plain_areas(readings, step)

@@ -1,6 +1,7 @@
 import sim
 import ./test/support/model
 import ./test/support/plots { block_a, block_b, block_c, block_of, with_lost_plots }
+import ./test/support/spreads
 
 test "there is a difference for each pair of readings in the same block" {
   expect FieldTrial([block_a(), block_b()]).count() == 6
@@ -178,10 +179,10 @@ test "answers match each block's listed differences, when blocks tie with each o
 }
 
 test "answers match each block's listed differences, however the readings are spread" {
-  (first, second) = (each(model.Spread.all), each(model.Spread.all))
+  (first, second) = (each(spreads.for_small_tables), each(spreads.for_small_tables))
   expect_answers_match(
     [(3, 4), (0, 2), (40, 45), (1, 260), (1, 1), (260, 2)].map(((rows, columns)) => {
-      (model.readings(first, rows, columns), model.readings(second, columns, 100 + rows))
+      (spreads.readings(first, rows, columns), spreads.readings(second, columns, 100 + rows))
     })
   )
 }

@@ -1,6 +1,7 @@
 import random
 import ./test/support/model
 import ./test/support/plots { block_a, block_b, block_c, block_of, with_lost_plots }
+import ./test/support/spreads
 
 fn expect_interval(interval: Interval, k: i128, printed: Str) {
   expect interval.k == k
@@ -103,8 +104,8 @@ test "intervals match the listed differences" (
 
 test "intervals match the listed differences, however the readings are spread" {
   (rows, columns) = each((30, 25), (330, 2))  // The second is tallied, if it has few values.
-  treated = model.readings(each(model.Spread.all), rows, 1)
-  untreated = model.readings(each(model.Spread.all), columns, 2)
+  treated = spreads.readings(each(spreads.for_small_tables), rows, 1)
+  untreated = spreads.readings(each(spreads.for_small_tables), columns, 2)
   expect_groups_match(treated, untreated)
 }
 
@@ -201,9 +202,9 @@ test "a trial's intervals match each block's listed differences" (
 }
 
 test "a trial's intervals match the listed differences, however the readings are spread" {
-  (first, second) = (each(model.Spread.all), each(model.Spread.all))
+  (first, second) = (each(spreads.for_small_tables), each(spreads.for_small_tables))
   expect_blocks_match([(3, 4), (0, 2), (20, 25), (1, 260), (1, 1)].map(((rows, columns)) => {
-    (model.readings(first, rows, columns), model.readings(second, columns, 100 + rows))
+    (spreads.readings(first, rows, columns), spreads.readings(second, columns, 100 + rows))
   }))
 }
 
@@ -240,7 +241,7 @@ fn expect_within_a_step(exact: Interval, coarse: Interval, step: Int) {
 test "rounding the readings moves neither end by more than the step" (seed: Int, up: Bool) {
   var rng = random.new(seed)
   step = 1 + rng.below(1 << rng.below(12))
-  exact = List.filled_by(6, _ => model.readings(:even, rng.between(5, 20), rng.below(1 << 32)))
+  exact = List.filled_by(6, _ => spreads.readings(:even, rng.between(5, 20), rng.below(1 << 32)))
   coarse = exact.map(group => model.rounded(group, step, up))
 
   for z in [1, 1000, 1960, 2576] {

@@ -1,5 +1,5 @@
 import ./rectangle { Rectangle }
-import ./test/support/model
+import ./test/support/spreads
 import ./test/support/walks
 
 fn expect_splits_match(rows: [Int], columns: [Int], pivots: Int) {
@@ -12,13 +12,13 @@ fn expect_splits_match(rows: [Int], columns: [Int], pivots: Int) {
 }
 
 test "a walk in several rounds matches the listed differences, however the readings are spread" {
-  rows = model.readings(each(model.Spread.all), 60, 1)
-  columns = model.readings(each(model.Spread.all), 70, 2)
+  rows = spreads.readings(each(spreads.for_small_tables), 60, 1)
+  columns = spreads.readings(each(spreads.for_small_tables), 70, 2)
   expect_splits_match(rows, columns, 54)
 }
 
 test "a walk in several rounds matches the listed differences in a table of any shape" {
-  rows = model.readings(:even, each(1, 2, 15, 70), 3)
-  columns = model.readings(:even, each(1, 2, 15, 70), 4)
+  rows = spreads.readings(:even, each(1, 2, 15, 70), 3)
+  columns = spreads.readings(:even, each(1, 2, 15, 70), 4)
   expect_splits_match(rows, columns, 100)
 }

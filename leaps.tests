@@ -1,5 +1,6 @@
 import ./rectangle { Rectangle }
 import ./test/support/model
+import ./test/support/spreads
 import ./test/support/walks
 
 fn expect_splits_match(rows: [Int], columns: [Int]) {
@@ -12,8 +13,8 @@ fn expect_splits_match(rows: [Int], columns: [Int]) {
 }
 
 test "leaps match the listed differences, however the readings are spread" {
-  few = model.readings(each(model.Spread.all), 37, 1)
-  many = model.readings(each(model.Spread.all), 70, 2)
+  few = spreads.readings(each(spreads.for_small_tables), 37, 1)
+  many = spreads.readings(each(spreads.for_small_tables), 70, 2)
   expect_splits_match(few, many)
   expect_splits_match(many, few)
 }

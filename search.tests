@@ -1,10 +1,10 @@
 import sim
 import ./staircase
-import ./test/support/model
+import ./test/support/spreads
 
 test "evenly spread readings take fewer than half the walks that halving would" {
-  rows = model.readings(:whole_range, 1000, 1)
-  columns = model.readings(:whole_range, 1000, 2)
+  rows = spreads.readings(:whole_range, 1000, 1)
+  columns = spreads.readings(:whole_range, 1000, 2)
   var walks = 0
   ranks = [10_000, 250_000, 500_000, 700_000, 990_000]
   for rank in ranks {

@@ -1,5 +1,6 @@
 import sim
 import ./test/support/model
+import ./test/support/spreads { Spread }
 
 test "there is a difference for each pair of readings" {
   expect Differences([1, 1, 5], [2, 3]).count() == 6
@@ -95,8 +96,8 @@ test "every rank in every small table is right" {
 }
 
 test "ranks match the listed differences, however the readings are spread" {
-  treated = model.readings(each(model.Spread.all), 30, 1)
-  untreated = model.readings(each(model.Spread.all), 25, 2)
+  treated = spreads.readings(each(spreads.for_small_tables), 30, 1)
+  untreated = spreads.readings(each(spreads.for_small_tables), 25, 2)
   expect_ranks_and_median_match(treated, untreated, 53)
 }
 
@@ -127,15 +128,15 @@ test "a median prints exactly" {
   expect "{Differences(lowest, [Int.max_value()]).median()}" == "-18446744073709551614.5"
 }
 
-test "swapping the groups negates the median" (spread: model.Spread, seed: Int) {
-  first = model.readings(spread, 12, seed)
-  second = model.readings(:even, 9, seed)
+test "swapping the groups negates the median" (spread: Spread, seed: Int) {
+  first = spreads.readings(spread, 12, seed)
+  second = spreads.readings(:even, 9, seed)
   expect Differences(first, second).median().doubled()
     == -Differences(second, first).median().doubled()
 }
 
 test "ranks match the listed differences when the readings are tallied" {
-  treated = model.readings(each(model.Spread.constant, model.Spread.tied), 330, 1)
+  treated = spreads.readings(each(Spread.sevens, Spread.five_values), 330, 1)
   expect Differences(treated, [-1, 3]).summary is :tallies(_)
   expect_ranks_and_median_match(treated, [-1, 3], 13)
   expect_ranks_and_median_match([-1, 3], treated, 13)
@@ -200,8 +201,8 @@ fn narrower(readings: [Int]) -> List<Int> { readings.map(reading => reading % (1
 
 // These groups are large enough for a sketch, which most of the spreads mislead.
 test "ranks of large groups match a plain count, however the readings are spread" {
-  treated = narrower(model.readings(each(model.Spread.all), 2200, 1))
-  untreated = narrower(model.readings(each(model.Spread.even, model.Spread.every_scale), 2000, 2))
+  treated = narrower(spreads.readings(each(spreads.for_small_tables), 2200, 1))
+  untreated = narrower(spreads.readings(each(Spread.even, Spread.every_scale), 2000, 2))
   differences = Differences(treated, untreated)
   count = differences.count()
   for rank in [2, count / 100, count / 2, count - 1] {

@@ -1,4 +1,5 @@
 import ./test/support/model
+import ./test/support/spreads
 import ./test/support/walks
 
 fn expect_splits_match(rows: [Int], columns: [Int]) {
@@ -10,8 +11,8 @@ fn expect_splits_match(rows: [Int], columns: [Int]) {
 }
 
 test "a short walk matches the listed differences, however the readings are spread" {
-  rows = model.readings(each(model.Spread.all), 12, 1)
-  columns = model.readings(each(model.Spread.all), 15, 2)
+  rows = spreads.readings(each(spreads.for_small_tables), 12, 1)
+  columns = spreads.readings(each(spreads.for_small_tables), 15, 2)
   expect_splits_match(rows, columns)
 }
 

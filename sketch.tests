@@ -1,20 +1,9 @@
-import random
 import ./staircase
-
-// One plant in fifty yields nothing.
-fn harvest(typical_yield: F64, seed: Int) -> List<Int> {
-  var rng = random.new(seed)
-  List
-    .filled_by(10_000, _ => {
-      if rng.chance(0.02) { return 0 }
-      (typical_yield * (0.25 * rng.normal()).exp()).to_int() else panic("a yield fits in an Int")
-    })
-    .sorted()
-}
+import ./test/support/spreads
 
 test "one walk is usually enough to find a rank in a smooth harvest" {
-  rows = harvest(10_500.0, 1)
-  columns = harvest(10_000.0, 2)
+  rows = spreads.harvest(10_500.0, 10_000, 1)
+  columns = spreads.harvest(10_000.0, 10_000, 2)
   sketch = of_sorted(rows, columns) else panic("a harvest has a sketch")
   var walks = 0
   percents = [1, 5, 25, 40, 50, 60, 75, 95, 99]

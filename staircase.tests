@@ -1,4 +1,4 @@
-import ./test/support/model
+import ./test/support/spreads
 import ./test/support/walks
 
 fn expect_splits_match(rows: [Int], columns: [Int], pivots: Int) {
@@ -20,14 +20,14 @@ fn expect_splits_match(rows: [Int], columns: [Int], pivots: Int) {
 expect split<on_all_cores>([10, 20, 30], [1, 5], 16) is Split { count: 3, below: 15, above: 19, .. }
 
 test "a split matches the listed differences, however the readings are spread" {
-  rows = model.readings(each(model.Spread.all), 40, 1)
-  columns = model.readings(each(model.Spread.all), 50, 2)
+  rows = spreads.readings(each(spreads.for_small_tables), 40, 1)
+  columns = spreads.readings(each(spreads.for_small_tables), 50, 2)
   expect_splits_match(rows, columns, 54)
 }
 
 test "a split matches the listed differences in a table of any shape" {
-  rows = model.readings(:even, each(1, 2, 15, 70), 3)
-  columns = model.readings(:even, each(1, 2, 15, 70), 4)
+  rows = spreads.readings(:even, each(1, 2, 15, 70), 3)
+  columns = spreads.readings(:even, each(1, 2, 15, 70), 4)
   expect_splits_match(rows, columns, 100)
 }
 

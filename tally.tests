@@ -1,4 +1,5 @@
 import ./test/support/model
+import ./test/support/spreads
 
 fn expect_counts_match(rows: [Int], columns: [Int], stride: Int = 1) {
   listed = model.sorted_differences(rows, columns)
@@ -16,7 +17,7 @@ test "every count in every small table is right" {
 }
 
 test "counts are right when the values take several parts, and most don't occur" {
-  expect_counts_match(model.readings(:even, 30, 1), model.readings(:even, 20, 2), 37)
+  expect_counts_match(spreads.readings(:even, 30, 1), spreads.readings(:even, 20, 2), 37)
 }
 
 test "counts are right at the ends of an Int's range" {
@@ -32,10 +33,10 @@ test "a pivot that is far beyond the differences has none or all of them" {
 }
 
 test "only readings with many ties are tallied" {
-  tied = model.readings(:tied, 200, 1)
+  tied = spreads.readings(:five_values, 200, 1)
   expect are_worthwhile(tied, tied)
-  expect not are_worthwhile(tied, model.readings(:even, 200, 2))
-  expect not are_worthwhile(tied, model.readings(:extremes, 200, 2))
+  expect not are_worthwhile(tied, spreads.readings(:even, 200, 2))
+  expect not are_worthwhile(tied, spreads.readings(:extremes, 200, 2))
 }
 
 test "an area can be larger than 64 bits hold" {

@@ -1,6 +1,6 @@
 import random
 import ./lanes
-import ./test/support/model
+import ./test/support/spreads
 import ./test/support/walks
 
 // Takes tiles for as long as they fit, and returns how many rows were left for the lanes.
@@ -34,8 +34,8 @@ fn spaced(start: Int, max_gap: Int, size: Size, seed: Int) -> List<Int> {
 }
 
 test "tiles match the listed differences, however the readings are spread" {
-  rows = model.readings(each(model.Spread.all), 100, 1)
-  columns = model.readings(each(model.Spread.all), 80, 2)
+  rows = spreads.readings(each(spreads.for_small_tables), 100, 1)
+  columns = spreads.readings(each(spreads.for_small_tables), 80, 2)
   expect_splits_match(rows, columns)
 }
 

@@ -3,33 +3,21 @@
 //
 //     stet build bench/season.stet -o tmp/season && tmp/season 100
 
-import random
 import shift
+import ../test/support/spreads { harvest }
 
 const plants = 1_000_000
 const interval_ranks = 800_000_000  // How far the confidence interval reaches from the middle.
 
 type Trial { treated: List<Int>, untreated: List<Int> }
 
-// Returns sorted yields on a log-normal curve. One plant in fifty yields nothing.
-fn harvest(typical_yield: F64, seed: Int) -> List<Int> {
-  var rng = random.new(seed)
-  var yields = List.filled_by(plants, _ => {
-    if rng.chance(0.02) { return 0 }
-    (typical_yield * (0.25 * rng.normal()).exp()).to_int() else panic("a yield fits in an Int")
-  })
-
-  yields.sort()
-  yields
-}
-
 // The even trials are weighed in milligrams, and the odd ones in grams.
 fn Trial.new(number: Int) -> Trial {
   two_kilograms = if number % 2 == 0 { 2_000_000.0 } else { 2000.0 }
   gain = 1.02 + 0.004 * F64(number)
   Trial {
-    treated: harvest(two_kilograms * gain, 2 * number),
-    untreated: harvest(two_kilograms, 2 * number + 1),
+    treated: harvest(two_kilograms * gain, plants, 2 * number),
+    untreated: harvest(two_kilograms, plants, 2 * number + 1),
   }
 }
 

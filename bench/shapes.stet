@@ -3,29 +3,19 @@
 //
 //     stet build bench/shapes.stet -o tmp/shapes && tmp/shapes
 
-import random
 import shift
+import ../test/support/spreads { Spread, readings }
 
-type Spread = constant | tied | bell | outlier | skewed | whole_range | every_scale | clustered
-
-fn readings(spread: Spread, count: Size, seed: Int) -> List<Int> {
-  var rng = random.new(seed)
-  var list = List.filled_by(count, index => match spread {
-    :constant => seed
-    :tied => rng.below(40) * 1_000_000_000
-    :bell => whole(1e9 * rng.normal())
-    :outlier => if index == 0 { 1 << 50 } else { whole(5e5 * rng.normal()) }
-    :skewed => whole((20.0 + 2.0 * rng.normal()).exp())
-    :whole_range => Int.wrap(rng.next())
-    :every_scale => Int.wrap(rng.next()) >> rng.below(64)
-    :clustered => rng.between(-1, 1) * (1 << 62) + rng.below(1000)
-  })
-
-  list.sort()
-  list
-}
-
-fn whole(number: F64) -> Int { number.to_int() else panic("a reading fits in an Int") }
+const large_spreads: List<Spread> = [
+  :constant,
+  :tied,
+  :bell,
+  :outlier,
+  :skewed,
+  :whole_range,
+  :every_scale,
+  :clustered,
+]
 
 fn time(spread: Spread, treated_size: Size, untreated_size: Size) {
   treated = readings(spread, treated_size, 1)
@@ -53,5 +43,5 @@ fn main() {
 
   time(:bell, 3, 1_000_000)
   time(:bell, 1_000_000, 3)
-  for spread in Spread.all { time(spread, 1_000_000, 1_000_000) }
+  for spread in large_spreads { time(spread, 1_000_000, 1_000_000) }
 }

@@ -4,6 +4,7 @@
 import parallel
 import random
 import shift { FieldBlock, FieldTrial, Interval, Median }
+import ./support/spreads { Spread, readings }
 
 type Layout = large | middling | small | tens | pairs | one_huge | lopsided | uneven | mostly_empty
 
@@ -30,19 +31,7 @@ fn Layout.time_limit(self) -> Duration {
   if self is :mostly_empty { 5s } else { 2s }
 }
 
-type Spread = tied | narrow | whole_range | every_scale
-
-fn readings(spread: Spread, count: Size, edit rng: random.Rng) -> List<Int> {
-  var list = List.filled_by(count, _ => match spread {
-    :tied => rng.below(40) * 1_000_000_000
-    :narrow => rng.below(1_000_000)
-    :whole_range => Int.wrap(rng.next())
-    :every_scale => Int.wrap(rng.next()) >> rng.below(64)
-  })
-
-  list.sort()
-  list
-}
+const timed_spreads: List<Spread> = [:tied, :narrow, :whole_range, :every_scale]
 
 fn borrowed(groups: [(List<Int>, List<Int>)]) -> List<FieldBlock> {
   groups.map(((treated, untreated)) => FieldBlock { treated, untreated })
@@ -166,9 +155,10 @@ fn main() {
 
   var rng = random.new(1)
   for layout in Layout.all {
-    for spread in Spread.all {
+    for spread in timed_spreads {
       groups = layout.sizes(edit rng).map(((treated, untreated)) => {
-        (readings(spread, treated, edit rng), readings(spread, untreated, edit rng))
+        seed = rng.below(1 << 62)
+        (readings(spread, treated, seed), readings(spread, untreated, seed + 1))
       })
 
       check_queries("{layout.name}, {spread.name}", borrowed(groups), layout.time_limit())

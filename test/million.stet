@@ -1,47 +1,23 @@
 // Runs queries on a million readings in each group, times them, and checks each answer by counting
 // another way.
 
-import random
 import shift
+import ./support/spreads { Spread, readings }
 
 const size = 1_000_000
 const time_limit = 2s  // The spec asks for around a second, and the machine may be busy.
 
-type Spread =
-  | constant
-  | tied
-  | bell
-  | skewed
-  | whole_range
-  | every_scale
-  | clustered
-  | milligrams
-  | grams
-
-fn readings(spread: Spread, count: Size, seed: Int) -> List<Int> {
-  var rng = random.new(seed)
-  var list = List.filled_by(count, _ => match spread {
-    :constant => seed
-    :tied => rng.below(40) * 1_000_000_000
-    :bell => whole(1e9 * rng.normal())
-    :skewed => whole((20.0 + 2.0 * rng.normal()).exp())
-    :whole_range => Int.wrap(rng.next())
-    :every_scale => Int.wrap(rng.next()) >> rng.below(64)
-    :clustered => rng.between(-1, 1) * (1 << 62) + rng.below(1000)
-    :milligrams => crop(2_000_000.0, edit rng)
-    :grams => crop(2000.0, edit rng)
-  })
-
-  list.sort()
-  list
-}
-
-// One plant in fifty yields nothing.
-fn crop(typical_yield: F64, edit rng: random.Rng) -> Int {
-  if rng.chance(0.02) { 0 } else { whole(typical_yield * (0.25 * rng.normal()).exp()) }
-}
-
-fn whole(number: F64) -> Int { number.to_int() else panic("a reading fits in an Int") }
+const timed_spreads: List<Spread> = [
+  :constant,
+  :tied,
+  :bell,
+  :skewed,
+  :whole_range,
+  :every_scale,
+  :clustered,
+  :milligrams,
+  :grams,
+]
 
 fn pairs_at_most(treated: [Int], untreated: [Int], value: i128) -> i128 {
   var count: i128 = 0
@@ -99,7 +75,7 @@ fn check_queries(name: Str, treated: [Int], untreated: [Int]) {
 }
 
 fn main() {
-  for spread in Spread.all {
+  for spread in timed_spreads {
     check_queries(spread.name, readings(spread, size, 1), readings(spread, size, 2))
   }
 

@@ -1,8 +1,7 @@
-// The slow and obvious way to get each answer, and readings to try it on. It uses nothing of the
+// The slow and obvious way to get each answer, and small cases to try it on. It uses nothing of the
 // package's.
 
 import big { Integer }
-import random
 
 pub fn sorted_differences(treated: [Int], untreated: [Int]) -> List<i128> {
   var differences = List<i128>()
@@ -63,29 +62,6 @@ pub fn small_groups(low: Int, middle: Int, high: Int) -> List<List<Int>> {
   }
 
   groups
-}
-
-pub type Spread = constant | tied | even | whole_range | extremes | every_scale | clustered
-
-pub fn readings(spread: Spread, size: Size, seed: Int) -> List<Int> {
-  var rng = random.new(seed)
-  List.filled_by(size, _ => reading(spread, edit rng)).sorted()
-}
-
-fn reading(spread: Spread, edit rng: random.Rng) -> Int {
-  match spread {
-    :constant => 7
-    :tied => rng.between(-2, 2)
-    :even => rng.between(-1000, 1000)
-    :whole_range => Int.wrap(rng.next())
-    :extremes => if rng.chance(0.5) {
-      Int.min_value() + rng.below(3)
-    } else {
-      Int.max_value() - rng.below(3)
-    }
-    :every_scale => Int.wrap(rng.next()) >> rng.below(64)
-    :clustered => rng.between(-1, 1) * (1 << 62) + rng.below(50)
-  }
 }
 
 // Calls `check` with the first and the last pivot in some of the gaps between neighboring
