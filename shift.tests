@@ -1,4 +1,5 @@
 import sim
+import ./test/support/checks
 import ./test/support/model
 import ./test/support/spreads { Spread }
 
@@ -206,9 +207,7 @@ test "ranks of large groups match a plain count, however the readings are spread
   differences = Differences(treated, untreated)
   count = differences.count()
   for rank in [2, count / 100, count / 2, count - 1] {
-    answer = differences.at_rank(rank)
-    expect model.count_at_most(treated, untreated, answer - 1) < rank
-    expect model.count_at_most(treated, untreated, answer) >= rank
+    expect checks.has_rank(checks.as_one_block(treated, untreated), rank, differences.at_rank(rank))
   }
 }
 

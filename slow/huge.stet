@@ -7,6 +7,7 @@
 
 import shift
 import unix { Process }
+import ../test/support/checks { check_equal }
 
 const huge_size = 3_100_000_000
 const values = 1000  // How many there are on each side of zero.
@@ -47,10 +48,6 @@ fn check(size: Size, gap: Int, k: i128) {
   check_equal("its lower end", interval.lower, 0)
   check_equal("its upper end", interval.upper, 0)
   Console.print("{count} differences, {gap} apart: right")
-}
-
-fn check_equal(name: Str, found: i128, expected: i128) {
-  if found != expected { panic("{name} is {found}, and should be {expected}") }
 }
 
 fn main() {

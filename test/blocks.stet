@@ -3,7 +3,8 @@
 
 import parallel
 import random
-import shift { FieldBlock, FieldTrial, Interval, Median }
+import shift { FieldBlock, FieldTrial }
+import ./support/checks { check_equal, check_interval, check_median, check_rank }
 import ./support/spreads { Spread, readings }
 
 type Layout = large | middling | small | tens | pairs | one_huge | lopsided | uneven | mostly_empty
@@ -37,49 +38,6 @@ fn borrowed(groups: [(List<Int>, List<Int>)]) -> List<FieldBlock> {
   groups.map(((treated, untreated)) => FieldBlock { treated, untreated })
 }
 
-fn pairs_at_most(blocks: [FieldBlock], value: i128) -> i128 {
-  var count: i128 = 0
-  for block in blocks {
-    var edge = 0
-    for a in block.treated {
-      while edge < block.untreated.size and i128(a) - block.untreated[edge] > value { edge += 1 }
-      count += block.untreated.size - edge
-    }
-  }
-
-  count
-}
-
-fn check_rank(blocks: [FieldBlock], rank: i128, answer: i128) {
-  if not (pairs_at_most(blocks, answer - 1) < rank <= pairs_at_most(blocks, answer)) {
-    panic("{answer} doesn't have rank {rank}")
-  }
-}
-
-fn check_median(blocks: [FieldBlock], median: Median) {
-  count = pairs_at_most(blocks, i128.max_value())
-  check_rank(blocks, (count + 1) / 2, median.lower)
-  check_rank(blocks, count / 2 + 1, median.upper)
-}
-
-// It's for z = 1960. At these sizes, a float is good to a thousandth.
-fn check_interval(blocks: [FieldBlock], interval: Interval) {
-  count = pairs_at_most(blocks, i128.max_value())
-  weight = blocks.sum(block => {
-    (t, u) = (i128(block.treated.size), i128(block.untreated.size))
-    t * u * (t + u + 1)
-  })
-
-  formula = F64(count) / 2.0 - 1.96 * (F64(weight) / 12.0).sqrt()
-  if F64(interval.k) != formula.floor() { panic("k is {interval.k}, and the formula is {formula}") }
-  check_rank(blocks, interval.k, interval.lower)
-  check_rank(blocks, count + 1 - interval.k, interval.upper)
-}
-
-fn check_equal(name: Str, found: i128, expected: i128) {
-  if found != expected { panic("{name} is {found}, and should be {expected}") }
-}
-
 fn timed<T: Plain, E>(edit slowest: Duration, query: fn() -> T fails E) -> T fails E {
   start = Clock.monotonic()
   answer = query()
@@ -94,7 +52,7 @@ fn check_queries(name: Str, blocks: [FieldBlock], time_limit: Duration) {
 
   count = trial.count()
   middle = blocks.size / 2
-  check_equal("the count", count, pairs_at_most(blocks, i128.max_value()))
+  check_equal("the count", count, checks.pair_count(blocks))
   check_median(blocks, timed(edit slowest, () => trial.median()))
   others = blocks[..middle] + blocks[middle + 1..]
   check_median(others, timed(edit slowest, () => trial.median_without(middle)))
@@ -103,7 +61,7 @@ fn check_queries(name: Str, blocks: [FieldBlock], time_limit: Duration) {
   }
 
   up_to_zero = timed(edit slowest, () => trial.count_at_most(0))
-  check_equal("the count up to zero", up_to_zero, pairs_at_most(blocks, 0))
+  check_equal("the count up to zero", up_to_zero, checks.pairs_at_most(blocks, 0))
 
   // An interval takes two searches, so it's timed apart.
   var interval_time = 0s

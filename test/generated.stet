@@ -4,6 +4,7 @@
 import parallel
 import random
 import shift
+import ./support/checks { check_equal, pairs_at_most }
 
 const tables = 150
 
@@ -23,16 +24,6 @@ fn readings(edit rng: random.Rng, max_gap_bits: Int) -> List<Int> {
   list
 }
 
-fn pairs_at_most(treated: [Int], untreated: [Int], value: i128) -> i128 {
-  var count: i128 = 0, edge = 0
-  for a in treated {
-    while edge < untreated.size and i128(a) - untreated[edge] > value { edge += 1 }
-    count += untreated.size - edge
-  }
-
-  count
-}
-
 fn check_table(seed: Int) {
   var rng = random.new(seed)
   max_gap_bits = rng.choice([0, 2, 8, 13, 43]) else 0
@@ -47,13 +38,15 @@ fn check_table(seed: Int) {
   median = differences.median()
   answers.extend([((count + 1) / 2, median.lower), (count / 2 + 1, median.upper)])
 
+  blocks = checks.as_one_block(treated, untreated)
   for (rank, answer) in answers {
-    under = pairs_at_most(treated, untreated, answer - 1)
-    up_to = pairs_at_most(treated, untreated, answer)
-    if not (under < rank <= up_to) { panic("table {seed}: {answer} doesn't have rank {rank}") }
-    if differences.count_at_most(answer - 1) != under
-        or differences.count_at_most(answer) != up_to {
-      panic("table {seed}: a count near {answer} is wrong")
+    if not checks.has_rank(blocks, rank, answer) {
+      panic("table {seed}: {answer} doesn't have rank {rank}")
+    }
+
+    for value in [answer - 1, answer] {
+      name = "table {seed}: the count up to {value}"
+      check_equal(name, differences.count_at_most(value), pairs_at_most(blocks, value))
     }
   }
 

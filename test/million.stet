@@ -2,6 +2,7 @@
 // another way.
 
 import shift
+import ./support/checks { check_equal, check_interval, check_median, check_rank }
 import ./support/spreads { Spread, readings }
 
 const size = 1_000_000
@@ -19,56 +20,28 @@ const timed_spreads: List<Spread> = [
   :grams,
 ]
 
-fn pairs_at_most(treated: [Int], untreated: [Int], value: i128) -> i128 {
-  var count: i128 = 0
-  for a in treated {
-    count += untreated.size - untreated.partition_point(b => i128(a) - b > value)
-  }
-
-  count
-}
-
-fn check_rank(treated: [Int], untreated: [Int], rank: i128, answer: i128) {
-  if not (pairs_at_most(treated, untreated, answer - 1)
-      < rank
-      <= pairs_at_most(treated, untreated, answer)) {
-    panic("{answer} doesn't have rank {rank}")
-  }
-}
-
-// At these sizes, a float is good to a thousandth.
-fn check_k(count: i128, weight: i128, k: i128) {
-  formula = F64(count) / 2.0 - 1.96 * (F64(weight) / 12.0).sqrt()
-  if F64(k) != formula.floor() { panic("k is {k}, and the formula comes to {formula}") }
-}
-
 fn check_queries(name: Str, treated: [Int], untreated: [Int]) {
-  count = i128(treated.size) * untreated.size
+  blocks = checks.as_one_block(treated, untreated)
+  count = checks.pair_count(blocks)
   var start = Clock.monotonic()
   differences = shift.Differences(treated, untreated)
   median = differences.median()
   median_time = Clock.monotonic() - start
-  check_rank(treated, untreated, (count + 1) / 2, median.lower)
-  check_rank(treated, untreated, count / 2 + 1, median.upper)
+  check_median(blocks, median)
 
   var slowest = median_time
   for rank in [1000, count / 4, count - count / 100] {
     start = Clock.monotonic()
     answer = differences.at_rank(rank)
     slowest = max(slowest, Clock.monotonic() - start)
-    check_rank(treated, untreated, rank, answer)
+    check_rank(blocks, rank, answer)
   }
 
   start = Clock.monotonic()
   interval = differences.interval(1960)
   slowest = max(slowest, Clock.monotonic() - start)
-  check_k(count, count * (treated.size + untreated.size + 1), interval.k)
-  check_rank(treated, untreated, interval.k, interval.lower)
-  check_rank(treated, untreated, count + 1 - interval.k, interval.upper)
-
-  if differences.count_at_most(0) != pairs_at_most(treated, untreated, 0) {
-    panic("a count is wrong")
-  }
+  check_interval(blocks, interval)
+  check_equal("the count up to 0", differences.count_at_most(0), checks.pairs_at_most(blocks, 0))
 
   Console.print("{name}: median in {median_time.ms()} ms, slowest query in {slowest.ms()} ms")
   if slowest > time_limit { panic("a query took more than {time_limit}") }

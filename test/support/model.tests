@@ -18,17 +18,6 @@ pub fn sorted_block_differences(blocks: [(List<Int>, List<Int>)]) -> List<i128> 
   blocks.flat_map(((treated, untreated)) => sorted_differences(treated, untreated)).sorted()
 }
 
-// The plain staircase walk, for tables that are too large to list.
-pub fn count_at_most(treated: [Int], untreated: [Int], value: i128) -> i128 {
-  var count: i128 = 0, edge = 0
-  for a in treated {
-    while edge < untreated.size and i128(a) - untreated[edge] > value { edge += 1 }
-    count += untreated.size - edge
-  }
-
-  count
-}
-
 // The largest whole number at or below N/2 - (z/1000) * sqrt(S/12), or none if that's under 1. Each
 // block is given by its two sizes. The formula is (3000 * N - sqrt(3 * S * z^2)) / 6000, and
 // rounding that root up doesn't change the whole part.
