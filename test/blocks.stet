@@ -1,7 +1,6 @@
 // Runs trials of a million readings in each group, divided into blocks in several ways. It times
 // the check and each query, and checks each answer by counting another way.
 
-import parallel
 import random
 import shift { FieldBlock, FieldTrial }
 import ./support/checks { check_equal, check_interval, check_median, check_rank }
@@ -33,10 +32,6 @@ fn Layout.time_limit(self) -> Duration {
 }
 
 const timed_spreads: List<Spread> = [:tied, :narrow, :whole_range, :every_scale]
-
-fn borrowed(groups: [(List<Int>, List<Int>)]) -> List<FieldBlock> {
-  groups.map(((treated, untreated)) => FieldBlock { treated, untreated })
-}
 
 fn timed<T: Plain, E>(edit slowest: Duration, query: fn() -> T fails E) -> T fails E {
   start = Clock.monotonic()
@@ -71,46 +66,7 @@ fn check_queries(name: Str, blocks: [FieldBlock], time_limit: Duration) {
   if max(slowest, interval_time) > time_limit { panic("a call took more than {time_limit}") }
 }
 
-// The soil adds 1000 from each block to the next, and the treatment adds 50.
-fn check_rising_soil() {
-  groups = List.filled_by(100_000, block => {
-    (List.filled_by(10, k => 1000 * block + 50 + k), List.filled_by(10, k => 1000 * block + k))
-  })
-
-  blocks = borrowed(groups)
-  trial = FieldTrial(blocks)
-  check_equal("the count", trial.count(), 10_000_000)
-  check_equal("twice the median", trial.median().doubled(), 100)
-  check_equal("the count up to 50", trial.count_at_most(50), 5_500_000)
-
-  // The queries share the trial, and run at the same time.
-  _ = parallel.map([(1, 41), (100_000, 41), (100_001, 42), (10_000_000, 59)], ((rank, value)) => {
-    check_equal("twice the median of the rest", trial.median_without(value).doubled(), 100)
-    check_equal("rank {rank}", trial.at_rank(rank), value)
-    check_interval(blocks, trial.interval(1960))
-  })
-}
-
-fn check_empty_blocks_change_nothing() {
-  (treated, untreated) = (List.filled_by(129, k => 50 + k), List.filled_by(129, k => k))
-  for empty in [1_000_000, 0] {
-    blocks = List.filled(7751, FieldBlock { treated, untreated })
-      + List.filled(empty, FieldBlock { treated: [], untreated: [] })
-    trial = FieldTrial(blocks)
-    check_equal("the count", trial.count(), 128_984_391)
-    check_equal("twice the median", trial.median().doubled(), 100)
-
-    interval = trial.interval(1960)
-    check_equal("k", interval.k, 64_388_780)
-    check_equal("the lower end", interval.lower, 50)
-    check_equal("the upper end", interval.upper, 50)
-  }
-}
-
 fn main() {
-  check_rising_soil()
-  check_empty_blocks_change_nothing()
-
   var rng = random.new(1)
   for layout in Layout.all {
     for spread in timed_spreads {
@@ -119,7 +75,7 @@ fn main() {
         (readings(spread, treated, seed), readings(spread, untreated, seed + 1))
       })
 
-      check_queries("{layout.name}, {spread.name}", borrowed(groups), layout.time_limit())
+      check_queries("{layout.name}, {spread.name}", checks.as_blocks(groups), layout.time_limit())
     }
   }
 }

@@ -7,6 +7,10 @@ pub fn as_one_block(treated: [Int], untreated: [Int]) -> [FieldBlock; 1] {
   [FieldBlock { treated, untreated }]
 }
 
+pub fn as_blocks(groups: [(List<Int>, List<Int>)]) -> List<FieldBlock> {
+  groups.map(((treated, untreated)) => FieldBlock { treated, untreated })
+}
+
 pub fn pair_count(blocks: [FieldBlock]) -> i128 {
   blocks.sum(block => i128(block.treated.size) * block.untreated.size)
 }
