@@ -1,6 +1,7 @@
 // Runs trials of a million readings in each group, divided into blocks in several ways. It times
 // the check and each query, and checks each answer by counting another way.
 
+import parallel
 import random
 import shift { FieldBlock, FieldTrial }
 import ./support/checks { check_equal, check_interval, check_median, check_rank }
@@ -40,27 +41,37 @@ fn timed<T: Plain, E>(edit slowest: Duration, query: fn() -> T fails E) -> T fai
   answer
 }
 
+type Query = median | median_without | low_rank | high_rank | count_up_to_zero | interval
+
 fn check_queries(name: Str, blocks: [FieldBlock], time_limit: Duration) {
   start = Clock.monotonic()
   trial = FieldTrial(blocks)
   var slowest = Clock.monotonic() - start
 
   count = trial.count()
-  middle = blocks.size / 2
   check_equal("the count", count, checks.pair_count(blocks))
-  check_median(blocks, timed(edit slowest, () => trial.median()))
-  others = blocks[..middle] + blocks[middle + 1..]
-  check_median(others, timed(edit slowest, () => trial.median_without(middle)))
-  for rank in [1000, count - count / 4] {
-    check_rank(blocks, rank, timed(edit slowest, () => trial.at_rank(rank)))
-  }
 
+  (middle, low_rank, high_rank) = (blocks.size / 2, 1000, count - count / 4)
+  median = timed(edit slowest, () => trial.median())
+  without = timed(edit slowest, () => trial.median_without(middle))
+  low = timed(edit slowest, () => trial.at_rank(low_rank))
+  high = timed(edit slowest, () => trial.at_rank(high_rank))
   up_to_zero = timed(edit slowest, () => trial.count_at_most(0))
-  check_equal("the count up to zero", up_to_zero, checks.pairs_at_most(blocks, 0))
 
   // An interval takes two searches, so it's timed apart.
   var interval_time = 0s
-  check_interval(blocks, timed(edit interval_time, () => trial.interval(1960)))
+  interval = timed(edit interval_time, () => trial.interval(1960))
+
+  // Nothing is being timed now, so the checks can have all the cores.
+  _ = parallel.map(Query.all, query => match query {
+    :median => check_median(blocks, median)
+    :median_without => check_median(blocks[..middle] + blocks[middle + 1..], without)
+    :low_rank => check_rank(blocks, low_rank, low)
+    :high_rank => check_rank(blocks, high_rank, high)
+    :count_up_to_zero =>
+      check_equal("the count up to 0", up_to_zero, checks.pairs_at_most(blocks, 0))
+    :interval => check_interval(blocks, interval)
+  })
 
   Console.print("{name}: interval in {interval_time.ms()} ms, other calls in {slowest.ms()} ms")
   if max(slowest, interval_time) > time_limit { panic("a call took more than {time_limit}") }
@@ -70,9 +81,11 @@ fn main() {
   var rng = random.new(1)
   for layout in Layout.all {
     for spread in timed_spreads {
-      groups = layout.sizes(edit rng).map(((treated, untreated)) => {
-        seed = rng.below(1 << 62)
-        (readings(spread, treated, seed), readings(spread, untreated, seed + 1))
+      sizes = layout.sizes(edit rng)
+      seed = rng.below(1 << 62)
+      groups = parallel.filled_by(sizes.size, k => {
+        (treated, untreated) = sizes[k]
+        (readings(spread, treated, seed + 2 * k), readings(spread, untreated, seed + 2 * k + 1))
       })
 
       check_queries("{layout.name}, {spread.name}", checks.as_blocks(groups), layout.time_limit())
