@@ -7,7 +7,7 @@ import shift
 import ../test/support/spreads { harvest }
 
 const plants = 1_000_000
-const interval_ranks = 800_000_000  // How far the confidence interval reaches from the middle.
+const from_middle = 800_000_000  // Two of the ranks are this far to either side of the median's.
 
 type Trial { treated: List<Int>, untreated: List<Int> }
 
@@ -26,8 +26,8 @@ fn Trial.analyze(self) -> i128 {
   differences = shift.Differences(@treated, @untreated)
   count = differences.count()
   var sum = differences.median().doubled()
-  sum += differences.at_rank(count / 2 - interval_ranks)
-  sum += differences.at_rank(count / 2 + interval_ranks)
+  sum += differences.at_rank(count / 2 - from_middle)
+  sum += differences.at_rank(count / 2 + from_middle)
   for percent in [1, 5, 25, 75, 95, 99] { sum += differences.at_rank(count * percent / 100) }
   sum + differences.count_at_most(0)
 }
