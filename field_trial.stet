@@ -205,11 +205,6 @@ spec fn FieldTrial.listed_without(self, block: Int) -> [Int] {
   listing.within_blocks(@blocks[..block] + @blocks[block + 1..])
 }
 
-spec fn Median.is_middle_of(self, listed: [Int]) -> Bool {
-  listing.has_rank(listed, @lower, (listed.size + 1) / 2)
-    and listing.has_rank(listed, @upper, listed.size / 2 + 1)
-}
-
 spec fn Unsorted.is_first_in(self, blocks: [FieldBlock]) -> Bool {
   0 <= @block < blocks.size
     and listing.are_sorted(blocks[..@block])

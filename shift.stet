@@ -5,7 +5,7 @@ pub module
 
 must not panic
 
-part field_trial, interval, proofs/intervals, proofs/rounding
+part field_trial, interval, median, proofs/intervals, proofs/rounding
 
 import ./confidence
 import ./facts { far }
@@ -173,26 +173,6 @@ pub fn Differences.interval(self, z: Int) -> Interval fails NoInterval {
   Interval { lower, upper, k }
 }
 
-// Returns the median of `count` differences, given how to search for a rank and how to walk once.
-inline fn median_of(count: i128, select: fn(i128) -> Answer, walk: fn(Pivot) -> Split) -> Median {
-  lower = select((count + 1) / 2)
-  upper_rank = count / 2 + 1
-  upper = if upper_rank <= lower.last_rank {
-    lower.value
-  } else {
-    next_after(lower.value, upper_rank, walk(lower.value)) else select(upper_rank).value
-  }
-
-  Median { lower: lower.value, upper }
-}
-
-// Returns the difference at `rank`, given the one at the rank before it and a walk at that. It's
-// either a tie or the next value up, so this is only none if the walk didn't find that value.
-fn next_after(previous: i128, rank: i128, found: Split) -> i128? {
-  if found.count >= rank { return previous }
-  if found.ties_above > 0 { found.above } else { none }
-}
-
 fn Differences.select<sharing>(self, rank: i128) -> Answer {
   proved require 1 <= rank <= @listed().size
   claim result.is_right(@listed(), rank) and -far < result.value < far
@@ -225,34 +205,6 @@ fn Differences.median_in_turn(self) -> Median {
 
   proof listing.beyond_the_ends(@treated, @untreated, far - 1)
   median_of(@count(), rank => @select<in_turn>(rank), pivot => @split<in_turn>(pivot))
-}
-
-// The median is halfway between `lower` and `upper`. It prints exactly, as in "12" or "-0.5".
-// `==` compares both of those, so compare `doubled()` to ask whether two are the same number.
-pub type Median { pub readonly lower: i128, pub readonly upper: i128 }
-  claim -far < @lower < far and -far < @upper < far
-
-// Returns twice the median, which is always a whole number.
-pub fn Median.doubled(self) -> i128 {
-  claim result == @lower + @upper
-  claim never allocates
-
-  @lower + @upper
-}
-
-Median is Shown {
-  fn text(self) -> Text {
-    spec sum = @lower + @upper
-
-    claim if sum % 2 == 0 { result == signed_decimal(sum / 2) }
-    claim if sum % 2 != 0 and sum > 0 { result == signed_decimal((sum - 1) / 2) + ".5" }
-    claim if sum % 2 != 0 and sum < 0 { result == "-" + signed_decimal((-sum - 1) / 2) + ".5" }
-
-    sign = if @doubled() < 0 { "-" } else { "" }
-    halves = @doubled().abs()
-    fraction = if halves % 2 == 1 { ".5" } else { "" }
-    "{sign}{halves / 2}{fraction}"
-  }
 }
 
 spec fn Summary.is_small(self) -> Bool {
