@@ -4,6 +4,8 @@
 // Guesses can mislead, so each is kept close enough to the middle that the search never takes more
 // than `spare_walks` beyond the 65 that halving can need.
 
+part proofs/narrowing
+
 import ./facts { far }
 import ./listing
 import ./split { Bound, Count, Pivot, Split, max_differences }
@@ -151,11 +153,6 @@ pub fn Search.answer(self) -> Answer? {
   none
 }
 
-pub proof fn answer_is_right(search: Search, answer: Answer, listed: [Int]) {
-  require search.is_among(listed), search.answer() == answer
-  claim answer.is_right(listed, search.rank)
-}
-
 pub spec fn Search.allows(self, pivot: Int) -> Bool {
   @low <= pivot < @high and max(pivot - @low, @high - 1 - pivot) <= @max_width / 2
 }
@@ -203,15 +200,6 @@ pub spec fn Search.accepts(self, split: Split) -> Bool {
     } else {
       @low < split.above <= @high and @high - split.above <= @max_width / 2
     }
-}
-
-pub proof fn true_split_narrows(search: Search, split: Split, listed: [Int], pivot: Int) {
-  require search.is_among(listed), search.allows(pivot), split.divides(listed, pivot)
-  claim search.accepts(split) and search.narrowed(split).is_among(listed)
-
-  // Counts only rise, so neither end can pass the other.
-  listing.counts_rise(listed, split.below, search.low - 1)
-  listing.counts_rise(listed, search.high, split.above - 1)
 }
 
 pub fn Search.narrowed(self, split: Split) -> Search {

@@ -1,6 +1,8 @@
 // What a walk finds out about a pivot, which is a value that a search tries. SPEC.md calls that a
 // trial value, but in the code a trial is always an experiment.
 
+part proofs/splits
+
 import ./facts { Facts, Side, far }
 import ./listing
 
@@ -40,20 +42,6 @@ pub spec fn Split.has_room(self, more: Facts) -> Bool {
   0 <= @count + more.count <= max_differences
     and @ties_below + more.below.cells <= max_differences
     and @ties_above + more.above.cells <= max_differences
-}
-
-pub proof fn any_table_fits(rows: [Int], columns: [Int], pivot: Int) {
-  require rows.size <= 1 << 56, columns.size <= 1 << 56
-  claim Split.empty().has_room(facts.of(rows, columns, pivot))
-
-  facts.sides_have_every_cell(rows, columns, pivot)
-}
-
-pub proof fn true_facts_divide(found: Split, rows: [Int], columns: [Int], pivot: Pivot) {
-  require found.facts().are_true_of(facts.of(rows, columns, pivot))
-  claim found.divides(listing.differences(rows, columns), pivot)
-
-  facts.table_is_divided(rows, columns, pivot)
 }
 
 // Says nothing more than the count does.
