@@ -58,7 +58,11 @@ fn last_rank_with_margin(count: i128, spread: Wide) -> i128? {
   var low: i128 = 0, high = count / 2 + 1
   while high - low > 1 {
     decreases high - low
+
+    // k is at least `low`, unless there isn't one.
     invariant low == 0 or has_margin(count, spread.value(), low)
+
+    // It's less than `high`.
     invariant not has_margin(count, spread.value(), high)
 
     middle = (low + high) / 2

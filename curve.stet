@@ -158,7 +158,7 @@ fn integrals_at_edges(readings: [Int], step: Int, parts: Parts) -> List<Int>? {
 
   var sum = 0
   for part in 0..count {
-    invariant readings[..starts[part] + 1].is_sorted() and integrals.size == cells + 1
+    // `sum` is that of the earlier parts' readings, which this part's integrals left out.
     invariant wraps_to(readings[..starts[part]].sum(), sum)
     invariant if readings.is_sorted() {
       every edge in 0..first_edges[part] { is_integral(readings, step, edge, integrals[edge]) }

@@ -115,8 +115,8 @@ pub fn FieldTrial.count_at_most(self, value: i128) -> i128 {
 
   kept = KeptBlocks.all_of(@blocks)
   proof kept_blocks.none_is_far(kept)
-  proof listing.counts_rise(@listed(), value, -far)
-  proof listing.counts_rise(@listed(), far - 1, value)
+  proof listing.counts_rise(@listed(), value, -far)     // A lower value has none.
+  proof listing.counts_rise(@listed(), far - 1, value)  // A higher one has them all.
   if value < -far { return 0 }
   if value >= far { return @total }
   kept.split(value).count

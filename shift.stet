@@ -166,7 +166,6 @@ pub fn Differences.interval(self, z: Int) -> Interval fails NoInterval {
   claim terminates
 
   blocks = [FieldBlock { treated: @treated, untreated: @untreated }]
-  proof listing.one_block(blocks)
   k = checked_k(blocks, @count(), z)
   lower = @select<on_all_cores>(k).value
   upper = @select<on_all_cores>(@count() + 1 - k).value

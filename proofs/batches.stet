@@ -55,7 +55,6 @@ pub proof fn leaving_out(blocks: [FieldBlock], at: Int) {
 
   listing.next_block(blocks, at)
   listing.more_blocks(blocks, at + 1, blocks.size)
-  listing.joining_blocks(blocks[..at], blocks[at + 1..])
 }
 
 // Every difference is more than `-far`, and less than `far`.
@@ -67,8 +66,7 @@ pub proof fn none_is_far(kept: KeptBlocks) {
   claim are_near(kept.listed())
 
   blocks_are_near(kept.before)
-  blocks_are_near(kept.after)
-  both_are_near(within_blocks(kept.before), within_blocks(kept.after))
+  blocks_are_near(kept.after)  // The same goes for the second run.
 }
 
 // It's true of each block, and stays true as their lists are joined.
@@ -79,8 +77,6 @@ proof fn blocks_are_near(blocks: [FieldBlock]) {
     spec earlier = blocks[..blocks.size - 1]
     blocks_are_near(earlier)
     block_is_near(last)
-    listing.next_block(blocks, blocks.size - 1)
-    both_are_near(within_blocks(earlier), listing.differences(last.treated, last.untreated))
   }
 }
 
@@ -93,13 +89,4 @@ proof fn block_is_near(block: FieldBlock) {
   facts.side_is_empty(columns, rows, -far)
   facts.side_counts(rows, columns, -far)
   facts.side_counts(rows, columns, far - 1)
-  facts.sides_have_every_cell(rows, columns, far - 1)
-}
-
-proof fn both_are_near(first: [Int], second: [Int]) {
-  require are_near(first), are_near(second)
-  claim are_near(first + second)
-
-  listing.joining_lists(first, second, -far)
-  listing.joining_lists(first, second, far - 1)
 }

@@ -51,8 +51,10 @@ proof fn middle_is_inside(listed: [Int], weight: Int, z: Int, interval: Interval
 
   spec (n, k) = (listed.size, interval.k)
 
-  // The four ranks are in order, and so are their differences.
+  // The lower end comes before the lower middle.
   listing.ranks_are_in_order(listed, interval.lower, k, median.lower, (n + 1) / 2)
+
+  // That comes before the upper middle, which comes before the upper end.
   listing.ranks_are_in_order(listed, median.lower, (n + 1) / 2, median.upper, n / 2 + 1)
   listing.ranks_are_in_order(listed, median.upper, n / 2 + 1, interval.upper, n + 1 - k)
 }

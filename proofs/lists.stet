@@ -90,10 +90,6 @@ pub proof fn joining_lists(first: [Int], second: [Int], value: Int) {
     == count_at_most(first, value) + count_at_most(second, value)
 }
 
-pub proof fn joining_blocks(first: [FieldBlock], second: [FieldBlock]) {
-  claim within_blocks(first + second) == within_blocks(first) + within_blocks(second)
-}
-
 pub proof fn more_blocks(blocks: [FieldBlock], from: Int, to: Int) {
   require 0 <= from <= to <= blocks.size
   claim within_blocks(blocks[..to])
@@ -106,16 +102,6 @@ pub proof fn next_block(blocks: [FieldBlock], at: Int) {
   claim within_blocks(blocks[..at + 1])
     == within_blocks(blocks[..at]) + differences(blocks[at].treated, blocks[at].untreated)
   claim within_blocks(blocks[..at + 1]).size <= within_blocks(blocks).size
-
-  more_blocks(blocks, at, at + 1)
-}
-
-pub proof fn one_block(blocks: [FieldBlock]) {
-  require blocks.size == 1
-  claim within_blocks(blocks).size == blocks[0].treated.size * blocks[0].untreated.size
-  claim weight(blocks) == block_weight(blocks[0].treated.size, blocks[0].untreated.size)
-
-  next_block(blocks, 0)
 }
 
 pub proof fn ranks_are_in_order(listed: [Int], low: Int, low_rank: Int, high: Int, high_rank: Int) {

@@ -20,10 +20,6 @@ pub proof fn rounding_moves_an_end_a_step_at_most(
   // Two groups count as one block.
   spec first = [FieldBlock { treated: exact.treated, untreated: exact.untreated }]
   spec second = [FieldBlock { treated: rounded.treated, untreated: rounded.untreated }]
-  listing.one_block(first)
-  listing.one_block(second)
-  prove listing.within_blocks(first) == exact.listed()
-  prove listing.within_blocks(second) == rounded.listed()
   if exact.interval(z) returns interval {
     ends_are_within(first, second, interval, rounded.interval(z), step, z)
   }
@@ -94,7 +90,7 @@ proof fn sizes_are_kept(first: [FieldBlock], second: [FieldBlock], step: Int) {
     spec last = first.size - 1
     sizes_are_kept(first[..last], second[..last], step)
     listing.next_block(first, last)
-    listing.next_block(second, last)
+    listing.next_block(second, last)  // It adds as many differences as the first does.
   }
 }
 
