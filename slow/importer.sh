@@ -1,6 +1,7 @@
 #!/bin/sh
 # Adds this package to a new program, as a user would. That program shouldn't be told of any guard
-# or loop that isn't proved, and should be able to prove that its own call ends without a panic.
+# or loop that isn't proved. It should be able to prove that its own call ends without a panic, and
+# that the answers agree with its own count of the pairs.
 # The README's examples should print what their comments say.
 # It takes a few minutes, since the package's claims are proved again there.
 set -eu
@@ -50,6 +51,23 @@ fn widths(differences: shift.Differences, trial: shift.FieldTrial, z: Int) -> (i
   pooled = differences.interval(z) catch _ { return none }
   blocked = trial.interval(z) catch _ { return none }
   (pooled.upper - pooled.lower, blocked.upper - blocked.lower)
+}
+
+spec fn pairs_at_most(treated: [Int], untreated: [Int], value: Int) -> Int {
+  treated.sum(a => untreated.count(b => a - b <= value))
+}
+
+pub proof fn counts_the_pairs(treated: [Int], untreated: [Int], value: i128) {
+  claim if shift.Differences(treated, untreated) returns differences {
+    differences.count() == treated.size * untreated.size
+      and differences.count_at_most(value) == pairs_at_most(treated, untreated, value)
+  }
+}
+
+pub proof fn ranks_the_pairs(treated: [Int], untreated: [Int], rank: i128) {
+  claim if shift.Differences(treated, untreated) returns all and all.at_rank(rank) returns value {
+    pairs_at_most(treated, untreated, value - 1) < rank <= pairs_at_most(treated, untreated, value)
+  }
 }
 
 fn main() -> u8 {
