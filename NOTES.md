@@ -16,7 +16,3 @@
 8. The median lies in the interval, ends included, and a larger z never narrows it.
 9. If I round every reading to the nearest multiple of a step, neither end of an interval moves by more than that step, for two groups or for blocks. So once I've moved each end out by a step, it contains the interval that the unrounded readings would give.
 10. The readings can't show how they were weighed or grown, so nothing is guessed, corrected or refused for a coarse unit, shared plants or unlike spreads. README.md gives each limit beside its call, with what I should do about it.
-
-## Other rules
-- If both of two groups are bad, the refusal names the treated one.
-- An `unsorted` refusal gives the index, from 0, of the first reading that's less than the one before it.
